@@ -1,0 +1,77 @@
+// Clips, the frames that they show, and the shots that they make.
+
+// The frames of one source from `start` up to, but not including, `end`.
+pub data Clip { source: Text, start: Int, end: Int }
+
+// What the audience sees for one frame: a source, and the number of a frame in it.
+pub spec data Frame { source: Text, number: Int }
+
+pub spec fn frames_of(clip: Clip) -> [Frame] {
+  range_list(clip.start, clip.end).map(number => Frame { source: clip.source, number })
+}
+
+// A cut as it plays. The library's claims are stated in these terms.
+pub spec fn frames(cut: [Clip]) -> [Frame] { cut.flat_map(clip => frames_of(clip)) }
+
+// A negative frame is refused because hosts use one to mean that a mark isn't set.
+pub fn Clip.is_valid(self) -> Bool { 0 <= @start <= @end }
+
+pub fn Clip.length(self) -> Int { @end - @start }
+
+// Returns whether `next` carries on from this clip, so that nobody could see a cut between them.
+pub fn Clip.runs_into(self, next: Clip) -> Bool { @end == next.start and @source == next.source }
+
+// Returns the shots that an audience would see, by joining clips that run into each other and
+// leaving out empty ones. Everything else works on these, so it can't tell how a shot was split.
+pub fn shots(cut: [Clip]) -> List<Clip> {
+  claim frames(result) == frames(cut)
+  claim are_shots(result)
+
+  var joined = List<Clip>()
+  for index, clip in cut {
+    invariant frames(joined) == frames(cut[..index])
+    invariant are_shots(joined)
+
+    if clip.end <= clip.start { continue }
+    if joined.last() is some(last) and last.runs_into(clip) {
+      joined[joined.size - 1].end = clip.end
+    } else {
+      joined.push(clip)
+    }
+  }
+
+  joined
+}
+
+pub spec fn are_shots(cut: [Clip]) -> Bool {
+  (every clip in cut { clip.start < clip.end })
+    and (every i in 1..cut.size { not cut[i - 1].runs_into(cut[i]) })
+}
+
+// Two cuts that play the same frames have the same shots.
+pub proof fn frames_decide_shots(a: [Clip], b: [Clip]) {
+  require are_shots(a), are_shots(b), frames(a) == frames(b)
+  claim a == b
+  decreases a.size
+
+  if a.size > 0 { first_frames(a) }
+  if b.size > 0 { first_frames(b) }
+  if a.size > 1 { first_frames(a[1..]) }
+  if b.size > 1 { first_frames(b[1..]) }
+  if a.size > 0 and b.size > 0 {
+    prove frames(a)[0] == frames(b)[0]
+
+    // If one first shot were shorter, the shot after it would carry on from it.
+    shorter = min(a[0].end - a[0].start, b[0].end - b[0].start)
+    prove if shorter < frames(a).size { frames(a)[shorter] == frames(b)[shorter] }
+    prove a[0] == b[0]
+    prove frames(a[1..]) == frames(a)[shorter..]
+    prove frames(b[1..]) == frames(b)[shorter..]
+    frames_decide_shots(a[1..], b[1..])
+  }
+}
+
+proof fn first_frames(cut: [Clip]) {
+  require cut.size > 0
+  claim frames(cut) == frames_of(cut[0]) + frames(cut[1..])
+}
