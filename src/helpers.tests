@@ -1,5 +1,6 @@
-// Ways to write and generate cuts, and to play them a frame at a time.
+// Ways to write cuts and changes, to generate cuts, and to play them a frame at a time.
 
+import ./changes { Adjustment, Change, Move, Replacement, ShotPart, Splice }
 import ./footage { Clip }
 
 // Reads a clip such as "A:10-40". A name by itself stands for its first 100 frames.
@@ -42,4 +43,21 @@ pub fn split_after(clips: [Clip], length: Few) -> List<Clip> {
   }
 
   parts
+}
+
+pub fn move(from: Int, length: Int, to: Int) -> Change { :move(Move { from, length, to }) }
+
+pub fn trim(at: Int, part: ShotPart, footage: Str) -> Change {
+  :trim(Adjustment { at, part, footage: clip(footage) })
+}
+
+pub fn extend(at: Int, part: ShotPart, footage: Str) -> Change {
+  :extend(Adjustment { at, part, footage: clip(footage) })
+}
+
+pub fn remove(at: Int, footage: Str) -> Change { :remove(Splice { at, footage: clip(footage) }) }
+pub fn insert(at: Int, footage: Str) -> Change { :insert(Splice { at, footage: clip(footage) }) }
+
+pub fn replace_with(at: Int, removed: Str, added: Str) -> Change {
+  :replace(Replacement { at, removed: clip(removed), added: clip(added) })
 }

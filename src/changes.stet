@@ -1,0 +1,61 @@
+// The instructions in a change list, and what each one does to a cut.
+//
+// A position counts frames from 0, in the cut as the changes before it have left it.
+
+import ./footage { Clip, Frame, frames_of }
+
+pub type Change =
+  // Footage changes places with other footage.
+  | move(Move)
+  // A shot loses some of its frames.
+  | trim(Adjustment)
+  // A shot gains more frames from its source.
+  | extend(Adjustment)
+  // A whole shot is taken out.
+  | remove(Splice)
+  // A whole shot is put in.
+  | insert(Splice)
+  // Footage is taken out, and other footage is put in its place.
+  | replace(Replacement)
+
+// Lifts out `length` frames at `from`, closes the gap, and then puts them back at `to`.
+pub data Move { from: Int, length: Int, to: Int }
+
+pub type ShotPart = head | middle | tail
+pub data Adjustment { at: Int, part: ShotPart, footage: Clip }
+pub data Splice { at: Int, footage: Clip }
+pub data Replacement { at: Int, removed: Clip, added: Clip }
+
+// The frames that are left after making each change in turn, or none if one of them doesn't fit.
+pub spec fn after_changes(film: [Frame], changes: [Change]) -> [Frame]? {
+  last = changes.last() else return film
+  after_change(try after_changes(film, changes[..changes.size - 1]), last)
+}
+
+pub spec fn after_change(film: [Frame], change: Change) -> [Frame]? {
+  match change {
+    :move(Move { from, length, to }) => {
+      if not 0 <= from <= from + length <= film.size { return none }
+      put_in(film[..from] + film[from + length..], to, film[from..from + length])
+    }
+    :trim(Adjustment { at, footage, .. }) | :remove(Splice { at, footage }) =>
+      taken_out(film, at, frames_of(footage))
+    :extend(Adjustment { at, footage, .. }) | :insert(Splice { at, footage }) =>
+      put_in(film, at, frames_of(footage))
+    :replace(Replacement { at, removed, added }) =>
+      put_in(try taken_out(film, at, frames_of(removed)), at, frames_of(added))
+  }
+}
+
+pub spec fn taken_out(film: [Frame], at: Int, footage: [Frame]) -> [Frame]? {
+  end = at + footage.size
+  if 0 <= at and end <= film.size and film[at..end] == footage {
+    film[..at] + film[end..]
+  } else {
+    none
+  }
+}
+
+pub spec fn put_in(film: [Frame], at: Int, footage: [Frame]) -> [Frame]? {
+  if 0 <= at <= film.size { film[..at] + footage + film[at..] } else { none }
+}
