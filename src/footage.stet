@@ -13,10 +13,31 @@ pub spec fn frames_of(clip: Clip) -> [Frame] {
 // A cut as it plays. The library's claims are stated in these terms.
 pub spec fn frames(cut: [Clip]) -> [Frame] { cut.flat_map(clip => frames_of(clip)) }
 
+pub spec fn plays_at(film: [Frame], at: Int, clip: Clip) -> Bool {
+  end = at + clip.end - clip.start
+  0 <= at and end <= film.size and every position in at..end {
+    film[position] == Frame { source: clip.source, number: clip.start + position - at }
+  }
+}
+
 // A negative frame is refused because hosts use one to mean that a mark isn't set.
 pub fn Clip.is_valid(self) -> Bool { 0 <= @start <= @end }
 
 pub fn Clip.length(self) -> Int { @end - @start }
+
+pub fn Clip.overlaps(self, other: Clip) -> Bool {
+  max(@start, other.start) < min(@end, other.end) and @source == other.source
+}
+
+// Returns the frames that both clips show.
+pub fn Clip.common(self, other: Clip) -> Clip? {
+  if not @overlaps(other) { return none }
+  Clip { source: @source, start: max(@start, other.start), end: min(@end, other.end) }
+}
+
+pub spec fn Clip.is_part_of(self, whole: Clip) -> Bool {
+  @source == whole.source and whole.start <= @start < @end <= whole.end
+}
 
 // Returns whether `next` carries on from this clip, so that nobody could see a cut between them.
 pub fn Clip.runs_into(self, next: Clip) -> Bool { @end == next.start and @source == next.source }
