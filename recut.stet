@@ -1,1 +1,95 @@
 // Compares two cuts of a film, for an editing tool in C++ to call.
+
+import ./src/bench { make_changes }
+import ./src/changes { Change, after_changes }
+import ./src/footage { Clip, frames, frames_decide_shots, shots }
+import ./src/matching { match_footage }
+import ./src/moves { reorder }
+import ./src/order { heaviest_in_order }
+import ./src/overlaps { Match }
+import ./src/pieces
+import ./src/splices { list_splices }
+
+pub data Comparison {
+  // What to do to the old cut, in order: first the moves, and then the rest from head to tail.
+  changes: List<Change>,
+  // The footage that both cuts have, in the old cut's order.
+  shared_footage: List<SharedFootage>,
+}
+
+// Footage and where it starts in each cut. If earlier changes only shifted it, it isn't moved.
+pub data SharedFootage { footage: Clip, old_at: Int, new_at: Int, is_moved: Bool }
+
+pub type Problem =
+  // The clip at this index of the old cut starts before frame 0, or ends before it starts.
+  | bad_old_clip(Size)
+  // The same, in the new cut.
+  | bad_new_clip(Size)
+  // A cut has more than 2^56 frames, so its positions could overflow.
+  | too_long
+
+// Finds the footage that two cuts share, and the changes that turn the old one into the new one.
+export fn compare(old_cut: [Clip], new_cut: [Clip]) -> Comparison fails Problem {
+  claim succeeds == (is_acceptable(old_cut) and is_acceptable(new_cut))
+
+  // Following the list gives the new cut, frame for frame.
+  claim if succeeds {
+    after_changes(frames(old_cut), result.changes) == frames(new_cut)
+  }
+
+  // Cuts that play the same have no changes, however they're split.
+  claim if succeeds and frames(old_cut) == frames(new_cut) { result.changes.is_empty() }
+
+  if old_cut.find_where(clip => not clip.is_valid()) is some(index) { fail :bad_old_clip(index) }
+  if new_cut.find_where(clip => not clip.is_valid()) is some(index) { fail :bad_new_clip(index) }
+  if is_too_long(old_cut) or is_too_long(new_cut) { fail :too_long }
+
+  (old_shots, new_shots) = (shots(old_cut), shots(new_cut))
+  prove if frames(old_cut) == frames(new_cut) { old_shots == new_shots } by {
+    frames_decide_shots(old_shots, new_shots)
+  }
+
+  matches = match_footage(old_shots, new_shots)
+  stays = heaviest_in_order(matches, found => found.length)
+  Comparison {
+    changes: list_changes(old_shots, new_shots, matches, stays),
+    shared_footage: list_shared_footage(old_shots, matches, stays),
+  }
+}
+
+spec fn is_acceptable(cut: [Clip]) -> Bool {
+  (every clip in cut { 0 <= clip.start <= clip.end })
+    and cut.sum(clip => clip.end - clip.start) <= 1 << 56
+}
+
+fn is_too_long(cut: [Clip]) -> Bool { cut.sum(clip => i128(clip.end) - clip.start) > 1 << 56 }
+
+fn list_changes(
+  old_shots: [Clip],
+  new_shots: [Clip],
+  matches: [Match],
+  stays: [Bool],
+) -> List<Change> {
+  claim after_changes(frames(old_shots), result) == frames(new_shots)
+  claim if old_shots == new_shots { result.is_empty() }
+
+  if old_shots == new_shots { return [] }
+
+  new_pieces = pieces.of_new_cut(new_shots, matches)
+  reordered = reorder(pieces.of_old_cut(old_shots, matches), new_pieces, stays)
+  changes =
+    reordered.moves.map(move => Change.move(move)) + list_splices(reordered.pieces, new_pieces)
+
+  // A wrong list would put a whole mix out of sync, so each one is tried before it's returned.
+  outcome = make_changes(old_shots, changes) catch _ { panic("a change doesn't fit the old cut") }
+  if outcome != new_shots { panic("the changes don't reproduce the new cut") }
+  changes
+}
+
+fn list_shared_footage(old_shots: [Clip], matches: [Match], stays: [Bool]) -> List<SharedFootage> {
+  pieces.of_old_cut(old_shots, matches).filter_map(piece => {
+    :kept(index) = piece.role else return none
+    Match { old_at, new_at, .. } = matches[index]
+    SharedFootage { footage: piece.footage, old_at, new_at, is_moved: not stays[index] }
+  })
+}

@@ -1,0 +1,140 @@
+import ./src/helpers {
+  Few, SmallClip, clip, cut, extend, insert, move, play, remove, replace_with, small_cut,
+  split_after, trim,
+}
+
+fn changes_between(old_cut: Str, new_cut: Str) -> List<Change> {
+  compare(cut(old_cut), cut(new_cut)).changes
+}
+
+test "splitting or joining a shot isn't a change" {
+  expect changes_between("A B", "A:0-30 A:30-100 B").is_empty()
+  expect changes_between("A:0-30 A:30-100", "A:0-70 X:5-5 A:70-100").is_empty()
+  expect changes_between("A B", "A:0-30 A:30-100") == [remove(100, "B")]
+}
+
+test "either cut may be empty" {
+  expect changes_between("", "").is_empty()
+  expect changes_between("", "A B") == [insert(0, "A"), insert(100, "B")]
+  expect changes_between("A B", "") == [remove(0, "A"), remove(0, "B")]
+}
+
+test "a shot that keeps some footage is trimmed or extended" {
+  expect changes_between("A B", "A:10-90 B")
+    == [trim(0, :head, "A:0-10"), trim(80, :tail, "A:90-100")]
+  expect changes_between("A", "A:0-40 A:60-100") == [trim(40, :middle, "A:40-60")]
+  expect changes_between("A:0-40 A:60-100", "A") == [extend(40, :middle, "A:40-60")]
+}
+
+test "a slip or a roll is a trim and an extension" {
+  expect changes_between("A", "A:99-199")
+    == [trim(0, :head, "A:0-99"), extend(1, :tail, "A:100-199")]
+  expect changes_between("A B:10-100", "A:0-90 B")
+    == [trim(90, :tail, "A:90-100"), extend(90, :head, "B:0-10")]
+}
+
+test "a shot that keeps no footage is replaced, even from the same source" {
+  other = each("X:0-70", "B:100-200")
+  expect changes_between("A B C", "A {other} C") == [replace_with(100, "B", other)]
+}
+
+test "only footage in the same place is a replacement" {
+  expect changes_between("A B C", "X A C") == [insert(0, "X"), remove(200, "B")]
+  expect changes_between("A B C D", "A X D") == [replace_with(100, "B", "X"), remove(200, "C")]
+  expect changes_between("A B", "A:0-90 X B") == [trim(90, :tail, "A:90-100"), insert(90, "X")]
+}
+
+test "a cutaway is inserted into a shot, or replaces its middle" {
+  expect changes_between("A", "A:0-40 X A:40-100") == [insert(40, "X")]
+  expect changes_between("A", "A:0-40 X:0-20 A:60-100") == [replace_with(40, "A:40-60", "X:0-20")]
+}
+
+test "a shot can be both moved and trimmed" {
+  expect changes_between("A B C", "C:20-100 A B") == [move(200, 100, 0), trim(0, :head, "C:0-20")]
+}
+
+test "a replacement is still seen when a shot moves in beside it" {
+  expect changes_between("A X B M:0-10", "A Y M:0-10 B")
+    == [move(300, 10, 200), replace_with(100, "X", "Y")]
+  expect changes_between("A X B M:0-10", "A M:0-10 Y B")
+    == [move(300, 10, 100), replace_with(110, "X", "Y")]
+}
+
+test "shared footage says where it was, where it is, and whether it moved" {
+  expect compare(cut("A B C"), cut("C:20-50 X A")).shared_footage == [
+    SharedFootage { footage: clip("A"), old_at: 0, new_at: 130, is_moved: false },
+    SharedFootage { footage: clip("C:20-50"), old_at: 220, new_at: 0, is_moved: true },
+  ]
+}
+
+test "a bad clip is named" {
+  bad = cut("A B:9-8")
+  expect compare(bad, []) fails :bad_old_clip(1)
+  expect compare([], [Clip { source: "B", start: -1, end: 5 }]) fails :bad_new_clip(0)
+}
+
+test "frame numbers and lengths may be huge, up to the limit" {
+  (top, limit) = (Int.max_value(), 1 << 56)
+  expect changes_between("A:{top - 9}-{top}", "A:{top - 5}-{top}")
+    == [trim(0, :head, "A:{top - 9}-{top - 5}")]
+  expect changes_between("A:0-{limit}", "A:1-{limit} A:0-1") == [move(0, 1, limit - 1)]
+  expect changes_between("A", "A:0-{limit} B:0-1") fails :too_long
+  expect changes_between("A:0-{top} A:0-{top}", "A") fails :too_long
+}
+
+// A plain model of the instructions, which works on single frames.
+type Film { frames: List<(Text, Int)> }
+
+fn Film.lift(edit self, at: Int, length: Int) -> List<(Text, Int)> {
+  expect length > 0
+  lifted = copy @frames[at..at + length]
+  @frames.remove_range(at, at + length)
+  lifted
+}
+
+fn Film.put(edit self, at: Int, added: [(Text, Int)]) {
+  expect not added.is_empty()
+  @frames = @frames[..at] + added + @frames[at..]
+}
+
+fn Film.take_out(edit self, at: Int, footage: Clip) {
+  lifted = @lift(at, footage.end - footage.start)
+  expect lifted == play([footage])
+}
+
+fn Film.follow(edit self, change: Change) {
+  match change {
+    :move(step) => {
+      expect step.from != step.to
+      lifted = @lift(step.from, step.length)
+      @put(step.to, lifted)
+    }
+    :trim(step) => @take_out(step.at, step.footage)
+    :remove(step) => @take_out(step.at, step.footage)
+    :extend(step) => @put(step.at, play([step.footage]))
+    :insert(step) => @put(step.at, play([step.footage]))
+    :replace(step) => {
+      @take_out(step.at, step.removed)
+      @put(step.at, play([step.added]))
+    }
+  }
+}
+
+test "following the list gives the new cut, and no change is idle" (
+  a: [SmallClip],
+  b: [SmallClip],
+) {
+  var film = Film { frames: play(small_cut(a)) }
+  for change in compare(small_cut(a), small_cut(b)).changes { film.follow(change) }
+  expect film.frames == play(small_cut(b))
+}
+
+test "splits make no difference beside other changes" (
+  a: [SmallClip],
+  b: [SmallClip],
+  m: Few,
+  n: Few,
+) {
+  (old_cut, new_cut) = (small_cut(a), small_cut(b))
+  expect compare(split_after(old_cut, m), split_after(new_cut, n)) == compare(old_cut, new_cut)
+}
