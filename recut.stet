@@ -2,7 +2,8 @@
 
 import ./src/bench { make_changes }
 import ./src/changes { Change, after_changes }
-import ./src/footage { Clip, frames, frames_decide_shots, shots }
+import ./src/cues { Placement, place }
+import ./src/footage { Clip, frames, frames_decide_shots, running_length, shots }
 import ./src/matching { match_footage }
 import ./src/moves { reorder }
 import ./src/order { heaviest_in_order }
@@ -10,11 +11,15 @@ import ./src/overlaps { Match }
 import ./src/pieces
 import ./src/splices { list_splices }
 
+const max_length = 1 << 56
+
 pub data Comparison {
   // What to do to the old cut, in order: first the moves, and then the rest from head to tail.
   changes: List<Change>,
   // The footage that both cuts have, in the old cut's order.
   shared_footage: List<SharedFootage>,
+  // What became of each cue, in the order that they were given.
+  cues: List<Placement>,
 }
 
 // Footage and where it starts in each cut. If earlier changes only shifted it, it isn't moved.
@@ -27,25 +32,49 @@ pub type Problem =
   | bad_new_clip(Size)
   // A cut has more than 2^56 frames, so its positions could overflow.
   | too_long
+  // The cue at this index isn't on a frame of the old cut.
+  | bad_cue(Size)
 
 // Finds the footage that two cuts share, and the changes that turn the old one into the new one.
-export fn compare(old_cut: [Clip], new_cut: [Clip]) -> Comparison fails Problem {
-  claim succeeds == (is_acceptable(old_cut) and is_acceptable(new_cut))
+// Each cue is a position in the old cut.
+export fn compare(old_cut: [Clip], new_cut: [Clip], cues: [Int]) -> Comparison fails Problem {
+  spec old_film = frames(old_cut)
+  spec new_film = frames(new_cut)
+
+  claim succeeds
+    == (is_acceptable(old_cut)
+      and is_acceptable(new_cut)
+      and every cue in cues { 0 <= cue < old_film.size })
 
   // Following the list gives the new cut, frame for frame.
-  claim if succeeds {
-    after_changes(frames(old_cut), result.changes) == frames(new_cut)
-  }
+  claim if succeeds { after_changes(old_film, result.changes) == new_film }
 
   // Cuts that play the same have no changes, however they're split.
-  claim if succeeds and frames(old_cut) == frames(new_cut) { result.changes.is_empty() }
+  claim if succeeds and old_film == new_film { result.changes.is_empty() }
+
+  // Every cue is answered, and one that's placed is on the same frame of footage as before.
+  claim if succeeds { result.cues.size == cues.size }
+  claim if succeeds {
+    every index, cue in cues {
+      if result.cues[index] is :placed(at) { new_film.get(at) == old_film[cue] }
+    }
+  }
+
+  // A cue whose footage is gone is flagged.
+  claim if succeeds {
+    every index, cue in cues {
+      new_film.has(old_film[cue]) or result.cues[index] is :removed
+    }
+  }
 
   if old_cut.find_where(clip => not clip.is_valid()) is some(index) { fail :bad_old_clip(index) }
   if new_cut.find_where(clip => not clip.is_valid()) is some(index) { fail :bad_new_clip(index) }
-  if is_too_long(old_cut) or is_too_long(new_cut) { fail :too_long }
+  old_length = running_length(old_cut)
+  if max(old_length, running_length(new_cut)) > max_length { fail :too_long }
+  if cues.find_where(cue => not 0 <= cue < old_length) is some(index) { fail :bad_cue(index) }
 
   (old_shots, new_shots) = (shots(old_cut), shots(new_cut))
-  prove if frames(old_cut) == frames(new_cut) { old_shots == new_shots } by {
+  prove if old_film == new_film { old_shots == new_shots } by {
     frames_decide_shots(old_shots, new_shots)
   }
 
@@ -54,6 +83,7 @@ export fn compare(old_cut: [Clip], new_cut: [Clip]) -> Comparison fails Problem 
   Comparison {
     changes: list_changes(old_shots, new_shots, matches, stays),
     shared_footage: list_shared_footage(old_shots, matches, stays),
+    cues: cues.map(cue => place(cue, matches)),
   }
 }
 
@@ -61,8 +91,6 @@ spec fn is_acceptable(cut: [Clip]) -> Bool {
   (every clip in cut { 0 <= clip.start <= clip.end })
     and cut.sum(clip => clip.end - clip.start) <= 1 << 56
 }
-
-fn is_too_long(cut: [Clip]) -> Bool { cut.sum(clip => i128(clip.end) - clip.start) > 1 << 56 }
 
 fn list_changes(
   old_shots: [Clip],

@@ -4,7 +4,7 @@ import ./src/helpers {
 }
 
 fn changes_between(old_cut: Str, new_cut: Str) -> List<Change> {
-  compare(cut(old_cut), cut(new_cut)).changes
+  compare(cut(old_cut), cut(new_cut), []).changes
 }
 
 test "splitting or joining a shot isn't a change" {
@@ -61,7 +61,7 @@ test "a replacement is still seen when a shot moves in beside it" {
 }
 
 test "shared footage says where it was, where it is, and whether it moved" {
-  expect compare(cut("A B C"), cut("C:20-50 X A")).shared_footage == [
+  expect compare(cut("A B C"), cut("C:20-50 X A"), []).shared_footage == [
     SharedFootage { footage: clip("A"), old_at: 0, new_at: 130, is_moved: false },
     SharedFootage { footage: clip("C:20-50"), old_at: 220, new_at: 0, is_moved: true },
   ]
@@ -69,8 +69,8 @@ test "shared footage says where it was, where it is, and whether it moved" {
 
 test "a bad clip is named" {
   bad = cut("A B:9-8")
-  expect compare(bad, []) fails :bad_old_clip(1)
-  expect compare([], [Clip { source: "B", start: -1, end: 5 }]) fails :bad_new_clip(0)
+  expect compare(bad, [], []) fails :bad_old_clip(1)
+  expect compare([], [Clip { source: "B", start: -1, end: 5 }], []) fails :bad_new_clip(0)
 }
 
 test "frame numbers and lengths may be huge, up to the limit" {
@@ -125,7 +125,7 @@ test "following the list gives the new cut, and no change is idle" (
   b: [SmallClip],
 ) {
   var film = Film { frames: play(small_cut(a)) }
-  for change in compare(small_cut(a), small_cut(b)).changes { film.follow(change) }
+  for change in compare(small_cut(a), small_cut(b), []).changes { film.follow(change) }
   expect film.frames == play(small_cut(b))
 }
 
@@ -136,5 +136,56 @@ test "splits make no difference beside other changes" (
   n: Few,
 ) {
   (old_cut, new_cut) = (small_cut(a), small_cut(b))
-  expect compare(split_after(old_cut, m), split_after(new_cut, n)) == compare(old_cut, new_cut)
+  cues = every_frame(old_cut)
+  expect compare(split_after(old_cut, m), split_after(new_cut, n), cues)
+    == compare(old_cut, new_cut, cues)
+}
+
+fn every_frame(clips: [Clip]) -> List<Int> { List.filled_by(play(clips).size, at => at) }
+
+fn cues_after(old_cut: Str, new_cut: Str, cues: [Int]) -> List<Placement> {
+  compare(cut(old_cut), cut(new_cut), cues).cues
+}
+
+test "cues follow their footage, and may be unsorted or share a frame" {
+  expect cues_after("A B C", "C X A B", [299, 0, 150, 0])
+    == [:placed(99), :placed(200), :placed(350), :placed(200)]
+}
+
+test "a trim flags just the cues on the frames that it takes" {
+  expect cues_after("A B", "A:10-90 B", [9, 10, 89, 90, 99, 100])
+    == [:removed, :placed(0), :placed(79), :removed, :removed, :placed(80)]
+}
+
+test "a cue isn't passed to the shot that replaces its own" {
+  expect cues_after("A B C", "A {each("X", "B:100-200")} C", [100, 199]) == [:removed, :removed]
+}
+
+test "a cue that's outside the old cut is named" {
+  outside = each(Int.min_value(), -1, 100, Int.max_value())
+  expect cues_after("A", "A B", [99, outside]) fails :bad_cue(1)
+}
+
+test "a frame keeps as many of its cues as the new cut has room for" (
+  a: [SmallClip],
+  b: [SmallClip],
+) {
+  (old_film, new_film) = (play(small_cut(a)), play(small_cut(b)))
+  var taken = Set<Int>(), lost = Set<(Text, Int)>()
+  for cue, placement in compare(small_cut(a), small_cut(b), every_frame(small_cut(a))).cues {
+    match placement {
+      :placed(at) => {
+        expect new_film[at] == old_film[cue] and not taken.has(at)
+        taken.add(at)
+      }
+      :removed => lost.add(old_film[cue])
+    }
+  }
+
+  for at, frame in new_film { expect taken.has(at) or not lost.has(frame) }
+}
+
+test "if nothing changed, every cue stays where it was" (a: [SmallClip]) {
+  cues = every_frame(small_cut(a))
+  expect compare(small_cut(a), small_cut(a), cues).cues == cues.map(cue => Placement.placed(cue))
 }

@@ -3,7 +3,9 @@
 import ./changes {
   Adjustment, Change, Move, Replacement, Splice, after_change, after_changes, put_in, taken_out,
 }
-import ./footage { Clip, Frame, are_shots, frames, frames_decide_shots, frames_of, shots }
+import ./footage {
+  Clip, Frame, are_shots, frames, frames_decide_shots, frames_of, lengths_count_frames, shots,
+}
 
 pub data DoesNotFit { index: Size }
 
@@ -145,11 +147,6 @@ fn Bench.lay(edit self, take clips: List<Clip>) {
   proof lengths_count_frames(clips)
   @position += clips.sum(clip => clip.end - clip.start)
   @behind.append(clips)
-}
-
-proof fn lengths_count_frames(clips: [Clip]) {
-  require have_frames(clips)
-  claim frames(clips).size == clips.sum(clip => clip.end - clip.start)
 }
 
 proof fn misfit_is_final(film: [Frame], changes: [Change], count: Int) {

@@ -42,6 +42,16 @@ pub spec fn Clip.is_part_of(self, whole: Clip) -> Bool {
 // Returns whether `next` carries on from this clip, so that nobody could see a cut between them.
 pub fn Clip.runs_into(self, next: Clip) -> Bool { @end == next.start and @source == next.source }
 
+// Returns how many frames a cut has. That may not fit in an Int, if nobody has checked it yet.
+pub fn running_length(cut: [Clip]) -> i128 {
+  claim result == cut.sum(clip => clip.end - clip.start)
+  claim if cut.all(clip => clip.start <= clip.end) { result == frames(cut).size } by {
+    lengths_count_frames(cut)
+  }
+
+  cut.sum(clip => i128(clip.end) - clip.start)
+}
+
 // Returns the shots that an audience would see, by joining clips that run into each other and
 // leaving out empty ones. Everything else works on these, so it can't tell how a shot was split.
 pub fn shots(cut: [Clip]) -> List<Clip> {
@@ -95,4 +105,9 @@ pub proof fn frames_decide_shots(a: [Clip], b: [Clip]) {
 proof fn first_frames(cut: [Clip]) {
   require cut.size > 0
   claim frames(cut) == frames_of(cut[0]) + frames(cut[1..])
+}
+
+pub proof fn lengths_count_frames(cut: [Clip]) {
+  require every clip in cut { clip.start <= clip.end }
+  claim frames(cut).size == cut.sum(clip => clip.end - clip.start)
 }
