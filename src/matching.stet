@@ -1,8 +1,13 @@
 // Decides which frames of the old cut have become which frames of the new one.
+//
+// That's only in doubt where a cut shows the same footage twice, as a flashback does. A wrong
+// choice there would put a cue on the wrong shot, so the strongest evidence is used first.
 
 import ./footage { Clip, are_shots, frames }
-import ./overlaps { Match, possible_matches }
-import ./timeline { Timeline }
+import ./landmarks { Landmarks, Sides }
+import ./order { heaviest_in_order }
+import ./overlaps { Coverage, Match, possible_matches }
+import ./timeline { Stretch, Timeline }
 
 // Returns the matches in the old cut's order. No frame is in two of them, and a frame is only left
 // out if its cut shows that footage more often than the other does.
@@ -11,6 +16,12 @@ pub fn match_footage(old_shots: [Clip], new_shots: [Clip]) -> List<Match> {
   claim every found in result { found.is_true_of(frames(old_shots), frames(new_shots)) }
 
   var matcher = Matcher { old_cut: Timeline(old_shots), new_cut: Timeline(new_shots) }
+  matcher.pair_unrepeated()
+  matcher.pair_twins()
+  matcher.pair_by_place(Landmarks(matcher.matches), :both)
+  matcher.pair_by_place(Landmarks.unmoved(matcher.matches), :both)
+  matcher.pair_by_place(Landmarks(matcher.matches), :before)
+  matcher.pair_by_place(Landmarks(matcher.matches), :after)
   matcher.pair_longest_first()
   matcher.matches.sorted_by(found => found.old_at)
 }
@@ -23,14 +34,108 @@ type Matcher { old_cut: Timeline, new_cut: Timeline, matches: List<Match> = [] }
     @old_cut.shots == old @old_cut.shots and @new_cut.shots == old @new_cut.shots
   }
 
+// Pairs the shots that share no footage with another shot of their own cut.
+fn Matcher.pair_unrepeated(edit self) {
+  olds = unrepeated(@old_cut.unmatched_stretches())
+  news = unrepeated(@new_cut.unmatched_stretches())
+  for found in possible_matches(olds, news) { @pair(found.old_shot, found.new_shot) }
+}
+
+fn unrepeated(stretches: [Stretch]) -> List<Stretch> {
+  coverage = Coverage(stretches)
+  stretches.filter(stretch => coverage.count(stretch.footage) == 1)
+}
+
+// Pairs two shots that have the same in and out points, if no other shot has those.
+fn Matcher.pair_twins(edit self) {
+  in_new = one_of_a_kind(@new_cut.shots)
+  for clip, old_shot in one_of_a_kind(@old_cut.shots) {
+    if in_new.get(clip) is some(new_shot) { @pair(old_shot, new_shot) }
+  }
+}
+
+// Returns the index of each shot that has no exact copy. A freeze frame is one frame over and over,
+// and counts as a single shot, so that its first frame can be a landmark for the rest.
+fn one_of_a_kind(shots: [Clip]) -> Map<Clip, Size> {
+  var indexes = Map<Clip, Size>(), copied = Set<Clip>()
+  for index, shot in shots {
+    if shot.length() == 1 and shots.get(index - 1) == shot { continue }
+    if indexes.has(shot) { copied.add(shot) } else { indexes[shot] = index }
+  }
+
+  indexes.retain((shot, _) => not copied.has(shot))
+  indexes
+}
+
+// Pairs shots that are beside the same landmarks in both cuts.
+fn Matcher.pair_by_place(edit self, landmarks: Landmarks, sides: Sides) {
+  old_places =
+    @old_cut.unmatched_stretches().group_by(stretch => landmarks.in_old(stretch.at, sides))
+  new_places =
+    @new_cut.unmatched_stretches().group_by(stretch => landmarks.in_new(stretch.at, sides))
+  for place, olds in old_places {
+    news = new_places.get(place) else continue
+    @pair_in_order(overlapping(olds, news), overlapping(news, olds))
+  }
+}
+
+fn overlapping(stretches: [Stretch], others: [Stretch]) -> List<Stretch> {
+  coverage = Coverage(others)
+  stretches.filter(stretch => coverage.count(stretch.footage) > 0)
+}
+
+// Pairs as much of two runs of footage as it can without changing their order.
+fn Matcher.pair_in_order(edit self, olds: [Stretch], news: [Stretch]) {
+  // Ends that haven't changed are paired directly. Otherwise a freeze frame would give a candidate
+  // for every pair of its frames.
+  var start: Size = 0, old_end = olds.size, new_end = news.size
+  while start < min(old_end, new_end) and @is_undisturbed(olds[start], news[start]) {
+    @pair(olds[start].shot, news[start].shot)
+    start += 1
+  }
+
+  while start < min(old_end, new_end) and @is_undisturbed(olds[old_end - 1], news[new_end - 1]) {
+    (old_end, new_end) = (old_end - 1, new_end - 1)
+    @pair(olds[old_end].shot, news[new_end].shot)
+  }
+
+  candidates = possible_matches(olds[start..old_end], news[start..new_end])
+  for index, is_chosen in heaviest_in_order(candidates, found => @weight(found)) {
+    if is_chosen {
+      @pair(candidates[index].old_shot, candidates[index].new_shot)
+    }
+  }
+}
+
+// Pairs all that's left, so that no footage is called removed while the new cut has room for it.
 fn Matcher.pair_longest_first(edit self) {
-  var candidates = @candidates()
-  candidates.sort_by(found => (-found.length, found.old_at, found.new_at))
+  var candidates = possible_matches(@old_cut.unmatched_stretches(), @new_cut.unmatched_stretches())
+  candidates.sort_by(found => (-@weight(found), found.old_at, found.new_at))
   for found in candidates { @pair(found.old_shot, found.new_shot) }
 }
 
-fn Matcher.candidates(self) -> List<Match> {
-  possible_matches(@old_cut.unmatched_stretches(), @new_cut.unmatched_stretches())
+// A longer match is better. A tie goes to a shot that hasn't changed, and then to one that has kept
+// a neighbor.
+fn Matcher.weight(self, found: Match) -> Int {
+  var weight = 4 * found.length
+  if @old_cut.shots[found.old_shot] == @new_cut.shots[found.new_shot] { weight += 2 }
+  if @share_a_neighbor(found.old_shot, found.new_shot) { weight += 1 }
+  weight
+}
+
+fn Matcher.is_undisturbed(self, in_old: Stretch, in_new: Stretch) -> Bool {
+  in_old.footage == in_new.footage and @share_a_neighbor(in_old.shot, in_new.shot)
+}
+
+// The start and the end of a cut count as neighbors too.
+fn Matcher.share_a_neighbor(self, old_shot: Size, new_shot: Size) -> Bool {
+  [-1, 1].any(
+    side => match (@old_cut.shots.get(old_shot + side), @new_cut.shots.get(new_shot + side)) {
+      (some(in_old), some(in_new)) => in_old.overlaps(in_new)
+      (none, none) => true
+      else => false
+    }
+  )
 }
 
 // Matches all the footage that two shots share, apart from what has a match already.

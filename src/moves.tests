@@ -1,14 +1,9 @@
-import ./footage { shots }
+import ../recut { compare }
 import ./helpers { cut }
-import ./matching { match_footage }
-import ./order { heaviest_in_order }
-import ./pieces { of_new_cut, of_old_cut }
 
 fn moves_between(old_cut: Str, new_cut: Str) -> List<Move> {
-  (old_shots, new_shots) = (shots(cut(old_cut)), shots(cut(new_cut)))
-  matches = match_footage(old_shots, new_shots)
-  stays = heaviest_in_order(matches, found => found.length)
-  reorder(of_old_cut(old_shots, matches), of_new_cut(new_shots, matches), stays).moves
+  compare(cut(old_cut), cut(new_cut), []).changes
+    .filter_map(change => if change is :move(move) { move } else { none })
 }
 
 test "a shot that's only shifted by an earlier change hasn't moved" {

@@ -1,6 +1,6 @@
 // Finds footage that's in both cuts.
 
-import ./footage { Frame }
+import ./footage { Clip, Frame }
 import ./timeline { Stretch }
 
 // Frames that one shot of the old cut and one shot of the new cut both show.
@@ -57,4 +57,20 @@ fn match_of(in_old: Stretch, in_new: Stretch) -> Match {
     new_at: in_new.at + (start - in_new.footage.start),
     length: min(in_old.footage.end, in_new.footage.end) - start,
   }
+}
+
+// Counts how many of some stretches overlap a clip, without visiting them.
+pub type Coverage { starts: List<(Str, Int)>, ends: List<(Str, Int)> }
+
+pub fn Coverage.new(stretches: [Stretch]) -> Coverage {
+  Coverage {
+    starts: stretches.map(source_order).sorted(),
+    ends: stretches.map(stretch => (stretch.footage.source[..], stretch.footage.end)).sorted(),
+  }
+}
+
+pub fn Coverage.count(self, clip: Clip) -> Int {
+  started = @starts.partition_point(start => start < (clip.source[..], clip.end))
+  ended = @ends.partition_point(end => end <= (clip.source[..], clip.start))
+  started - ended
 }

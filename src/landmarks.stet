@@ -1,0 +1,45 @@
+// Describes a place in a cut by the footage around it that's already matched.
+
+import ./order { heaviest_in_order }
+import ./overlaps { Match }
+
+pub type Landmarks { in_old_order: List<Match>, in_new_order: List<Match> }
+
+// Which of a position's two neighbors count towards its place.
+pub type Sides = both | before | after
+
+// The nearest landmarks, which are named by their old positions so that both cuts agree. A side is
+// none if it doesn't count, or if it reaches the end of the cut.
+pub data Place { before: Int?, after: Int? }
+
+pub fn Landmarks.new(matches: [Match]) -> Landmarks {
+  Landmarks {
+    in_old_order: matches.sorted_by(found => found.old_at),
+    in_new_order: matches.sorted_by(found => found.new_at),
+  }
+}
+
+// Leaves out the matches that moved, so that a place is still known after one leaves or arrives.
+pub fn Landmarks.unmoved(matches: [Match]) -> Landmarks {
+  var unmoved = List<Match>()
+  for index, stays in heaviest_in_order(matches, found => found.length) {
+    if stays { unmoved.push(matches[index]) }
+  }
+
+  Landmarks(unmoved)
+}
+
+pub fn Landmarks.in_old(self, at: Int, sides: Sides) -> Place {
+  place(@in_old_order, @in_old_order.partition_point(found => found.old_at < at), sides)
+}
+
+pub fn Landmarks.in_new(self, at: Int, sides: Sides) -> Place {
+  place(@in_new_order, @in_new_order.partition_point(found => found.new_at < at), sides)
+}
+
+fn place(landmarks: [Match], next: Int, sides: Sides) -> Place {
+  Place {
+    before: if sides is :after { none } else { landmarks.get(next - 1)?.old_at },
+    after: if sides is :before { none } else { landmarks.get(next)?.old_at },
+  }
+}

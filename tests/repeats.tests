@@ -1,0 +1,95 @@
+// When a cut shows the same footage twice, a cue has to stay with its own use of it.
+
+import /recut { compare }
+import /src/cues { Placement }
+import /src/footage { Clip }
+import /src/helpers { Few, cut, insert, remove }
+
+fn cues_after(old_cut: Str, new_cut: Str, cues: [Int]) -> List<Placement> {
+  compare(cut(old_cut), cut(new_cut), cues).cues
+}
+
+test "a cue on a removed use isn't passed to the use that's left" {
+  expect cues_after("P S Q S R", "P Q S R", [150, 350]) == [:removed, :placed(250)]
+  expect cues_after("P S Q S R", "P S Q R", [150, 350]) == [:placed(150), :removed]
+  expect cues_after("A A:20-40", "A:20-40", [30, 110]) == [:removed, :placed(10)]
+}
+
+test "of two uses in the same place, the one that kept its neighbor is the one that's left" {
+  expect cues_after("P X S Y S Q", "P {each("S", "S:0-90")} Q", [250, 450])
+    == [:removed, :placed(150)]
+}
+
+test "a new copy of a shot is an insertion" {
+  expect compare(cut("P S Q"), cut("S P S Q"), []).changes == [insert(0, "S")]
+  expect compare(cut("S P S Q"), cut("P S Q"), []).changes == [remove(0, "S")]
+}
+
+test "a cue that's trimmed from a shot isn't passed to its flashback" {
+  expect cues_after("A B A:20-40 C", "A:0-10 B A:20-45 C", [30, 210]) == [:removed, :placed(120)]
+}
+
+test "a shot and its flashback keep their cues when they change places" {
+  expect cues_after("A B A:20-40 C", "A:20-40 B A C", [30, 210]) == [:placed(150), :placed(10)]
+}
+
+test "a neighbor that moves away doesn't take a repeated shot's cues with it" {
+  expect cues_after("P S Q R S T", "S Q R P S T", [150, 450]) == [:placed(50), :placed(450)]
+}
+
+test "a repeated shot that moves with one neighbor keeps its cues" {
+  expect cues_after("P S Q R S T L:0-900", "P Q T L:0-900 R S", [150, 450])
+    == [:removed, :placed(1350)]
+  expect cues_after("P S Q R S T L:0-900", "P Q R L:0-900 S T", [150, 450])
+    == [:removed, :placed(1250)]
+}
+
+test "a long freeze frame moves as one" {
+  freeze = "F:7-8 ".repeat(10_000)
+  old_cut = cut("A:0-20000 X {freeze} B:0-20000")
+  new_cut = cut("A:0-20000 B:0-20000 Y {freeze} Z")
+  expect compare(old_cut, new_cut, []).changes.count(change => change is :move(_)) == 1
+}
+
+// What an editor does to a scene that has a shot of its own on each side of the same stock shot.
+data SceneEdit { order: Few, stock: StockEdit }
+type StockEdit = drop_scene | drop_shot | trim(Few, Few) | cut_away(Few)
+
+const stock_length = 30
+
+fn stock_ranges(stock: StockEdit) -> List<(Int, Int)> {
+  match stock {
+    :drop_scene | :drop_shot => []
+    :trim(head, tail) => [(head, stock_length - tail)]
+    :cut_away(lost) => [(0, 10 - lost), (10, 20 - lost), (20, stock_length)]
+  }
+}
+
+fn one_frame(source: Str) -> Clip { Clip { source, start: 0, end: 1 } }
+
+test "cues end up where the editor really put their shots" (edits: [SceneEdit]) {
+  var old_cut = List<Clip>(), cues = List<Int>()
+  for scene in 0..edits.size {
+    stock = Clip { source: "stock", start: 0, end: stock_length }
+    old_cut.extend([one_frame("open {scene}"), stock, one_frame("close {scene}")])
+    for frame in 0..stock_length { cues.push(scene * (stock_length + 2) + 1 + frame) }
+  }
+
+  // The new cut is built from single frames, so its size is also its length.
+  var new_cut = List<Clip>(), expected = List.filled(cues.size, Placement.removed)
+  for scene in List.filled_by(edits.size, index => index).sorted_by(index => edits[index].order) {
+    if edits[scene].stock is :drop_scene { continue }
+    new_cut.push(one_frame("open {scene}"))
+    for index, (start, end) in stock_ranges(edits[scene].stock) {
+      if index > 0 { new_cut.push(one_frame("cutaway")) }
+      for frame in start..end {
+        expected[scene * stock_length + frame] = :placed(new_cut.size)
+        new_cut.push(Clip { source: "stock", start: frame, end: frame + 1 })
+      }
+    }
+
+    new_cut.push(one_frame("close {scene}"))
+  }
+
+  expect compare(old_cut, new_cut, cues).cues == expected
+}
