@@ -30,10 +30,13 @@ pub type Problem =
   | bad_old_clip(Size)
   // The same, in the new cut.
   | bad_new_clip(Size)
-  // A cut has more than 2^56 frames, so its positions could overflow.
+  // A cut has more than 2^56 frames, or changes add more than that, so positions could overflow.
   | too_long
   // The cue at this index isn't on a frame of the old cut.
   | bad_cue(Size)
+  // The change at this index has a bad clip, is outside the cut, or removes footage that isn't
+  // there.
+  | bad_change(Size)
 
 // Finds the footage that two cuts share, and the changes that turn the old one into the new one.
 // Each cue is a position in the old cut.
@@ -85,6 +88,22 @@ export fn compare(old_cut: [Clip], new_cut: [Clip], cues: [Int]) -> Comparison f
     shared_footage: list_shared_footage(old_shots, matches, stays),
     cues: cues.map(cue => place(cue, matches)),
   }
+}
+
+// Makes the changes in order, and returns the shots of the cut that results. With the first few
+// changes of a list, that's the cut as it should be partway through the work.
+export fn apply(old_cut: [Clip], changes: [Change]) -> List<Clip> fails Problem {
+  claim if succeeds { after_changes(frames(old_cut), changes) == frames(result) }
+
+  if old_cut.find_where(clip => not clip.is_valid()) is some(index) { fail :bad_old_clip(index) }
+  if changes.find_where(change => not change.has_valid_clips()) is some(index) {
+    fail :bad_change(index)
+  }
+
+  added = changes.filter_map(change => change.added())
+  if max(running_length(old_cut), running_length(added)) > max_length { fail :too_long }
+
+  make_changes(old_cut, changes) catch misfit { fail :bad_change(misfit.index) }
 }
 
 spec fn is_acceptable(cut: [Clip]) -> Bool {

@@ -189,3 +189,29 @@ test "if nothing changed, every cue stays where it was" (a: [SmallClip]) {
   cues = every_frame(small_cut(a))
   expect compare(small_cut(a), small_cut(a), cues).cues == cues.map(cue => Placement.placed(cue))
 }
+
+test "apply agrees with the model after each change" (a: [SmallClip], b: [SmallClip]) {
+  changes = compare(small_cut(a), small_cut(b), []).changes
+  var film = Film { frames: play(small_cut(a)) }
+  for index, change in changes {
+    film.follow(change)
+    expect play(apply(small_cut(a), changes[..index + 1])) == film.frames
+  }
+}
+
+test "apply refuses a list that takes out footage which isn't there" {
+  changes = changes_between("A B", "A:10-100")
+  expect apply(cut("A C"), changes) fails :bad_change(1)
+  expect apply(apply(cut("A B"), changes), changes) fails :bad_change(0)
+}
+
+test "apply checks its input" {
+  expect apply(cut("A B:9-8"), []) fails :bad_old_clip(1)
+  bad = each(insert(0, "B:9-8"), remove(0, "A:9-8"), replace_with(0, "A", "B:9-8"))
+  expect apply(cut("A"), [bad]) fails :bad_change(0)
+  expect apply(cut("A"), [insert(100, "B:0-{Int.max_value()}")]) fails :too_long
+}
+
+test "no change list makes apply panic" (a: [SmallClip], changes: [Change]) {
+  _ = apply(small_cut(a), changes) catch problem { expect problem is :bad_change(_) | :too_long }
+}

@@ -26,6 +26,26 @@ pub data Adjustment { at: Int, part: ShotPart, footage: Clip }
 pub data Splice { at: Int, footage: Clip }
 pub data Replacement { at: Int, removed: Clip, added: Clip }
 
+pub fn Change.removed(self) -> Clip? {
+  match self {
+    :trim(Adjustment { footage, .. }) | :remove(Splice { footage, .. }) => footage
+    :replace(Replacement { removed, .. }) => removed
+    :move(_) | :extend(_) | :insert(_) => none
+  }
+}
+
+pub fn Change.added(self) -> Clip? {
+  match self {
+    :extend(Adjustment { footage, .. }) | :insert(Splice { footage, .. }) => footage
+    :replace(Replacement { added, .. }) => added
+    :move(_) | :trim(_) | :remove(_) => none
+  }
+}
+
+pub fn Change.has_valid_clips(self) -> Bool {
+  [@removed(), @added()].all(footage => footage?.is_valid() else true)
+}
+
 // The frames that are left after making each change in turn, or none if one of them doesn't fit.
 pub spec fn after_changes(film: [Frame], changes: [Change]) -> [Frame]? {
   last = changes.last() else return film
