@@ -1,0 +1,204 @@
+// The C++17 interface of recut. Results are ordinary values, so there's nothing to free, and any
+// number of threads may call at once.
+#pragma once
+
+#include <cstddef>
+#include <cstdint>
+#include <memory>
+#include <new>
+#include <optional>
+#include <stdexcept>
+#include <string>
+#include <variant>
+#include <vector>
+
+#include "recut.h"
+
+namespace recut {
+
+using Frame = std::int64_t;
+
+// The frames of one source from `start` up to, but not including, `end`. The name is UTF-8.
+struct Clip { std::string source; Frame start, end; };
+using Cut = std::vector<Clip>;
+
+inline bool operator==(const Clip &a, const Clip &b) {
+  return a.source == b.source && a.start == b.start && a.end == b.end;
+}
+
+enum class ShotPart : recut_ShotPart {
+  head = recut_ShotPart_head,
+  middle = recut_ShotPart_middle,
+  tail = recut_ShotPart_tail,
+};
+
+// A position counts frames from 0, in the cut as the changes before it have left it. A move lifts
+// out `length` frames at `from`, closes the gap, and then puts them back at `to`.
+struct Move { Frame from, length, to; };
+struct Trim { Frame at; ShotPart part; Clip footage; };
+struct Extend { Frame at; ShotPart part; Clip footage; };
+struct Remove { Frame at; Clip footage; };
+struct Insert { Frame at; Clip footage; };
+struct Replace { Frame at; Clip removed, added; };
+using Change = std::variant<Move, Trim, Extend, Remove, Insert, Replace>;
+
+// Footage and where it starts in each cut. If earlier changes only shifted it, it isn't moved.
+struct SharedFootage { Clip footage; Frame old_at, new_at; bool is_moved; };
+
+struct Comparison {
+  // What to do to the old cut, in order: first the moves, and then the rest from head to tail.
+  std::vector<Change> changes;
+  // The footage that both cuts have, in the old cut's order.
+  std::vector<SharedFootage> shared_footage;
+  // Each cue's position in the new cut, or nullopt if its footage was removed.
+  std::vector<std::optional<Frame>> cues;
+};
+
+enum class Problem { bad_old_clip, bad_new_clip, bad_cue, bad_change, too_long };
+
+// The input was refused. `index` says which clip, cue or change is at fault, if one is.
+struct BadInput : std::invalid_argument {
+  BadInput(Problem kind, std::optional<std::size_t> at, const std::string &message)
+      : std::invalid_argument(message), problem(kind), index(at) {}
+
+  Problem problem;
+  std::optional<std::size_t> index;
+};
+
+namespace detail {
+
+// Frees all the memory of one call, including its result.
+using HeapGuard = std::unique_ptr<recut_Heap, void (*)(recut_Heap *)>;
+
+inline void throw_if_stopped(recut_TryStatus status) {
+  if (status == recut_OUT_OF_MEMORY) throw std::bad_alloc();
+  if (status != recut_RETURNED) throw std::runtime_error(std::string("recut: ") + recut_stopped());
+}
+
+inline BadInput bad_item(Problem problem, const char *item, std::int64_t index, const char *why) {
+  std::string message = std::string(item) + " at index " + std::to_string(index) + " " + why;
+  return BadInput(problem, static_cast<std::size_t>(index), message);
+}
+
+inline BadInput from_c(const recut_Problem &p) {
+  switch (p.kind) {
+    case recut_Problem_bad_old_clip:
+      return bad_item(Problem::bad_old_clip, "the old clip", p.bad_old_clip, "has a bad range");
+    case recut_Problem_bad_new_clip:
+      return bad_item(Problem::bad_new_clip, "the new clip", p.bad_new_clip, "has a bad range");
+    case recut_Problem_bad_cue:
+      return bad_item(Problem::bad_cue, "the cue", p.bad_cue, "is outside the old cut");
+    case recut_Problem_bad_change:
+      return bad_item(Problem::bad_change, "the change", p.bad_change, "doesn't fit the cut");
+    case recut_Problem_too_long:
+      return BadInput(Problem::too_long, std::nullopt, "there are more than 2^56 frames");
+  }
+  throw std::logic_error("recut: unknown problem");
+}
+
+inline Clip from_c(const recut_Clip &clip) {
+  return {{clip.source.data, clip.source.data + clip.source.size}, clip.start, clip.end};
+}
+
+inline SharedFootage from_c(const recut_SharedFootage &shared) {
+  return {from_c(shared.footage), shared.old_at, shared.new_at, shared.is_moved};
+}
+
+inline std::optional<Frame> from_c(const recut_Placement &cue) {
+  if (cue.kind == recut_Placement_removed) return std::nullopt;
+  return cue.placed;
+}
+
+inline Change from_c(const recut_Change &c) {
+  switch (c.kind) {
+    case recut_Change_move: return Move{c.move.from, c.move.length, c.move.to};
+    case recut_Change_trim: return Trim{c.trim.at, ShotPart{c.trim.part}, from_c(c.trim.footage)};
+    case recut_Change_extend:
+      return Extend{c.extend.at, ShotPart{c.extend.part}, from_c(c.extend.footage)};
+    case recut_Change_remove: return Remove{c.remove.at, from_c(c.remove.footage)};
+    case recut_Change_insert: return Insert{c.insert.at, from_c(c.insert.footage)};
+    case recut_Change_replace:
+      return Replace{c.replace.at, from_c(c.replace.removed), from_c(c.replace.added)};
+  }
+  throw std::logic_error("recut: unknown change");
+}
+
+template <class List> auto list_from_c(const List &list) {
+  std::vector<decltype(from_c(*list.data))> items;
+  items.reserve(list.size);
+  for (std::size_t i = 0; i < list.size; ++i) items.push_back(from_c(list.data[i]));
+  return items;
+}
+
+// The C values borrow their sources' names from the C++ ones.
+inline recut_Clip to_c(const Clip &clip) {
+  return {{clip.source.data(), clip.source.size(), 0}, clip.start, clip.end};
+}
+
+inline recut_Change to_c(const Change &change) {
+  recut_Change c{};
+  if (auto *move = std::get_if<Move>(&change)) {
+    c.kind = recut_Change_move;
+    c.move = {move->from, move->length, move->to};
+  } else if (auto *trim = std::get_if<Trim>(&change)) {
+    c.kind = recut_Change_trim;
+    c.trim = {trim->at, static_cast<recut_ShotPart>(trim->part), to_c(trim->footage)};
+  } else if (auto *extend = std::get_if<Extend>(&change)) {
+    c.kind = recut_Change_extend;
+    c.extend = {extend->at, static_cast<recut_ShotPart>(extend->part), to_c(extend->footage)};
+  } else if (auto *remove = std::get_if<Remove>(&change)) {
+    c.kind = recut_Change_remove;
+    c.remove = {remove->at, to_c(remove->footage)};
+  } else if (auto *insert = std::get_if<Insert>(&change)) {
+    c.kind = recut_Change_insert;
+    c.insert = {insert->at, to_c(insert->footage)};
+  } else {
+    const auto &replace = std::get<Replace>(change);
+    c.kind = recut_Change_replace;
+    c.replace = {replace.at, to_c(replace.removed), to_c(replace.added)};
+  }
+  return c;
+}
+
+template <class Item> auto list_to_c(const std::vector<Item> &items) {
+  std::vector<decltype(to_c(items[0]))> list;
+  list.reserve(items.size());
+  for (const Item &item : items) list.push_back(to_c(item));
+  return list;
+}
+
+}  // namespace detail
+
+// Finds the footage that two cuts share, and the changes that turn the old one into the new one.
+// Each cue is a position in the old cut.
+//
+// This and `apply` throw BadInput, std::bad_alloc, or else std::runtime_error for a name that isn't
+// UTF-8 or a fault in the library.
+inline Comparison compare(const Cut &old_cut, const Cut &new_cut,
+                          const std::vector<Frame> &cues = {}) {
+  const auto olds = detail::list_to_c(old_cut), news = detail::list_to_c(new_cut);
+  recut_Heap heap{};
+  const detail::HeapGuard guard(&heap, recut_free_heap);
+  recut_ComparisonOrProblem result;
+  detail::throw_if_stopped(recut_try_compare(&heap, {olds.data(), olds.size()},
+                                             {news.data(), news.size()},
+                                             {cues.data(), cues.size()}, &result));
+  if (result.kind == recut_ComparisonOrProblem_failed) throw detail::from_c(result.failed);
+  return {detail::list_from_c(result.ok.changes), detail::list_from_c(result.ok.shared_footage),
+          detail::list_from_c(result.ok.cues)};
+}
+
+// Makes the changes in order. In the result, clips that run into each other are joined.
+inline Cut apply(const Cut &old_cut, const std::vector<Change> &changes) {
+  const auto clips = detail::list_to_c(old_cut);
+  const auto steps = detail::list_to_c(changes);
+  recut_Heap heap{};
+  const detail::HeapGuard guard(&heap, recut_free_heap);
+  recut_ClipListOrProblem result;
+  detail::throw_if_stopped(recut_try_apply(&heap, {clips.data(), clips.size()},
+                                           {steps.data(), steps.size()}, &result));
+  if (result.kind == recut_ClipListOrProblem_failed) throw detail::from_c(result.failed);
+  return detail::list_from_c(result.ok);
+}
+
+}  // namespace recut

@@ -1,0 +1,104 @@
+// Tests the built library through its C++ interface.
+#include <cstdlib>
+#include <iostream>
+#include <thread>
+
+#include "recut.hpp"
+
+#define CHECK(...) check((__VA_ARGS__), #__VA_ARGS__, __LINE__)
+
+namespace {
+
+using namespace recut;
+
+void check(bool holds, const char *condition, int line) {
+  if (holds) return;
+  std::cerr << "tests.cpp:" << line << ": failed: " << condition << "\n";
+  std::_Exit(1);
+}
+
+void every_kind_of_change_crosses_both_ways() {
+  const Cut old_cut = {{"Ọjà", 0, 100}, {"B", 0, 50}, {"C", 10, 90}, {"D", 0, 30}, {"E", 0, 20}};
+  const Cut new_cut = {{"E", 0, 20}, {"X", 0, 7}, {"Ọjà", 0, 95}, {"Y", 3, 9}, {"C", 0, 90}};
+  const Comparison result = compare(old_cut, new_cut, {94, 95, 260});
+
+  CHECK(result.changes.size() == 6);
+  const auto move = std::get<Move>(result.changes[0]);
+  CHECK(move.from == 260 && move.length == 20 && move.to == 0);
+  const auto insert = std::get<Insert>(result.changes[1]);
+  CHECK(insert.at == 20 && insert.footage == new_cut[1]);
+  const auto trim = std::get<Trim>(result.changes[2]);
+  CHECK(trim.at == 122 && trim.part == ShotPart::tail && trim.footage == Clip{"Ọjà", 95, 100});
+  const auto replace = std::get<Replace>(result.changes[3]);
+  CHECK(replace.at == 122 && replace.removed == old_cut[1] && replace.added == new_cut[3]);
+  const auto extend = std::get<Extend>(result.changes[4]);
+  CHECK(extend.at == 128 && extend.part == ShotPart::head && extend.footage == Clip{"C", 0, 10});
+  const auto remove = std::get<Remove>(result.changes[5]);
+  CHECK(remove.at == 218 && remove.footage == old_cut[3]);
+
+  CHECK(result.shared_footage.size() == 3 && !result.shared_footage[0].is_moved);
+  const SharedFootage &moved = result.shared_footage[2];
+  CHECK(moved.footage == old_cut[4] && moved.old_at == 260 && moved.new_at == 0 && moved.is_moved);
+
+  CHECK(result.cues == std::vector<std::optional<Frame>>{121, std::nullopt, 0});
+  CHECK(recut::apply(old_cut, result.changes) == new_cut);
+}
+
+void splits_and_empty_cuts_have_no_changes() {
+  CHECK(compare({{"A", 0, 9}}, {{"A", 0, 4}, {"A", 4, 9}}).changes.empty());
+  CHECK(compare({}, {}).changes.empty());
+  CHECK(recut::apply({}, {}).empty());
+}
+
+template <class Call> bool refuses(Problem problem, std::optional<std::size_t> index, Call call) {
+  try {
+    call();
+  } catch (const BadInput &error) {
+    return error.problem == problem && error.index == index;
+  }
+  return false;
+}
+
+void bad_input_throws() {
+  const Cut good = {{"A", 0, 10}}, bad = {{"A", 0, 10}, {"B", 5, 4}};
+  CHECK(refuses(Problem::bad_old_clip, 1, [&] { compare(bad, good); }));
+  CHECK(refuses(Problem::bad_new_clip, 1, [&] { compare(good, bad); }));
+  CHECK(refuses(Problem::bad_cue, 2, [&] { compare(good, good, {0, 9, 10}); }));
+  CHECK(refuses(Problem::too_long, std::nullopt, [&] { compare(good, {{"A", 0, INT64_MAX}}); }));
+  CHECK(refuses(Problem::bad_change, 0, [&] { recut::apply(good, {Move{5, 6, 0}}); }));
+}
+
+void a_name_that_is_not_utf8_throws_and_the_next_call_works() {
+  bool threw = false;
+  try {
+    compare({{"\xff", 0, 10}}, {});
+  } catch (const std::runtime_error &) {
+    threw = true;
+  }
+  CHECK(threw);
+  CHECK(compare({{"A", 0, 10}}, {}).changes.size() == 1);
+}
+
+void threads_can_call_at_once() {
+  std::vector<std::thread> threads;
+  for (int i = 0; i < 4; ++i) {
+    threads.emplace_back([] {
+      for (int round = 0; round < 200; ++round) {
+        every_kind_of_change_crosses_both_ways();
+        a_name_that_is_not_utf8_throws_and_the_next_call_works();
+      }
+    });
+  }
+  for (std::thread &thread : threads) thread.join();
+}
+
+}  // namespace
+
+int main() {
+  every_kind_of_change_crosses_both_ways();
+  splits_and_empty_cuts_have_no_changes();
+  bad_input_throws();
+  a_name_that_is_not_utf8_throws_and_the_next_call_works();
+  threads_can_call_at_once();
+  std::cout << "The C++ tests passed.\n";
+}
