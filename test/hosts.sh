@@ -15,3 +15,6 @@ build() {
 
 build tests
 dist/tests
+
+build feature_length -O2
+dist/feature_length

@@ -1,0 +1,116 @@
+// Recuts whole films, times the library, and checks its answers a frame at a time.
+// Usage: feature_length [SHOTS]
+#include <algorithm>
+#include <chrono>
+#include <iostream>
+#include <numeric>
+#include <random>
+
+#include "recut.hpp"
+
+namespace {
+
+using namespace recut;
+
+std::mt19937_64 generator(1);
+
+Frame below(std::size_t limit) { return static_cast<Frame>(generator() % limit); }
+
+// Each scene cuts between three takes, and ends on the same stock shot.
+Cut make_film(int shots) {
+  Cut film;
+  for (int shot = 0; shot < shots; ++shot) {
+    const int scene = shot / 20, in_scene = shot % 20;
+    const std::string take = "scene " + std::to_string(scene) + " take " + std::to_string(shot % 3);
+    const Frame start = 100 * (in_scene + 1);
+    film.push_back(in_scene == 19 ? Clip{"skyline", 50 + below(20), 100 + below(20)}
+                                  : Clip{take, start, start + 30 + below(70)});
+  }
+  return film;
+}
+
+Cut recut_heavily(const Cut &film) {
+  Cut cut;
+  for (Clip clip : film) {
+    const Clip pickup{"pickup " + std::to_string(cut.size()), 0, 1 + below(100)};
+    switch (below(12)) {
+      case 0: continue;
+      case 1: clip = pickup; break;
+      case 2: clip.start += below(41) - 20; break;
+      case 3: clip.end += below(41) - 20; break;
+      case 4:
+        cut.insert(cut.end(), {{clip.source, clip.start, clip.start + 10}, pickup});
+        clip.start += 10 + below(10);
+        break;
+    }
+    cut.push_back(clip);
+  }
+
+  for (std::size_t move = 0; move < film.size() / 100; ++move) {
+    const auto first = cut.begin() + below(cut.size() - 20), last = first + 1 + below(20);
+    std::rotate(first, last, last + below(cut.end() - last));
+  }
+  return cut;
+}
+
+using Picture = std::pair<std::string_view, Frame>;
+
+std::vector<Picture> play(const Cut &cut) {
+  std::vector<Picture> frames;
+  for (const Clip &clip : cut) {
+    for (Frame frame = clip.start; frame < clip.end; ++frame) frames.emplace_back(clip.source, frame);
+  }
+  return frames;
+}
+
+void check(bool holds, const char *rule) {
+  if (!holds) throw std::logic_error(rule);
+}
+
+void try_recut(const char *name, const Cut &old_cut, const Cut &new_cut) {
+  auto old_frames = play(old_cut), new_frames = play(new_cut);
+  std::vector<Frame> cues(old_frames.size());
+  std::iota(cues.begin(), cues.end(), 0);
+
+  const auto started = std::chrono::steady_clock::now();
+  const Comparison result = compare(old_cut, new_cut, cues);
+  const std::chrono::duration<double, std::milli> took = std::chrono::steady_clock::now() - started;
+
+  check(play(recut::apply(old_cut, result.changes)) == new_frames, "the list gives the new cut");
+  std::size_t placed = 0;
+  for (Frame cue : cues) {
+    if (!result.cues.at(cue)) continue;
+    check(new_frames.at(*result.cues[cue]) == old_frames[cue], "a cue stays on its frame");
+    ++placed;
+  }
+
+  std::sort(old_frames.begin(), old_frames.end());
+  std::sort(new_frames.begin(), new_frames.end());
+  std::vector<Picture> shared;
+  std::set_intersection(old_frames.begin(), old_frames.end(), new_frames.begin(), new_frames.end(),
+                        std::back_inserter(shared));
+  check(placed == shared.size(), "only cues on removed footage are flagged");
+
+  std::cout << name << ": " << old_cut.size() << " shots, " << cues.size() << " cues, "
+            << result.changes.size() << " changes, " << took.count() << " ms" << std::endl;
+}
+
+}  // namespace
+
+int main(int argc, char **argv) {
+  const Cut film = make_film(argc > 1 ? std::stoi(argv[1]) : 3000);
+  try_recut("unchanged", film, film);
+  try_recut("heavy recut", film, recut_heavily(film));
+
+  Cut shuffled = film;
+  std::shuffle(shuffled.begin(), shuffled.end(), generator);
+  try_recut("shuffled", film, shuffled);
+
+  // The worst case: every shot could be any shot of the other cut, and nothing says which.
+  Cut old_stock, new_stock;
+  for (int shot = 0; shot < 1000; ++shot) {
+    old_stock.push_back({"skyline", below(50), 51 + 2 * below(25)});
+    new_stock.push_back({"skyline", below(50), 50 + 2 * below(25)});
+  }
+  try_recut("all one stock shot", old_stock, new_stock);
+}
