@@ -99,7 +99,8 @@ fn Matcher.pair_in_order(edit self, olds: [Stretch], news: [Stretch]) {
     @pair(olds[old_end].shot, news[new_end].shot)
   }
 
-  candidates = possible_matches(olds[start..old_end], news[start..new_end])
+  var candidates = possible_matches(olds[start..old_end], news[start..new_end])
+  candidates.retain(found => not @is_slight(found))
   for index, is_chosen in heaviest_in_order(candidates, found => @weight(found)) {
     if is_chosen {
       @pair(candidates[index].old_shot, candidates[index].new_shot)
@@ -121,6 +122,13 @@ fn Matcher.weight(self, found: Match) -> Int {
   if @old_cut.shots[found.old_shot] == @new_cut.shots[found.new_shot] { weight += 2 }
   if @share_a_neighbor(found.old_shot, found.new_shot) { weight += 1 }
   weight
+}
+
+// Different shots from one take often share a few frames, so being in the same place isn't enough
+// to pair them. They can still be paired at the end, if nothing better has taken those frames.
+fn Matcher.is_slight(self, found: Match) -> Bool {
+  shorter = min(@old_cut.shots[found.old_shot].length(), @new_cut.shots[found.new_shot].length())
+  2 * found.length < shorter
 }
 
 fn Matcher.is_undisturbed(self, in_old: Stretch, in_new: Stretch) -> Bool {

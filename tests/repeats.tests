@@ -44,6 +44,11 @@ test "a repeated shot that moves with one neighbor keeps its cues" {
     == [:removed, :placed(1250)]
 }
 
+test "a shot that takes another's place doesn't get its cues because they share a few frames" {
+  expect cues_after("P A:0-55 Q A:50-100 R", "P A:50-95 Q R", [152, 257])
+    == [:removed, :placed(102)]
+}
+
 test "a long freeze frame moves as one" {
   freeze = "F:7-8 ".repeat(10_000)
   old_cut = cut("A:0-20000 X {freeze} B:0-20000")
