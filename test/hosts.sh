@@ -18,3 +18,16 @@ dist/tests
 
 build feature_length -O2
 dist/feature_length
+
+build demo
+dist/demo > dist/demo.txt
+diff - dist/demo.txt <<'END'
+1. at 360 move 72 frames to 0
+2. at 72 trim head: market [0, 24)
+3. at 288 replace ada-take1 [100, 220) with ada-take3 [90, 200)
+4. at 598 insert lagoon [0, 96)
+hawker: 60 -> 108
+door slam: 300 -> FOOTAGE REMOVED
+bus horn: 370 -> 10
+phone: 600 -> 566
+END
