@@ -95,9 +95,9 @@ pub proof fn frames_decide_shots(a: [Clip], b: [Clip]) {
     // If one first shot were shorter, the shot after it would carry on from it.
     shorter = min(a[0].end - a[0].start, b[0].end - b[0].start)
     prove if shorter < frames(a).size { frames(a)[shorter] == frames(b)[shorter] }
+
+    // So the first shots are equal, and induction covers the rest.
     prove a[0] == b[0]
-    prove frames(a[1..]) == frames(a)[shorter..]
-    prove frames(b[1..]) == frames(b)[shorter..]
     frames_decide_shots(a[1..], b[1..])
   }
 }

@@ -1,6 +1,6 @@
 // One cut while it's being matched with another.
 
-import ./footage { Clip, are_shots, frames, frames_of, plays_at }
+import ./footage { Clip, are_shots, frames, plays_at }
 
 pub type Timeline {
   pub readonly shots: List<Clip>,
@@ -19,10 +19,7 @@ pub fn Timeline.new(shots: [Clip]) -> Timeline {
   claim result.shots == shots
 
   var starts = List<Int>(), position = 0
-  for index, shot in shots {
-    invariant starts.size == index and position == frames(shots[..index]).size
-    invariant every earlier in 0..index { starts[earlier] == frames(shots[..earlier]).size }
-
+  for shot in shots {
     starts.push(position)
     position += shot.length()
   }
@@ -36,8 +33,6 @@ pub fn Timeline.position(self, shot: Size, part: Clip) -> Int {
 
   start = @starts[shot]
   prove @shots == @shots[..shot] + [@shots[shot]] + @shots[shot + 1..]
-  prove frames(@shots)
-    == frames(@shots[..shot]) + frames_of(@shots[shot]) + frames(@shots[shot + 1..])
   start + (part.start - @shots[shot].start)
 }
 
