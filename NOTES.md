@@ -16,3 +16,15 @@
 4. A cue whose footage was removed is flagged. No cue is dropped.
 5. Footage that both cuts have is never reported as removed, so I don't redo work that I could keep.
 6. A shot is only reported as moved if its order changed, and not because a change before it shifted it.
+
+## Other rules
+- Sources' names are compared exactly, byte for byte.
+- An empty clip is ignored. A clip that starts before frame 0, or ends before it starts, is refused.
+- When shots change places, the most frames possible stay put, and the rest are what moved.
+- Neighboring shots that move together are one move, which carries the frames that they then lose.
+- Where several shots are replaced at once, they're paired in order, and any that are left over are
+  removed or inserted.
+- A cutaway that covers the middle of a shot is a replacement, and so is taking one out again.
+- If the new cut shows a cue's footage more often than the old one did, the cue isn't copied.
+- `apply` refuses a change that's outside the cut, or that takes out footage which isn't there. It
+  can't tell that a move or an insertion was meant for another cut.
