@@ -3,15 +3,13 @@
 import ./src/bench { make_changes }
 import ./src/changes { Change, after_changes }
 import ./src/cues { Placement, place }
-import ./src/footage { Clip, frames, frames_decide_shots, running_length, shots }
+import ./src/footage { Clip, frames, frames_decide_shots, max_length, running_length, shots }
 import ./src/matching { match_footage }
 import ./src/moves { reorder }
 import ./src/order { heaviest_in_order }
 import ./src/overlaps { Match }
 import ./src/pieces
 import ./src/splices { list_splices }
-
-const max_length = 1 << 56
 
 pub data Comparison {
   // What to do to the old cut, in order: first the moves, and then the rest from head to tail.

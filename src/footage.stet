@@ -1,5 +1,8 @@
 // Clips, the frames that they show, and the shots that they make.
 
+// The most frames that a cut may have, which leaves room to add up positions and weights.
+pub const max_length = 1 << 56
+
 // The frames of one source from `start` up to, but not including, `end`.
 pub data Clip { source: Text, start: Int, end: Int }
 

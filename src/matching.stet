@@ -3,7 +3,7 @@
 // That's only in doubt where a cut shows the same footage twice, as a flashback does. A wrong
 // choice there would put a cue on the wrong shot, so the strongest evidence is used first.
 
-import ./footage { Clip, are_shots, frames }
+import ./footage { Clip, are_shots, frames, max_length, running_length }
 import ./landmarks { Landmarks, Sides }
 import ./order { heaviest_in_order }
 import ./overlaps { Coverage, Match, possible_matches }
@@ -12,6 +12,7 @@ import ./timeline { Stretch, Timeline }
 // Returns the matches in the old cut's order. No frame is in two of them, and a frame is only left
 // out if its cut shows that footage more often than the other does.
 pub fn match_footage(old_shots: [Clip], new_shots: [Clip]) -> List<Match> {
+  require running_length(old_shots) <= max_length, running_length(new_shots) <= max_length
   proved require are_shots(old_shots), are_shots(new_shots)
   claim every found in result { found.is_true_of(frames(old_shots), frames(new_shots)) }
 
