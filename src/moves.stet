@@ -54,9 +54,8 @@ fn blocks(old_pieces: [Piece], new_pieces: [Piece]) -> List<Block> {
     if previous == index - 1 {
       found[found.size - 1].end = end
     } else {
-      follows_loose_footage = new_pieces[..at].last_where(before => before.role is not :part(:head))
-          is some(before)
-        and before.is_loose()
+      before = new_pieces[..at].last_where(other => other.role is not :part(:head))
+      follows_loose_footage = before is some(other) and other.is_loose()
       found.push(Block { first_match: index, start, end, follows_loose_footage })
     }
 
