@@ -1,6 +1,6 @@
 import ./src/helpers {
-  Few, SmallClip, clip, cut, extend, insert, move, play, remove, replace_with, small_cut,
-  split_after, trim,
+  Few, SmallClip, clip, cut, every_frame, extend, insert, move, play, remove, replace_with,
+  small_cut, split_after, trim,
 }
 
 fn changes_between(old_cut: Str, new_cut: Str) -> List<Change> {
@@ -140,8 +140,6 @@ test "splits make no difference beside other changes" (
   expect compare(split_after(old_cut, m), split_after(new_cut, n), cues)
     == compare(old_cut, new_cut, cues)
 }
-
-fn every_frame(clips: [Clip]) -> List<Int> { List.filled_by(play(clips).size, at => at) }
 
 fn cues_after(old_cut: Str, new_cut: Str, cues: [Int]) -> List<Placement> {
   compare(cut(old_cut), cut(new_cut), cues).cues
