@@ -3,7 +3,9 @@
 import ./src/bench { make_changes }
 import ./src/changes { Change, after_changes }
 import ./src/cues { Placement, place }
-import ./src/footage { Clip, frames, frames_decide_shots, max_length, running_length, shots }
+import ./src/footage {
+  Clip, are_shots, frames, frames_decide_shots, max_length, running_length, shots,
+}
 import ./src/matching { match_footage }
 import ./src/moves { reorder }
 import ./src/order { heaviest_in_order }
@@ -68,6 +70,11 @@ export fn compare(old_cut: [Clip], new_cut: [Clip], cues: [Int]) -> Comparison f
     }
   }
 
+  // The whole answer depends on the shots alone, and not on the clips that they're given as.
+  claim if succeeds {
+    result == compare_shots(shots(old_cut), shots(new_cut), cues)
+  }
+
   if old_cut.find_where(clip => not clip.is_valid()) is some(index) { fail :bad_old_clip(index) }
   if new_cut.find_where(clip => not clip.is_valid()) is some(index) { fail :bad_new_clip(index) }
   old_length = running_length(old_cut)
@@ -79,12 +86,24 @@ export fn compare(old_cut: [Clip], new_cut: [Clip], cues: [Int]) -> Comparison f
     frames_decide_shots(old_shots, new_shots)
   }
 
-  matches = match_footage(old_shots, new_shots)
-  stays = heaviest_in_order(matches, found => found.length)
-  Comparison {
-    changes: list_changes(old_shots, new_shots, matches, stays),
-    shared_footage: list_shared_footage(old_shots, matches, stays),
-    cues: cues.map(cue => place(cue, matches)),
+  compare_shots(old_shots, new_shots, cues)
+}
+
+// Splitting or joining shots in either cut makes no difference to any part of the answer, whatever
+// else has changed.
+pub proof fn splits_make_no_difference(
+  old_cut: [Clip],
+  new_cut: [Clip],
+  old_resplit: [Clip],
+  new_resplit: [Clip],
+  cues: [Int],
+) {
+  require frames(old_resplit) == frames(old_cut), frames(new_resplit) == frames(new_cut)
+  claim if compare(old_cut, new_cut, cues) returns answer {
+    if compare(old_resplit, new_resplit, cues) returns other { other == answer }
+  } by {
+    frames_decide_shots(shots(old_resplit), shots(old_cut))
+    frames_decide_shots(shots(new_resplit), shots(new_cut))
   }
 }
 
@@ -107,6 +126,18 @@ export fn apply(old_cut: [Clip], changes: [Change]) -> List<Clip> fails Problem 
 spec fn is_acceptable(cut: [Clip]) -> Bool {
   (every clip in cut { 0 <= clip.start <= clip.end })
     and cut.sum(clip => clip.end - clip.start) <= 1 << 56
+}
+
+fn compare_shots(old_shots: [Clip], new_shots: [Clip], cues: [Int]) -> Comparison {
+  proved require are_shots(old_shots), are_shots(new_shots)
+
+  matches = match_footage(old_shots, new_shots)
+  stays = heaviest_in_order(matches, found => found.length)
+  Comparison {
+    changes: list_changes(old_shots, new_shots, matches, stays),
+    shared_footage: list_shared_footage(old_shots, matches, stays),
+    cues: cues.map(cue => place(cue, matches)),
+  }
 }
 
 fn list_changes(
