@@ -23,6 +23,13 @@ pub spec fn plays_at(film: [Frame], at: Int, clip: Clip) -> Bool {
   }
 }
 
+// Where the clip at this index starts in its cut. One past the last gives the cut's length.
+pub spec fn start_of(cut: [Clip], index: Int) -> Int {
+  require 0 <= index <= cut.size
+
+  frames(cut[..index]).size
+}
+
 // A negative frame is refused because hosts use one to mean that a mark isn't set.
 pub fn Clip.is_valid(self) -> Bool { 0 <= @start <= @end }
 
@@ -113,4 +120,29 @@ proof fn first_frames(cut: [Clip]) {
 pub proof fn lengths_count_frames(cut: [Clip]) {
   require every clip in cut { clip.start <= clip.end }
   claim frames(cut).size == cut.sum(clip => clip.end - clip.start)
+}
+
+pub proof fn clip_plays_at_its_start(cut: [Clip], index: Int) {
+  require 0 <= index < cut.size, cut[index].start <= cut[index].end
+  claim plays_at(frames(cut), start_of(cut, index), cut[index])
+  claim start_of(cut, index + 1) == start_of(cut, index) + cut[index].end - cut[index].start
+
+  prove cut == cut[..index] + [cut[index]] + cut[index + 1..]
+}
+
+pub proof fn starts_rise(cut: [Clip], earlier: Int, later: Int) {
+  require 0 <= earlier <= later <= cut.size
+  claim start_of(cut, earlier) <= start_of(cut, later)
+
+  prove cut[..later] == cut[..earlier] + cut[earlier..later]
+}
+
+// Returns the index of the clip that's playing at a position.
+pub spec fn clip_at(cut: [Clip], at: Int) -> Int {
+  require 0 <= at < frames(cut).size
+  claim 0 <= result < cut.size and start_of(cut, result) <= at < start_of(cut, result + 1)
+  decreases cut.size
+
+  last = cut.size - 1
+  if at >= start_of(cut, last) { last } else { clip_at(cut[..last], at) }
 }

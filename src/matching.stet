@@ -3,18 +3,24 @@
 // That's only in doubt where a cut shows the same footage twice, as a flashback does. A wrong
 // choice there would put a cue on the wrong shot, so the strongest evidence is used first.
 
-import ./footage { Clip, are_shots, frames, max_length, running_length }
+part proofs/matching
+
+import ./footage {
+  Clip, are_shots, clip_at, clip_plays_at_its_start, frames, max_length, running_length, start_of,
+  starts_rise,
+}
 import ./landmarks { Landmarks, Sides }
 import ./order { heaviest_in_order }
-import ./overlaps { Coverage, Match, possible_matches }
-import ./timeline { Stretch, Timeline }
+import ./overlaps { Coverage, Match, Side, are_apart, fit, has_pair, is_matched, possible_matches }
+import ./timeline { Stretch, Timeline, has_frame, has_number }
 
 // Returns the matches in the old cut's order. No frame is in two of them, and a frame is only left
 // out if its cut shows that footage more often than the other does.
 pub fn match_footage(old_shots: [Clip], new_shots: [Clip]) -> List<Match> {
   require running_length(old_shots) <= max_length, running_length(new_shots) <= max_length
   proved require are_shots(old_shots), are_shots(new_shots)
-  claim every found in result { found.is_true_of(frames(old_shots), frames(new_shots)) }
+  claim is_matching(result, old_shots, new_shots)
+  claim is_complete(result, old_shots, new_shots)
 
   var matcher = Matcher { old_cut: Timeline(old_shots), new_cut: Timeline(new_shots) }
   matcher.pair_unrepeated()
@@ -24,13 +30,50 @@ pub fn match_footage(old_shots: [Clip], new_shots: [Clip]) -> List<Match> {
   matcher.pair_by_place(Landmarks(matcher.matches), :before)
   matcher.pair_by_place(Landmarks(matcher.matches), :after)
   matcher.pair_longest_first()
-  matcher.matches.sorted_by(found => found.old_at)
+  proof exhausted_is_complete(matcher)
+  in_old_order(matcher.matches)
+}
+
+fn in_old_order(take matches: List<Match>) -> List<Match> {
+  proved require are_apart(matches, :old_cut) and are_apart(matches, :new_cut)
+  claim is_permutation(result, old matches)
+  claim are_apart(result, :old_cut) and are_apart(result, :new_cut)
+  claim every j in 0..result.size {
+    every i in 0..j { result[i].old_at + result[i].length <= result[j].old_at }
+  }
+
+  matches.sort_by(found => found.old_at)
+  proof permutation_all_pairs(matches, old matches, (a, b) => a.is_apart_from(b, :old_cut))
+  proof permutation_all_pairs(matches, old matches, (a, b) => a.is_apart_from(b, :new_cut))
+  matches
+}
+
+// The matches are true, share no frame, and are in the old cut's order.
+pub spec fn is_matching(matches: [Match], old_shots: [Clip], new_shots: [Clip]) -> Bool {
+  (every found in matches { found.is_true_of(frames(old_shots), frames(new_shots)) })
+    and fit(matches, :old_cut, old_shots)
+    and fit(matches, :new_cut, new_shots)
+    and every j in 0..matches.size {
+      every i in 0..j { matches[i].old_at + matches[i].length <= matches[j].old_at }
+    }
+}
+
+// No frame of footage is left without a match in both cuts.
+pub spec fn is_complete(matches: [Match], old_shots: [Clip], new_shots: [Clip]) -> Bool {
+  every old_at, in_old in frames(old_shots) {
+    every new_at, in_new in frames(new_shots) {
+      in_old != in_new
+        or is_matched(matches, :old_cut, old_at)
+        or is_matched(matches, :new_cut, new_at)
+    }
+  }
 }
 
 type Matcher { old_cut: Timeline, new_cut: Timeline, matches: List<Match> = [] }
   claim every found in @matches {
     found.is_true_of(frames(@old_cut.shots), frames(@new_cut.shots))
   }
+  claim is_record_of(@old_cut, @matches, :old_cut) and is_record_of(@new_cut, @matches, :new_cut)
   claim every method {
     @old_cut.shots == old @old_cut.shots and @new_cut.shots == old @new_cut.shots
   }
@@ -111,9 +154,28 @@ fn Matcher.pair_in_order(edit self, olds: [Stretch], news: [Stretch]) {
 
 // Pairs all that's left, so that no footage is called removed while the new cut has room for it.
 fn Matcher.pair_longest_first(edit self) {
-  var candidates = possible_matches(@old_cut.unmatched_stretches(), @new_cut.unmatched_stretches())
+  claim @is_all_exhausted()
+
+  (olds, news) = (@old_cut.unmatched_stretches(), @new_cut.unmatched_stretches())
+  var candidates = possible_matches(olds, news)
+  prove every old_shot in 0..@old_cut.shots.size {
+    every new_shot in 0..@new_cut.shots.size {
+      @is_exhausted(old_shot, new_shot) or has_pair(candidates, old_shot, new_shot)
+    }
+  }
+
+  spec unsorted = candidates
   candidates.sort_by(found => (-@weight(found), found.old_at, found.new_at))
-  for found in candidates { @pair(found.old_shot, found.new_shot) }
+  proof permutation_has_same_items(candidates, unsorted)
+  for index, found in candidates {
+    invariant every old_shot in 0..@old_cut.shots.size {
+      every new_shot in 0..@new_cut.shots.size {
+        @is_exhausted(old_shot, new_shot) or has_pair(candidates[index..], old_shot, new_shot)
+      }
+    }
+
+    @pair(found.old_shot, found.new_shot)
+  }
 }
 
 // A longer match is better. A tie goes to a shot that hasn't changed, and then to one that has kept
@@ -149,21 +211,66 @@ fn Matcher.share_a_neighbor(self, old_shot: Size, new_shot: Size) -> Bool {
 
 // Matches all the footage that two shots share, apart from what has a match already.
 fn Matcher.pair(edit self, old_shot: Size, new_shot: Size) {
+  claim @is_exhausted(old_shot, new_shot)
+  claim @old_cut.has_no_more_free_than(old @old_cut)
+    and @new_cut.has_no_more_free_than(old @new_cut)
+
   common = @old_cut.shots[old_shot].common(@new_cut.shots[new_shot]) else return
-  for free_in_old in @old_cut.unmatched_in(old_shot, common) {
-    for footage in @new_cut.unmatched_in(new_shot, free_in_old) {
-      @add(old_shot, new_shot, footage)
+  parts = @old_cut.unmatched_in(old_shot, common)
+  for index, free_in_old in parts {
+    invariant @old_cut.has_no_more_free_than(old @old_cut)
+      and @new_cut.has_no_more_free_than(old @new_cut)
+    invariant every i in index..parts.size { @old_cut.is_all_free(old_shot, parts[i]) }
+    invariant every i in 0..index { @new_cut.is_all_matched(new_shot, parts[i]) }
+
+    @pair_part(old_shot, new_shot, free_in_old)
+  }
+}
+
+// Matches a free part of an old shot with all of it that's free in a new shot.
+fn Matcher.pair_part(edit self, old_shot: Size, new_shot: Size, part: Clip) {
+  proved require old_shot < @old_cut.shots.size and part.is_part_of(@old_cut.shots[old_shot])
+  proved require new_shot < @new_cut.shots.size and part.is_part_of(@new_cut.shots[new_shot])
+  proved require @old_cut.is_all_free(old_shot, part)
+  claim @new_cut.is_all_matched(new_shot, part)
+  claim @old_cut.has_no_more_free_than(old @old_cut)
+    and @new_cut.has_no_more_free_than(old @new_cut)
+  claim every number: Int {
+    part.start <= number < part.end
+      or @old_cut.is_free(old_shot, number) == (old @old_cut).is_free(old_shot, number)
+  }
+
+  parts = @new_cut.unmatched_in(new_shot, part)
+  for index, footage in parts {
+    invariant @old_cut.has_no_more_free_than(old @old_cut)
+      and @new_cut.has_no_more_free_than(old @new_cut)
+    invariant every i in index..parts.size {
+      @old_cut.is_all_free(old_shot, parts[i]) and @new_cut.is_all_free(new_shot, parts[i])
     }
+
+    invariant every i in 0..index { @new_cut.is_all_matched(new_shot, parts[i]) }
+    invariant every number: Int {
+      part.start <= number < part.end
+        or @old_cut.is_free(old_shot, number) == (old @old_cut).is_free(old_shot, number)
+    }
+
+    @add(old_shot, new_shot, footage)
   }
 }
 
 fn Matcher.add(edit self, old_shot: Size, new_shot: Size, footage: Clip) {
   proved require old_shot < @old_cut.shots.size and footage.is_part_of(@old_cut.shots[old_shot])
   proved require new_shot < @new_cut.shots.size and footage.is_part_of(@new_cut.shots[new_shot])
+  proved require @old_cut.is_all_free(old_shot, footage) and @new_cut.is_all_free(new_shot, footage)
+  claim @old_cut.is_after_marking(old @old_cut, old_shot, footage)
+  claim @new_cut.is_after_marking(old @new_cut, new_shot, footage)
 
   @old_cut.mark_matched(old_shot, footage)
   @new_cut.mark_matched(new_shot, footage)
   old_at = @old_cut.position(old_shot, footage)
   new_at = @new_cut.position(new_shot, footage)
-  @matches.push(Match { old_shot, new_shot, old_at, new_at, length: footage.length() })
+  found = Match { old_shot, new_shot, old_at, new_at, length: footage.length() }
+  proof marking_records(old @old_cut, @old_cut, @matches, found, :old_cut, footage)
+  proof marking_records(old @new_cut, @new_cut, @matches, found, :new_cut, footage)
+  @matches.push(found)
 }

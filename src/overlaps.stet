@@ -1,10 +1,21 @@
 // Finds footage that's in both cuts.
 
-import ./footage { Clip, Frame }
+import ./footage { Clip, Frame, frames, start_of }
 import ./timeline { Stretch }
 
 // Frames that one shot of the old cut and one shot of the new cut both show.
 pub data Match { old_shot: Size, new_shot: Size, old_at: Int, new_at: Int, length: Int }
+  where length > 0
+
+pub type Side = old_cut | new_cut
+
+pub fn Match.at(self, side: Side) -> Int {
+  if side is :old_cut { @old_at } else { @new_at }
+}
+
+pub spec fn Match.shot(self, side: Side) -> Int {
+  if side is :old_cut { @old_shot } else { @new_shot }
+}
 
 pub fn Match.old_end(self) -> Int { @old_at + @length }
 pub fn Match.new_end(self) -> Int { @new_at + @length }
@@ -15,26 +26,77 @@ pub spec fn Match.is_true_of(self, old_film: [Frame], new_film: [Frame]) -> Bool
     and every at in @old_at..@old_at + @length { old_film[at] == new_film[at - @old_at + @new_at] }
 }
 
+pub spec fn is_matched(matches: [Match], side: Side, at: Int) -> Bool {
+  any found in matches { found.at(side) <= at < found.at(side) + found.length }
+}
+
+// In this cut, each match is inside its shot, and no frame is in two of them.
+pub spec fn fit(matches: [Match], side: Side, shots: [Clip]) -> Bool {
+  (every found in matches { found.is_inside_its_shot(side, shots) }) and are_apart(matches, side)
+}
+
+pub spec fn Match.is_inside_its_shot(self, side: Side, shots: [Clip]) -> Bool {
+  @shot(side) < shots.size
+    and start_of(shots, @shot(side)) <= @at(side)
+    and @at(side) + @length <= start_of(shots, @shot(side) + 1)
+}
+
+pub spec fn are_apart(matches: [Match], side: Side) -> Bool {
+  every j in 0..matches.size {
+    every i in 0..j { matches[i].is_apart_from(matches[j], side) }
+  }
+}
+
+pub spec fn Match.is_apart_from(self, other: Match, side: Side) -> Bool {
+  @at(side) + @length <= other.at(side) or other.at(side) + other.length <= @at(side)
+}
+
 // Returns a match for each old stretch and new stretch that overlap. If footage is repeated, some
 // of those compete for the same frames.
 pub fn possible_matches(take olds: List<Stretch>, take news: List<Stretch>) -> List<Match> {
+  claim every in_old in old olds {
+    every in_new in old news { is_found(result, in_old, in_new) }
+  }
+
   olds.sort_by(source_order)
   news.sort_by(source_order)
+  prove is_in_source_order(olds) and is_in_source_order(news)
 
   // Whichever stretch starts first overlaps just those of the other cut that start before its end.
   var found = List<Match>(), next_old: Size = 0, next_new: Size = 0
   while next_old < olds.size and next_new < news.size {
+    invariant every i in 0..olds.size {
+      every j in 0..news.size {
+        if i < next_old or j < next_new { is_found(found, olds[i], news[j]) }
+      }
+    }
+
+    spec before = found
     if source_order(olds[next_old]) <= source_order(news[next_new]) {
-      for other in starting_in(olds[next_old], news[next_new..]) {
+      others = starting_in(olds[next_old], news[next_new..])
+      for index, other in others {
+        invariant before.is_prefix_of(found)
+        invariant every j in next_new..next_new + index {
+          has_pair(found, olds[next_old].shot, news[j].shot)
+        }
+
         found.push(match_of(olds[next_old], other))
       }
 
+      prove every j in next_new..news.size { is_found(found, olds[next_old], news[j]) }
       next_old += 1
     } else {
-      for other in starting_in(news[next_new], olds[next_old..]) {
+      others = starting_in(news[next_new], olds[next_old..])
+      for index, other in others {
+        invariant before.is_prefix_of(found)
+        invariant every i in next_old..next_old + index {
+          has_pair(found, olds[i].shot, news[next_new].shot)
+        }
+
         found.push(match_of(other, news[next_new]))
       }
 
+      prove every i in next_old..olds.size { is_found(found, olds[i], news[next_new]) }
       next_new += 1
     }
   }
@@ -42,9 +104,31 @@ pub fn possible_matches(take olds: List<Stretch>, take news: List<Stretch>) -> L
   found
 }
 
+// If the stretches overlap, some match is of their two shots.
+pub spec fn is_found(matches: [Match], in_old: Stretch, in_new: Stretch) -> Bool {
+  not in_old.footage.overlaps(in_new.footage) or has_pair(matches, in_old.shot, in_new.shot)
+}
+
+pub spec fn has_pair(matches: [Match], old_shot: Int, new_shot: Int) -> Bool {
+  any found in matches { found.old_shot == old_shot and found.new_shot == new_shot }
+}
+
 fn source_order(stretch: Stretch) -> (Str, Int) { (stretch.footage.source, stretch.footage.start) }
 
+spec fn is_in_source_order(stretches: [Stretch]) -> Bool {
+  every j in 0..stretches.size {
+    every i in 0..j { source_order(stretches[i]) <= source_order(stretches[j]) }
+  }
+}
+
 fn starting_in(stretch: Stretch, later: [Stretch]) -> [Stretch] {
+  proved require is_in_source_order(later)
+  proved require later.size > 0 and source_order(stretch) <= source_order(later[0])
+  claim result.is_prefix_of(later)
+  claim every i in 0..later.size {
+    later[i].footage.overlaps(stretch.footage) == (i < result.size)
+  }
+
   later[..later.find_where(other => not other.footage.overlaps(stretch.footage)) else later.size]
 }
 

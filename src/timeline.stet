@@ -1,6 +1,8 @@
 // One cut while it's being matched with another.
 
-import ./footage { Clip, are_shots, frames, plays_at }
+import ./footage {
+  Clip, are_shots, clip_plays_at_its_start, frames, plays_at, start_of, starts_rise,
+}
 
 pub type Timeline {
   pub readonly shots: List<Clip>,
@@ -8,15 +10,62 @@ pub type Timeline {
   // For each shot, the parts of it that have no match yet, in order.
   unmatched: List<List<Clip>>,
 }
-  claim @starts.size == @shots.size
-  claim every shot in 0..@shots.size { @starts[shot] == frames(@shots[..shot]).size }
+  claim are_shots(@shots) and @starts.size == @shots.size and @unmatched.size == @shots.size
+  claim every shot in 0..@shots.size { @starts[shot] == start_of(@shots, shot) }
+  claim every shot in 0..@shots.size { are_parts_of(@unmatched[shot], @shots[shot]) }
+
+// Parts of one clip, in order, with a gap between each and the next.
+pub spec fn are_parts_of(parts: [Clip], whole: Clip) -> Bool {
+  (every part in parts { part.is_part_of(whole) }) and every j in 0..parts.size {
+    every i in 0..j { parts[i].end < parts[j].start }
+  }
+}
+
+pub spec fn has_number(parts: [Clip], number: Int) -> Bool {
+  any part in parts { part.start <= number < part.end }
+}
+
+// Whether the frame of a shot that has this number in its source is still without a match.
+pub spec fn Timeline.is_free(self, shot: Int, number: Int) -> Bool {
+  0 <= shot < @unmatched.size and has_number(@unmatched[shot], number)
+}
+
+pub spec fn Timeline.is_all_free(self, shot: Int, part: Clip) -> Bool {
+  every number in part.start..part.end { @is_free(shot, number) }
+}
+
+pub spec fn Timeline.is_all_matched(self, shot: Int, part: Clip) -> Bool {
+  every number in part.start..part.end { not @is_free(shot, number) }
+}
+
+pub spec fn Timeline.has_no_more_free_than(self, before: Timeline) -> Bool {
+  every shot in 0..@shots.size {
+    every number: Int {
+      if @is_free(shot, number) { before.is_free(shot, number) }
+    }
+  }
+}
+
+// The only difference from `before` is that this part of a shot is no longer free.
+pub spec fn Timeline.is_after_marking(self, before: Timeline, shot: Int, part: Clip) -> Bool {
+  @shots == before.shots and every other in 0..@shots.size {
+    every number: Int {
+      @is_free(other, number)
+        == (before.is_free(other, number)
+          and not (other == shot and part.start <= number < part.end))
+    }
+  }
+}
 
 // A part of a shot, and its position in the cut.
-pub data Stretch { shot: Size, at: Int, footage: Clip }
+pub data Stretch { shot: Size, at: Int, footage: Clip } where footage.start < footage.end
 
 pub fn Timeline.new(shots: [Clip]) -> Timeline {
   proved require are_shots(shots)
   claim result.shots == shots
+  claim every index, shot in shots {
+    every number in shot.start..shot.end { result.is_free(index, number) }
+  }
 
   var starts = List<Int>(), position = 0
   for shot in shots {
@@ -29,17 +78,52 @@ pub fn Timeline.new(shots: [Clip]) -> Timeline {
 
 // Returns where a part of a shot plays in the cut.
 pub fn Timeline.position(self, shot: Size, part: Clip) -> Int {
+  claim result == start_of(@shots, shot) + part.start - @shots[shot].start
   claim if part.is_part_of(@shots[shot]) { plays_at(frames(@shots), result, part) }
 
   start = @starts[shot]
-  prove @shots == @shots[..shot] + [@shots[shot]] + @shots[shot + 1..]
+  proof clip_plays_at_its_start(@shots, shot)
   start + (part.start - @shots[shot].start)
 }
 
 pub fn Timeline.unmatched_stretches(self) -> List<Stretch> {
+  claim every stretch in result {
+    stretch.shot < @shots.size and stretch.footage.is_part_of(@shots[stretch.shot])
+  }
+
+  claim every shot in 0..@shots.size {
+    every number: Int {
+      if @is_free(shot, number) { has_frame(result, shot, number) }
+    }
+  }
+
   var stretches = List<Stretch>()
   for shot, parts in @unmatched {
-    for footage in parts {
+    invariant every stretch in stretches {
+      stretch.shot < @shots.size and stretch.footage.is_part_of(@shots[stretch.shot])
+    }
+
+    invariant every done in 0..shot {
+      every number: Int {
+        if @is_free(done, number) { has_frame(stretches, done, number) }
+      }
+    }
+
+    for index, footage in parts {
+      invariant every stretch in stretches {
+        stretch.shot < @shots.size and stretch.footage.is_part_of(@shots[stretch.shot])
+      }
+
+      invariant every done in 0..shot {
+        every number: Int {
+          if @is_free(done, number) { has_frame(stretches, done, number) }
+        }
+      }
+
+      invariant every number: Int {
+        if has_number(parts[..index], number) { has_frame(stretches, shot, number) }
+      }
+
       stretches.push(Stretch { shot, at: @position(shot, footage), footage })
     }
   }
@@ -47,22 +131,62 @@ pub fn Timeline.unmatched_stretches(self) -> List<Stretch> {
   stretches
 }
 
+pub spec fn has_frame(stretches: [Stretch], shot: Int, number: Int) -> Bool {
+  any stretch in stretches {
+    stretch.shot == shot and stretch.footage.start <= number < stretch.footage.end
+  }
+}
+
 // Returns the parts of `wanted` that a shot has, and that have no match yet.
 pub fn Timeline.unmatched_in(self, shot: Size, wanted: Clip) -> List<Clip> {
-  claim every part in result { part.is_part_of(wanted) }
+  proved require shot < @shots.size and wanted.is_part_of(@shots[shot])
+  claim are_parts_of(result, wanted)
+  claim every number in wanted.start..wanted.end {
+    has_number(result, number) == @is_free(shot, number)
+  }
 
   parts = @unmatched[shot]
   first = parts.partition_point(part => part.end <= wanted.start)
   count = parts[first..].partition_point(part => part.start < wanted.end)
-  parts[first..first + count].filter_map(part => part.common(wanted))
+  prove every i in 0..first { parts[i].end <= wanted.start }
+  prove every i in first..parts.size { wanted.start < parts[i].end }
+  prove every i in first..first + count { parts[i].start < wanted.end }
+  prove every i in first + count..parts.size { wanted.end <= parts[i].start }
+  found = parts[first..first + count].map(part => {
+    Clip { ..wanted, start: max(part.start, wanted.start), end: min(part.end, wanted.end) }
+  })
+
+  prove every i in first..first + count {
+    found[i - first].start == max(parts[i].start, wanted.start)
+      and found[i - first].end == min(parts[i].end, wanted.end)
+  }
+
+  found
 }
 
-// `matched` has to be inside a part that `unmatched_in` returned.
 pub fn Timeline.mark_matched(edit self, shot: Size, matched: Clip) {
-  claim @shots == old @shots
+  proved require shot < @shots.size and matched.is_part_of(@shots[shot])
+  proved require @is_all_free(shot, matched)
+  claim @is_after_marking(old self, shot, matched)
 
-  edit parts = @unmatched[shot]
+  prove @is_free(shot, matched.start)
+  cut_out(edit @unmatched[shot], matched, proof_only(@shots[shot]))
+}
+
+fn cut_out(edit parts: List<Clip>, matched: Clip, whole: ProofOnly<Clip>) {
+  proved require are_parts_of(parts, whole) and matched.start < matched.end
+  proved require every number in matched.start..matched.end { has_number(parts, number) }
+  claim are_parts_of(parts, whole)
+  claim every number: Int {
+    has_number(parts, number)
+      == (has_number(old parts, number) and not matched.start <= number < matched.end)
+  }
+
   index = parts.partition_point(part => part.end <= matched.start)
+  prove has_number(parts, matched.start)
+  prove index < parts.size and parts[index].start <= matched.start < parts[index].end
+  prove not has_number(parts, parts[index].end)
+  prove matched.end <= parts[index].end
   around = parts.remove(index)
   if matched.end < around.end { parts.insert(index, Clip { ..around, start: matched.end }) }
   if around.start < matched.start { parts.insert(index, Clip { ..around, end: matched.start }) }

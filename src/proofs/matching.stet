@@ -1,0 +1,101 @@
+// Why no frame is matched twice, and none that could be matched is left out.
+
+part of matching
+
+// The timeline's free frames are just those that are in no match.
+spec fn is_record_of(cut: Timeline, matches: [Match], side: Side) -> Bool {
+  fit(matches, side, cut.shots) and every index, shot in cut.shots {
+    every number in shot.start..shot.end {
+      cut.is_free(index, number)
+        != is_matched(matches, side, start_of(cut.shots, index) + number - shot.start)
+    }
+  }
+}
+
+// The two shots have no frame in common that's free in both.
+spec fn Matcher.is_exhausted(self, old_shot: Int, new_shot: Int) -> Bool {
+  @old_cut.shots.get(old_shot)?.source != @new_cut.shots.get(new_shot)?.source
+    or every number: Int {
+      not (@old_cut.is_free(old_shot, number) and @new_cut.is_free(new_shot, number))
+    }
+}
+
+spec fn Matcher.is_all_exhausted(self) -> Bool {
+  every old_shot in 0..@old_cut.shots.size {
+    every new_shot in 0..@new_cut.shots.size { @is_exhausted(old_shot, new_shot) }
+  }
+}
+
+proof fn exhausted_is_complete(matcher: Matcher) {
+  spec old_shots = matcher.old_cut.shots
+  spec new_shots = matcher.new_cut.shots
+
+  require matcher.is_all_exhausted()
+
+  claim is_complete(matcher.matches, old_shots, new_shots)
+
+  prove every old_at, in_old in frames(old_shots) {
+    every new_at, in_new in frames(new_shots) {
+      in_old != in_new
+        or is_matched(matcher.matches, :old_cut, old_at)
+        or is_matched(matcher.matches, :new_cut, new_at)
+    }
+  } by {
+    unmatched_is_free(matcher.old_cut, matcher.matches, :old_cut, old_at)
+    unmatched_is_free(matcher.new_cut, matcher.matches, :new_cut, new_at)
+    prove matcher.is_exhausted(clip_at(old_shots, old_at), clip_at(new_shots, new_at))
+  }
+}
+
+proof fn unmatched_is_free(cut: Timeline, matches: [Match], side: Side, at: Int) {
+  require is_record_of(cut, matches, side), 0 <= at < frames(cut.shots).size
+
+  spec shot = clip_at(cut.shots, at)
+  spec frame = frames(cut.shots)[at]
+  claim frame.source == cut.shots[shot].source
+  claim cut.shots[shot].start <= frame.number < cut.shots[shot].end
+  claim is_matched(matches, side, at) or cut.is_free(shot, frame.number)
+
+  clip_plays_at_its_start(cut.shots, shot)
+  prove at == start_of(cut.shots, shot) + frame.number - cut.shots[shot].start
+}
+
+proof fn marking_records(
+  before: Timeline,
+  after: Timeline,
+  matches: [Match],
+  found: Match,
+  side: Side,
+  footage: Clip,
+) {
+  spec shots = before.shots
+  spec shot = found.shot(side)
+
+  require is_record_of(before, matches, side), after.is_after_marking(before, shot, footage)
+  require shot < shots.size and footage.is_part_of(shots[shot]), before.is_all_free(shot, footage)
+  require found.at(side) == start_of(shots, shot) + footage.start - shots[shot].start
+  require found.length == footage.end - footage.start
+
+  claim is_record_of(after, matches + [found], side)
+
+  clip_plays_at_its_start(shots, shot)
+  prove every other in matches { other.is_apart_from(found, side) } by {
+    number = footage.start + max(other.at(side) - found.at(side), 0)
+    prove if number < footage.end {
+      before.is_free(shot, number)
+        and not is_matched(matches, side, max(other.at(side), found.at(side)))
+    }
+  }
+
+  prove fit(matches + [found], side, shots)
+  prove every index, clip in shots {
+    every number in clip.start..clip.end {
+      after.is_free(index, number)
+        != is_matched(matches + [found], side, start_of(shots, index) + number - clip.start)
+    }
+  } by {
+    clip_plays_at_its_start(shots, index)
+    if index < shot { starts_rise(shots, index + 1, shot) }
+    if shot < index { starts_rise(shots, shot + 1, index) }
+  }
+}
