@@ -2,9 +2,9 @@
 
 import ./src/bench { make_changes }
 import ./src/changes { Change, after_changes }
-import ./src/cues { Placement, place }
+import ./src/cues { Placement, is_placement_of, place, unmatched_is_surplus }
 import ./src/footage {
-  Clip, are_shots, frames, frames_decide_shots, max_length, running_length, shots,
+  Clip, Frame, are_shots, frames, frames_decide_shots, max_length, running_length, shots,
 }
 import ./src/matching { match_footage }
 import ./src/moves { reorder }
@@ -70,6 +70,19 @@ export fn compare(old_cut: [Clip], new_cut: [Clip], cues: [Int]) -> Comparison f
     }
   }
 
+  // A cue is flagged only if the new cut shows its frame less often than the old one did.
+  claim if succeeds {
+    flags_only_lost_footage(old_film, new_film, cues, result.cues)
+  }
+
+  // Cues on different frames never end up on the same one, even where footage is repeated.
+  claim if succeeds { keeps_cues_apart(cues, result.cues) }
+
+  // If the cuts play the same, every cue stays where it was.
+  claim if succeeds and old_film == new_film {
+    result.cues == cues.map(cue => Placement.placed(cue))
+  }
+
   // The whole answer depends on the shots alone, and not on the clips that they're given as.
   claim if succeeds {
     result == compare_shots(shots(old_cut), shots(new_cut), cues)
@@ -128,15 +141,60 @@ spec fn is_acceptable(cut: [Clip]) -> Bool {
     and cut.sum(clip => clip.end - clip.start) <= 1 << 56
 }
 
+spec fn flags_only_lost_footage(
+  old_film: [Frame],
+  new_film: [Frame],
+  cues: [Int],
+  answers: [Placement],
+) -> Bool {
+  every index, cue in cues {
+    if answers.get(index) is some(:removed) and old_film.get(cue) is some(frame) {
+      new_film.count_of(frame) < old_film.count_of(frame)
+    }
+  }
+}
+
+spec fn keeps_cues_apart(cues: [Int], answers: [Placement]) -> Bool {
+  every i, first in answers {
+    every j, second in answers {
+      if first is :placed(_) and first == second { cues.get(i) == cues.get(j) }
+    }
+  }
+}
+
 fn compare_shots(old_shots: [Clip], new_shots: [Clip], cues: [Int]) -> Comparison {
+  spec old_film = frames(old_shots)
+  spec new_film = frames(new_shots)
+
   proved require are_shots(old_shots), are_shots(new_shots)
+  proved require every cue in cues { 0 <= cue < old_film.size }
+  claim after_changes(old_film, result.changes) == new_film
+  claim if old_shots == new_shots { result.changes.is_empty() }
+  claim result.cues.size == cues.size
+  claim every index, cue in cues {
+    if result.cues[index] is :placed(at) { new_film.get(at) == old_film[cue] }
+  }
+
+  claim flags_only_lost_footage(old_film, new_film, cues, result.cues)
+  claim keeps_cues_apart(cues, result.cues)
+  claim if old_shots == new_shots { result.cues == cues.map(cue => Placement.placed(cue)) }
 
   matches = match_footage(old_shots, new_shots)
+  placements = cues.map(cue => place(cue, matches))
+  prove every index, cue in cues { is_placement_of(placements[index], cue, matches) }
+  prove every index, cue in cues {
+    if placements[index] is :removed {
+      new_film.count_of(old_film[cue]) < old_film.count_of(old_film[cue])
+    }
+  } by {
+    unmatched_is_surplus(matches, old_film, new_film, cue)
+  }
+
   stays = heaviest_in_order(matches, found => found.length)
   Comparison {
     changes: list_changes(old_shots, new_shots, matches, stays),
     shared_footage: list_shared_footage(old_shots, matches, stays),
-    cues: cues.map(cue => place(cue, matches)),
+    cues: placements,
   }
 }
 

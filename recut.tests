@@ -188,6 +188,12 @@ test "if nothing changed, every cue stays where it was" (a: [SmallClip]) {
   expect compare(small_cut(a), small_cut(a), cues).cues == cues.map(cue => Placement.placed(cue))
 }
 
+test "a new last shot leaves every cue where it was" (a: [SmallClip]) {
+  cues = every_frame(small_cut(a))
+  expect compare(small_cut(a), small_cut(a) + cut("X"), cues).cues
+    == cues.map(cue => Placement.placed(cue))
+}
+
 test "apply agrees with the model after each change" (a: [SmallClip], b: [SmallClip]) {
   changes = compare(small_cut(a), small_cut(b), []).changes
   var film = Film { frames: play(small_cut(a)) }

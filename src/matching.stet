@@ -11,7 +11,10 @@ import ./footage {
 }
 import ./landmarks { Landmarks, Sides }
 import ./order { heaviest_in_order }
-import ./overlaps { Coverage, Match, Side, are_apart, fit, has_pair, is_matched, possible_matches }
+import ./overlaps {
+  Coverage, Match, Side, are_apart, are_in_old_order, fit, has_pair, is_complete, is_matched,
+  is_matching, possible_matches,
+}
 import ./timeline { Stretch, Timeline, has_frame, has_number }
 
 // Returns the matches in the old cut's order. No frame is in two of them, and a frame is only left
@@ -20,7 +23,16 @@ pub fn match_footage(old_shots: [Clip], new_shots: [Clip]) -> List<Match> {
   require running_length(old_shots) <= max_length, running_length(new_shots) <= max_length
   proved require are_shots(old_shots), are_shots(new_shots)
   claim is_matching(result, old_shots, new_shots)
-  claim is_complete(result, old_shots, new_shots)
+  claim is_complete(result, frames(old_shots), frames(new_shots))
+  claim if old_shots == new_shots {
+    every found in result { found.old_at == found.new_at }
+  }
+
+  claim if old_shots == new_shots {
+    every at in 0..frames(old_shots).size { is_matched(result, :old_cut, at) }
+  }
+
+  if old_shots == new_shots { return match_with_itself(old_shots) }
 
   var matcher = Matcher { old_cut: Timeline(old_shots), new_cut: Timeline(new_shots) }
   matcher.pair_unrepeated()
@@ -34,39 +46,49 @@ pub fn match_footage(old_shots: [Clip], new_shots: [Clip]) -> List<Match> {
   in_old_order(matcher.matches)
 }
 
+// If nothing has changed, each use of repeated footage is still itself.
+fn match_with_itself(shots: [Clip]) -> List<Match> {
+  proved require are_shots(shots)
+  claim is_matching(result, shots, shots)
+  claim every found in result { found.old_at == found.new_at }
+  claim every at in 0..frames(shots).size {
+    is_matched(result, :old_cut, at) and is_matched(result, :new_cut, at)
+  }
+
+  var matches = List<Match>(), at = 0
+  for index, shot in shots {
+    invariant at == start_of(shots, index) and is_matching(matches, shots, shots)
+    invariant every found in matches {
+      found.old_at == found.new_at and found.old_at + found.length <= at
+    }
+
+    invariant every before in 0..at { is_matched(matches, :old_cut, before) }
+
+    proof clip_plays_at_its_start(shots, index)
+    matches.push(Match {
+      old_shot: index,
+      new_shot: index,
+      old_at: at,
+      new_at: at,
+      length: shot.length(),
+    })
+
+    at += shot.length()
+  }
+
+  matches
+}
+
 fn in_old_order(take matches: List<Match>) -> List<Match> {
   proved require are_apart(matches, :old_cut) and are_apart(matches, :new_cut)
   claim is_permutation(result, old matches)
   claim are_apart(result, :old_cut) and are_apart(result, :new_cut)
-  claim every j in 0..result.size {
-    every i in 0..j { result[i].old_at + result[i].length <= result[j].old_at }
-  }
+  claim are_in_old_order(result)
 
   matches.sort_by(found => found.old_at)
   proof permutation_all_pairs(matches, old matches, (a, b) => a.is_apart_from(b, :old_cut))
   proof permutation_all_pairs(matches, old matches, (a, b) => a.is_apart_from(b, :new_cut))
   matches
-}
-
-// The matches are true, share no frame, and are in the old cut's order.
-pub spec fn is_matching(matches: [Match], old_shots: [Clip], new_shots: [Clip]) -> Bool {
-  (every found in matches { found.is_true_of(frames(old_shots), frames(new_shots)) })
-    and fit(matches, :old_cut, old_shots)
-    and fit(matches, :new_cut, new_shots)
-    and every j in 0..matches.size {
-      every i in 0..j { matches[i].old_at + matches[i].length <= matches[j].old_at }
-    }
-}
-
-// No frame of footage is left without a match in both cuts.
-pub spec fn is_complete(matches: [Match], old_shots: [Clip], new_shots: [Clip]) -> Bool {
-  every old_at, in_old in frames(old_shots) {
-    every new_at, in_new in frames(new_shots) {
-      in_old != in_new
-        or is_matched(matches, :old_cut, old_at)
-        or is_matched(matches, :new_cut, new_at)
-    }
-  }
 }
 
 type Matcher { old_cut: Timeline, new_cut: Timeline, matches: List<Match> = [] }

@@ -30,6 +30,31 @@ pub spec fn is_matched(matches: [Match], side: Side, at: Int) -> Bool {
   any found in matches { found.at(side) <= at < found.at(side) + found.length }
 }
 
+// The matches are true, share no frame, and are in the old cut's order.
+pub spec fn is_matching(matches: [Match], old_shots: [Clip], new_shots: [Clip]) -> Bool {
+  (every found in matches { found.is_true_of(frames(old_shots), frames(new_shots)) })
+    and fit(matches, :old_cut, old_shots)
+    and fit(matches, :new_cut, new_shots)
+    and are_in_old_order(matches)
+}
+
+// No frame of footage is left without a match in both cuts.
+pub spec fn is_complete(matches: [Match], old_film: [Frame], new_film: [Frame]) -> Bool {
+  every old_at, in_old in old_film {
+    every new_at, in_new in new_film {
+      in_old != in_new
+        or is_matched(matches, :old_cut, old_at)
+        or is_matched(matches, :new_cut, new_at)
+    }
+  }
+}
+
+pub spec fn are_in_old_order(matches: [Match]) -> Bool {
+  every j in 0..matches.size {
+    every i in 0..j { matches[i].old_at + matches[i].length <= matches[j].old_at }
+  }
+}
+
 // In this cut, each match is inside its shot, and no frame is in two of them.
 pub spec fn fit(matches: [Match], side: Side, shots: [Clip]) -> Bool {
   (every found in matches { found.is_inside_its_shot(side, shots) }) and are_apart(matches, side)

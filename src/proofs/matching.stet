@@ -32,7 +32,7 @@ proof fn exhausted_is_complete(matcher: Matcher) {
 
   require matcher.is_all_exhausted()
 
-  claim is_complete(matcher.matches, old_shots, new_shots)
+  claim is_complete(matcher.matches, frames(old_shots), frames(new_shots))
 
   prove every old_at, in_old in frames(old_shots) {
     every new_at, in_new in frames(new_shots) {
