@@ -9,8 +9,8 @@ import ./src/footage {
 import ./src/matching { match_footage }
 import ./src/moves { reorder }
 import ./src/order { heaviest_in_order }
-import ./src/overlaps { Match }
-import ./src/pieces
+import ./src/overlaps { Match, fit, is_matching }
+import ./src/pieces { divide }
 import ./src/splices { list_splices }
 
 pub data Comparison {
@@ -204,13 +204,16 @@ fn list_changes(
   matches: [Match],
   stays: [Bool],
 ) -> List<Change> {
+  proved require are_shots(old_shots),
+    are_shots(new_shots),
+    is_matching(matches, old_shots, new_shots)
   claim after_changes(frames(old_shots), result) == frames(new_shots)
   claim if old_shots == new_shots { result.is_empty() }
 
   if old_shots == new_shots { return [] }
 
-  new_pieces = pieces.of_new_cut(new_shots, matches)
-  reordered = reorder(pieces.of_old_cut(old_shots, matches), new_pieces, stays)
+  new_pieces = divide(new_shots, matches, :new_cut)
+  reordered = reorder(divide(old_shots, matches, :old_cut), new_pieces, stays)
   changes =
     reordered.moves.map(move => Change.move(move)) + list_splices(reordered.pieces, new_pieces)
 
@@ -221,7 +224,9 @@ fn list_changes(
 }
 
 fn list_shared_footage(old_shots: [Clip], matches: [Match], stays: [Bool]) -> List<SharedFootage> {
-  pieces.of_old_cut(old_shots, matches).filter_map(piece => {
+  proved require are_shots(old_shots), fit(matches, :old_cut, old_shots)
+
+  divide(old_shots, matches, :old_cut).filter_map(piece => {
     :kept(index) = piece.role else return none
     Match { old_at, new_at, .. } = matches[index]
     SharedFootage { footage: piece.footage, old_at, new_at, is_moved: not stays[index] }

@@ -26,6 +26,13 @@ pub data Adjustment { at: Int, part: ShotPart, footage: Clip }
 pub data Splice { at: Int, footage: Clip }
 pub data Replacement { at: Int, removed: Clip, added: Clip }
 
+// Whether the footage is this part of the shot. A head or a tail reaches just one of its ends.
+pub spec fn ShotPart.is_of(self, shot: Clip, footage: Clip) -> Bool {
+  footage.is_part_of(shot)
+    and (footage.start == shot.start) == (self is :head)
+    and (footage.end == shot.end) == (self is :tail)
+}
+
 pub fn Change.removed(self) -> Clip? {
   match self {
     :trim(Adjustment { footage, .. }) | :remove(Splice { footage, .. }) => footage

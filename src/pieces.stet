@@ -1,10 +1,16 @@
 // Divides a cut into the pieces that the other cut has too, and those that it doesn't.
 
-import ./changes { ShotPart }
-import ./footage { Clip }
-import ./overlaps { Match }
+part proofs/pieces
 
-pub data Piece { footage: Clip, role: Role }
+import ./changes { ShotPart }
+import ./footage {
+  Clip, Frame, are_shots, clip_plays_at_its_start, frames, frames_of, plays_at, start_of,
+  starts_rise,
+}
+import ./overlaps { Match, Side, are_apart, are_in_old_order, fit, is_matched }
+
+// `at` is where the piece starts in its own cut, before any moves.
+pub data Piece { at: Int, footage: Clip, role: Role } where footage.start < footage.end
 
 pub type Role =
   // Both cuts have it. This holds the index of its match.
@@ -18,41 +24,161 @@ pub type Role =
 // neighbors, so other footage can replace it.
 pub fn Piece.is_loose(self) -> Bool { @role is :whole_shot | :part(:middle) }
 
-pub fn of_old_cut(shots: [Clip], matches: [Match]) -> List<Piece> {
-  divide(shots, matches, found => found.old_at)
+pub spec fn played(pieces: [Piece]) -> [Frame] {
+  pieces.flat_map(piece => frames_of(piece.footage))
 }
 
-pub fn of_new_cut(shots: [Clip], matches: [Match]) -> List<Piece> {
-  divide(shots, matches, found => found.new_at)
+// The pieces make up the cut, each has the right role, and each match has a piece.
+pub spec fn is_division(pieces: [Piece], shots: [Clip], matches: [Match], side: Side) -> Bool {
+  are_laid_up_to(pieces, frames(shots).size)
+    and (every piece in pieces { piece.is_right(shots, matches, side) })
+    and are_beside_kept_footage(pieces)
+    and every index in 0..matches.size { has_match(pieces, index) }
 }
 
-fn divide(shots: [Clip], matches: [Match], position_of: fn(Match) -> Int) -> List<Piece> {
-  // The next match to play is the last one here.
-  var to_come = List.filled_by(matches.size, index => index)
-  to_come.sort_by(index => -position_of(matches[index]))
+pub spec fn has_match(pieces: [Piece], index: Int) -> Bool {
+  any piece in pieces { piece.role is :kept(kept) and kept == index }
+}
 
-  var pieces = List<Piece>(), shot_at = 0
-  for shot in shots {
-    var done = shot.start
-    while to_come.last() is some(index) and position_of(matches[index]) < shot_at + shot.length() {
-      start = shot.start + (position_of(matches[index]) - shot_at)
-      if done < start {
-        part: ShotPart = if done == shot.start { :head } else { :middle }
-        pieces.push(Piece { footage: Clip { ..shot, start: done, end: start }, role: :part(part) })
-      }
+pub spec fn Piece.end(self) -> Int { @at + @footage.end - @footage.start }
 
-      done = start + matches[index].length
-      pieces.push(Piece { footage: Clip { ..shot, start, end: done }, role: :kept(index) })
-      _ = to_come.pop()
-    }
+// The pieces follow one another from position 0 to `end`.
+pub spec fn are_laid_up_to(pieces: [Piece], end: Int) -> Bool {
+  (if pieces.is_empty() {
+    end == 0
+  } else {
+    pieces[0].at == 0 and pieces[pieces.size - 1].end() == end
+  }) and every i in 1..pieces.size { pieces[i - 1].end() == pieces[i].at }
+}
 
-    if done < shot.end {
-      role: Role = if done == shot.start { :whole_shot } else { :part(:tail) }
-      pieces.push(Piece { footage: Clip { ..shot, start: done }, role })
-    }
+pub spec fn Piece.is_right(self, shots: [Clip], matches: [Match], side: Side) -> Bool {
+  plays_at(frames(shots), @at, @footage) and match @role {
+    :kept(index) =>
+      matches.get(index) is some(found) and found.at(side) == @at and @at + found.length == @end()
+    :part(part) => @is_clear_of(matches, side) and any shot in shots { part.is_of(shot, @footage) }
+    :whole_shot => @is_clear_of(matches, side) and shots.has(@footage)
+  }
+}
 
-    shot_at += shot.length()
+pub spec fn Piece.is_clear_of(self, matches: [Match], side: Side) -> Bool {
+  every found in matches {
+    found.at(side) + found.length <= @at or @end() <= found.at(side)
+  }
+}
+
+// Wherever a part of a shot doesn't reach the shot's end, the shot goes on with kept footage.
+pub spec fn are_beside_kept_footage(pieces: [Piece]) -> Bool {
+  every i in 0..pieces.size {
+    (if pieces[i].role is :part(:head | :middle) {
+      i + 1 < pieces.size
+        and pieces[i + 1].role is :kept(_)
+        and pieces[i].footage.runs_into(pieces[i + 1].footage)
+    } else {
+      true
+    })
+      and (if pieces[i].role is :part(:middle | :tail) {
+        i > 0
+          and pieces[i - 1].role is :kept(_)
+          and pieces[i - 1].footage.runs_into(pieces[i].footage)
+      } else {
+        true
+      })
+  }
+}
+
+// Divides the cut that `side` names, whose shots these are.
+pub fn divide(shots: [Clip], matches: [Match], side: Side) -> List<Piece> {
+  proved require are_shots(shots) and fit(matches, side, shots)
+  claim is_division(result, shots, matches, side)
+
+  var divider = Divider { pieces: [], to_come: last_to_first(matches, side), at: 0 }
+  for index in 0..shots.size {
+    invariant divider.at == start_of(shots, index) and divider.is_sound(shots, matches, side)
+
+    divider.add_shot(shots, index, matches, side)
   }
 
-  pieces
+  divider.pieces
+}
+
+// A cut that's been divided as far as `at`. The next match to play is the last in `to_come`.
+type Divider { pieces: List<Piece>, to_come: List<Size>, at: Int }
+
+fn last_to_first(matches: [Match], side: Side) -> List<Size> {
+  proved require are_apart(matches, side)
+  claim are_last_to_first(result, matches, side)
+  claim every index in 0..matches.size { result.has(index) }
+
+  var indexes = List<Size>.filled_by(matches.size, index => index)
+  spec unsorted = indexes
+  prove every index in 0..matches.size { unsorted[index] == index }
+  indexes.sort_by(index => -matches[index].at(side))
+  proof permutation_has_same_items(indexes, unsorted)
+  prove every j in 0..indexes.size {
+    every i in 0..j { indexes[i] != indexes[j] }
+  }
+
+  indexes
+}
+
+fn Divider.add_shot(edit self, shots: [Clip], index: Size, matches: [Match], side: Side) {
+  proved require are_shots(shots) and fit(matches, side, shots) and index < shots.size
+  proved require @at == start_of(shots, index) and @is_sound(shots, matches, side)
+  claim @at == start_of(shots, index + 1) and @is_sound(shots, matches, side)
+
+  shot = shots[index]
+  shot_end = @at + shot.length()
+  proof clip_plays_at_its_start(shots, index)
+  var done = shot.start
+  while @to_come.last() is some(next) and matches[next].at(side) < shot_end {
+    invariant shot.start <= done <= shot.end and shot_end - @at == shot.end - done
+    invariant @is_sound(shots, matches, side)
+    invariant done == shot.start or @ends_in_kept(shot.source, done)
+
+    found = matches[next]
+    prove found.at(side) + found.length <= shot_end by { stays_in_shot(found, side, shots, index) }
+    start = done + (found.at(side) - @at)
+    spec before = self
+    if done < start {
+      part: ShotPart = if done == shot.start { :head } else { :middle }
+      piece = Piece {
+        at: @at,
+        footage: Clip { ..shot, start: done, end: start },
+        role: :part(part),
+      }
+
+      prove piece.is_clear_of(matches, side)
+      prove piece.is_right(shots, matches, side)
+      @pieces.push(piece)
+    }
+
+    done = start + found.length
+    kept = Piece {
+      at: found.at(side),
+      footage: Clip { ..shot, start, end: done },
+      role: :kept(next),
+    }
+
+    prove kept.is_right(shots, matches, side)
+    @pieces.push(kept)
+    @at = found.at(side) + found.length
+    _ = @to_come.pop()
+    prove are_laid_up_to(@pieces, @at)
+    prove are_beside_kept_footage(@pieces)
+    prove every other in 0..matches.size {
+      if has_match(before.pieces, other) or other == next { has_match(@pieces, other) }
+    }
+
+    prove every other in before.to_come { other == next or @to_come.has(other) }
+  }
+
+  if done < shot.end {
+    role: Role = if done == shot.start { :whole_shot } else { :part(:tail) }
+    piece = Piece { at: @at, footage: Clip { ..shot, start: done }, role }
+    prove piece.is_clear_of(matches, side)
+    prove piece.is_right(shots, matches, side)
+    @pieces.push(piece)
+  }
+
+  @at = shot_end
 }
