@@ -10,7 +10,11 @@ import ./src/matching { match_footage }
 import ./src/moves { reorder }
 import ./src/order { heaviest_in_order }
 import ./src/overlaps { Match, fit, is_matching }
-import ./src/pieces { divide }
+import ./src/pieces { Piece, divide }
+import ./src/sharing {
+  SharedFootage, carries_cues, is_in_both, leaves_nothing_out, list_shared_footage,
+  matches_are_shared,
+}
 import ./src/splices { list_splices }
 
 pub data Comparison {
@@ -21,9 +25,6 @@ pub data Comparison {
   // What became of each cue, in the order that they were given.
   cues: List<Placement>,
 }
-
-// Footage and where it starts in each cut. If earlier changes only shifted it, it isn't moved.
-pub data SharedFootage { footage: Clip, old_at: Int, new_at: Int, is_moved: Bool }
 
 pub type Problem =
   // The clip at this index of the old cut starts before frame 0, or ends before it starts.
@@ -82,6 +83,14 @@ export fn compare(old_cut: [Clip], new_cut: [Clip], cues: [Int]) -> Comparison f
   claim if succeeds and old_film == new_film {
     result.cues == cues.map(cue => Placement.placed(cue))
   }
+
+  // The shared footage is all that the cuts have in common, and it says the same as the cues do.
+  claim if succeeds { is_in_both(result.shared_footage, old_film, new_film) }
+  claim if succeeds {
+    leaves_nothing_out(result.shared_footage, old_film, new_film)
+  }
+
+  claim if succeeds { carries_cues(result.shared_footage, cues, result.cues) }
 
   // The whole answer depends on the shots alone, and not on the clips that they're given as.
   claim if succeeds {
@@ -178,6 +187,9 @@ fn compare_shots(old_shots: [Clip], new_shots: [Clip], cues: [Int]) -> Compariso
   claim flags_only_lost_footage(old_film, new_film, cues, result.cues)
   claim keeps_cues_apart(cues, result.cues)
   claim if old_shots == new_shots { result.cues == cues.map(cue => Placement.placed(cue)) }
+  claim is_in_both(result.shared_footage, old_film, new_film)
+  claim leaves_nothing_out(result.shared_footage, old_film, new_film)
+  claim carries_cues(result.shared_footage, cues, result.cues)
 
   matches = match_footage(old_shots, new_shots)
   placements = cues.map(cue => place(cue, matches))
@@ -191,9 +203,11 @@ fn compare_shots(old_shots: [Clip], new_shots: [Clip], cues: [Int]) -> Compariso
   }
 
   stays = heaviest_in_order(matches, found => found.length)
+  shared_footage = list_shared_footage(old_shots, matches, stays)
+  proof matches_are_shared(shared_footage, matches, old_shots, new_shots)
   Comparison {
     changes: list_changes(old_shots, new_shots, matches, stays),
-    shared_footage: list_shared_footage(old_shots, matches, stays),
+    shared_footage,
     cues: placements,
   }
 }
@@ -221,14 +235,4 @@ fn list_changes(
   outcome = make_changes(old_shots, changes) catch _ { panic("a change doesn't fit the old cut") }
   if outcome != new_shots { panic("the changes don't reproduce the new cut") }
   changes
-}
-
-fn list_shared_footage(old_shots: [Clip], matches: [Match], stays: [Bool]) -> List<SharedFootage> {
-  proved require are_shots(old_shots), fit(matches, :old_cut, old_shots)
-
-  divide(old_shots, matches, :old_cut).filter_map(piece => {
-    :kept(index) = piece.role else return none
-    Match { old_at, new_at, .. } = matches[index]
-    SharedFootage { footage: piece.footage, old_at, new_at, is_moved: not stays[index] }
-  })
 }

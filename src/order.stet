@@ -5,6 +5,8 @@ import ./overlaps { Match }
 // Chooses the heaviest set of matches that follow one another in both cuts without overlapping.
 // Returns whether each match is in that set.
 pub fn heaviest_in_order(matches: [Match], weight: fn(Match) -> Int) -> List<Bool> {
+  claim result.size == matches.size
+
   indexes = List.filled_by(matches.size, index => index)
   by_old_end = indexes.sorted_by(index => matches[index].old_end())
 

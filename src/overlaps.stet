@@ -1,6 +1,6 @@
 // Finds footage that's in both cuts.
 
-import ./footage { Clip, Frame, frames, start_of }
+import ./footage { Clip, Frame, frames, plays_at, start_of }
 import ./timeline { Stretch }
 
 // Frames that one shot of the old cut and one shot of the new cut both show.
@@ -24,6 +24,16 @@ pub spec fn Match.is_true_of(self, old_film: [Frame], new_film: [Frame]) -> Bool
   0 <= @old_at <= old_film.size - @length
     and 0 <= @new_at <= new_film.size - @length
     and every at in @old_at..@old_at + @length { old_film[at] == new_film[at - @old_at + @new_at] }
+}
+
+pub proof fn plays_in_both(found: Match, clip: Clip, old_film: [Frame], new_film: [Frame]) {
+  require found.is_true_of(old_film, new_film), plays_at(old_film, found.old_at, clip)
+  require clip.end - clip.start == found.length
+  claim plays_at(new_film, found.new_at, clip)
+
+  prove every at in found.new_at..found.new_at + found.length {
+    new_film[at] == old_film[at - found.new_at + found.old_at]
+  }
 }
 
 pub spec fn is_matched(matches: [Match], side: Side, at: Int) -> Bool {

@@ -28,6 +28,11 @@ pub spec fn played(pieces: [Piece]) -> [Frame] {
   pieces.flat_map(piece => frames_of(piece.footage))
 }
 
+// The indexes of the matches that the pieces have, in the order that they play.
+pub spec fn kept(pieces: [Piece]) -> [Int] {
+  pieces.flat_map(piece => if piece.role is :kept(index) { [Int(index)] } else { [] })
+}
+
 // The pieces make up the cut, each has the right role, and each match has a piece.
 pub spec fn is_division(pieces: [Piece], shots: [Clip], matches: [Match], side: Side) -> Bool {
   are_laid_up_to(pieces, frames(shots).size)
@@ -37,7 +42,7 @@ pub spec fn is_division(pieces: [Piece], shots: [Clip], matches: [Match], side: 
 }
 
 pub spec fn has_match(pieces: [Piece], index: Int) -> Bool {
-  any piece in pieces { piece.role is :kept(kept) and kept == index }
+  any piece in pieces { piece.role is :kept(own) and own == index }
 }
 
 pub spec fn Piece.end(self) -> Int { @at + @footage.end - @footage.start }
@@ -153,14 +158,14 @@ fn Divider.add_shot(edit self, shots: [Clip], index: Size, matches: [Match], sid
     }
 
     done = start + found.length
-    kept = Piece {
+    piece = Piece {
       at: found.at(side),
       footage: Clip { ..shot, start, end: done },
       role: :kept(next),
     }
 
-    prove kept.is_right(shots, matches, side)
-    @pieces.push(kept)
+    prove piece.is_right(shots, matches, side)
+    @pieces.push(piece)
     @at = found.at(side) + found.length
     _ = @to_come.pop()
     prove are_laid_up_to(@pieces, @at)

@@ -65,3 +65,69 @@ pub proof fn pieces_play_the_cut(pieces: [Piece], film: [Frame], end: Int) {
     prove frames_of(last.footage) == film[last.at..end]
   }
 }
+
+// The kept pieces have each match once, in the order that it plays.
+pub proof fn pieces_keep_all(pieces: [Piece], shots: [Clip], matches: [Match], side: Side) {
+  require is_division(pieces, shots, matches, side)
+  claim are_first_to_last(kept(pieces), matches, side)
+  claim every index in 0..matches.size { kept(pieces).has(index) }
+
+  kept_are_in_order(pieces, shots, matches, side, frames(shots).size)
+  prove every index in 0..matches.size { kept(pieces).has(index) } by { kept_has(pieces, index) }
+}
+
+pub proof fn old_pieces_keep_all(pieces: [Piece], shots: [Clip], matches: [Match]) {
+  require is_division(pieces, shots, matches, :old_cut), are_in_old_order(matches)
+  claim kept(pieces).size == matches.size
+  claim every at in 0..matches.size { kept(pieces)[at] == at }
+
+  pieces_keep_all(pieces, shots, matches, :old_cut)
+  counts_up(kept(pieces), matches.size)
+}
+
+pub spec fn are_first_to_last(indexes: [Int], matches: [Match], side: Side) -> Bool {
+  (every index in indexes { 0 <= index < matches.size }) and every j in 0..indexes.size {
+    every i in 0..j {
+      matches[indexes[i]].at(side) + matches[indexes[i]].length <= matches[indexes[j]].at(side)
+    }
+  }
+}
+
+pub proof fn kept_has(pieces: [Piece], index: Int) {
+  claim kept(pieces).has(index) == has_match(pieces, index)
+  decreases pieces.size
+
+  if pieces.size > 0 { kept_has(pieces[..pieces.size - 1], index) }
+}
+
+proof fn kept_are_in_order(pieces: [Piece], shots: [Clip], matches: [Match], side: Side, end: Int) {
+  require are_laid_up_to(pieces, end),
+    every piece in pieces { piece.is_right(shots, matches, side) }
+  claim are_first_to_last(kept(pieces), matches, side)
+  claim every index in kept(pieces) { matches[index].at(side) + matches[index].length <= end }
+  decreases pieces.size
+
+  if pieces.last() is some(last) {
+    kept_are_in_order(pieces[..pieces.size - 1], shots, matches, side, last.at)
+    prove kept(pieces) == kept(pieces[..pieces.size - 1]) + kept([last])
+  }
+}
+
+proof fn counts_up(indexes: [Int], count: Int) {
+  require count >= 0, every index in indexes { 0 <= index < count }
+  require every j in 0..indexes.size {
+    every i in 0..j { indexes[i] < indexes[j] }
+  }
+
+  require every index in 0..count { indexes.has(index) }
+  claim indexes.size == count and every at in 0..count { indexes[at] == at }
+  decreases count
+
+  if count > 0 {
+    prove indexes.has(count - 1)
+    prove indexes[indexes.size - 1] == count - 1
+    counts_up(indexes[..indexes.size - 1], count - 1)
+  } else {
+    prove if indexes.size > 0 { indexes[0] < count }
+  }
+}

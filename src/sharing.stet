@@ -1,0 +1,116 @@
+// Lists the footage that both cuts have.
+
+import ./cues { Placement, is_placement_of }
+import ./footage { Clip, Frame, are_shots, frames, plays_at }
+import ./overlaps {
+  Match, are_apart, are_in_old_order, fit, is_complete, is_matched, is_matching, plays_in_both,
+}
+import ./pieces { divide, kept, old_pieces_keep_all }
+
+// Footage and where it starts in each cut. If earlier changes only shifted it, it isn't moved.
+pub data SharedFootage { footage: Clip, old_at: Int, new_at: Int, is_moved: Bool }
+
+pub spec fn SharedFootage.length(self) -> Int { @footage.end - @footage.start }
+pub spec fn SharedFootage.has_old(self, at: Int) -> Bool { @old_at <= at < @old_at + @length() }
+pub spec fn SharedFootage.has_new(self, at: Int) -> Bool { @new_at <= at < @new_at + @length() }
+
+// Each item plays where it says in both cuts. They're in the old cut's order, and don't overlap.
+pub spec fn is_in_both(shared: [SharedFootage], old_film: [Frame], new_film: [Frame]) -> Bool {
+  (every item in shared {
+    item.length() > 0
+      and plays_at(old_film, item.old_at, item.footage)
+      and plays_at(new_film, item.new_at, item.footage)
+  })
+    and every j, later in shared {
+      every i in 0..j {
+        shared[i].old_at + shared[i].length() <= later.old_at
+          and (shared[i].new_at + shared[i].length() <= later.new_at
+            or later.new_at + later.length() <= shared[i].new_at)
+      }
+    }
+}
+
+// What the list leaves out of one cut has no frame in common with what it leaves out of the other.
+pub spec fn leaves_nothing_out(
+  shared: [SharedFootage],
+  old_film: [Frame],
+  new_film: [Frame],
+) -> Bool {
+  every old_at, in_old in old_film {
+    every new_at, in_new in new_film {
+      in_old != in_new or any item in shared { item.has_old(old_at) or item.has_new(new_at) }
+    }
+  }
+}
+
+// A cue on shared footage goes where that footage does, and any other is flagged.
+pub spec fn carries_cues(shared: [SharedFootage], cues: [Int], answers: [Placement]) -> Bool {
+  answers.size == cues.size and every index, cue in cues {
+    match answers[index] {
+      :placed(at) => any item in shared {
+        item.has_old(cue) and at - item.new_at == cue - item.old_at
+      }
+      :removed => every item in shared { not item.has_old(cue) }
+    }
+  }
+}
+
+// Returns an item for each match.
+pub fn list_shared_footage(shots: [Clip], matches: [Match], stays: [Bool]) -> List<SharedFootage> {
+  proved require are_shots(shots), fit(matches, :old_cut, shots), are_in_old_order(matches)
+  proved require stays.size == matches.size
+  claim describes(result, matches, frames(shots))
+  claim every index, item in result { item.is_moved != stays[index] }
+
+  pieces = divide(shots, matches, :old_cut)
+  proof old_pieces_keep_all(pieces, shots, matches)
+  var shared = List<SharedFootage>()
+  for at, piece in pieces {
+    invariant shared.size == kept(pieces[..at]).size and shared.size <= matches.size
+    invariant describes(shared, matches[..shared.size], frames(shots))
+    invariant every index, item in shared { item.is_moved != stays[index] }
+
+    prove kept(pieces) == kept(pieces[..at]) + kept([piece]) + kept(pieces[at + 1..])
+    :kept(index) = piece.role else continue
+    prove kept(pieces)[shared.size] == index
+    Match { old_at, new_at, .. } = matches[index]
+    shared.push(SharedFootage {
+      footage: piece.footage,
+      old_at,
+      new_at,
+      is_moved: not stays[index],
+    })
+  }
+
+  shared
+}
+
+// Each item is the match that has the same index.
+pub spec fn describes(shared: [SharedFootage], matches: [Match], old_film: [Frame]) -> Bool {
+  shared.size == matches.size and every index in 0..shared.size {
+    shared[index].old_at == matches[index].old_at
+      and shared[index].new_at == matches[index].new_at
+      and shared[index].length() == matches[index].length
+      and plays_at(old_film, shared[index].old_at, shared[index].footage)
+  }
+}
+
+pub proof fn matches_are_shared(
+  shared: [SharedFootage],
+  matches: [Match],
+  old_shots: [Clip],
+  new_shots: [Clip],
+) {
+  spec old_film = frames(old_shots)
+  spec new_film = frames(new_shots)
+
+  require describes(shared, matches, old_film), is_matching(matches, old_shots, new_shots)
+  require is_complete(matches, old_film, new_film)
+
+  claim is_in_both(shared, old_film, new_film)
+  claim leaves_nothing_out(shared, old_film, new_film)
+
+  prove every index, item in shared { plays_at(new_film, item.new_at, item.footage) } by {
+    plays_in_both(matches[index], item.footage, old_film, new_film)
+  }
+}
