@@ -12,8 +12,8 @@ import ./src/order { heaviest_in_order }
 import ./src/overlaps { Match, fit, is_matching }
 import ./src/pieces { Piece, divide }
 import ./src/sharing {
-  SharedFootage, carries_cues, is_in_both, leaves_nothing_out, list_shared_footage,
-  matches_are_shared,
+  SharedFootage, carries_cues, is_in_both, is_moved_only_if_reordered, keeps_the_most_in_place,
+  leaves_nothing_out, list_shared_footage, matches_are_shared, the_heaviest_order_is_unmoved,
 }
 import ./src/splices { list_splices }
 
@@ -91,6 +91,10 @@ export fn compare(old_cut: [Clip], new_cut: [Clip], cues: [Int]) -> Comparison f
   }
 
   claim if succeeds { carries_cues(result.shared_footage, cues, result.cues) }
+
+  // Footage is only called moved if its order changed, and as few frames as possible are.
+  claim if succeeds { is_moved_only_if_reordered(result.shared_footage) }
+  claim if succeeds { keeps_the_most_in_place(result.shared_footage) }
 
   // The whole answer depends on the shots alone, and not on the clips that they're given as.
   claim if succeeds {
@@ -190,6 +194,8 @@ fn compare_shots(old_shots: [Clip], new_shots: [Clip], cues: [Int]) -> Compariso
   claim is_in_both(result.shared_footage, old_film, new_film)
   claim leaves_nothing_out(result.shared_footage, old_film, new_film)
   claim carries_cues(result.shared_footage, cues, result.cues)
+  claim is_moved_only_if_reordered(result.shared_footage)
+  claim keeps_the_most_in_place(result.shared_footage)
 
   matches = match_footage(old_shots, new_shots)
   placements = cues.map(cue => place(cue, matches))
@@ -202,9 +208,10 @@ fn compare_shots(old_shots: [Clip], new_shots: [Clip], cues: [Int]) -> Compariso
     unmatched_is_surplus(matches, old_film, new_film, cue)
   }
 
-  stays = heaviest_in_order(matches, found => found.length)
+  stays = heaviest_in_order(matches, matches.map(found => found.length))
   shared_footage = list_shared_footage(old_shots, matches, stays)
   proof matches_are_shared(shared_footage, matches, old_shots, new_shots)
+  proof the_heaviest_order_is_unmoved(shared_footage, matches, stays, old_film)
   Comparison {
     changes: list_changes(old_shots, new_shots, matches, stays),
     shared_footage,

@@ -22,7 +22,7 @@ pub fn Landmarks.new(matches: [Match]) -> Landmarks {
 // Leaves out the matches that moved, so that a place is still known after one leaves or arrives.
 pub fn Landmarks.unmoved(matches: [Match]) -> Landmarks {
   var unmoved = List<Match>()
-  for index, stays in heaviest_in_order(matches, found => found.length) {
+  for index, stays in heaviest_in_order(matches, matches.map(found => found.length)) {
     if stays { unmoved.push(matches[index]) }
   }
 

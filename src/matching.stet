@@ -167,7 +167,7 @@ fn Matcher.pair_in_order(edit self, olds: [Stretch], news: [Stretch]) {
 
   var candidates = possible_matches(olds[start..old_end], news[start..new_end])
   candidates.retain(found => not @is_slight(found))
-  for index, is_chosen in heaviest_in_order(candidates, found => @weight(found)) {
+  for index, is_chosen in heaviest_in_order(candidates, candidates.map(found => @weight(found))) {
     if is_chosen {
       @pair(candidates[index].old_shot, candidates[index].new_shot)
     }

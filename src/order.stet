@@ -1,37 +1,181 @@
 // Finds the matches that play in the same order in both cuts.
 
+part proofs/order
+
 import ./overlaps { Match }
+
+// The chosen matches are in order, and each of the others is out of order with one of them.
+pub spec fn is_full_order(is_chosen: [Bool], matches: [Match]) -> Bool {
+  is_chosen.size == matches.size
+    and (every i in 0..matches.size {
+      every j in 0..matches.size {
+        if is_chosen[i] and is_chosen[j] and i != j { matches[i].is_in_order_with(matches[j]) }
+      }
+    })
+    and every i in 0..matches.size {
+      is_chosen[i]
+        or any j in 0..matches.size { is_chosen[j] and not matches[i].is_in_order_with(matches[j]) }
+    }
+}
+
+// The matches at these indexes follow one another in both cuts.
+pub spec fn is_chain(indexes: [Int], matches: [Match]) -> Bool {
+  (every index in indexes { 0 <= index < matches.size })
+    and every i in 1..indexes.size { matches[indexes[i - 1]].is_before(matches[indexes[i]]) }
+}
+
+pub spec fn chain_weight(indexes: [Int], weights: [Int]) -> Int {
+  indexes.sum(index => weights.get(index) else 0)
+}
+
+pub spec fn chosen_weight(is_chosen: [Bool], weights: [Int]) -> Int {
+  range_list(0, weights.size)
+    .sum(index => if is_chosen.get(index) == true { weights.get(index) else 0 } else { 0 })
+}
 
 // Chooses the heaviest set of matches that follow one another in both cuts without overlapping.
 // Returns whether each match is in that set.
-pub fn heaviest_in_order(matches: [Match], weight: fn(Match) -> Int) -> List<Bool> {
-  claim result.size == matches.size
-
-  indexes = List.filled_by(matches.size, index => index)
-  by_old_end = indexes.sorted_by(index => matches[index].old_end())
-
-  // This sweeps along the old cut. A chain can be continued once the sweep has passed its end.
-  var finished = BestChains(matches), finished_count: Size = 0
-  var totals = List.filled(matches.size, 0), previous = List<Int?>.filled(matches.size, none)
-  for index in indexes.sorted_by(index => matches[index].old_at) {
-    while matches[by_old_end[finished_count]].old_end() <= matches[index].old_at {
-      last = by_old_end[finished_count]
-      finished.offer(matches[last].new_end(), Chain { total: totals[last], last })
-      finished_count += 1
+pub fn heaviest_in_order(matches: [Match], weights: [Int]) -> List<Bool> {
+  proved require weights.size == matches.size, every weight in weights { weight > 0 }
+  claim is_full_order(result, matches)
+  claim every chain: List<Int> {
+    if is_chain(chain, matches) {
+      chain_weight(chain, weights) <= chosen_weight(result, weights)
     }
-
-    before = finished.best_ending_by(matches[index].new_at)
-    totals[index] = before.total + weight(matches[index])
-    previous[index] = before.last
   }
 
-  var is_chosen = List.filled(matches.size, false), next: Int? = totals.find_max_by(total => total)
+  links = link_matches(matches, weights)
+  var is_chosen = List.filled(matches.size, false)
+  var next: Int? = links.find_max_by(link => link.total)
+  spec best = if next is some(n) { links[n].total } else { 0 }
+  prove every chain: List<Int> {
+    if is_chain(chain, matches) { chain_weight(chain, weights) <= best }
+  } by {
+    links_bound_chains(links, matches, weights, chain)
+  }
+
+  prove chosen_weight(is_chosen, weights) == 0
   while next is some(index) {
+    invariant is_chosen.size == matches.size
+    invariant if next is some(n) {
+      0 <= n < matches.size and every j in 0..matches.size {
+        if is_chosen[j] { matches[n].is_before(matches[j]) }
+      }
+    }
+
+    invariant every i in 0..matches.size {
+      every j in 0..matches.size {
+        if is_chosen[i] and is_chosen[j] and i != j { matches[i].is_in_order_with(matches[j]) }
+      }
+    }
+
+    invariant chosen_weight(is_chosen, weights) + (if next is some(n) { links[n].total } else { 0 })
+      == best
+
+    // A match that would fit in ahead of those chosen so far is no better than the next one.
+    invariant every i in 0..matches.size {
+      is_chosen[i]
+        or (any j in 0..matches.size {
+          is_chosen[j] and not matches[i].is_in_order_with(matches[j])
+        })
+        or (next is some(n) and links[i].total <= links[n].total)
+    }
+
+    proof choosing_adds_weight(is_chosen, weights, index)
     is_chosen[index] = true
-    next = previous[index]
+    next = links[index].previous
   }
 
   is_chosen
+}
+
+// The heaviest chain that ends with some match: its weight, and the match before that one.
+data Link { total: Int = 0, previous: Int? = none }
+
+// Returns a link for each match.
+fn link_matches(matches: [Match], weights: [Int]) -> List<Link> {
+  proved require weights.size == matches.size, every weight in weights { weight > 0 }
+  claim result.size == matches.size
+  claim every index in 0..matches.size { is_best_link(result, matches, weights, index) }
+
+  by_old_at = sorted_indexes(matches.map(found => found.old_at))
+  by_old_end = sorted_indexes(matches.map(found => found.old_end()))
+
+  // This sweeps along the old cut. A chain can be continued once the sweep has passed its end.
+  var finished = BestChains(matches), finished_count: Size = 0
+  var links = List.filled(matches.size, Link {})
+  for done, index in by_old_at {
+    invariant links.size == matches.size
+      and finished_count <= matches.size
+      and finished.is_for(matches)
+    invariant every i in by_old_at[..done] { is_best_link(links, matches, weights, i) }
+    invariant every i in by_old_end[..finished_count] {
+      finished.has_at_least(matches[i].new_at + matches[i].length, links[i].total)
+    }
+
+    invariant every i in by_old_end[..finished_count] {
+      every j in by_old_at[done..] { matches[i].old_at + matches[i].length <= matches[j].old_at }
+    }
+
+    invariant finished.has_only(by_old_end[..finished_count], links, matches)
+
+    while matches[by_old_end[finished_count]].old_end() <= matches[index].old_at {
+      invariant finished_count <= matches.size and finished.is_for(matches)
+      invariant every i in by_old_end[..finished_count] {
+        finished.has_at_least(matches[i].new_at + matches[i].length, links[i].total)
+      }
+
+      invariant every i in by_old_end[..finished_count] {
+        matches[i].old_at + matches[i].length <= matches[index].old_at
+      }
+
+      invariant finished.has_only(by_old_end[..finished_count], links, matches)
+
+      last = by_old_end[finished_count]
+      finished.offer(matches[last].new_end(), Chain { total: links[last].total, last })
+      finished_count += 1
+    }
+
+    prove every i in 0..matches.size {
+      if matches[i].is_before(matches[index]) { by_old_end[..finished_count].has(i) }
+    }
+
+    before = finished.best_ending_by(matches[index].new_at)
+    prove every i in 0..matches.size {
+      if matches[i].is_before(matches[index]) { links[i].total <= before.total }
+    }
+
+    prove if before.last is some(i) {
+      0 <= i < matches.size
+        and matches[i].is_before(matches[index])
+        and before.total == links[i].total
+    } else {
+      before.total == 0
+    }
+
+    links[index] = Link { total: before.total + weights[index], previous: before.last }
+    prove is_best_link(links, matches, weights, index)
+  }
+
+  links
+}
+
+// Returns each index of `keys` once, in the order of their keys. Ties keep their order.
+fn sorted_indexes(keys: [Int]) -> List<Int> {
+  claim result.size == keys.size and every index in result { 0 <= index < keys.size }
+  claim every index in 0..keys.size { result.has(index) }
+  claim every j in 0..result.size {
+    every i in 0..j {
+      result[i] != result[j] and keys[result[i]] <= keys[result[j]]
+    }
+  }
+
+  var indexes = List.filled_by(keys.size, index => index)
+  spec unsorted = indexes
+  prove every index in 0..keys.size { unsorted[index] == index }
+  indexes.sort_by(index => keys[index])
+  proof permutation_has_same_items(indexes, unsorted)
+  indexes
 }
 
 // Matches that are in order, given by their total weight and the index of the last one.
@@ -39,26 +183,72 @@ data Chain { total: Int = 0, last: Int? = none }
 
 // A Fenwick tree of the heaviest chains, by where they end in the new cut.
 type BestChains { ends: List<Int>, tree: List<Chain> }
+  claim @tree.size == @ends.size
+  claim every j in 0..@ends.size {
+    every i in 0..j { @ends[i] < @ends[j] }
+  }
 
 fn BestChains.new(matches: [Match]) -> BestChains {
+  claim result.is_for(matches) and every chain in result.tree { chain == Chain {} }
+
   var ends = matches.map(found => found.new_end())
+  prove every index, found in matches { ends[index] == found.new_at + found.length }
   ends.sort()
   ends.dedup()
   BestChains { tree: List.filled(ends.size, Chain {}), ends }
 }
 
 fn BestChains.offer(edit self, end: Int, chain: Chain) {
+  proved require @ends.has(end)
+  claim @ends == old @ends and @has_at_least(end, chain.total)
+  claim every node, best in @tree {
+    best == (old @tree)[node]
+      or (best == chain and end <= @ends[node] and chain.total > (old @tree)[node].total)
+  }
+
   var node = @ends.partition_point(other => other < end)
+  spec rank = node
+  prove rank < @ends.size and @ends[rank] == end
   while node < @tree.size {
+    invariant rank <= node and @tree.size == @ends.size
+    invariant every other in rank..min(node, @tree.size) {
+      if first_under(other) <= rank { @tree[other].total >= chain.total }
+    }
+
+    invariant every other, best in @tree {
+      best == (old @tree)[other]
+        or (best == chain and end <= @ends[other] and chain.total > (old @tree)[other].total)
+    }
+
     if chain.total > @tree[node].total { @tree[node] = chain }
+    prove every other in node + 1..min(node | (node + 1), @tree.size) {
+      first_under(other) > node
+    } by {
+      skipped_nodes_start_later(node, other)
+    }
+
     node |= node + 1
   }
 }
 
 fn BestChains.best_ending_by(self, position: Int) -> Chain {
+  claim result.total >= 0
+  claim result == Chain {}
+    or any node, chain in @tree { chain == result and @ends[node] <= position }
+  claim every rank, end in @ends {
+    if end <= position { @is_counted_in(rank, result) }
+  }
+
   var best = Chain {}, count = @ends.partition_point(end => end <= position)
+  spec all = count
+  prove every rank, end in @ends { (end <= position) == (rank < all) }
   while count > 0 {
+    invariant 0 <= count <= all and best.total >= 0
+    invariant best == Chain {} or any node in 0..all { @tree[node] == best }
+    invariant every rank in count..all { @is_counted_in(rank, best) }
+
     if @tree[count - 1].total > best.total { best = @tree[count - 1] }
+    prove first_under(count - 1) == count & (count - 1)
     count &= count - 1
   }
 

@@ -22,7 +22,7 @@ test "the chosen matches are in order, and no other choice is heavier" (drawn: D
   })
 
   var chosen = List<Match>()
-  for index, is_chosen in heaviest_in_order(matches, found => found.length) {
+  for index, is_chosen in heaviest_in_order(matches, matches.map(found => found.length)) {
     if is_chosen { chosen.push(matches[index]) }
   }
 

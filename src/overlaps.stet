@@ -86,6 +86,15 @@ pub spec fn Match.is_apart_from(self, other: Match, side: Side) -> Bool {
   @at(side) + @length <= other.at(side) or other.at(side) + other.length <= @at(side)
 }
 
+// It ends before the other starts, in both cuts.
+pub spec fn Match.is_before(self, other: Match) -> Bool {
+  @old_at + @length <= other.old_at and @new_at + @length <= other.new_at
+}
+
+pub spec fn Match.is_in_order_with(self, other: Match) -> Bool {
+  @is_before(other) or other.is_before(self)
+}
+
 // Returns a match for each old stretch and new stretch that overlap. If footage is repeated, some
 // of those compete for the same frames.
 pub fn possible_matches(take olds: List<Stretch>, take news: List<Stretch>) -> List<Match> {

@@ -2,6 +2,7 @@
 
 import ./cues { Placement, is_placement_of }
 import ./footage { Clip, Frame, are_shots, frames, plays_at }
+import ./order { chain_weight, chosen_weight, is_chain, is_full_order }
 import ./overlaps {
   Match, are_apart, are_in_old_order, fit, is_complete, is_matched, is_matching, plays_in_both,
 }
@@ -53,6 +54,35 @@ pub spec fn carries_cues(shared: [SharedFootage], cues: [Int], answers: [Placeme
       :removed => every item in shared { not item.has_old(cue) }
     }
   }
+}
+
+// It plays before the other in both cuts.
+pub spec fn SharedFootage.is_before(self, other: SharedFootage) -> Bool {
+  @old_at < other.old_at and @new_at < other.new_at
+}
+
+// Unmoved footage keeps its order, and any that's moved has changed places with some of it.
+pub spec fn is_moved_only_if_reordered(shared: [SharedFootage]) -> Bool {
+  every item in shared {
+    item.is_moved == any other in shared {
+      not other.is_moved and (other.old_at < item.old_at) != (other.new_at < item.new_at)
+    }
+  }
+}
+
+// No items that keep their order have more frames than the unmoved ones do.
+pub spec fn keeps_the_most_in_place(shared: [SharedFootage]) -> Bool {
+  every indexes: List<Int> {
+    if keep_their_order(indexes, shared) {
+      indexes.sum(index => shared.get(index)?.length() else 0)
+        <= shared.sum(item => if item.is_moved { 0 } else { item.length() })
+    }
+  }
+}
+
+pub spec fn keep_their_order(indexes: [Int], shared: [SharedFootage]) -> Bool {
+  (every index in indexes { 0 <= index < shared.size })
+    and every i in 1..indexes.size { shared[indexes[i - 1]].is_before(shared[indexes[i]]) }
 }
 
 // Returns an item for each match.
@@ -112,5 +142,45 @@ pub proof fn matches_are_shared(
 
   prove every index, item in shared { plays_at(new_film, item.new_at, item.footage) } by {
     plays_in_both(matches[index], item.footage, old_film, new_film)
+  }
+}
+
+pub proof fn the_heaviest_order_is_unmoved(
+  shared: [SharedFootage],
+  matches: [Match],
+  stays: [Bool],
+  old_film: [Frame],
+) {
+  spec lengths = matches.map(found => found.length)
+
+  require describes(shared, matches, old_film),
+    are_in_old_order(matches),
+    are_apart(matches, :new_cut)
+  require is_full_order(stays, matches),
+    every index, item in shared { item.is_moved != stays[index] }
+  require every chain: List<Int> {
+    if is_chain(chain, matches) {
+      chain_weight(chain, lengths) <= chosen_weight(stays, lengths)
+    }
+  }
+
+  claim is_moved_only_if_reordered(shared)
+  claim keeps_the_most_in_place(shared)
+
+  prove every i, a in shared {
+    every j, b in shared {
+      a.is_before(b) == matches[i].is_before(matches[j])
+        and (i == j or (a.old_at != b.old_at and a.new_at != b.new_at))
+    }
+  }
+
+  prove chosen_weight(stays, lengths)
+    == shared.sum(item => if item.is_moved { 0 } else { item.length() })
+  prove every indexes: List<Int> {
+    if keep_their_order(indexes, shared) {
+      is_chain(indexes, matches)
+        and indexes.sum(index => shared.get(index)?.length() else 0)
+          == chain_weight(indexes, lengths)
+    }
   }
 }
