@@ -1,6 +1,7 @@
 // Compares two cuts of a film, for an editing tool in C++ to call.
 
 import ./src/bench { make_changes }
+import ./src/blocks { full_order_is_new_order }
 import ./src/changes { Change, after_changes }
 import ./src/cues { Placement, is_placement_of, place, unmatched_is_surplus }
 import ./src/footage {
@@ -8,9 +9,9 @@ import ./src/footage {
 }
 import ./src/matching { match_footage }
 import ./src/moves { reorder }
-import ./src/order { heaviest_in_order }
+import ./src/order { heaviest_in_order, is_full_order }
 import ./src/overlaps { Match, fit, is_matching }
-import ./src/pieces { Piece, divide }
+import ./src/pieces { Piece, divide, kept, old_pieces_keep_all, pieces_keep_all }
 import ./src/sharing {
   SharedFootage, carries_cues, is_in_both, is_moved_only_if_reordered, keeps_the_most_in_place,
   leaves_nothing_out, list_shared_footage, matches_are_shared, the_heaviest_order_is_unmoved,
@@ -228,15 +229,19 @@ fn list_changes(
   proved require are_shots(old_shots),
     are_shots(new_shots),
     is_matching(matches, old_shots, new_shots)
+  proved require is_full_order(stays, matches)
   claim after_changes(frames(old_shots), result) == frames(new_shots)
   claim if old_shots == new_shots { result.is_empty() }
 
   if old_shots == new_shots { return [] }
 
+  old_pieces = divide(old_shots, matches, :old_cut)
   new_pieces = divide(new_shots, matches, :new_cut)
-  reordered = reorder(divide(old_shots, matches, :old_cut), new_pieces, stays)
-  changes =
-    reordered.moves.map(move => Change.move(move)) + list_splices(reordered.pieces, new_pieces)
+  proof old_pieces_keep_all(old_pieces, old_shots, matches)
+  proof pieces_keep_all(new_pieces, new_shots, matches, :new_cut)
+  proof full_order_is_new_order(kept(new_pieces), matches, stays)
+  reordered = reorder(old_pieces, new_pieces, stays)
+  changes = reordered.moves + list_splices(reordered.pieces, new_pieces)
 
   // A wrong list would put a whole mix out of sync, so each one is tried before it's returned.
   outcome = make_changes(old_shots, changes) catch _ { panic("a change doesn't fit the old cut") }

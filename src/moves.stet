@@ -1,79 +1,87 @@
 // Puts the footage that both cuts have into the new cut's order.
 
-import ./changes { Move }
-import ./pieces { Piece }
+part proofs/moves
+
+import ./blocks {
+  Block, are_blocks, block_has_its_matches, blocks, is_new_order, is_old_order,
+  kept_piece_is_in_a_block, matches_of,
+}
+import ./changes { Change, Move, after_change, after_changes }
+import ./pieces { Piece, kept, played }
+import ./slots { Slots, joined }
 
 // The moves to make, and the old cut's pieces once they've been made.
-pub data Reordering { moves: List<Move>, pieces: List<Piece> }
+pub data Reordering { moves: List<Change>, pieces: List<Piece> }
 
-// `stays` says, for each match, whether it keeps its place. Those that do have to be in order.
+// `stays` says, for each match, whether it keeps its place.
 pub fn reorder(old_pieces: [Piece], new_pieces: [Piece], stays: [Bool]) -> Reordering {
-  // Slot 0 is the head of the cut, and old piece i starts out in slot i + 1. A block that moves is
-  // added to a slot that doesn't, so the slots keep their numbers.
-  var slots = List.filled(1, List<Piece>()) + old_pieces.map(piece => List.filled(1, piece))
-  var lengths = slots.map(slot => slot.sum(piece => piece.footage.length()))
+  proved require is_old_order(kept(old_pieces), stays.size), is_new_order(kept(new_pieces), stays)
+  claim after_changes(played(old_pieces), result.moves) == played(result.pieces)
+  claim is_permutation(result.pieces, old_pieces)
+  claim kept(result.pieces) == kept(new_pieces)
+  claim every change in result.moves { change is :move(_) }
 
-  var moves = List<Move>(), landing: Size = 0
-  for block in blocks(old_pieces, new_pieces) {
+  found = blocks(old_pieces, new_pieces, stays)
+
+  // A block that moves is added to a slot that doesn't.
+  var slots = Slots(old_pieces), moves = List<Change>(), landing: Size = 0
+  proof nothing_is_settled_at_first(slots.contents, found, old_pieces, stays)
+  for done, block in found {
+    invariant is_partway(slots.contents, landing, found, done, old_pieces, stays)
+    invariant after_changes(played(old_pieces), moves) == played(joined(slots.contents))
+    invariant is_permutation(joined(slots.contents), old_pieces)
+    invariant every change in moves { change is :move(_) }
+
     if stays[block.first_match] {
+      proof staying_settles_a_block(slots.contents, landing, found, done, old_pieces, stays)
       landing = block.end
       continue
     }
 
     // Land after any footage that's about to go, so that the new footage can replace it.
     if block.follows_loose_footage {
-      while old_pieces.get(landing) is some(next) and next.is_loose() { landing += 1 }
+      while old_pieces.get(landing) is some(next) and next.is_loose() {
+        invariant is_partway(slots.contents, landing, found, done, old_pieces, stays)
+
+        landing += 1
+      }
     }
 
-    from = lengths[..block.start + 1].sum()
-    var length = 0
-    for slot in block.start + 1..=block.end {
-      lifted = replace(edit slots[slot], [])
-      slots[landing].append(lifted)
-      length += replace(edit lengths[slot], 0)
-    }
-
-    moves.push(Move { from, length, to: lengths[..landing + 1].sum() })
-    lengths[landing] += length
+    spec before = slots.contents
+    change = Change.move(move_block(edit slots, block, landing))
+    proof moving_settles_a_block(before, slots.contents, landing, found, done, old_pieces, stays)
+    moves.push(change)
   }
 
-  Reordering { moves, pieces: slots.flat_map(slot => slot) }
+  proof all_is_settled_at_last(slots.contents, landing, found, old_pieces, stays)
+  Reordering { moves, pieces: slots.contents.flat_map(slot => slot) }
 }
 
-// Matches that follow one another in both cuts, such as a scene, and so move together. `start..end`
-// are its old pieces, including those to be trimmed or removed once it has moved.
-data Block { first_match: Size, start: Size, end: Size, follows_loose_footage: Bool }
+// Adds the block's pieces to the end of another slot.
+fn move_block(edit slots: Slots, block: Block, landing: Size) -> Move {
+  spec before = old slots.contents
+  proved require block.start < block.end < slots.contents.size and landing < slots.contents.size
+  proved require not block.has_slot(landing)
+  claim has_landed(before, slots.contents, block, landing)
+  claim after_change(played(joined(before)), :move(result)) == played(joined(slots.contents))
+  claim is_permutation(joined(slots.contents), joined(before))
 
-// Returns the blocks in the new cut's order.
-fn blocks(old_pieces: [Piece], new_pieces: [Piece]) -> List<Block> {
-  extents = match_extents(old_pieces)
-  var found = List<Block>(), previous: Int? = none
-  for at, piece in new_pieces {
-    :kept(index) = piece.role else continue
-    (start, end) = extents[index]
-    if previous == index - 1 {
-      found[found.size - 1].end = end
-    } else {
-      before = new_pieces[..at].last_where(other => other.role is not :part(:head))
-      follows_loose_footage = before is some(other) and other.is_loose()
-      found.push(Block { first_match: index, start, end, follows_loose_footage })
-    }
-
-    previous = index
-  }
-
-  found
-}
-
-// Returns the range of old pieces for each match, which takes in its shot's trimmed head and tail.
-fn match_extents(old_pieces: [Piece]) -> List<(Size, Size)> {
-  var extents = List<(Size, Size)>()
-  for at, piece in old_pieces {
-    if piece.role is not :kept(_) { continue }
-    has_head = old_pieces.get(at - 1) is some(before) and before.role is :part(:head)
-    has_tail = old_pieces.get(at + 1) is some(after) and after.role is :part(:tail)
-    extents.push((if has_head { at - 1 } else { at }, if has_tail { at + 2 } else { at + 1 }))
-  }
-
-  extents
+  from = slots.position(block.start + 1)
+  lifted = slots.lift(block.start + 1, block.end + 1)
+  spec carried = lifted
+  spec rest = slots.contents
+  to = slots.position(landing + 1)
+  move = Move { from, length: slots.land(landing, lifted), to }
+  prove joined(before)
+    == joined(before[..block.start + 1]) + carried + joined(before[block.end + 1..])
+  prove joined(rest) == joined(rest[..landing + 1]) + joined(rest[landing + 1..])
+  proof move_rearranges(
+    move,
+    joined(before[..block.start + 1]),
+    carried,
+    joined(before[block.end + 1..]),
+    joined(rest[..landing + 1]),
+    joined(rest[landing + 1..]),
+  )
+  move
 }

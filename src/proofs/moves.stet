@@ -1,0 +1,237 @@
+// Why the moves leave the shared footage in the new cut's order.
+
+part of moves
+
+spec fn is_waiting(slot: Int, waiting: [Block]) -> Bool {
+  any block in waiting { block.has_slot(slot) }
+}
+
+// The matches in each slot, apart from those of blocks that are still waiting for their turn.
+spec fn settled(slots: [List<Piece>], waiting: [Block]) -> [List<Int>] {
+  claim result.size == slots.size
+  claim every slot, order in result {
+    order == if is_waiting(slot, waiting) { [] } else { kept(slots[slot]) }
+  }
+
+  range_list(0, slots.size)
+    .map(slot => if is_waiting(slot, waiting) { [] } else { kept(slots[slot]) })
+}
+
+// The first `done` blocks are in order, and end by the landing slot. The others are where they
+// were.
+spec fn is_partway(
+  slots: [List<Piece>],
+  landing: Int,
+  found: [Block],
+  done: Int,
+  old_pieces: [Piece],
+  stays: [Bool],
+) -> Bool {
+  is_old_order(kept(old_pieces), stays.size)
+    and are_blocks(found, old_pieces, stays)
+    and slots.size == old_pieces.size + 1
+    and 0 <= landing < slots.size
+    and 0 <= done <= found.size
+    and joined(settled(slots, found[done..])) == matches_of(found[..done])
+    and (every slot in landing + 1..slots.size { settled(slots, found[done..])[slot].is_empty() })
+    and every block in found[done..] {
+      (landing <= block.start or (block.end < landing and not stays[block.first_match]))
+        and every slot in block.start + 1..block.end + 1 { slots[slot] == [old_pieces[slot - 1]] }
+    }
+}
+
+// The only change is that the block's slots were emptied onto the end of the landing slot.
+spec fn has_landed(
+  before: [List<Piece>],
+  after: [List<Piece>],
+  block: Block,
+  landing: Int,
+) -> Bool {
+  block.start < block.end < before.size
+    and after.size == before.size
+    and every slot, pieces in after {
+      if block.has_slot(slot) {
+        pieces.is_empty()
+      } else if slot == landing {
+        pieces == before[slot] + joined(before[block.start + 1..block.end + 1])
+      } else {
+        pieces == before[slot]
+      }
+    }
+}
+
+proof fn nothing_is_settled_at_first(
+  slots: [List<Piece>],
+  found: [Block],
+  old_pieces: [Piece],
+  stays: [Bool],
+) {
+  require is_old_order(kept(old_pieces), stays.size), are_blocks(found, old_pieces, stays)
+  require every index in 0..stays.size { matches_of(found).has(index) }
+  require slots.size == old_pieces.size + 1, slots[0].is_empty()
+  require every index, piece in old_pieces { slots[index + 1] == [piece] }
+  claim is_partway(slots, 0, found, 0, old_pieces, stays)
+
+  prove every slot in 1..slots.size { settled(slots, found)[slot].is_empty() } by {
+    prove slots[slot] == [old_pieces[slot - 1]]
+    if old_pieces[slot - 1].role is :kept(_) {
+      kept_piece_is_in_a_block(found, old_pieces, stays, slot - 1)
+    }
+  }
+
+  empty_lists_join(settled(slots, found))
+}
+
+proof fn staying_settles_a_block(
+  slots: [List<Piece>],
+  landing: Int,
+  found: [Block],
+  done: Int,
+  old_pieces: [Piece],
+  stays: [Bool],
+) {
+  require is_partway(slots, landing, found, done, old_pieces, stays)
+  require done < found.size, stays[found[done].first_match]
+  claim is_partway(slots, found[done].end, found, done + 1, old_pieces, stays)
+
+  block = found[done]
+  (start, end) = (block.start + 1, block.end + 1)
+  (was, now) = (settled(slots, found[done..]), settled(slots, found[done + 1..]))
+  one_fewer_is_waiting(found, done, old_pieces, stays)
+  waiting_block_is_whole(slots, landing, found, done, old_pieces, stays)
+  prove was[..start] == now[..start]
+  empty_lists_join(was[start..])
+  empty_lists_join(now[end..])
+  slots_keep(slots[start..end], now[start..end])
+  prove joined(was) == joined(was[..start]) + joined(was[start..])
+  prove joined(now) == joined(now[..start]) + joined(now[start..end]) + joined(now[end..])
+  prove matches_of(found[..done + 1]) == matches_of(found[..done]) + block.matches()
+}
+
+proof fn moving_settles_a_block(
+  before: [List<Piece>],
+  after: [List<Piece>],
+  landing: Int,
+  found: [Block],
+  done: Int,
+  old_pieces: [Piece],
+  stays: [Bool],
+) {
+  require is_partway(before, landing, found, done, old_pieces, stays)
+  require done < found.size, has_landed(before, after, found[done], landing)
+  claim is_partway(after, landing, found, done + 1, old_pieces, stays)
+
+  block = found[done]
+  (was, now) = (settled(before, found[done..]), settled(after, found[done + 1..]))
+  one_fewer_is_waiting(found, done, old_pieces, stays)
+  waiting_block_is_whole(before, landing, found, done, old_pieces, stays)
+  prove not is_waiting(landing, found[done..])
+  prove every slot in 0..after.size { slot == landing or now[slot] == was[slot] }
+  prove was[..landing] == now[..landing]
+  prove now[landing] == was[landing] + block.matches()
+  empty_lists_join(was[landing + 1..])
+  empty_lists_join(now[landing + 1..])
+  prove joined(was) == joined(was[..landing]) + was[landing] + joined(was[landing + 1..])
+  prove joined(now) == joined(now[..landing]) + now[landing] + joined(now[landing + 1..])
+  prove matches_of(found[..done + 1]) == matches_of(found[..done]) + block.matches()
+  prove every other in found[done + 1..] {
+    every slot in other.start + 1..other.end + 1 { after[slot] == before[slot] }
+  }
+}
+
+proof fn all_is_settled_at_last(
+  slots: [List<Piece>],
+  landing: Int,
+  found: [Block],
+  old_pieces: [Piece],
+  stays: [Bool],
+) {
+  require is_partway(slots, landing, found, found.size, old_pieces, stays)
+  claim kept(joined(slots)) == matches_of(found)
+
+  slots_keep(slots, settled(slots, found[found.size..]))
+}
+
+proof fn one_fewer_is_waiting(found: [Block], done: Int, old_pieces: [Piece], stays: [Bool]) {
+  require are_blocks(found, old_pieces, stays), 0 <= done < found.size
+  claim every slot in 0..old_pieces.size + 1 {
+    is_waiting(slot, found[done + 1..])
+      == (is_waiting(slot, found[done..]) and not found[done].has_slot(slot))
+  }
+
+  claim every slot in 0..old_pieces.size + 1 {
+    if found[done].has_slot(slot) { is_waiting(slot, found[done..]) }
+  }
+}
+
+proof fn waiting_block_is_whole(
+  slots: [List<Piece>],
+  landing: Int,
+  found: [Block],
+  done: Int,
+  old_pieces: [Piece],
+  stays: [Bool],
+) {
+  require is_partway(slots, landing, found, done, old_pieces, stays), done < found.size
+
+  spec block = found[done]
+  claim kept(joined(slots[block.start + 1..block.end + 1])) == block.matches()
+
+  prove found[done..][0] == block
+  single_pieces_join(slots[block.start + 1..block.end + 1], old_pieces[block.start..block.end])
+  block_has_its_matches(block, old_pieces, stays)
+}
+
+proof fn single_pieces_join(slots: [List<Piece>], pieces: [Piece]) {
+  require slots.size == pieces.size, every index, piece in pieces { slots[index] == [piece] }
+  claim joined(slots) == pieces
+  decreases slots.size
+
+  if slots.size > 0 {
+    single_pieces_join(slots[..slots.size - 1], pieces[..slots.size - 1])
+  }
+}
+
+proof fn slots_keep(slots: [List<Piece>], orders: [List<Int>]) {
+  require slots.size == orders.size, every slot, order in orders { order == kept(slots[slot]) }
+  claim kept(joined(slots)) == joined(orders)
+  decreases slots.size
+
+  if slots.size > 0 {
+    slots_keep(slots[..slots.size - 1], orders[..slots.size - 1])
+  }
+}
+
+proof fn empty_lists_join(orders: [List<Int>]) {
+  require every order in orders { order.is_empty() }
+  claim joined(orders).is_empty()
+}
+
+// `lifted` is taken from between `head` and `tail`, and put between `new_head` and `new_tail`.
+proof fn move_rearranges(
+  move: Move,
+  head: [Piece],
+  lifted: [Piece],
+  tail: [Piece],
+  new_head: [Piece],
+  new_tail: [Piece],
+) {
+  require head + tail == new_head + new_tail
+  require move.from == played(head).size,
+    move.length == played(lifted).size,
+    move.to == played(new_head).size
+  claim after_change(played(head + lifted + tail), :move(move))
+    == played(new_head + lifted + new_tail)
+  claim is_permutation(new_head + lifted + new_tail, head + lifted + tail)
+
+  film = played(head + lifted + tail)
+  prove film == played(head) + played(lifted) + played(tail)
+  prove played(head + tail) == played(head) + played(tail)
+  prove played(new_head + new_tail) == played(new_head) + played(new_tail)
+  prove played(head) + played(tail) == played(new_head) + played(new_tail)
+  prove is_permutation(new_head + lifted + new_tail, new_head + new_tail + lifted)
+  prove is_permutation(head + tail + lifted, head + lifted + tail)
+  permutation_transitive(new_head + lifted + new_tail, head + tail + lifted, head + lifted + tail)
+  prove film[..move.from] == played(head) and film[move.from + move.length..] == played(tail)
+  prove film[move.from..move.from + move.length] == played(lifted)
+}
