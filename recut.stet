@@ -1,22 +1,19 @@
 // Compares two cuts of a film, for an editing tool in C++ to call.
 
 import ./src/bench { make_changes }
-import ./src/blocks { full_order_is_new_order }
 import ./src/changes { Change, after_changes }
 import ./src/cues { Placement, is_placement_of, place, unmatched_is_surplus }
 import ./src/footage {
   Clip, Frame, are_shots, frames, frames_decide_shots, max_length, running_length, shots,
 }
+import ./src/listing { list_changes, reproduces }
 import ./src/matching { match_footage }
-import ./src/moves { reorder }
 import ./src/order { heaviest_in_order, is_full_order }
 import ./src/overlaps { Match, fit, is_matching }
-import ./src/pieces { Piece, divide, kept, old_pieces_keep_all, pieces_keep_all }
 import ./src/sharing {
   SharedFootage, carries_cues, is_in_both, is_moved_only_if_reordered, keeps_the_most_in_place,
   leaves_nothing_out, list_shared_footage, matches_are_shared, the_heaviest_order_is_unmoved,
 }
-import ./src/splices { list_splices }
 
 pub data Comparison {
   // What to do to the old cut, in order: first the moves, and then the rest from head to tail.
@@ -183,6 +180,7 @@ fn compare_shots(old_shots: [Clip], new_shots: [Clip], cues: [Int]) -> Compariso
   proved require are_shots(old_shots), are_shots(new_shots)
   proved require every cue in cues { 0 <= cue < old_film.size }
   claim after_changes(old_film, result.changes) == new_film
+  claim every reproduces(_, _, _) returned passed { passed }
   claim if old_shots == new_shots { result.changes.is_empty() }
   claim result.cues.size == cues.size
   claim every index, cue in cues {
@@ -213,38 +211,12 @@ fn compare_shots(old_shots: [Clip], new_shots: [Clip], cues: [Int]) -> Compariso
   shared_footage = list_shared_footage(old_shots, matches, stays)
   proof matches_are_shared(shared_footage, matches, old_shots, new_shots)
   proof the_heaviest_order_is_unmoved(shared_footage, matches, stays, old_film)
-  Comparison {
-    changes: list_changes(old_shots, new_shots, matches, stays),
-    shared_footage,
-    cues: placements,
+  changes = list_changes(old_shots, new_shots, matches, stays)
+
+  // A wrong list would put a whole mix out of sync, so each one is tried, though it's proved right.
+  if not reproduces(old_shots, changes, new_shots) {
+    panic("the changes don't reproduce the new cut")
   }
-}
 
-fn list_changes(
-  old_shots: [Clip],
-  new_shots: [Clip],
-  matches: [Match],
-  stays: [Bool],
-) -> List<Change> {
-  proved require are_shots(old_shots),
-    are_shots(new_shots),
-    is_matching(matches, old_shots, new_shots)
-  proved require is_full_order(stays, matches)
-  claim after_changes(frames(old_shots), result) == frames(new_shots)
-  claim if old_shots == new_shots { result.is_empty() }
-
-  if old_shots == new_shots { return [] }
-
-  old_pieces = divide(old_shots, matches, :old_cut)
-  new_pieces = divide(new_shots, matches, :new_cut)
-  proof old_pieces_keep_all(old_pieces, old_shots, matches)
-  proof pieces_keep_all(new_pieces, new_shots, matches, :new_cut)
-  proof full_order_is_new_order(kept(new_pieces), matches, stays)
-  reordered = reorder(old_pieces, new_pieces, stays)
-  changes = reordered.moves + list_splices(reordered.pieces, new_pieces)
-
-  // A wrong list would put a whole mix out of sync, so each one is tried before it's returned.
-  outcome = make_changes(old_shots, changes) catch _ { panic("a change doesn't fit the old cut") }
-  if outcome != new_shots { panic("the changes don't reproduce the new cut") }
-  changes
+  Comparison { changes, shared_footage, cues: placements }
 }

@@ -86,3 +86,16 @@ pub spec fn taken_out(film: [Frame], at: Int, footage: [Frame]) -> [Frame]? {
 pub spec fn put_in(film: [Frame], at: Int, footage: [Frame]) -> [Frame]? {
   if 0 <= at <= film.size { film[..at] + footage + film[at..] } else { none }
 }
+
+pub proof fn lists_join(film: [Frame], first: [Change], second: [Change]) {
+  claim if after_changes(film, first) is some(partway) {
+    after_changes(film, first + second) == after_changes(partway, second)
+  }
+
+  decreases second.size
+
+  if second.size > 0 {
+    lists_join(film, first, second[..second.size - 1])
+    prove (first + second)[..first.size + second.size - 1] == first + second[..second.size - 1]
+  }
+}

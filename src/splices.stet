@@ -1,14 +1,49 @@
 // Lists the changes that are left once the moves have been made.
 
-import ./changes { Adjustment, Change, Replacement, Splice }
-import ./pieces { Piece, Role }
+import ./changes {
+  Adjustment, Change, Replacement, Splice, after_change, after_changes, put_in, taken_out,
+}
+import ./footage { frames_of }
+import ./pieces { Piece, Role, kept, played }
 
-// Both cuts have to have their kept pieces in the same order. The changes run from head to tail,
-// so each one's position is also its position in the new cut.
+// A match has the same footage in both cuts.
+pub spec fn agree_on_kept_footage(old_pieces: [Piece], new_pieces: [Piece]) -> Bool {
+  every in_old in old_pieces {
+    every in_new in new_pieces {
+      if in_old.role is :kept(_) and in_old.role == in_new.role { in_old.footage == in_new.footage }
+    }
+  }
+}
+
+// The changes run from head to tail, so each one's position is also its position in the new cut.
 pub fn list_splices(old_pieces: [Piece], new_pieces: [Piece]) -> List<Change> {
+  proved require kept(old_pieces) == kept(new_pieces), agree_on_kept_footage(old_pieces, new_pieces)
+  claim after_changes(played(old_pieces), result) == played(new_pieces)
+
   var changes = List<Change>(), next_old: Size = 0, next_new: Size = 0, at = 0
   while next_old < old_pieces.size or next_new < new_pieces.size {
+    invariant next_old <= old_pieces.size and next_new <= new_pieces.size
+    invariant kept(old_pieces[next_old..]) == kept(new_pieces[next_new..])
+    invariant at == played(new_pieces[..next_new]).size
+    invariant after_changes(played(old_pieces), changes)
+      == played(new_pieces[..next_new]) + played(old_pieces[next_old..])
+
+    proof first_piece_leads(old_pieces, next_old)
+    proof first_piece_leads(new_pieces, next_new)
     step = next_step(old_pieces.get(next_old)?.role, new_pieces.get(next_new)?.role)
+    prove if step is :keep {
+      next_old < old_pieces.size
+        and next_new < new_pieces.size
+        and old_pieces[next_old].role is :kept(_)
+        and old_pieces[next_old].role == new_pieces[next_new].role
+    }
+
+    spec head = played(new_pieces[..next_new])
+    prove if step is :take_out | :replace {
+      taken_out(head + played(old_pieces[next_old..]), at, frames_of(old_pieces[next_old].footage))
+        == head + played(old_pieces[next_old + 1..])
+    }
+
     match step {
       :keep => {}
       :take_out => changes.push(taking_out(at, old_pieces[next_old]))
@@ -58,4 +93,13 @@ fn putting_in(at: Int, piece: Piece) -> Change {
   }
 
   :insert(Splice { at, footage: piece.footage })
+}
+
+proof fn first_piece_leads(pieces: [Piece], next: Int) {
+  require next >= 0
+  claim if pieces.get(next) is some(piece) {
+    played(pieces[next..]) == frames_of(piece.footage) + played(pieces[next + 1..])
+      and played(pieces[..next + 1]) == played(pieces[..next]) + frames_of(piece.footage)
+      and kept(pieces[next..]) == kept([piece]) + kept(pieces[next + 1..])
+  }
 }
