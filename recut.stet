@@ -6,13 +6,15 @@ import ./src/cues { Placement, is_placement_of, place, unmatched_is_surplus }
 import ./src/footage {
   Clip, Frame, are_shots, frames, frames_decide_shots, max_length, running_length, shots,
 }
+import ./src/kinds { is_right_kind, puts_back_nothing }
 import ./src/listing { list_changes, reproduces }
 import ./src/matching { match_footage }
 import ./src/order { heaviest_in_order, is_full_order }
 import ./src/overlaps { Match, fit, is_matching }
 import ./src/sharing {
-  SharedFootage, carries_cues, is_in_both, is_moved_only_if_reordered, keeps_the_most_in_place,
-  leaves_nothing_out, list_shared_footage, matches_are_shared, the_heaviest_order_is_unmoved,
+  SharedFootage, carries_cues, clips_of, is_in_both, is_moved_only_if_reordered,
+  keeps_the_most_in_place, leaves_nothing_out, list_shared_footage, matches_are_shared,
+  the_heaviest_order_is_unmoved,
 }
 
 pub data Comparison {
@@ -53,6 +55,16 @@ export fn compare(old_cut: [Clip], new_cut: [Clip], cues: [Int]) -> Comparison f
 
   // Cuts that play the same have no changes, however they're split.
   claim if succeeds and old_film == new_film { result.changes.is_empty() }
+
+  // Footage that both cuts have is never taken out and put in again.
+  claim if succeeds { puts_back_nothing(result.changes) }
+
+  // Whole shots are removed and inserted, and parts of shared ones are trimmed and extended.
+  claim if succeeds {
+    every change in result.changes {
+      is_right_kind(change, shots(old_cut), shots(new_cut), clips_of(result.shared_footage))
+    }
+  }
 
   // Every cue is answered, and one that's placed is on the same frame of footage as before.
   claim if succeeds { result.cues.size == cues.size }
@@ -182,6 +194,11 @@ fn compare_shots(old_shots: [Clip], new_shots: [Clip], cues: [Int]) -> Compariso
   claim after_changes(old_film, result.changes) == new_film
   claim every reproduces(_, _, _) returned passed { passed }
   claim if old_shots == new_shots { result.changes.is_empty() }
+  claim puts_back_nothing(result.changes)
+  claim every change in result.changes {
+    is_right_kind(change, old_shots, new_shots, clips_of(result.shared_footage))
+  }
+
   claim result.cues.size == cues.size
   claim every index, cue in cues {
     if result.cues[index] is :placed(at) { new_film.get(at) == old_film[cue] }
@@ -211,7 +228,7 @@ fn compare_shots(old_shots: [Clip], new_shots: [Clip], cues: [Int]) -> Compariso
   shared_footage = list_shared_footage(old_shots, matches, stays)
   proof matches_are_shared(shared_footage, matches, old_shots, new_shots)
   proof the_heaviest_order_is_unmoved(shared_footage, matches, stays, old_film)
-  changes = list_changes(old_shots, new_shots, matches, stays)
+  changes = list_changes(old_shots, new_shots, matches, stays, proof_only(clips_of(shared_footage)))
 
   // A wrong list would put a whole mix out of sync, so each one is tried, though it's proved right.
   if not reproduces(old_shots, changes, new_shots) {

@@ -4,16 +4,26 @@ part proofs/listing
 
 import ./bench { make_changes }
 import ./blocks { full_order_is_new_order }
-import ./changes { Change, after_changes, lists_join }
-import ./footage { Clip, are_shots, frames, frames_decide_shots }
+import ./changes { Change, ShotPart, after_changes, lists_join }
+import ./footage { Clip, Frame, are_shots, frames, frames_decide_shots, plays_at }
+import ./kinds { is_part, is_right_kind, puts_back_nothing }
 import ./moves { reorder }
 import ./order { is_full_order }
-import ./overlaps { Match, is_matching, plays_in_both }
+import ./overlaps { Match, Side, is_complete, is_matched, is_matching, plays_in_both }
 import ./pieces {
   Piece, divide, is_division, kept, old_pieces_keep_all, pieces_keep_all, pieces_play_the_cut,
   played,
 }
-import ./splices { agree_on_kept_footage, list_splices }
+import ./sharing { SharedFootage, describes }
+import ./splices { agree_on_kept_footage, has_piece, is_made_of, list_splices }
+
+// Each clip is what the match with the same index shows.
+pub spec fn is_footage_of(clips: [Clip], matches: [Match], old_film: [Frame]) -> Bool {
+  clips.size == matches.size and every index, clip in clips {
+    clip.end - clip.start == matches[index].length
+      and plays_at(old_film, matches[index].old_at, clip)
+  }
+}
 
 // `stays` says, for each match, whether it keeps its place.
 pub fn list_changes(
@@ -21,13 +31,18 @@ pub fn list_changes(
   new_shots: [Clip],
   matches: [Match],
   stays: [Bool],
+  shared: ProofOnly<List<Clip>>,
 ) -> List<Change> {
+  proved require is_footage_of(shared, matches, frames(old_shots))
   proved require are_shots(old_shots),
     are_shots(new_shots),
     is_matching(matches, old_shots, new_shots)
-  proved require is_full_order(stays, matches)
+  proved require is_complete(matches, frames(old_shots), frames(new_shots)),
+    is_full_order(stays, matches)
   claim after_changes(frames(old_shots), result) == frames(new_shots)
   claim if old_shots == new_shots { result.is_empty() }
+  claim every change in result { is_right_kind(change, old_shots, new_shots, shared) }
+  claim puts_back_nothing(result)
 
   if old_shots == new_shots { return [] }
 
@@ -46,6 +61,13 @@ pub fn list_changes(
   proof permutation_has_same_items(reordered.pieces, old_pieces)
   splices = list_splices(reordered.pieces, new_pieces)
   proof lists_join(frames(old_shots), reordered.moves, splices)
+  prove every change in splices { is_made_of(change, old_pieces, new_pieces) }
+  prove every change in splices { is_right_kind(change, old_shots, new_shots, shared) } by {
+    roles_give_kinds(old_pieces, old_shots, new_shots, matches, shared, :old_cut)
+    roles_give_kinds(new_pieces, old_shots, new_shots, matches, shared, :new_cut)
+  }
+
+  proof unkept_pieces_differ(old_pieces, new_pieces, old_shots, new_shots, matches)
   reordered.moves + splices
 }
 

@@ -15,6 +15,8 @@ pub spec fn SharedFootage.length(self) -> Int { @footage.end - @footage.start }
 pub spec fn SharedFootage.has_old(self, at: Int) -> Bool { @old_at <= at < @old_at + @length() }
 pub spec fn SharedFootage.has_new(self, at: Int) -> Bool { @new_at <= at < @new_at + @length() }
 
+pub spec fn clips_of(shared: [SharedFootage]) -> [Clip] { shared.map(item => item.footage) }
+
 // Each item plays where it says in both cuts. They're in the old cut's order, and don't overlap.
 pub spec fn is_in_both(shared: [SharedFootage], old_film: [Frame], new_film: [Frame]) -> Bool {
   (every item in shared {

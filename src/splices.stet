@@ -3,7 +3,7 @@
 import ./changes {
   Adjustment, Change, Replacement, Splice, after_change, after_changes, put_in, taken_out,
 }
-import ./footage { frames_of }
+import ./footage { Clip, frames_of }
 import ./pieces { Piece, Role, kept, played }
 
 // A match has the same footage in both cuts.
@@ -15,15 +15,38 @@ pub spec fn agree_on_kept_footage(old_pieces: [Piece], new_pieces: [Piece]) -> B
   }
 }
 
+// The change takes out a piece of the old cut or puts in one of the new, and is named for its role.
+pub spec fn is_made_of(change: Change, old_pieces: [Piece], new_pieces: [Piece]) -> Bool {
+  match change {
+    :move(_) => false
+    :trim(step) => has_piece(old_pieces, step.footage, :part(step.part))
+    :extend(step) => has_piece(new_pieces, step.footage, :part(step.part))
+    :remove(step) => has_piece(old_pieces, step.footage, :whole_shot)
+    :insert(step) => has_piece(new_pieces, step.footage, :whole_shot)
+    :replace(step) =>
+      has_loose_piece(old_pieces, step.removed) and has_loose_piece(new_pieces, step.added)
+  }
+}
+
+pub spec fn has_piece(pieces: [Piece], footage: Clip, role: Role) -> Bool {
+  any piece in pieces { piece.footage == footage and piece.role == role }
+}
+
+pub spec fn has_loose_piece(pieces: [Piece], footage: Clip) -> Bool {
+  has_piece(pieces, footage, :whole_shot) or has_piece(pieces, footage, :part(:middle))
+}
+
 // The changes run from head to tail, so each one's position is also its position in the new cut.
 pub fn list_splices(old_pieces: [Piece], new_pieces: [Piece]) -> List<Change> {
   proved require kept(old_pieces) == kept(new_pieces), agree_on_kept_footage(old_pieces, new_pieces)
   claim after_changes(played(old_pieces), result) == played(new_pieces)
+  claim every change in result { is_made_of(change, old_pieces, new_pieces) }
 
   var changes = List<Change>(), next_old: Size = 0, next_new: Size = 0, at = 0
   while next_old < old_pieces.size or next_new < new_pieces.size {
     invariant next_old <= old_pieces.size and next_new <= new_pieces.size
     invariant kept(old_pieces[next_old..]) == kept(new_pieces[next_new..])
+    invariant every change in changes { is_made_of(change, old_pieces, new_pieces) }
     invariant at == played(new_pieces[..next_new]).size
     invariant after_changes(played(old_pieces), changes)
       == played(new_pieces[..next_new]) + played(old_pieces[next_old..])

@@ -22,3 +22,62 @@ proof fn kept_pieces_agree(
     prove frames(old_shots)[in_old.at] == frames(new_shots)[in_new.at]
   }
 }
+
+proof fn roles_give_kinds(
+  pieces: [Piece],
+  old_shots: [Clip],
+  new_shots: [Clip],
+  matches: [Match],
+  shared: [Clip],
+  side: Side,
+) {
+  spec shots = if side is :old_cut { old_shots } else { new_shots }
+
+  require is_matching(matches, old_shots, new_shots),
+    is_footage_of(shared, matches, frames(old_shots))
+  require is_division(pieces, shots, matches, side)
+
+  claim every piece in pieces {
+    if piece.role is :whole_shot { shots.has(piece.footage) }
+  }
+
+  claim every piece in pieces {
+    if piece.role is :part(part) { is_part(piece.footage, part, shots, shared) }
+  }
+
+  prove every piece in pieces {
+    if piece.role is :kept(index) { shared.get(index) == piece.footage }
+  } by {
+    if piece.role is :kept(index) {
+      prove frames(shots)[piece.at] == frames(old_shots)[matches[index].old_at]
+    }
+  }
+}
+
+// If two pieces that aren't kept had a frame in common, it would have been matched.
+proof fn unkept_pieces_differ(
+  old_pieces: [Piece],
+  new_pieces: [Piece],
+  old_shots: [Clip],
+  new_shots: [Clip],
+  matches: [Match],
+) {
+  require is_complete(matches, frames(old_shots), frames(new_shots))
+  require is_division(old_pieces, old_shots, matches, :old_cut),
+    is_division(new_pieces, new_shots, matches, :new_cut)
+  claim every in_old in old_pieces {
+    every in_new in new_pieces {
+      in_old.role is :kept(_)
+        or in_new.role is :kept(_)
+        or not in_old.footage.overlaps(in_new.footage)
+    }
+  } by {
+    if in_old.footage.overlaps(in_new.footage) {
+      number = max(in_old.footage.start, in_new.footage.start)
+      old_at = in_old.at + number - in_old.footage.start
+      new_at = in_new.at + number - in_new.footage.start
+      prove frames(old_shots)[old_at] == frames(new_shots)[new_at]
+      prove is_matched(matches, :old_cut, old_at) or is_matched(matches, :new_cut, new_at)
+    }
+  }
+}
