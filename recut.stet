@@ -1,6 +1,7 @@
 // Compares two cuts of a film, for an editing tool in C++ to call.
 
 import ./src/bench { make_changes }
+import ./src/carrying { carried }
 import ./src/changes { Change, after_changes }
 import ./src/cues { Placement, is_placement_of, place, unmatched_is_surplus }
 import ./src/footage {
@@ -12,7 +13,7 @@ import ./src/matching { match_footage }
 import ./src/order { heaviest_in_order, is_full_order }
 import ./src/overlaps { Match, fit, is_matching }
 import ./src/sharing {
-  SharedFootage, carries_cues, clips_of, is_in_both, is_moved_only_if_reordered,
+  SharedFootage, carries_cues, clips_of, is_in_both, is_kept_by, is_moved_only_if_reordered,
   keeps_the_most_in_place, leaves_nothing_out, list_shared_footage, matches_are_shared,
   the_heaviest_order_is_unmoved,
 }
@@ -105,6 +106,22 @@ export fn compare(old_cut: [Clip], new_cut: [Clip], cues: [Int]) -> Comparison f
   // Footage is only called moved if its order changed, and as few frames as possible are.
   claim if succeeds { is_moved_only_if_reordered(result.shared_footage) }
   claim if succeeds { keeps_the_most_in_place(result.shared_footage) }
+
+  // A mixer who follows the list finds each cue, and all the shared footage, where the answer says.
+  claim if succeeds {
+    every index, cue in cues {
+      carried(cue, result.changes) == result.cues[index].position()
+    }
+  }
+
+  claim if succeeds {
+    is_kept_by(result.shared_footage, result.changes, old_film.size)
+  }
+
+  // The list has no moves unless some shared footage has changed its order.
+  claim if succeeds and result.changes.any(change => change is :move(_)) {
+    result.shared_footage.any(item => item.is_moved)
+  }
 
   // The whole answer depends on the shots alone, and not on the clips that they're given as.
   claim if succeeds {
@@ -212,6 +229,14 @@ fn compare_shots(old_shots: [Clip], new_shots: [Clip], cues: [Int]) -> Compariso
   claim carries_cues(result.shared_footage, cues, result.cues)
   claim is_moved_only_if_reordered(result.shared_footage)
   claim keeps_the_most_in_place(result.shared_footage)
+  claim every index, cue in cues {
+    carried(cue, result.changes) == result.cues[index].position()
+  }
+
+  claim is_kept_by(result.shared_footage, result.changes, old_film.size)
+  claim if result.changes.any(change => change is :move(_)) {
+    result.shared_footage.any(item => item.is_moved)
+  }
 
   matches = match_footage(old_shots, new_shots)
   placements = cues.map(cue => place(cue, matches))

@@ -9,6 +9,10 @@ pub type Placement =
   // Its footage was taken out. There's no position, so that it can't end up on another shot.
   | removed
 
+pub spec fn Placement.position(self) -> Int? {
+  if self is :placed(at) { at } else { none }
+}
+
 // `cue` is a position in the old cut.
 pub fn place(cue: Int, matches: [Match]) -> Placement {
   proved require are_in_old_order(matches)

@@ -4,18 +4,20 @@ part proofs/listing
 
 import ./bench { make_changes }
 import ./blocks { full_order_is_new_order }
+import ./carrying { carried, carrying_joins, is_lifted }
 import ./changes { Change, ShotPart, after_changes, lists_join }
 import ./footage { Clip, Frame, are_shots, frames, frames_decide_shots, plays_at }
 import ./kinds { is_part, is_right_kind, puts_back_nothing }
-import ./moves { reorder }
+import ./marks { Mark, marks, marks_follow_matches }
+import ./moves { moves_carry, moves_lift, reorder }
 import ./order { is_full_order }
-import ./overlaps { Match, Side, is_complete, is_matched, is_matching, plays_in_both }
+import ./overlaps { Match, Side, is_complete, is_identity, is_matched, is_matching, plays_in_both }
 import ./pieces {
   Piece, divide, is_division, kept, old_pieces_keep_all, pieces_keep_all, pieces_play_the_cut,
   played,
 }
 import ./sharing { SharedFootage, describes }
-import ./splices { agree_on_kept_footage, has_piece, is_made_of, list_splices }
+import ./splices { agree_on_kept_footage, has_piece, is_made_of, list_splices, splices_carry }
 
 // Each clip is what the match with the same index shows.
 pub spec fn is_footage_of(clips: [Clip], matches: [Match], old_film: [Frame]) -> Bool {
@@ -23,6 +25,25 @@ pub spec fn is_footage_of(clips: [Clip], matches: [Match], old_film: [Frame]) ->
     clip.end - clip.start == matches[index].length
       and plays_at(old_film, matches[index].old_at, clip)
   }
+}
+
+// The changes carry each matched frame to its match, lift it unless it stays, and take out the
+// rest.
+pub spec fn follows_matches(
+  changes: [Change],
+  matches: [Match],
+  stays: [Bool],
+  old_length: Int,
+) -> Bool {
+  (every index, found in matches {
+    every at in found.old_at..found.old_at + found.length {
+      carried(at, changes) == at - found.old_at + found.new_at
+        and stays.get(index) == not is_lifted(at, changes)
+    }
+  })
+    and every at in 0..old_length {
+      is_matched(matches, :old_cut, at) or carried(at, changes) is none
+    }
 }
 
 // `stays` says, for each match, whether it keeps its place.
@@ -39,10 +60,13 @@ pub fn list_changes(
     is_matching(matches, old_shots, new_shots)
   proved require is_complete(matches, frames(old_shots), frames(new_shots)),
     is_full_order(stays, matches)
+  proved require if old_shots == new_shots { is_identity(matches, frames(old_shots).size) }
   claim after_changes(frames(old_shots), result) == frames(new_shots)
   claim if old_shots == new_shots { result.is_empty() }
   claim every change in result { is_right_kind(change, old_shots, new_shots, shared) }
   claim puts_back_nothing(result)
+  claim follows_matches(result, matches, stays, frames(old_shots).size)
+  claim if result.any(change => change is :move(_)) { stays.has(false) }
 
   if old_shots == new_shots { return [] }
 
@@ -68,6 +92,17 @@ pub fn list_changes(
   }
 
   proof unkept_pieces_differ(old_pieces, new_pieces, old_shots, new_shots, matches)
+  proof marks_lead_to_matches(
+    old_pieces,
+    reordered.moves,
+    marks(reordered.pieces),
+    splices,
+    new_pieces,
+    old_shots,
+    new_shots,
+    matches,
+    stays,
+  )
   reordered.moves + splices
 }
 

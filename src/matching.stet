@@ -12,8 +12,8 @@ import ./footage {
 import ./landmarks { Landmarks, Sides }
 import ./order { heaviest_in_order }
 import ./overlaps {
-  Coverage, Match, Side, are_apart, are_in_old_order, fit, has_pair, is_complete, is_matched,
-  is_matching, possible_matches,
+  Coverage, Match, Side, are_apart, are_in_old_order, fit, has_pair, is_complete, is_identity,
+  is_matched, is_matching, possible_matches,
 }
 import ./timeline { Stretch, Timeline, has_frame, has_number }
 
@@ -24,13 +24,7 @@ pub fn match_footage(old_shots: [Clip], new_shots: [Clip]) -> List<Match> {
   proved require are_shots(old_shots), are_shots(new_shots)
   claim is_matching(result, old_shots, new_shots)
   claim is_complete(result, frames(old_shots), frames(new_shots))
-  claim if old_shots == new_shots {
-    every found in result { found.old_at == found.new_at }
-  }
-
-  claim if old_shots == new_shots {
-    every at in 0..frames(old_shots).size { is_matched(result, :old_cut, at) }
-  }
+  claim if old_shots == new_shots { is_identity(result, frames(old_shots).size) }
 
   if old_shots == new_shots { return match_with_itself(old_shots) }
 

@@ -4,14 +4,32 @@ part proofs/moves
 
 import ./blocks {
   Block, are_blocks, block_has_its_matches, blocks, is_new_order, is_old_order,
-  kept_piece_is_in_a_block, matches_of,
+  kept_piece_is_in_a_block, matches_of, some_block_has,
 }
+import ./carrying { carried, is_lifted, lifts, moved }
 import ./changes { Change, Move, after_change, after_changes }
+import ./marks { Mark, marks, marks_are_of_kept_pieces }
 import ./pieces { Piece, kept, played }
 import ./slots { Slots, joined }
 
 // The moves to make, and the old cut's pieces once they've been made.
 pub data Reordering { moves: List<Change>, pieces: List<Piece> }
+
+// The moves take each frame to one that has the same mark.
+pub spec fn moves_carry(before: [Mark?], moves: [Change], after: [Mark?]) -> Bool {
+  every at, mark in before {
+    carried(at, moves) is some(now) and 0 <= now < after.size and after[now] == mark
+  }
+}
+
+// Of the kept frames, the moves lift just those that don't stay and are in one of these matches.
+pub spec fn moves_lift(before: [Mark?], moves: [Change], indexes: [Int], stays: [Bool]) -> Bool {
+  every at, mark in before {
+    if mark is some(Mark { index, .. }) {
+      is_lifted(at, moves) == (indexes.has(index) and stays.get(index) == false)
+    }
+  }
+}
 
 // `stays` says, for each match, whether it keeps its place.
 pub fn reorder(old_pieces: [Piece], new_pieces: [Piece], stays: [Bool]) -> Reordering {
@@ -20,6 +38,9 @@ pub fn reorder(old_pieces: [Piece], new_pieces: [Piece], stays: [Bool]) -> Reord
   claim is_permutation(result.pieces, old_pieces)
   claim kept(result.pieces) == kept(new_pieces)
   claim every change in result.moves { change is :move(_) }
+  claim result.moves.is_empty() or stays.has(false)
+  claim moves_carry(marks(old_pieces), result.moves, marks(result.pieces))
+  claim moves_lift(marks(old_pieces), result.moves, kept(new_pieces), stays)
 
   found = blocks(old_pieces, new_pieces, stays)
 
@@ -31,7 +52,11 @@ pub fn reorder(old_pieces: [Piece], new_pieces: [Piece], stays: [Bool]) -> Reord
     invariant after_changes(played(old_pieces), moves) == played(joined(slots.contents))
     invariant is_permutation(joined(slots.contents), old_pieces)
     invariant every change in moves { change is :move(_) }
+    invariant moves.is_empty() or stays.has(false)
+    invariant moves_carry(marks(old_pieces), moves, marks(joined(slots.contents)))
+    invariant moves_lift(marks(old_pieces), moves, matches_of(found[..done]), stays)
 
+    proof one_more_block(found, done)
     if stays[block.first_match] {
       proof staying_settles_a_block(slots.contents, landing, found, done, old_pieces, stays)
       landing = block.end
@@ -48,9 +73,21 @@ pub fn reorder(old_pieces: [Piece], new_pieces: [Piece], stays: [Bool]) -> Reord
     }
 
     spec before = slots.contents
-    change = Change.move(move_block(edit slots, block, landing))
+    proof waiting_block_is_whole(before, landing, found, done, old_pieces, stays)
+    proof each_match_is_kept_once(joined(before), old_pieces, stays.size)
+    move = move_block(edit slots, block, landing)
+    proof one_more_move(
+      marks(old_pieces),
+      moves,
+      marks(joined(before)),
+      move,
+      marks(joined(slots.contents)),
+      matches_of(found[..done]),
+      block.matches(),
+      stays,
+    )
     proof moving_settles_a_block(before, slots.contents, landing, found, done, old_pieces, stays)
-    moves.push(change)
+    moves.push(:move(move))
   }
 
   proof all_is_settled_at_last(slots.contents, landing, found, old_pieces, stays)
@@ -62,23 +99,30 @@ fn move_block(edit slots: Slots, block: Block, landing: Size) -> Move {
   spec before = old slots.contents
   proved require block.start < block.end < slots.contents.size and landing < slots.contents.size
   proved require not block.has_slot(landing)
+  proved require has_no_repeats(kept(joined(slots.contents)))
   claim has_landed(before, slots.contents, block, landing)
   claim after_change(played(joined(before)), :move(result)) == played(joined(slots.contents))
   claim is_permutation(joined(slots.contents), joined(before))
+  claim move_carries(
+    marks(joined(before)),
+    result,
+    marks(joined(slots.contents)),
+    kept(joined(before[block.start + 1..block.end + 1])),
+  )
 
   from = slots.position(block.start + 1)
   lifted = slots.lift(block.start + 1, block.end + 1)
-  spec carried = lifted
+  spec in_hand = lifted
   spec rest = slots.contents
   to = slots.position(landing + 1)
   move = Move { from, length: slots.land(landing, lifted), to }
   prove joined(before)
-    == joined(before[..block.start + 1]) + carried + joined(before[block.end + 1..])
+    == joined(before[..block.start + 1]) + in_hand + joined(before[block.end + 1..])
   prove joined(rest) == joined(rest[..landing + 1]) + joined(rest[landing + 1..])
   proof move_rearranges(
     move,
     joined(before[..block.start + 1]),
-    carried,
+    in_hand,
     joined(before[block.end + 1..]),
     joined(rest[..landing + 1]),
     joined(rest[landing + 1..]),

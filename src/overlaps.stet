@@ -59,6 +59,12 @@ pub spec fn is_complete(matches: [Match], old_film: [Frame], new_film: [Frame]) 
   }
 }
 
+// Each frame of a cut of this length is matched with itself.
+pub spec fn is_identity(matches: [Match], length: Int) -> Bool {
+  (every found in matches { found.old_at == found.new_at })
+    and every at in 0..length { is_matched(matches, :old_cut, at) }
+}
+
 pub spec fn are_in_old_order(matches: [Match]) -> Bool {
   every j in 0..matches.size {
     every i in 0..j { matches[i].old_at + matches[i].length <= matches[j].old_at }

@@ -1,5 +1,7 @@
 // Lists the footage that both cuts have.
 
+import ./carrying { carried, is_lifted }
+import ./changes { Change }
 import ./cues { Placement, is_placement_of }
 import ./footage { Clip, Frame, are_shots, frames, plays_at }
 import ./order { chain_weight, chosen_weight, is_chain, is_full_order }
@@ -56,6 +58,20 @@ pub spec fn carries_cues(shared: [SharedFootage], cues: [Int], answers: [Placeme
       :removed => every item in shared { not item.has_old(cue) }
     }
   }
+}
+
+// A mixer who follows the list takes shared footage to its new position, and lifts it just if it's
+// called moved. All other footage is taken out.
+pub spec fn is_kept_by(shared: [SharedFootage], changes: [Change], old_length: Int) -> Bool {
+  (every item in shared {
+    every at in item.old_at..item.old_at + item.length() {
+      carried(at, changes) == at - item.old_at + item.new_at
+        and is_lifted(at, changes) == item.is_moved
+    }
+  })
+    and every at in 0..old_length {
+      carried(at, changes) is none or any item in shared { item.has_old(at) }
+    }
 }
 
 // It plays before the other in both cuts.

@@ -1,9 +1,13 @@
 // Lists the changes that are left once the moves have been made.
 
+part proofs/splices
+
+import ./carrying { carried, carried_by, length_of, spliced }
 import ./changes {
   Adjustment, Change, Replacement, Splice, after_change, after_changes, put_in, taken_out,
 }
 import ./footage { Clip, frames_of }
+import ./marks { Mark, mark, marks, marks_of }
 import ./pieces { Piece, Role, kept, played }
 
 // A match has the same footage in both cuts.
@@ -36,17 +40,32 @@ pub spec fn has_loose_piece(pieces: [Piece], footage: Clip) -> Bool {
   has_piece(pieces, footage, :whole_shot) or has_piece(pieces, footage, :part(:middle))
 }
 
+// The changes take each marked frame to one that has the same mark, and take out the others.
+pub spec fn splices_carry(before: [Mark?], changes: [Change], after: [Mark?]) -> Bool {
+  every at, found in before { is_spliced(found, carried(at, changes), after) }
+}
+
+pub spec fn is_spliced(found: Mark?, outcome: Int?, after: [Mark?]) -> Bool {
+  if outcome is some(at) {
+    found is not none and 0 <= at < after.size and after[at] == found
+  } else {
+    found is none
+  }
+}
+
 // The changes run from head to tail, so each one's position is also its position in the new cut.
 pub fn list_splices(old_pieces: [Piece], new_pieces: [Piece]) -> List<Change> {
   proved require kept(old_pieces) == kept(new_pieces), agree_on_kept_footage(old_pieces, new_pieces)
   claim after_changes(played(old_pieces), result) == played(new_pieces)
   claim every change in result { is_made_of(change, old_pieces, new_pieces) }
+  claim splices_carry(marks(old_pieces), result, marks(new_pieces))
 
   var changes = List<Change>(), next_old: Size = 0, next_new: Size = 0, at = 0
   while next_old < old_pieces.size or next_new < new_pieces.size {
     invariant next_old <= old_pieces.size and next_new <= new_pieces.size
     invariant kept(old_pieces[next_old..]) == kept(new_pieces[next_new..])
     invariant every change in changes { is_made_of(change, old_pieces, new_pieces) }
+    invariant are_spliced_up_to(old_pieces, next_old, changes, new_pieces, next_new)
     invariant at == played(new_pieces[..next_new]).size
     invariant after_changes(played(old_pieces), changes)
       == played(new_pieces[..next_new]) + played(old_pieces[next_old..])
@@ -67,6 +86,7 @@ pub fn list_splices(old_pieces: [Piece], new_pieces: [Piece]) -> List<Change> {
         == head + played(old_pieces[next_old + 1..])
     }
 
+    spec earlier = changes
     match step {
       :keep => {}
       :take_out => changes.push(taking_out(at, old_pieces[next_old]))
@@ -74,6 +94,23 @@ pub fn list_splices(old_pieces: [Piece], new_pieces: [Piece]) -> List<Change> {
       :replace => {
         (removed, added) = (old_pieces[next_old].footage, new_pieces[next_new].footage)
         changes.push(:replace(Replacement { at, removed, added }))
+      }
+    }
+
+    proof {
+      if step is :keep {
+        keeping_carries(old_pieces, next_old, changes, new_pieces, next_new)
+      } else {
+        splicing_carries(
+          old_pieces,
+          next_old,
+          earlier,
+          changes[earlier.size],
+          new_pieces,
+          next_new,
+          step is not :put_in,
+          step is not :take_out,
+        )
       }
     }
 
@@ -116,13 +153,4 @@ fn putting_in(at: Int, piece: Piece) -> Change {
   }
 
   :insert(Splice { at, footage: piece.footage })
-}
-
-proof fn first_piece_leads(pieces: [Piece], next: Int) {
-  require next >= 0
-  claim if pieces.get(next) is some(piece) {
-    played(pieces[next..]) == frames_of(piece.footage) + played(pieces[next + 1..])
-      and played(pieces[..next + 1]) == played(pieces[..next]) + frames_of(piece.footage)
-      and kept(pieces[next..]) == kept([piece]) + kept(pieces[next + 1..])
-  }
 }

@@ -216,14 +216,21 @@ proof fn move_rearranges(
   new_head: [Piece],
   new_tail: [Piece],
 ) {
-  require head + tail == new_head + new_tail
+  require head + tail == new_head + new_tail, has_no_repeats(kept(head + lifted + tail))
   require move.from == played(head).size,
     move.length == played(lifted).size,
     move.to == played(new_head).size
   claim after_change(played(head + lifted + tail), :move(move))
     == played(new_head + lifted + new_tail)
   claim is_permutation(new_head + lifted + new_tail, head + lifted + tail)
+  claim move_carries(
+    marks(head + lifted + tail),
+    move,
+    marks(new_head + lifted + new_tail),
+    kept(lifted),
+  )
 
+  move_carries_marks(move, head, lifted, tail, new_head, new_tail)
   film = played(head + lifted + tail)
   prove film == played(head) + played(lifted) + played(tail)
   prove played(head + tail) == played(head) + played(tail)
@@ -234,4 +241,130 @@ proof fn move_rearranges(
   permutation_transitive(new_head + lifted + new_tail, head + tail + lifted, head + lifted + tail)
   prove film[..move.from] == played(head) and film[move.from + move.length..] == played(tail)
   prove film[move.from..move.from + move.length] == played(lifted)
+}
+
+spec fn has_no_repeats(indexes: [Int]) -> Bool {
+  every index in indexes { indexes.count_of(index) <= 1 }
+}
+
+// The move takes each frame to one with the same mark, and lifts the kept frames of just these
+// matches.
+spec fn move_carries(before: [Mark?], move: Move, after: [Mark?], indexes: [Int]) -> Bool {
+  every at, mark in before {
+    0 <= moved(at, move) < after.size
+      and after[moved(at, move)] == mark
+      and (if mark is some(Mark { index, .. }) {
+        lifts(move, at) == indexes.has(index)
+      } else {
+        true
+      })
+  }
+}
+
+proof fn move_carries_marks(
+  move: Move,
+  head: [Piece],
+  lifted: [Piece],
+  tail: [Piece],
+  new_head: [Piece],
+  new_tail: [Piece],
+) {
+  require head + tail == new_head + new_tail, has_no_repeats(kept(head + lifted + tail))
+  require move.from == played(head).size,
+    move.length == played(lifted).size,
+    move.to == played(new_head).size
+  claim move_carries(
+    marks(head + lifted + tail),
+    move,
+    marks(new_head + lifted + new_tail),
+    kept(lifted),
+  )
+
+  (before, rest, after) =
+    (marks(head + lifted + tail), marks(head + tail), marks(new_head + lifted + new_tail))
+  prove before == marks(head) + marks(lifted) + marks(tail)
+  prove after == marks(new_head) + marks(lifted) + marks(new_tail)
+  prove rest == marks(head) + marks(tail)
+  prove marks(new_head + new_tail) == marks(new_head) + marks(new_tail)
+  move_carries_items(
+    move,
+    marks(head),
+    marks(lifted),
+    marks(tail),
+    marks(new_head),
+    marks(new_tail),
+  )
+
+  marks_are_of_kept_pieces(head)
+  marks_are_of_kept_pieces(lifted)
+  marks_are_of_kept_pieces(tail)
+  prove kept(head + lifted + tail) == kept(head) + kept(lifted) + kept(tail)
+  prove every index in kept(lifted) { not kept(head).has(index) and not kept(tail).has(index) } by {
+    prove kept(head + lifted + tail).has(index)
+    prove kept(head).count_of(index) + kept(lifted).count_of(index) + kept(tail).count_of(index)
+      <= 1
+  }
+}
+
+proof fn move_carries_items(
+  move: Move,
+  head: [Mark?],
+  lifted: [Mark?],
+  tail: [Mark?],
+  new_head: [Mark?],
+  new_tail: [Mark?],
+) {
+  require head + tail == new_head + new_tail
+  require move.from == head.size, move.length == lifted.size, move.to == new_head.size
+
+  spec after = new_head + lifted + new_tail
+  claim every at, mark in head + lifted + tail {
+    0 <= moved(at, move) < after.size and after[moved(at, move)] == mark
+  } by {
+    closed_up = if at < move.from { at } else { at - move.length }
+    prove lifts(move, at) or (new_head + new_tail)[closed_up] == (head + tail)[closed_up]
+  }
+}
+
+proof fn one_more_move(
+  first: [Mark?],
+  moves: [Change],
+  before: [Mark?],
+  move: Move,
+  after: [Mark?],
+  done: [Int],
+  lifted: [Int],
+  stays: [Bool],
+) {
+  require moves_carry(first, moves, before), moves_lift(first, moves, done, stays)
+  require move_carries(before, move, after, lifted),
+    every index in lifted { stays.get(index) == false }
+  claim moves_carry(first, moves + [Change.move(move)], after)
+  claim moves_lift(first, moves + [Change.move(move)], done + lifted, stays)
+}
+
+proof fn one_more_block(found: [Block], done: Int) {
+  require 0 <= done < found.size
+  claim matches_of(found[..done + 1]) == matches_of(found[..done]) + found[done].matches()
+}
+
+proof fn each_match_is_kept_once(pieces: [Piece], old_pieces: [Piece], count: Int) {
+  require is_permutation(pieces, old_pieces), is_old_order(kept(old_pieces), count)
+  claim has_no_repeats(kept(pieces))
+
+  prove every index in kept(pieces) { kept(pieces).count_of(index) <= 1 } by {
+    count_of_kept(pieces, index)
+    count_of_kept(old_pieces, index)
+    permutation_sum(pieces, old_pieces, piece => kept([piece]).count_of(index))
+    old_order_has_no_repeats(kept(old_pieces), index)
+  }
+}
+
+proof fn count_of_kept(pieces: [Piece], index: Int) {
+  claim kept(pieces).count_of(index) == pieces.sum(piece => kept([piece]).count_of(index))
+}
+
+proof fn old_order_has_no_repeats(order: [Int], index: Int) {
+  require is_old_order(order, order.size)
+  claim order.count_of(index) == if 0 <= index < order.size { 1 } else { 0 }
 }
