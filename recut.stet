@@ -1,8 +1,11 @@
 // Compares two cuts of a film, for an editing tool in C++ to call.
 
+// The check of each list, and every index and sum here and in src/, is proved not to panic.
+must not panic
+
 import ./src/bench { make_changes }
 import ./src/carrying { carried }
-import ./src/changes { Change, after_changes }
+import ./src/changes { Change, added_clips_add_up, after_changes }
 import ./src/cues { Placement, is_placement_of, place, unmatched_is_surplus }
 import ./src/footage {
   Clip, Frame, are_shots, frames, frames_decide_shots, max_length, running_length, shots,
@@ -46,6 +49,7 @@ export fn compare(old_cut: [Clip], new_cut: [Clip], cues: [Int]) -> Comparison f
   spec old_film = frames(old_cut)
   spec new_film = frames(new_cut)
 
+  claim terminates
   claim succeeds
     == (is_acceptable(old_cut)
       and is_acceptable(new_cut)
@@ -163,6 +167,7 @@ pub proof fn splits_make_no_difference(
 // Makes the changes in order, and returns the shots of the cut that results. With the first few
 // changes of a list, that's the cut as it should be partway through the work.
 export fn apply(old_cut: [Clip], changes: [Change]) -> List<Clip> fails Problem {
+  claim terminates
   claim if succeeds { after_changes(frames(old_cut), changes) == frames(result) }
 
   if old_cut.find_where(clip => not clip.is_valid()) is some(index) { fail :bad_old_clip(index) }
@@ -171,6 +176,8 @@ export fn apply(old_cut: [Clip], changes: [Change]) -> List<Clip> fails Problem 
   }
 
   added = changes.filter_map(change => change.added())
+  proof added_clips_add_up(changes)
+  prove every clip in added { clip.start <= clip.end }
   if max(running_length(old_cut), running_length(added)) > max_length { fail :too_long }
 
   make_changes(old_cut, changes) catch misfit { fail :bad_change(misfit.index) }
@@ -207,6 +214,7 @@ fn compare_shots(old_shots: [Clip], new_shots: [Clip], cues: [Int]) -> Compariso
   spec new_film = frames(new_shots)
 
   proved require are_shots(old_shots), are_shots(new_shots)
+  proved require old_film.size <= max_length, new_film.size <= max_length
   proved require every cue in cues { 0 <= cue < old_film.size }
   claim after_changes(old_film, result.changes) == new_film
   claim every reproduces(_, _, _) returned passed { passed }

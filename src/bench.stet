@@ -1,16 +1,23 @@
 // Carries out a change list.
 
 import ./changes {
-  Adjustment, Change, Move, Replacement, Splice, after_change, after_changes, put_in, taken_out,
+  Adjustment, Change, Move, Replacement, Splice, added_length, after_change, after_changes, put_in,
+  taken_out,
 }
 import ./footage {
-  Clip, Frame, are_shots, frames, frames_decide_shots, frames_of, lengths_count_frames, shots,
+  Clip, Frame, are_shots, frames, frames_decide_shots, frames_of, lengths_count_frames, max_length,
+  no_clip_is_longer_than_its_cut, shots,
 }
+
+// A cut of the greatest length, and as many frames again that changes have put in.
+const max_bench_length = 2 * max_length
 
 pub data DoesNotFit { index: Size }
 
 // Makes each change in turn, and returns the shots of the cut that results.
 pub fn make_changes(cut: [Clip], changes: [Change]) -> List<Clip> {
+  proved require frames(cut).size <= max_length, added_length(changes) <= max_length
+  proved require every change in changes { change.is_measurable() }
   claim if succeeds { after_changes(frames(cut), changes) == frames(result) }
   claim if succeeds { are_shots(result) }
   claim if fails { after_changes(frames(cut), changes) is none }
@@ -19,7 +26,10 @@ pub fn make_changes(cut: [Clip], changes: [Change]) -> List<Clip> {
   bench.lay(shots(cut))
   for index, change in changes {
     invariant after_changes(frames(cut), changes[..index]) == bench.film()
+    invariant bench.film().size <= frames(cut).size + added_length(changes[..index])
 
+    prove added_length(changes)
+      == added_length(changes[..index]) + change.added_length() + added_length(changes[index + 1..])
     if not bench.make(change) {
       proof misfit_is_final(frames(cut), changes, index + 1)
       fail DoesNotFit { index }
@@ -39,15 +49,18 @@ type Bench {
 }
   claim @position == frames(@behind).size
   claim have_frames(@behind) and have_frames(@ahead)
+  claim @film().size <= max_bench_length
 
 spec fn have_frames(clips: [Clip]) -> Bool {
-  every clip in clips { clip.start < clip.end }
+  every clip in clips { 0 < clip.end - clip.start <= max_bench_length }
 }
 
 spec fn Bench.film(self) -> [Frame] { frames(@behind) + frames(@ahead.reversed()) }
 
 // This and the next three methods return false if what they're asked doesn't fit the cut.
 fn Bench.make(edit self, change: Change) -> Bool {
+  proved require change.is_measurable(), @film().size + change.added_length() <= max_bench_length
+  claim if result { @film().size <= old @film().size + change.added_length() }
   claim after_change(old @film(), change) == if result { some(@film()) } else { none }
 
   match change {
@@ -67,6 +80,7 @@ fn Bench.make(edit self, change: Change) -> Bool {
 }
 
 fn Bench.take_out(edit self, at: Int, footage: Clip) -> Bool {
+  proved require footage.end - footage.start <= Int.max_value()
   claim taken_out(old @film(), at, frames_of(footage)) == if result { some(@film()) } else { none }
 
   if not @wind_to(at) { return false }
@@ -81,6 +95,7 @@ fn Bench.take_out(edit self, at: Int, footage: Clip) -> Bool {
 }
 
 fn Bench.splice_in(edit self, at: Int, footage: Clip) -> Bool {
+  proved require @film().size + frames_of(footage).size <= max_bench_length
   claim put_in(old @film(), at, frames_of(footage)) == if result { some(@film()) } else { none }
 
   if not @wind_to(at) { return false }
@@ -102,7 +117,9 @@ fn Bench.wind_to(edit self, at: Int) -> Bool {
     @ahead.push(clip)
   }
 
+  spec to_come = frames(@ahead.reversed())
   passed = @lift(at - @position) else return false
+  prove @film().size + frames(passed).size == frames(@behind).size + to_come.size
   @lay(passed)
   true
 }
@@ -141,10 +158,12 @@ fn Bench.lift(edit self, length: Int) -> List<Clip>? {
 
 // Splices clips in where the reels meet, and winds past them.
 fn Bench.lay(edit self, take clips: List<Clip>) {
-  proved require have_frames(clips)
+  proved require every clip in clips { clip.start < clip.end }
+  proved require @film().size + frames(clips).size <= max_bench_length
   claim frames(@behind) == frames(old @behind) + frames(old clips) and @ahead == old @ahead
 
   proof lengths_count_frames(clips)
+  proof no_clip_is_longer_than_its_cut(clips)
   @position += clips.sum(clip => clip.end - clip.start)
   @behind.append(clips)
 }

@@ -2,7 +2,7 @@
 //
 // A position counts frames from 0, in the cut as the changes before it have left it.
 
-import ./footage { Clip, Frame, frames_of }
+import ./footage { Clip, Frame, frames, frames_of }
 
 pub type Change =
   // Footage changes places with other footage.
@@ -53,6 +53,18 @@ pub fn Change.has_valid_clips(self) -> Bool {
   [@removed(), @added()].all(footage => footage?.is_valid() else true)
 }
 
+// How many frames the changes put in.
+pub spec fn added_length(changes: [Change]) -> Int { changes.sum(change => change.added_length()) }
+
+pub spec fn Change.added_length(self) -> Int {
+  if @added() is some(clip) { max(clip.end - clip.start, 0) } else { 0 }
+}
+
+// The footage that it takes out has a length that fits in an Int.
+pub spec fn Change.is_measurable(self) -> Bool {
+  if @removed() is some(clip) { clip.end - clip.start <= Int.max_value() } else { true }
+}
+
 // The frames that are left after making each change in turn, or none if one of them doesn't fit.
 pub spec fn after_changes(film: [Frame], changes: [Change]) -> [Frame]? {
   last = changes.last() else return film
@@ -98,4 +110,11 @@ pub proof fn lists_join(film: [Frame], first: [Change], second: [Change]) {
     lists_join(film, first, second[..second.size - 1])
     prove (first + second)[..first.size + second.size - 1] == first + second[..second.size - 1]
   }
+}
+
+pub proof fn added_clips_add_up(changes: [Change]) {
+  claim added_length(changes) == frames(changes.filter_map(change => change.added())).size
+  decreases changes.size
+
+  if changes.size > 0 { added_clips_add_up(changes[..changes.size - 1]) }
 }

@@ -33,7 +33,11 @@ pub spec fn start_of(cut: [Clip], index: Int) -> Int {
 // A negative frame is refused because hosts use one to mean that a mark isn't set.
 pub fn Clip.is_valid(self) -> Bool { 0 <= @start <= @end }
 
-pub fn Clip.length(self) -> Int { @end - @start }
+pub fn Clip.length(self) -> Int {
+  proved require 0 <= @end - @start <= Int.max_value()
+
+  @end - @start
+}
 
 pub fn Clip.overlaps(self, other: Clip) -> Bool {
   max(@start, other.start) < min(@end, other.end) and @source == other.source
@@ -135,6 +139,13 @@ pub proof fn starts_rise(cut: [Clip], earlier: Int, later: Int) {
   claim start_of(cut, earlier) <= start_of(cut, later)
 
   prove cut[..later] == cut[..earlier] + cut[earlier..later]
+}
+
+pub proof fn no_clip_is_longer_than_its_cut(cut: [Clip]) {
+  claim every clip in cut { clip.end - clip.start <= frames(cut).size }
+  decreases cut.size
+
+  if cut.size > 0 { no_clip_is_longer_than_its_cut(cut[..cut.size - 1]) }
 }
 
 // Returns the index of the clip that's playing at a position.

@@ -37,7 +37,7 @@ pub fn Landmarks.in_new(self, at: Int, sides: Sides) -> Place {
   place(@in_new_order, @in_new_order.partition_point(found => found.new_at < at), sides)
 }
 
-fn place(landmarks: [Match], next: Int, sides: Sides) -> Place {
+fn place(landmarks: [Match], next: Size, sides: Sides) -> Place {
   Place {
     before: if sides is :after { none } else { landmarks.get(next - 1)?.old_at },
     after: if sides is :before { none } else { landmarks.get(next)?.old_at },

@@ -5,8 +5,8 @@ part proofs/listing
 import ./bench { make_changes }
 import ./blocks { full_order_is_new_order }
 import ./carrying { carried, carrying_joins, is_lifted }
-import ./changes { Change, ShotPart, after_changes, lists_join }
-import ./footage { Clip, Frame, are_shots, frames, frames_decide_shots, plays_at }
+import ./changes { Change, ShotPart, added_length, after_changes, lists_join }
+import ./footage { Clip, Frame, are_shots, frames, frames_decide_shots, max_length, plays_at }
 import ./kinds { is_part, is_right_kind, puts_back_nothing }
 import ./marks { Mark, marks, marks_follow_matches }
 import ./moves { moves_carry, moves_lift, reorder }
@@ -61,10 +61,13 @@ pub fn list_changes(
   proved require is_complete(matches, frames(old_shots), frames(new_shots)),
     is_full_order(stays, matches)
   proved require if old_shots == new_shots { is_identity(matches, frames(old_shots).size) }
+  proved require frames(old_shots).size <= max_length, frames(new_shots).size <= max_length
   claim after_changes(frames(old_shots), result) == frames(new_shots)
   claim if old_shots == new_shots { result.is_empty() }
   claim every change in result { is_right_kind(change, old_shots, new_shots, shared) }
   claim puts_back_nothing(result)
+  claim added_length(result) <= frames(new_shots).size,
+    every change in result { change.is_measurable() }
   claim follows_matches(result, matches, stays, frames(old_shots).size)
   claim if result.any(change => change is :move(_)) { stays.has(false) }
 
@@ -103,12 +106,15 @@ pub fn list_changes(
     matches,
     stays,
   )
+  prove added_length(reordered.moves) == 0
   reordered.moves + splices
 }
 
 // Tries the changes on the old cut.
 pub fn reproduces(old_shots: [Clip], changes: [Change], new_shots: [Clip]) -> Bool {
-  proved require are_shots(new_shots)
+  proved require are_shots(new_shots), frames(old_shots).size <= max_length
+  proved require added_length(changes) <= max_length,
+    every change in changes { change.is_measurable() }
   claim result == (after_changes(frames(old_shots), changes) == frames(new_shots))
 
   outcome = make_changes(old_shots, changes) catch _ { return false }

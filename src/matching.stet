@@ -20,7 +20,7 @@ import ./timeline { Stretch, Timeline, has_frame, has_number }
 // Returns the matches in the old cut's order. No frame is in two of them, and a frame is only left
 // out if its cut shows that footage more often than the other does.
 pub fn match_footage(old_shots: [Clip], new_shots: [Clip]) -> List<Match> {
-  require running_length(old_shots) <= max_length, running_length(new_shots) <= max_length
+  proved require frames(old_shots).size <= max_length, frames(new_shots).size <= max_length
   proved require are_shots(old_shots), are_shots(new_shots)
   claim is_matching(result, old_shots, new_shots)
   claim is_complete(result, frames(old_shots), frames(new_shots))
@@ -42,7 +42,7 @@ pub fn match_footage(old_shots: [Clip], new_shots: [Clip]) -> List<Match> {
 
 // If nothing has changed, each use of repeated footage is still itself.
 fn match_with_itself(shots: [Clip]) -> List<Match> {
-  proved require are_shots(shots)
+  proved require are_shots(shots), frames(shots).size <= max_length
   claim is_matching(result, shots, shots)
   claim every found in result { found.old_at == found.new_at }
   claim every at in 0..frames(shots).size {
@@ -102,6 +102,8 @@ fn Matcher.pair_unrepeated(edit self) {
 }
 
 fn unrepeated(stretches: [Stretch]) -> List<Stretch> {
+  claim every stretch in result { stretches.has(stretch) }
+
   coverage = Coverage(stretches)
   stretches.filter(stretch => coverage.count(stretch.footage) == 1)
 }
@@ -117,6 +119,9 @@ fn Matcher.pair_twins(edit self) {
 // Returns the index of each shot that has no exact copy. A freeze frame is one frame over and over,
 // and counts as a single shot, so that its first frame can be a landmark for the rest.
 fn one_of_a_kind(shots: [Clip]) -> Map<Clip, Size> {
+  proved require every shot in shots { 0 < shot.end - shot.start <= max_length }
+  claim every _, index in result { index < shots.size }
+
   var indexes = Map<Clip, Size>(), copied = Set<Clip>()
   for index, shot in shots {
     if shot.length() == 1 and shots.get(index - 1) == shot { continue }
@@ -140,12 +145,16 @@ fn Matcher.pair_by_place(edit self, landmarks: Landmarks, sides: Sides) {
 }
 
 fn overlapping(stretches: [Stretch], others: [Stretch]) -> List<Stretch> {
+  claim every stretch in result { stretches.has(stretch) }
+
   coverage = Coverage(others)
   stretches.filter(stretch => coverage.count(stretch.footage) > 0)
 }
 
 // Pairs as much of two runs of footage as it can without changing their order.
 fn Matcher.pair_in_order(edit self, olds: [Stretch], news: [Stretch]) {
+  proved require @old_cut.has_all(olds), @new_cut.has_all(news)
+
   // Ends that haven't changed are paired directly. Otherwise a freeze frame would give a candidate
   // for every pair of its frames.
   var start: Size = 0, old_end = olds.size, new_end = news.size
@@ -159,8 +168,16 @@ fn Matcher.pair_in_order(edit self, olds: [Stretch], news: [Stretch]) {
     @pair(olds[old_end].shot, news[new_end].shot)
   }
 
-  var candidates = possible_matches(olds[start..old_end], news[start..new_end])
+  @pair_heaviest(olds[start..old_end], news[start..new_end])
+}
+
+fn Matcher.pair_heaviest(edit self, olds: [Stretch], news: [Stretch]) {
+  proved require @old_cut.has_all(olds), @new_cut.has_all(news)
+
+  var candidates = possible_matches(olds, news)
+  prove every found in candidates { @has_shots(found.old_shot, found.new_shot) }
   candidates.retain(found => not @is_slight(found))
+  prove every found in candidates { @has_shots(found.old_shot, found.new_shot) }
   for index, is_chosen in heaviest_in_order(candidates, candidates.map(found => @weight(found))) {
     if is_chosen {
       @pair(candidates[index].old_shot, candidates[index].new_shot)
@@ -197,6 +214,9 @@ fn Matcher.pair_longest_first(edit self) {
 // A longer match is better. A tie goes to a shot that hasn't changed, and then to one that has kept
 // a neighbor.
 fn Matcher.weight(self, found: Match) -> Int {
+  proved require @has_shots(found.old_shot, found.new_shot)
+  claim 0 < result <= 8 * found.length
+
   var weight = 4 * found.length
   if @old_cut.shots[found.old_shot] == @new_cut.shots[found.new_shot] { weight += 2 }
   if @share_a_neighbor(found.old_shot, found.new_shot) { weight += 1 }
@@ -206,6 +226,8 @@ fn Matcher.weight(self, found: Match) -> Int {
 // Different shots from one take often share a few frames, so being in the same place isn't enough
 // to pair them. They can still be paired at the end, if nothing better has taken those frames.
 fn Matcher.is_slight(self, found: Match) -> Bool {
+  proved require @has_shots(found.old_shot, found.new_shot)
+
   shorter = min(@old_cut.shots[found.old_shot].length(), @new_cut.shots[found.new_shot].length())
   2 * found.length < shorter
 }
@@ -227,6 +249,7 @@ fn Matcher.share_a_neighbor(self, old_shot: Size, new_shot: Size) -> Bool {
 
 // Matches all the footage that two shots share, apart from what has a match already.
 fn Matcher.pair(edit self, old_shot: Size, new_shot: Size) {
+  proved require @has_shots(old_shot, new_shot)
   claim @is_exhausted(old_shot, new_shot)
   claim @old_cut.has_no_more_free_than(old @old_cut)
     and @new_cut.has_no_more_free_than(old @new_cut)

@@ -8,6 +8,7 @@ import ./blocks {
 }
 import ./carrying { carried, is_lifted, lifts, moved }
 import ./changes { Change, Move, after_change, after_changes }
+import ./footage { max_length }
 import ./marks { Mark, marks, marks_are_of_kept_pieces }
 import ./pieces { Piece, kept, played }
 import ./slots { Slots, joined }
@@ -34,6 +35,7 @@ pub spec fn moves_lift(before: [Mark?], moves: [Change], indexes: [Int], stays: 
 // `stays` says, for each match, whether it keeps its place.
 pub fn reorder(old_pieces: [Piece], new_pieces: [Piece], stays: [Bool]) -> Reordering {
   proved require is_old_order(kept(old_pieces), stays.size), is_new_order(kept(new_pieces), stays)
+  proved require played(old_pieces).size <= max_length
   claim after_changes(played(old_pieces), result.moves) == played(result.pieces)
   claim is_permutation(result.pieces, old_pieces)
   claim kept(result.pieces) == kept(new_pieces)
@@ -114,10 +116,10 @@ fn move_block(edit slots: Slots, block: Block, landing: Size) -> Move {
   lifted = slots.lift(block.start + 1, block.end + 1)
   spec in_hand = lifted
   spec rest = slots.contents
-  to = slots.position(landing + 1)
-  move = Move { from, length: slots.land(landing, lifted), to }
   prove joined(before)
     == joined(before[..block.start + 1]) + in_hand + joined(before[block.end + 1..])
+  to = slots.position(landing + 1)
+  move = Move { from, length: slots.land(landing, lifted), to }
   prove joined(rest) == joined(rest[..landing + 1]) + joined(rest[landing + 1..])
   proof move_rearranges(
     move,

@@ -18,6 +18,12 @@ pub spec fn is_full_order(is_chosen: [Bool], matches: [Match]) -> Bool {
     }
 }
 
+// The limit on a weight keeps the total of any chain in range.
+pub spec fn are_weights(weights: [Int], matches: [Match]) -> Bool {
+  weights.size == matches.size
+    and every index, weight in weights { 0 < weight <= 8 * matches[index].length }
+}
+
 // The matches at these indexes follow one another in both cuts.
 pub spec fn is_chain(indexes: [Int], matches: [Match]) -> Bool {
   (every index in indexes { 0 <= index < matches.size })
@@ -36,7 +42,7 @@ pub spec fn chosen_weight(is_chosen: [Bool], weights: [Int]) -> Int {
 // Chooses the heaviest set of matches that follow one another in both cuts without overlapping.
 // Returns whether each match is in that set.
 pub fn heaviest_in_order(matches: [Match], weights: [Int]) -> List<Bool> {
-  proved require weights.size == matches.size, every weight in weights { weight > 0 }
+  proved require are_weights(weights, matches)
   claim is_full_order(result, matches)
   claim every chain: List<Int> {
     if is_chain(chain, matches) {
@@ -56,6 +62,8 @@ pub fn heaviest_in_order(matches: [Match], weights: [Int]) -> List<Bool> {
 
   prove chosen_weight(is_chosen, weights) == 0
   while next is some(index) {
+    decreases if next is some(n) { matches[n].old_at + 1 } else { 0 }
+    invariant if next is some(n) { 0 <= n < matches.size }
     invariant is_chosen.size == matches.size
     invariant if next is some(n) {
       0 <= n < matches.size and every j in 0..matches.size {
@@ -94,7 +102,7 @@ data Link { total: Int = 0, previous: Int? = none }
 
 // Returns a link for each match.
 fn link_matches(matches: [Match], weights: [Int]) -> List<Link> {
-  proved require weights.size == matches.size, every weight in weights { weight > 0 }
+  proved require are_weights(weights, matches)
   claim result.size == matches.size
   claim every index in 0..matches.size { is_best_link(result, matches, weights, index) }
 
@@ -119,6 +127,7 @@ fn link_matches(matches: [Match], weights: [Int]) -> List<Link> {
 
     invariant finished.has_only(by_old_end[..finished_count], links, matches)
 
+    proof earlier_starts_are_done(by_old_at, done, matches)
     while matches[by_old_end[finished_count]].old_end() <= matches[index].old_at {
       invariant finished_count <= matches.size and finished.is_for(matches)
       invariant every i in by_old_end[..finished_count] {
@@ -153,8 +162,12 @@ fn link_matches(matches: [Match], weights: [Int]) -> List<Link> {
       before.total == 0
     }
 
-    links[index] = Link { total: before.total + weights[index], previous: before.last }
-    prove is_best_link(links, matches, weights, index)
+    prove if before.last is some(i) { is_best_link(links, matches, weights, i) }
+    link = Link { total: before.total + weights[index], previous: before.last }
+    proof linking_keeps_the_best(links, link, by_old_at[..done], index, matches, weights)
+    prove not by_old_end[..finished_count].has(index)
+    prove by_old_at[..done + 1] == by_old_at[..done] + [index]
+    links[index] = link
   }
 
   links

@@ -1,11 +1,11 @@
 // Finds footage that's in both cuts.
 
-import ./footage { Clip, Frame, frames, plays_at, start_of }
+import ./footage { Clip, Frame, frames, max_length, plays_at, start_of }
 import ./timeline { Stretch }
 
 // Frames that one shot of the old cut and one shot of the new cut both show.
-pub data Match { old_shot: Size, new_shot: Size, old_at: Int, new_at: Int, length: Int }
-  where length > 0
+pub data Match { old_shot: Size, new_shot: Size, old_at: Size, new_at: Size, length: Size }
+  where 0 < length <= max_length - max(old_at, new_at)
 
 pub type Side = old_cut | new_cut
 
@@ -104,6 +104,7 @@ pub spec fn Match.is_in_order_with(self, other: Match) -> Bool {
 // Returns a match for each old stretch and new stretch that overlap. If footage is repeated, some
 // of those compete for the same frames.
 pub fn possible_matches(take olds: List<Stretch>, take news: List<Stretch>) -> List<Match> {
+  claim every found in result { is_between(found, old olds, old news) }
   claim every in_old in old olds {
     every in_new in old news { is_found(result, in_old, in_new) }
   }
@@ -115,6 +116,7 @@ pub fn possible_matches(take olds: List<Stretch>, take news: List<Stretch>) -> L
   // Whichever stretch starts first overlaps just those of the other cut that start before its end.
   var found = List<Match>(), next_old: Size = 0, next_new: Size = 0
   while next_old < olds.size and next_new < news.size {
+    invariant every pair in found { is_between(pair, olds, news) }
     invariant every i in 0..olds.size {
       every j in 0..news.size {
         if i < next_old or j < next_new { is_found(found, olds[i], news[j]) }
@@ -126,6 +128,7 @@ pub fn possible_matches(take olds: List<Stretch>, take news: List<Stretch>) -> L
       others = starting_in(olds[next_old], news[next_new..])
       for index, other in others {
         invariant before.is_prefix_of(found)
+        invariant every pair in found { is_between(pair, olds, news) }
         invariant every j in next_new..next_new + index {
           has_pair(found, olds[next_old].shot, news[j].shot)
         }
@@ -139,6 +142,7 @@ pub fn possible_matches(take olds: List<Stretch>, take news: List<Stretch>) -> L
       others = starting_in(news[next_new], olds[next_old..])
       for index, other in others {
         invariant before.is_prefix_of(found)
+        invariant every pair in found { is_between(pair, olds, news) }
         invariant every i in next_old..next_old + index {
           has_pair(found, olds[i].shot, news[next_new].shot)
         }
@@ -152,6 +156,11 @@ pub fn possible_matches(take olds: List<Stretch>, take news: List<Stretch>) -> L
   }
 
   found
+}
+
+pub spec fn is_between(found: Match, olds: [Stretch], news: [Stretch]) -> Bool {
+  (any stretch in olds { stretch.shot == found.old_shot })
+    and any stretch in news { stretch.shot == found.new_shot }
 }
 
 // If the stretches overlap, some match is of their two shots.
@@ -183,6 +192,8 @@ fn starting_in(stretch: Stretch, later: [Stretch]) -> [Stretch] {
 }
 
 fn match_of(in_old: Stretch, in_new: Stretch) -> Match {
+  proved require in_old.footage.overlaps(in_new.footage)
+
   start = max(in_old.footage.start, in_new.footage.start)
   Match {
     old_shot: in_old.shot,

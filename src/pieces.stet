@@ -4,13 +4,14 @@ part proofs/pieces
 
 import ./changes { ShotPart }
 import ./footage {
-  Clip, Frame, are_shots, clip_plays_at_its_start, frames, frames_of, plays_at, start_of,
-  starts_rise,
+  Clip, Frame, are_shots, clip_plays_at_its_start, frames, frames_of, max_length, plays_at,
+  start_of, starts_rise,
 }
 import ./overlaps { Match, Side, are_apart, are_in_old_order, fit, is_matched }
 
 // `at` is where the piece starts in its own cut, before any moves.
-pub data Piece { at: Int, footage: Clip, role: Role } where footage.start < footage.end
+pub data Piece { at: Size, footage: Clip, role: Role }
+  where 0 < footage.end - footage.start <= max_length - at
 
 pub type Role =
   // Both cuts have it. This holds the index of its match.
@@ -93,7 +94,7 @@ pub spec fn are_beside_kept_footage(pieces: [Piece]) -> Bool {
 
 // Divides the cut that `side` names, whose shots these are.
 pub fn divide(shots: [Clip], matches: [Match], side: Side) -> List<Piece> {
-  proved require are_shots(shots) and fit(matches, side, shots)
+  proved require are_shots(shots) and frames(shots).size <= max_length and fit(matches, side, shots)
   claim is_division(result, shots, matches, side)
 
   var divider = Divider { pieces: [], to_come: last_to_first(matches, side), at: 0 }
@@ -127,13 +128,16 @@ fn last_to_first(matches: [Match], side: Side) -> List<Size> {
 }
 
 fn Divider.add_shot(edit self, shots: [Clip], index: Size, matches: [Match], side: Side) {
-  proved require are_shots(shots) and fit(matches, side, shots) and index < shots.size
+  proved require are_shots(shots)
+    and frames(shots).size <= max_length
+    and fit(matches, side, shots)
+    and index < shots.size
   proved require @at == start_of(shots, index) and @is_sound(shots, matches, side)
   claim @at == start_of(shots, index + 1) and @is_sound(shots, matches, side)
 
   shot = shots[index]
-  shot_end = @at + shot.length()
   proof clip_plays_at_its_start(shots, index)
+  shot_end = @at + shot.length()
   var done = shot.start
   while @to_come.last() is some(next) and matches[next].at(side) < shot_end {
     invariant shot.start <= done <= shot.end and shot_end - @at == shot.end - done

@@ -3,7 +3,7 @@
 import ./carrying { carried, is_lifted }
 import ./changes { Change }
 import ./cues { Placement, is_placement_of }
-import ./footage { Clip, Frame, are_shots, frames, plays_at }
+import ./footage { Clip, Frame, are_shots, frames, max_length, plays_at }
 import ./order { chain_weight, chosen_weight, is_chain, is_full_order }
 import ./overlaps {
   Match, are_apart, are_in_old_order, fit, is_complete, is_matched, is_matching, plays_in_both,
@@ -106,7 +106,7 @@ pub spec fn keep_their_order(indexes: [Int], shared: [SharedFootage]) -> Bool {
 // Returns an item for each match.
 pub fn list_shared_footage(shots: [Clip], matches: [Match], stays: [Bool]) -> List<SharedFootage> {
   proved require are_shots(shots), fit(matches, :old_cut, shots), are_in_old_order(matches)
-  proved require stays.size == matches.size
+  proved require frames(shots).size <= max_length, stays.size == matches.size
   claim describes(result, matches, frames(shots))
   claim every index, item in result { item.is_moved != stays[index] }
 

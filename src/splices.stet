@@ -4,9 +4,10 @@ part proofs/splices
 
 import ./carrying { carried, carried_by, length_of, spliced }
 import ./changes {
-  Adjustment, Change, Replacement, Splice, after_change, after_changes, put_in, taken_out,
+  Adjustment, Change, Replacement, Splice, added_length, after_change, after_changes, put_in,
+  taken_out,
 }
-import ./footage { Clip, frames_of }
+import ./footage { Clip, frames_of, max_length }
 import ./marks { Mark, mark, marks, marks_of }
 import ./pieces { Piece, Role, kept, played }
 
@@ -56,7 +57,9 @@ pub spec fn is_spliced(found: Mark?, outcome: Int?, after: [Mark?]) -> Bool {
 // The changes run from head to tail, so each one's position is also its position in the new cut.
 pub fn list_splices(old_pieces: [Piece], new_pieces: [Piece]) -> List<Change> {
   proved require kept(old_pieces) == kept(new_pieces), agree_on_kept_footage(old_pieces, new_pieces)
+  proved require played(new_pieces).size <= max_length
   claim after_changes(played(old_pieces), result) == played(new_pieces)
+  claim added_length(result) <= played(new_pieces).size
   claim every change in result { is_made_of(change, old_pieces, new_pieces) }
   claim splices_carry(marks(old_pieces), result, marks(new_pieces))
 
@@ -66,6 +69,7 @@ pub fn list_splices(old_pieces: [Piece], new_pieces: [Piece]) -> List<Change> {
     invariant kept(old_pieces[next_old..]) == kept(new_pieces[next_new..])
     invariant every change in changes { is_made_of(change, old_pieces, new_pieces) }
     invariant are_spliced_up_to(old_pieces, next_old, changes, new_pieces, next_new)
+    invariant added_length(changes) <= at
     invariant at == played(new_pieces[..next_new]).size
     invariant after_changes(played(old_pieces), changes)
       == played(new_pieces[..next_new]) + played(old_pieces[next_old..])

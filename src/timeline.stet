@@ -1,7 +1,8 @@
 // One cut while it's being matched with another.
 
 import ./footage {
-  Clip, are_shots, clip_plays_at_its_start, frames, plays_at, start_of, starts_rise,
+  Clip, are_shots, clip_plays_at_its_start, frames, max_length, no_clip_is_longer_than_its_cut,
+  plays_at, start_of, starts_rise,
 }
 
 pub type Timeline {
@@ -11,6 +12,8 @@ pub type Timeline {
   unmatched: List<List<Clip>>,
 }
   claim are_shots(@shots) and @starts.size == @shots.size and @unmatched.size == @shots.size
+  claim frames(@shots).size <= max_length
+    and every shot in @shots { shot.end - shot.start <= max_length }
   claim every shot in 0..@shots.size { @starts[shot] == start_of(@shots, shot) }
   claim every shot in 0..@shots.size { are_parts_of(@unmatched[shot], @shots[shot]) }
 
@@ -58,17 +61,22 @@ pub spec fn Timeline.is_after_marking(self, before: Timeline, shot: Int, part: C
 }
 
 // A part of a shot, and its position in the cut.
-pub data Stretch { shot: Size, at: Int, footage: Clip } where footage.start < footage.end
+pub data Stretch { shot: Size, at: Size, footage: Clip }
+  where 0 < footage.end - footage.start <= max_length - at
 
 pub fn Timeline.new(shots: [Clip]) -> Timeline {
-  proved require are_shots(shots)
+  proved require are_shots(shots), frames(shots).size <= max_length
   claim result.shots == shots
   claim every index, shot in shots {
     every number in shot.start..shot.end { result.is_free(index, number) }
   }
 
+  proof no_clip_is_longer_than_its_cut(shots)
   var starts = List<Int>(), position = 0
-  for shot in shots {
+  for index, shot in shots {
+    invariant position == start_of(shots, index)
+
+    proof clip_plays_at_its_start(shots, index)
     starts.push(position)
     position += shot.length()
   }
@@ -77,9 +85,10 @@ pub fn Timeline.new(shots: [Clip]) -> Timeline {
 }
 
 // Returns where a part of a shot plays in the cut.
-pub fn Timeline.position(self, shot: Size, part: Clip) -> Int {
+pub fn Timeline.position(self, shot: Size, part: Clip) -> Size {
+  proved require shot < @shots.size and part.is_part_of(@shots[shot])
   claim result == start_of(@shots, shot) + part.start - @shots[shot].start
-  claim if part.is_part_of(@shots[shot]) { plays_at(frames(@shots), result, part) }
+  claim plays_at(frames(@shots), result, part)
 
   start = @starts[shot]
   proof clip_plays_at_its_start(@shots, shot)
@@ -129,6 +138,11 @@ pub fn Timeline.unmatched_stretches(self) -> List<Stretch> {
   }
 
   stretches
+}
+
+// Each stretch is of one of this cut's shots.
+pub spec fn Timeline.has_all(self, stretches: [Stretch]) -> Bool {
+  every stretch in stretches { stretch.shot < @shots.size }
 }
 
 pub spec fn has_frame(stretches: [Stretch], shot: Int, number: Int) -> Bool {

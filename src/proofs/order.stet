@@ -7,7 +7,7 @@ spec fn is_best_link(links: [Link], matches: [Match], weights: [Int], index: Int
   if not (0 <= index < matches.size and links.size == matches.size == weights.size) { return false }
   link = links[index]
   before = link.total - weights[index]
-  before >= 0
+  0 <= before <= 8 * matches[index].old_at
     and (if link.previous is some(i) {
       0 <= i < matches.size and matches[i].is_before(matches[index]) and links[i].total == before
     } else {
@@ -16,6 +16,65 @@ spec fn is_best_link(links: [Link], matches: [Match], weights: [Int], index: Int
     and every i in 0..matches.size {
       if matches[i].is_before(matches[index]) { links[i].total <= before }
     }
+}
+
+// The sweep has linked each match that starts before this one, and none that starts after it.
+proof fn earlier_starts_are_done(by_old_at: [Int], done: Int, matches: [Match]) {
+  require 0 <= done < by_old_at.size, every index in by_old_at { 0 <= index < matches.size }
+  require every index in 0..matches.size { by_old_at.has(index) }
+  require every j in 0..by_old_at.size {
+    every i in 0..j {
+      by_old_at[i] != by_old_at[j] and matches[by_old_at[i]].old_at <= matches[by_old_at[j]].old_at
+    }
+  }
+
+  spec start = matches[by_old_at[done]].old_at
+  claim every index, found in matches {
+    if found.old_at < start { by_old_at[..done].has(index) }
+  }
+
+  claim every index in by_old_at[..done] {
+    index != by_old_at[done] and matches[index].old_at <= start
+  }
+}
+
+proof fn linking_keeps_the_best(
+  links: [Link],
+  link: Link,
+  done: [Int],
+  index: Int,
+  matches: [Match],
+  weights: [Int],
+) {
+  spec before = link.total - weights[index]
+
+  require are_weights(weights, matches), links.size == matches.size, 0 <= index < matches.size
+  require every i in done {
+    is_best_link(links, matches, weights, i)
+      and i != index
+      and matches[i].old_at <= matches[index].old_at
+  }
+
+  require every i, found in matches {
+    if found.is_before(matches[index]) { links[i].total <= before }
+  }
+
+  require if link.previous is some(i) {
+    is_best_link(links, matches, weights, i)
+      and matches[i].is_before(matches[index])
+      and links[i].total == before
+  } else {
+    before == 0
+  }
+
+  claim every i in done + [index] {
+    is_best_link(links.with_item_at(index, link), matches, weights, i)
+  }
+
+  prove is_best_link(links.with_item_at(index, link), matches, weights, index)
+  prove every i in done {
+    is_best_link(links.with_item_at(index, link), matches, weights, i)
+  }
 }
 
 proof fn links_bound_chains(links: [Link], matches: [Match], weights: [Int], chain: [Int]) {

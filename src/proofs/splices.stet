@@ -99,5 +99,6 @@ proof fn first_piece_leads(pieces: [Piece], next: Int) {
     played(pieces[next..]) == frames_of(piece.footage) + played(pieces[next + 1..])
       and played(pieces[..next + 1]) == played(pieces[..next]) + frames_of(piece.footage)
       and kept(pieces[next..]) == kept([piece]) + kept(pieces[next + 1..])
+      and played(pieces) == played(pieces[..next + 1]) + played(pieces[next + 1..])
   }
 }
