@@ -5,7 +5,7 @@ must not panic
 
 import ./src/bench { make_changes }
 import ./src/carrying { carried }
-import ./src/changes { Change, added_clips_add_up, after_changes }
+import ./src/changes { Change, added_clips_add_up, added_length, after_changes }
 import ./src/cues { Placement, is_placement_of, place, unmatched_is_surplus }
 import ./src/footage {
   Clip, Frame, are_shots, frames, frames_decide_shots, max_length, running_length, shots,
@@ -57,6 +57,9 @@ export fn compare(old_cut: [Clip], new_cut: [Clip], cues: [Int]) -> Comparison f
 
   // Following the list gives the new cut, frame for frame.
   claim if succeeds { after_changes(old_film, result.changes) == new_film }
+
+  // The list's clips are valid, and aren't too long for `apply`.
+  claim if succeeds { are_acceptable(result.changes) }
 
   // Cuts that play the same have no changes, however they're split.
   claim if succeeds and old_film == new_film { result.changes.is_empty() }
@@ -170,6 +173,12 @@ export fn apply(old_cut: [Clip], changes: [Change]) -> List<Clip> fails Problem 
   claim terminates
   claim if succeeds { after_changes(frames(old_cut), changes) == frames(result) }
 
+  // It refuses nothing but bad clips, too many frames, and changes that don't fit.
+  claim succeeds
+    == (is_acceptable(old_cut)
+      and are_acceptable(changes)
+      and after_changes(frames(old_cut), changes) is not none)
+
   if old_cut.find_where(clip => not clip.is_valid()) is some(index) { fail :bad_old_clip(index) }
   if changes.find_where(change => not change.has_valid_clips()) is some(index) {
     fail :bad_change(index)
@@ -183,9 +192,23 @@ export fn apply(old_cut: [Clip], changes: [Change]) -> List<Clip> fails Problem 
   make_changes(old_cut, changes) catch misfit { fail :bad_change(misfit.index) }
 }
 
+// Applying the list that `compare` returns to the old cut gives the new cut.
+pub proof fn applying_the_list_gives_the_new_cut(old_cut: [Clip], new_cut: [Clip], cues: [Int]) {
+  claim if compare(old_cut, new_cut, cues) returns answer {
+    frames(apply(old_cut, answer.changes)) == frames(new_cut)
+  }
+}
+
 spec fn is_acceptable(cut: [Clip]) -> Bool {
   (every clip in cut { 0 <= clip.start <= clip.end })
     and cut.sum(clip => clip.end - clip.start) <= 1 << 56
+}
+
+spec fn are_acceptable(changes: [Change]) -> Bool {
+  (every change in changes {
+    (if change.removed() is some(clip) { 0 <= clip.start <= clip.end } else { true })
+      and (if change.added() is some(clip) { 0 <= clip.start <= clip.end } else { true })
+  }) and added_length(changes) <= 1 << 56
 }
 
 spec fn flags_only_lost_footage(
@@ -219,6 +242,7 @@ fn compare_shots(old_shots: [Clip], new_shots: [Clip], cues: [Int]) -> Compariso
   claim after_changes(old_film, result.changes) == new_film
   claim every reproduces(_, _, _) returned passed { passed }
   claim if old_shots == new_shots { result.changes.is_empty() }
+  claim added_length(result.changes) <= new_film.size
   claim puts_back_nothing(result.changes)
   claim every change in result.changes {
     is_right_kind(change, old_shots, new_shots, clips_of(result.shared_footage))

@@ -39,7 +39,15 @@ pub fn Clip.length(self) -> Int {
   @end - @start
 }
 
+pub spec fn Clip.has_number(self, number: Int) -> Bool { @start <= number < @end }
+
+// Returns whether some frame is in both clips.
 pub fn Clip.overlaps(self, other: Clip) -> Bool {
+  claim result
+    == (@source == other.source
+      and any number: Int { @has_number(number) and other.has_number(number) })
+
+  prove if max(@start, other.start) < min(@end, other.end) { @has_number(max(@start, other.start)) }
   max(@start, other.start) < min(@end, other.end) and @source == other.source
 }
 
@@ -71,11 +79,17 @@ pub fn running_length(cut: [Clip]) -> i128 {
 pub fn shots(cut: [Clip]) -> List<Clip> {
   claim frames(result) == frames(cut)
   claim are_shots(result)
+  claim if every clip in cut { clip.start >= 0 } {
+    every shot in result { shot.start >= 0 }
+  }
 
   var joined = List<Clip>()
   for index, clip in cut {
     invariant frames(joined) == frames(cut[..index])
     invariant are_shots(joined)
+    invariant if every other in cut { other.start >= 0 } {
+      every shot in joined { shot.start >= 0 }
+    }
 
     if clip.end <= clip.start { continue }
     if joined.last() is some(last) and last.runs_into(clip) {
