@@ -60,6 +60,11 @@ test "a replacement is still seen when a shot moves in beside it" {
     == [move(300, 10, 100), replace_with(110, "X", "Y")]
 }
 
+test "a replacement is still seen when the shot that moves in beside it is extended" {
+  expect changes_between("X B M:5-10", "Y M:0-10 B")
+    == [move(200, 5, 100), replace_with(0, "X", "Y"), extend(100, :head, "M:0-5")]
+}
+
 test "shared footage says where it was, where it is, and whether it moved" {
   expect compare(cut("A B C"), cut("C:20-50 X A"), []).shared_footage == [
     SharedFootage { footage: clip("A"), old_at: 0, new_at: 130, is_moved: false },

@@ -49,6 +49,33 @@ test "a shot that takes another's place doesn't get its cues because they share 
     == [:removed, :placed(102)]
 }
 
+test "a neighbor that was trimmed still says which use is which" {
+  expect cues_after("Q S", "Q:10-100 S S", [150]) == [:placed(140)]
+}
+
+test "the neighbor that's kept may be the one before, or the end of the cut" {
+  expect cues_after("P S X S Y Q", "P S Q", [150, 350]) == [:placed(150), :removed]
+  expect cues_after("X S S", "Y S", [150, 250]) == [:removed, :placed(150)]
+}
+
+test "a shot that's known by its marks keeps its cues when it takes another use's place" {
+  expect cues_after("P Q S P:0-90", "S P", [50, 350]) == [:placed(150), :removed]
+}
+
+test "a use that moves with one neighbor keeps its cues, though another shares more frames" {
+  old_cut = "P S Q R S:0-80 T L:0-900"
+  expect cues_after(old_cut, "P Q T L:0-900 R S:0-90", [150, 450]) == [:removed, :placed(1350)]
+  expect cues_after(old_cut, "P Q R L:0-900 S:0-90 T", [150, 450]) == [:removed, :placed(1250)]
+}
+
+test "a shot that's slipped in its place keeps its cues, though another shares more frames" {
+  expect cues_after("P S Q S:20-140 R", "P S:30-130 Q R", [150, 330]) == [:placed(120), :removed]
+}
+
+test "a cue stays with a whole copy of its shot, and not with a piece of one" {
+  expect cues_after("S", "S:0-50 S S S:50-100", [25]) == [:placed(75)]
+}
+
 test "a long freeze frame moves as one" {
   freeze = "F:7-8 ".repeat(10_000)
   old_cut = cut("A:0-20000 X {freeze} B:0-20000")
