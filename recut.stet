@@ -13,8 +13,7 @@ import ./src/footage {
 import ./src/kinds { is_right_kind, puts_back_nothing }
 import ./src/listing { list_changes, reproduces }
 import ./src/matching { match_footage }
-import ./src/order { heaviest_in_order, is_full_order }
-import ./src/overlaps { Match, fit, is_matching }
+import ./src/order { heaviest_in_order }
 import ./src/sharing {
   SharedFootage, carries_cues, clips_of, is_in_both, is_kept_by, is_moved_only_if_reordered,
   keeps_the_most_in_place, leaves_nothing_out, list_shared_footage, matches_are_shared,

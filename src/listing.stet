@@ -5,19 +5,17 @@ part proofs/listing
 import ./bench { make_changes }
 import ./blocks { full_order_is_new_order }
 import ./carrying { carried, carrying_joins, is_lifted }
-import ./changes { Change, ShotPart, added_length, after_changes, lists_join }
+import ./changes { Change, added_length, after_changes, lists_join }
 import ./footage { Clip, Frame, are_shots, frames, frames_decide_shots, max_length, plays_at }
 import ./kinds { is_part, is_right_kind, puts_back_nothing }
 import ./marks { Mark, marks, marks_follow_matches }
 import ./moves { moves_carry, moves_lift, reorder }
 import ./order { is_full_order }
-import ./overlaps { Match, Side, is_complete, is_identity, is_matched, is_matching, plays_in_both }
+import ./overlaps { Match, Side, is_complete, is_identity, is_matched, is_matching }
 import ./pieces {
   Piece, divide, is_division, kept, old_pieces_keep_all, pieces_keep_all, pieces_play_the_cut,
-  played,
 }
-import ./sharing { SharedFootage, describes }
-import ./splices { agree_on_kept_footage, has_piece, is_made_of, list_splices, splices_carry }
+import ./splices { agree_on_kept_footage, is_made_of, list_splices, splices_carry }
 
 // Each clip is what the match with the same index shows.
 pub spec fn is_footage_of(clips: [Clip], matches: [Match], old_film: [Frame]) -> Bool {

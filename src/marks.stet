@@ -1,8 +1,8 @@
 // Marks on the frames of a cut's pieces, by which proofs tell the uses of repeated footage apart.
 
-import ./footage { Clip, frames }
+import ./footage { Clip }
 import ./overlaps { Match, Side, is_matched }
-import ./pieces { Piece, are_laid_up_to, is_division, kept, played }
+import ./pieces { Piece, are_laid_up_to, kept, played }
 
 // The index of a frame's match, and how far into that match it is.
 pub spec data Mark { index: Int, offset: Int }

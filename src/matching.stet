@@ -6,8 +6,7 @@
 part proofs/matching
 
 import ./footage {
-  Clip, are_shots, clip_at, clip_plays_at_its_start, frames, max_length, running_length, start_of,
-  starts_rise,
+  Clip, are_shots, clip_at, clip_plays_at_its_start, frames, max_length, start_of, starts_rise,
 }
 import ./landmarks { Landmarks, Sides }
 import ./order { heaviest_in_order }
@@ -15,7 +14,7 @@ import ./overlaps {
   Coverage, Match, Side, are_apart, are_in_old_order, fit, has_pair, is_complete, is_identity,
   is_matched, is_matching, possible_matches,
 }
-import ./timeline { Stretch, Timeline, has_frame, has_number }
+import ./timeline { Stretch, Timeline }
 
 // Returns the matches in the old cut's order. No frame is in two of them, and a frame is only left
 // out if its cut shows that footage more often than the other does.

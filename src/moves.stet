@@ -4,7 +4,7 @@ part proofs/moves
 
 import ./blocks {
   Block, are_blocks, block_has_its_matches, blocks, is_new_order, is_old_order,
-  kept_piece_is_in_a_block, matches_of, some_block_has,
+  kept_piece_is_in_a_block, matches_of,
 }
 import ./carrying { carried, is_lifted, lifts, moved }
 import ./changes { Change, Move, after_change, after_changes }

@@ -7,7 +7,7 @@ import ./footage {
   Clip, Frame, are_shots, clip_plays_at_its_start, frames, frames_of, max_length, plays_at,
   start_of, starts_rise,
 }
-import ./overlaps { Match, Side, are_apart, are_in_old_order, fit, is_matched }
+import ./overlaps { Match, Side, are_apart, are_in_old_order, fit }
 
 // `at` is where the piece starts in its own cut, before any moves.
 pub data Piece { at: Size, footage: Clip, role: Role }

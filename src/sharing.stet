@@ -1,12 +1,14 @@
 // Lists the footage that both cuts have.
 
+part proofs/sharing
+
 import ./carrying { carried, is_lifted }
 import ./changes { Change }
-import ./cues { Placement, is_placement_of }
+import ./cues { Placement }
 import ./footage { Clip, Frame, are_shots, frames, max_length, plays_at }
 import ./order { chain_weight, chosen_weight, is_chain, is_full_order }
 import ./overlaps {
-  Match, are_apart, are_in_old_order, fit, is_complete, is_matched, is_matching, plays_in_both,
+  Match, are_apart, are_in_old_order, fit, is_complete, is_matching, plays_in_both,
 }
 import ./pieces { divide, kept, old_pieces_keep_all }
 
@@ -140,65 +142,5 @@ pub spec fn describes(shared: [SharedFootage], matches: [Match], old_film: [Fram
       and shared[index].new_at == matches[index].new_at
       and shared[index].length() == matches[index].length
       and plays_at(old_film, shared[index].old_at, shared[index].footage)
-  }
-}
-
-pub proof fn matches_are_shared(
-  shared: [SharedFootage],
-  matches: [Match],
-  old_shots: [Clip],
-  new_shots: [Clip],
-) {
-  spec old_film = frames(old_shots)
-  spec new_film = frames(new_shots)
-
-  require describes(shared, matches, old_film), is_matching(matches, old_shots, new_shots)
-  require is_complete(matches, old_film, new_film)
-
-  claim is_in_both(shared, old_film, new_film)
-  claim leaves_nothing_out(shared, old_film, new_film)
-
-  prove every index, item in shared { plays_at(new_film, item.new_at, item.footage) } by {
-    plays_in_both(matches[index], item.footage, old_film, new_film)
-  }
-}
-
-pub proof fn the_heaviest_order_is_unmoved(
-  shared: [SharedFootage],
-  matches: [Match],
-  stays: [Bool],
-  old_film: [Frame],
-) {
-  spec lengths = matches.map(found => found.length)
-
-  require describes(shared, matches, old_film),
-    are_in_old_order(matches),
-    are_apart(matches, :new_cut)
-  require is_full_order(stays, matches),
-    every index, item in shared { item.is_moved != stays[index] }
-  require every chain: List<Int> {
-    if is_chain(chain, matches) {
-      chain_weight(chain, lengths) <= chosen_weight(stays, lengths)
-    }
-  }
-
-  claim is_moved_only_if_reordered(shared)
-  claim keeps_the_most_in_place(shared)
-
-  prove every i, a in shared {
-    every j, b in shared {
-      a.is_before(b) == matches[i].is_before(matches[j])
-        and (i == j or (a.old_at != b.old_at and a.new_at != b.new_at))
-    }
-  }
-
-  prove chosen_weight(stays, lengths)
-    == shared.sum(item => if item.is_moved { 0 } else { item.length() })
-  prove every indexes: List<Int> {
-    if keep_their_order(indexes, shared) {
-      is_chain(indexes, matches)
-        and indexes.sum(index => shared.get(index)?.length() else 0)
-          == chain_weight(indexes, lengths)
-    }
   }
 }

@@ -2,13 +2,12 @@
 
 part proofs/splices
 
-import ./carrying { carried, carried_by, length_of, spliced }
+import ./carrying { carried, carried_by, length_of }
 import ./changes {
-  Adjustment, Change, Replacement, Splice, added_length, after_change, after_changes, put_in,
-  taken_out,
+  Adjustment, Change, Replacement, Splice, added_length, after_changes, put_in, taken_out,
 }
 import ./footage { Clip, frames_of, max_length }
-import ./marks { Mark, mark, marks, marks_of }
+import ./marks { Mark, marks, marks_of }
 import ./pieces { Piece, Role, kept, played }
 
 // A match has the same footage in both cuts.

@@ -2,7 +2,7 @@
 
 import ./footage {
   Clip, are_shots, clip_plays_at_its_start, frames, max_length, no_clip_is_longer_than_its_cut,
-  plays_at, start_of, starts_rise,
+  plays_at, start_of,
 }
 
 pub type Timeline {
