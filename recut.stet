@@ -185,7 +185,6 @@ export fn apply(old_cut: [Clip], changes: [Change]) -> List<Clip> fails Problem 
 
   added = changes.filter_map(change => change.added())
   proof added_clips_add_up(changes)
-  prove every clip in added { clip.start <= clip.end }
   if max(running_length(old_cut), running_length(added)) > max_length { fail :too_long }
 
   make_changes(old_cut, changes) catch misfit { fail :bad_change(misfit.index) }

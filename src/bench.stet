@@ -6,7 +6,7 @@ import ./changes {
 }
 import ./footage {
   Clip, Frame, are_shots, frames, frames_decide_shots, frames_of, lengths_count_frames, max_length,
-  no_clip_is_longer_than_its_cut, shots,
+  shots,
 }
 
 // A cut of the greatest length, and as many frames again that changes have put in.
@@ -163,7 +163,6 @@ fn Bench.lay(edit self, take clips: List<Clip>) {
   claim frames(@behind) == frames(old @behind) + frames(old clips) and @ahead == old @ahead
 
   proof lengths_count_frames(clips)
-  proof no_clip_is_longer_than_its_cut(clips)
   @position += clips.sum(clip => clip.end - clip.start)
   @behind.append(clips)
 }

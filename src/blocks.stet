@@ -146,29 +146,13 @@ fn match_extents(old_pieces: [Piece]) -> List<(Size, Size)> {
 
   var extents = List<(Size, Size)>()
   for at, piece in old_pieces {
-    invariant extents.size == kept(old_pieces[..at]).size
-    invariant every index, extent in extents {
-      is_extent(old_pieces, extent.0, extent.1, index, index)
-    }
-
-    invariant every j in 0..extents.size {
-      every i in 0..j { extents[i].1 <= extents[j].0 }
-    }
-
     invariant every extent in extents {
       extent.1 <= at + 1 and old_pieces[extent.1 - 1].role is :kept(_) | :part(:tail)
-    }
-
-    invariant every extent in extents {
-      if extent.1 == at + 1 { old_pieces[at].role is :part(:tail) }
     }
 
     if piece.role is not :kept(_) { continue }
     has_head = old_pieces.get(at - 1) is some(before) and before.role is :part(:head)
     has_tail = old_pieces.get(at + 1) is some(after) and after.role is :part(:tail)
-    prove if has_head { kept(old_pieces[..at - 1]).size == extents.size }
-    prove kept(old_pieces[..at + 1]).size == extents.size + 1
-    prove if has_tail { kept(old_pieces[..at + 2]).size == extents.size + 1 }
     extents.push((if has_head { at - 1 } else { at }, if has_tail { at + 2 } else { at + 1 }))
   }
 

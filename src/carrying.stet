@@ -52,8 +52,5 @@ pub proof fn carrying_joins(at: Int, first: [Change], second: [Change]) {
   claim is_lifted(at, first + second) == is_lifted(at, first)
   decreases second.size
 
-  if second.size > 0 {
-    carrying_joins(at, first, second[..second.size - 1])
-    prove (first + second)[..first.size + second.size - 1] == first + second[..second.size - 1]
-  }
+  if second.size > 0 { carrying_joins(at, first, second[..second.size - 1]) }
 }

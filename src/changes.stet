@@ -106,10 +106,7 @@ pub proof fn lists_join(film: [Frame], first: [Change], second: [Change]) {
 
   decreases second.size
 
-  if second.size > 0 {
-    lists_join(film, first, second[..second.size - 1])
-    prove (first + second)[..first.size + second.size - 1] == first + second[..second.size - 1]
-  }
+  if second.size > 0 { lists_join(film, first, second[..second.size - 1]) }
 }
 
 pub proof fn added_clips_add_up(changes: [Change]) {

@@ -144,15 +144,6 @@ pub proof fn clip_plays_at_its_start(cut: [Clip], index: Int) {
   require 0 <= index < cut.size, cut[index].start <= cut[index].end
   claim plays_at(frames(cut), start_of(cut, index), cut[index])
   claim start_of(cut, index + 1) == start_of(cut, index) + cut[index].end - cut[index].start
-
-  prove cut == cut[..index] + [cut[index]] + cut[index + 1..]
-}
-
-pub proof fn starts_rise(cut: [Clip], earlier: Int, later: Int) {
-  require 0 <= earlier <= later <= cut.size
-  claim start_of(cut, earlier) <= start_of(cut, later)
-
-  prove cut[..later] == cut[..earlier] + cut[earlier..later]
 }
 
 pub proof fn no_clip_is_longer_than_its_cut(cut: [Clip]) {

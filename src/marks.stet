@@ -24,11 +24,7 @@ pub proof fn each_frame_has_a_mark(pieces: [Piece]) {
 
   decreases pieces.size
 
-  if pieces.last() is some(last) {
-    each_frame_has_a_mark(pieces[..pieces.size - 1])
-    prove marks(pieces) == marks(pieces[..pieces.size - 1]) + marks_of(last)
-    prove played(pieces) == played(pieces[..pieces.size - 1]) + played([last])
-  }
+  if pieces.last() is some(last) { each_frame_has_a_mark(pieces[..pieces.size - 1]) }
 }
 
 pub proof fn marks_are_of_kept_pieces(pieces: [Piece]) {
@@ -71,6 +67,5 @@ pub proof fn marks_follow_matches(
   if pieces.last() is some(last) {
     marks_follow_matches(pieces[..pieces.size - 1], shots, matches, side, last.at)
     prove marks(pieces) == marks(pieces[..pieces.size - 1]) + marks_of(last)
-    prove every at in last.at..end { marks(pieces)[at] == mark(last, at - last.at) }
   }
 }

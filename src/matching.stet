@@ -5,9 +5,7 @@
 
 part proofs/matching
 
-import ./footage {
-  Clip, are_shots, clip_at, clip_plays_at_its_start, frames, max_length, start_of, starts_rise,
-}
+import ./footage { Clip, are_shots, clip_at, clip_plays_at_its_start, frames, max_length, start_of }
 import ./landmarks { Landmarks, Sides }
 import ./order { heaviest_in_order }
 import ./overlaps {
@@ -55,8 +53,6 @@ fn match_with_itself(shots: [Clip]) -> List<Match> {
       found.old_at == found.new_at and found.old_at + found.length <= at
     }
 
-    invariant every before in 0..at { is_matched(matches, :old_cut, before) }
-
     proof clip_plays_at_its_start(shots, index)
     matches.push(Match {
       old_shot: index,
@@ -79,8 +75,6 @@ fn in_old_order(take matches: List<Match>) -> List<Match> {
   claim are_in_old_order(result)
 
   matches.sort_by(found => found.old_at)
-  proof permutation_all_pairs(matches, old matches, (a, b) => a.is_apart_from(b, :old_cut))
-  proof permutation_all_pairs(matches, old matches, (a, b) => a.is_apart_from(b, :new_cut))
   matches
 }
 
@@ -196,9 +190,7 @@ fn Matcher.pair_longest_first(edit self) {
     }
   }
 
-  spec unsorted = candidates
   candidates.sort_by(found => (-@weight(found), found.old_at, found.new_at))
-  proof permutation_has_same_items(candidates, unsorted)
   for index, found in candidates {
     invariant every old_shot in 0..@old_cut.shots.size {
       every new_shot in 0..@new_cut.shots.size {
@@ -258,7 +250,6 @@ fn Matcher.pair(edit self, old_shot: Size, new_shot: Size) {
   for index, free_in_old in parts {
     invariant @old_cut.has_no_more_free_than(old @old_cut)
       and @new_cut.has_no_more_free_than(old @new_cut)
-    invariant every i in index..parts.size { @old_cut.is_all_free(old_shot, parts[i]) }
     invariant every i in 0..index { @new_cut.is_all_matched(new_shot, parts[i]) }
 
     @pair_part(old_shot, new_shot, free_in_old)
@@ -280,17 +271,11 @@ fn Matcher.pair_part(edit self, old_shot: Size, new_shot: Size, part: Clip) {
 
   parts = @new_cut.unmatched_in(new_shot, part)
   for index, footage in parts {
-    invariant @old_cut.has_no_more_free_than(old @old_cut)
-      and @new_cut.has_no_more_free_than(old @new_cut)
     invariant every i in index..parts.size {
       @old_cut.is_all_free(old_shot, parts[i]) and @new_cut.is_all_free(new_shot, parts[i])
     }
 
     invariant every i in 0..index { @new_cut.is_all_matched(new_shot, parts[i]) }
-    invariant every number: Int {
-      part.start <= number < part.end
-        or @old_cut.is_free(old_shot, number) == (old @old_cut).is_free(old_shot, number)
-    }
 
     @add(old_shot, new_shot, footage)
   }

@@ -53,12 +53,10 @@ pub fn reorder(old_pieces: [Piece], new_pieces: [Piece], stays: [Bool]) -> Reord
     invariant is_partway(slots.contents, landing, found, done, old_pieces, stays)
     invariant after_changes(played(old_pieces), moves) == played(joined(slots.contents))
     invariant is_permutation(joined(slots.contents), old_pieces)
-    invariant every change in moves { change is :move(_) }
     invariant moves.is_empty() or stays.has(false)
     invariant moves_carry(marks(old_pieces), moves, marks(joined(slots.contents)))
     invariant moves_lift(marks(old_pieces), moves, matches_of(found[..done]), stays)
 
-    proof one_more_block(found, done)
     if stays[block.first_match] {
       proof staying_settles_a_block(slots.contents, landing, found, done, old_pieces, stays)
       landing = block.end
@@ -67,11 +65,7 @@ pub fn reorder(old_pieces: [Piece], new_pieces: [Piece], stays: [Bool]) -> Reord
 
     // Land after any footage that's about to go, so that the new footage can replace it.
     if block.follows_loose_footage {
-      while old_pieces.get(landing) is some(next) and next.is_loose() {
-        invariant is_partway(slots.contents, landing, found, done, old_pieces, stays)
-
-        landing += 1
-      }
+      while old_pieces.get(landing) is some(next) and next.is_loose() { landing += 1 }
     }
 
     spec before = slots.contents
@@ -120,7 +114,6 @@ fn move_block(edit slots: Slots, block: Block, landing: Size) -> Move {
     == joined(before[..block.start + 1]) + in_hand + joined(before[block.end + 1..])
   to = slots.position(landing + 1)
   move = Move { from, length: slots.land(landing, lifted), to }
-  prove joined(rest) == joined(rest[..landing + 1]) + joined(rest[landing + 1..])
   proof move_rearranges(
     move,
     joined(before[..block.start + 1]),

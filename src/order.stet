@@ -63,17 +63,9 @@ pub fn heaviest_in_order(matches: [Match], weights: [Int]) -> List<Bool> {
   prove chosen_weight(is_chosen, weights) == 0
   while next is some(index) {
     decreases if next is some(n) { matches[n].old_at + 1 } else { 0 }
-    invariant if next is some(n) { 0 <= n < matches.size }
-    invariant is_chosen.size == matches.size
     invariant if next is some(n) {
       0 <= n < matches.size and every j in 0..matches.size {
         if is_chosen[j] { matches[n].is_before(matches[j]) }
-      }
-    }
-
-    invariant every i in 0..matches.size {
-      every j in 0..matches.size {
-        if is_chosen[i] and is_chosen[j] and i != j { matches[i].is_in_order_with(matches[j]) }
       }
     }
 
@@ -113,9 +105,6 @@ fn link_matches(matches: [Match], weights: [Int]) -> List<Link> {
   var finished = BestChains(matches), finished_count: Size = 0
   var links = List.filled(matches.size, Link {})
   for done, index in by_old_at {
-    invariant links.size == matches.size
-      and finished_count <= matches.size
-      and finished.is_for(matches)
     invariant every i in by_old_at[..done] { is_best_link(links, matches, weights, i) }
     invariant every i in by_old_end[..finished_count] {
       finished.has_at_least(matches[i].new_at + matches[i].length, links[i].total)
@@ -145,10 +134,6 @@ fn link_matches(matches: [Match], weights: [Int]) -> List<Link> {
       finished_count += 1
     }
 
-    prove every i in 0..matches.size {
-      if matches[i].is_before(matches[index]) { by_old_end[..finished_count].has(i) }
-    }
-
     before = finished.best_ending_by(matches[index].new_at)
     prove every i in 0..matches.size {
       if matches[i].is_before(matches[index]) { links[i].total <= before.total }
@@ -165,8 +150,6 @@ fn link_matches(matches: [Match], weights: [Int]) -> List<Link> {
     prove if before.last is some(i) { is_best_link(links, matches, weights, i) }
     link = Link { total: before.total + weights[index], previous: before.last }
     proof linking_keeps_the_best(links, link, by_old_at[..done], index, matches, weights)
-    prove not by_old_end[..finished_count].has(index)
-    prove by_old_at[..done + 1] == by_old_at[..done] + [index]
     links[index] = link
   }
 
@@ -184,10 +167,7 @@ fn sorted_indexes(keys: [Int]) -> List<Int> {
   }
 
   var indexes = List.filled_by(keys.size, index => index)
-  spec unsorted = indexes
-  prove every index in 0..keys.size { unsorted[index] == index }
   indexes.sort_by(index => keys[index])
-  proof permutation_has_same_items(indexes, unsorted)
   indexes
 }
 
@@ -205,7 +185,6 @@ fn BestChains.new(matches: [Match]) -> BestChains {
   claim result.is_for(matches) and every chain in result.tree { chain == Chain {} }
 
   var ends = matches.map(found => found.new_end())
-  prove every index, found in matches { ends[index] == found.new_at + found.length }
   ends.sort()
   ends.dedup()
   BestChains { tree: List.filled(ends.size, Chain {}), ends }
@@ -221,24 +200,16 @@ fn BestChains.offer(edit self, end: Int, chain: Chain) {
 
   var node = @ends.partition_point(other => other < end)
   spec rank = node
-  prove rank < @ends.size and @ends[rank] == end
   while node < @tree.size {
     invariant rank <= node and @tree.size == @ends.size
     invariant every other in rank..min(node, @tree.size) {
       if first_under(other) <= rank { @tree[other].total >= chain.total }
     }
 
-    invariant every other, best in @tree {
-      best == (old @tree)[other]
-        or (best == chain and end <= @ends[other] and chain.total > (old @tree)[other].total)
-    }
-
     if chain.total > @tree[node].total { @tree[node] = chain }
-    prove every other in node + 1..min(node | (node + 1), @tree.size) {
-      first_under(other) > node
-    } by {
-      skipped_nodes_start_later(node, other)
-    }
+
+    // None of the nodes that are skipped stands for this end.
+    prove every other in node + 1..min(node | (node + 1), @tree.size) { first_under(other) > node }
 
     node |= node + 1
   }
@@ -254,14 +225,13 @@ fn BestChains.best_ending_by(self, position: Int) -> Chain {
 
   var best = Chain {}, count = @ends.partition_point(end => end <= position)
   spec all = count
-  prove every rank, end in @ends { (end <= position) == (rank < all) }
   while count > 0 {
     invariant 0 <= count <= all and best.total >= 0
-    invariant best == Chain {} or any node in 0..all { @tree[node] == best }
+
+    // The nodes that have been visited stand for all the ends from `count` on.
     invariant every rank in count..all { @is_counted_in(rank, best) }
 
     if @tree[count - 1].total > best.total { best = @tree[count - 1] }
-    prove first_under(count - 1) == count & (count - 1)
     count &= count - 1
   }
 

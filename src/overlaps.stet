@@ -30,10 +30,6 @@ pub proof fn plays_in_both(found: Match, clip: Clip, old_film: [Frame], new_film
   require found.is_true_of(old_film, new_film), plays_at(old_film, found.old_at, clip)
   require clip.end - clip.start == found.length
   claim plays_at(new_film, found.new_at, clip)
-
-  prove every at in found.new_at..found.new_at + found.length {
-    new_film[at] == old_film[at - found.new_at + found.old_at]
-  }
 }
 
 pub spec fn is_matched(matches: [Match], side: Side, at: Int) -> Bool {
@@ -128,7 +124,6 @@ pub fn possible_matches(take olds: List<Stretch>, take news: List<Stretch>) -> L
       others = starting_in(olds[next_old], news[next_new..])
       for index, other in others {
         invariant before.is_prefix_of(found)
-        invariant every pair in found { is_between(pair, olds, news) }
         invariant every j in next_new..next_new + index {
           has_pair(found, olds[next_old].shot, news[j].shot)
         }
@@ -136,13 +131,11 @@ pub fn possible_matches(take olds: List<Stretch>, take news: List<Stretch>) -> L
         found.push(match_of(olds[next_old], other))
       }
 
-      prove every j in next_new..news.size { is_found(found, olds[next_old], news[j]) }
       next_old += 1
     } else {
       others = starting_in(news[next_new], olds[next_old..])
       for index, other in others {
         invariant before.is_prefix_of(found)
-        invariant every pair in found { is_between(pair, olds, news) }
         invariant every i in next_old..next_old + index {
           has_pair(found, olds[i].shot, news[next_new].shot)
         }
@@ -150,7 +143,6 @@ pub fn possible_matches(take olds: List<Stretch>, take news: List<Stretch>) -> L
         found.push(match_of(other, news[next_new]))
       }
 
-      prove every i in next_old..olds.size { is_found(found, olds[i], news[next_new]) }
       next_new += 1
     }
   }

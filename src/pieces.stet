@@ -5,7 +5,7 @@ part proofs/pieces
 import ./changes { ShotPart }
 import ./footage {
   Clip, Frame, are_shots, clip_plays_at_its_start, frames, frames_of, max_length, plays_at,
-  start_of, starts_rise,
+  start_of,
 }
 import ./overlaps { Match, Side, are_apart, are_in_old_order, fit }
 
@@ -98,11 +98,7 @@ pub fn divide(shots: [Clip], matches: [Match], side: Side) -> List<Piece> {
   claim is_division(result, shots, matches, side)
 
   var divider = Divider { pieces: [], to_come: last_to_first(matches, side), at: 0 }
-  for index in 0..shots.size {
-    invariant divider.at == start_of(shots, index) and divider.is_sound(shots, matches, side)
-
-    divider.add_shot(shots, index, matches, side)
-  }
+  for index in 0..shots.size { divider.add_shot(shots, index, matches, side) }
 
   divider.pieces
 }
@@ -116,13 +112,7 @@ fn last_to_first(matches: [Match], side: Side) -> List<Size> {
   claim every index in 0..matches.size { result.has(index) }
 
   var indexes = List<Size>.filled_by(matches.size, index => index)
-  spec unsorted = indexes
-  prove every index in 0..matches.size { unsorted[index] == index }
   indexes.sort_by(index => -matches[index].at(side))
-  proof permutation_has_same_items(indexes, unsorted)
-  prove every j in 0..indexes.size {
-    every i in 0..j { indexes[i] != indexes[j] }
-  }
 
   indexes
 }
@@ -145,9 +135,8 @@ fn Divider.add_shot(edit self, shots: [Clip], index: Size, matches: [Match], sid
     invariant done == shot.start or @ends_in_kept(shot.source, done)
 
     found = matches[next]
-    prove found.at(side) + found.length <= shot_end by { stays_in_shot(found, side, shots, index) }
+    prove found.at(side) + found.length <= shot_end
     start = done + (found.at(side) - @at)
-    spec before = self
     if done < start {
       part: ShotPart = if done == shot.start { :head } else { :middle }
       piece = Piece {
@@ -156,8 +145,6 @@ fn Divider.add_shot(edit self, shots: [Clip], index: Size, matches: [Match], sid
         role: :part(part),
       }
 
-      prove piece.is_clear_of(matches, side)
-      prove piece.is_right(shots, matches, side)
       @pieces.push(piece)
     }
 
@@ -168,24 +155,14 @@ fn Divider.add_shot(edit self, shots: [Clip], index: Size, matches: [Match], sid
       role: :kept(next),
     }
 
-    prove piece.is_right(shots, matches, side)
     @pieces.push(piece)
     @at = found.at(side) + found.length
     _ = @to_come.pop()
-    prove are_laid_up_to(@pieces, @at)
-    prove are_beside_kept_footage(@pieces)
-    prove every other in 0..matches.size {
-      if has_match(before.pieces, other) or other == next { has_match(@pieces, other) }
-    }
-
-    prove every other in before.to_come { other == next or @to_come.has(other) }
   }
 
   if done < shot.end {
     role: Role = if done == shot.start { :whole_shot } else { :part(:tail) }
     piece = Piece { at: @at, footage: Clip { ..shot, start: done }, role }
-    prove piece.is_clear_of(matches, side)
-    prove piece.is_right(shots, matches, side)
     @pieces.push(piece)
   }
 

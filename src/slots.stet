@@ -37,13 +37,7 @@ pub fn Slots.position(self, slot: Size) -> Int {
   claim result == played(joined(@contents[..slot])).size
 
   var total = 0
-  for index, length in @lengths[..slot] {
-    invariant total == played(joined(@contents[..index])).size
-
-    prove joined(@contents)
-      == joined(@contents[..index]) + @contents[index] + joined(@contents[index + 1..])
-    total += length
-  }
+  for length in @lengths[..slot] { total += length }
 
   total
 }
@@ -65,12 +59,6 @@ pub fn Slots.lift(edit self, start: Size, end: Size) -> List<Piece> {
   var lifted = List<Piece>()
   for slot in start..end {
     invariant lifted == joined(before[start..slot])
-    invariant @contents.size == before.size and @lengths.size == before.size
-    invariant every other, pieces in @contents {
-      if start <= other < slot { pieces.is_empty() } else { pieces == before[other] }
-    }
-
-    invariant every other, pieces in @contents { @lengths[other] == played(pieces).size }
 
     lifted.append(replace(edit @contents[slot], []))
     @lengths[slot] = 0

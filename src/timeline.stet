@@ -76,7 +76,6 @@ pub fn Timeline.new(shots: [Clip]) -> Timeline {
   for index, shot in shots {
     invariant position == start_of(shots, index)
 
-    proof clip_plays_at_its_start(shots, index)
     starts.push(position)
     position += shot.length()
   }
@@ -108,10 +107,6 @@ pub fn Timeline.unmatched_stretches(self) -> List<Stretch> {
 
   var stretches = List<Stretch>()
   for shot, parts in @unmatched {
-    invariant every stretch in stretches {
-      stretch.shot < @shots.size and stretch.footage.is_part_of(@shots[stretch.shot])
-    }
-
     invariant every done in 0..shot {
       every number: Int {
         if @is_free(done, number) { has_frame(stretches, done, number) }
@@ -121,12 +116,6 @@ pub fn Timeline.unmatched_stretches(self) -> List<Stretch> {
     for index, footage in parts {
       invariant every stretch in stretches {
         stretch.shot < @shots.size and stretch.footage.is_part_of(@shots[stretch.shot])
-      }
-
-      invariant every done in 0..shot {
-        every number: Int {
-          if @is_free(done, number) { has_frame(stretches, done, number) }
-        }
       }
 
       invariant every number: Int {
@@ -162,20 +151,9 @@ pub fn Timeline.unmatched_in(self, shot: Size, wanted: Clip) -> List<Clip> {
   parts = @unmatched[shot]
   first = parts.partition_point(part => part.end <= wanted.start)
   count = parts[first..].partition_point(part => part.start < wanted.end)
-  prove every i in 0..first { parts[i].end <= wanted.start }
-  prove every i in first..parts.size { wanted.start < parts[i].end }
-  prove every i in first..first + count { parts[i].start < wanted.end }
-  prove every i in first + count..parts.size { wanted.end <= parts[i].start }
-  found = parts[first..first + count].map(part => {
+  parts[first..first + count].map(part => {
     Clip { ..wanted, start: max(part.start, wanted.start), end: min(part.end, wanted.end) }
   })
-
-  prove every i in first..first + count {
-    found[i - first].start == max(parts[i].start, wanted.start)
-      and found[i - first].end == min(parts[i].end, wanted.end)
-  }
-
-  found
 }
 
 pub fn Timeline.mark_matched(edit self, shot: Size, matched: Clip) {
@@ -183,7 +161,6 @@ pub fn Timeline.mark_matched(edit self, shot: Size, matched: Clip) {
   proved require @is_all_free(shot, matched)
   claim @is_after_marking(old self, shot, matched)
 
-  prove @is_free(shot, matched.start)
   cut_out(edit @unmatched[shot], matched, proof_only(@shots[shot]))
 }
 
@@ -197,10 +174,7 @@ fn cut_out(edit parts: List<Clip>, matched: Clip, whole: ProofOnly<Clip>) {
   }
 
   index = parts.partition_point(part => part.end <= matched.start)
-  prove has_number(parts, matched.start)
   prove index < parts.size and parts[index].start <= matched.start < parts[index].end
-  prove not has_number(parts, parts[index].end)
-  prove matched.end <= parts[index].end
   around = parts.remove(index)
   if matched.end < around.end { parts.insert(index, Clip { ..around, start: matched.end }) }
   if around.start < matched.start { parts.insert(index, Clip { ..around, end: matched.start }) }

@@ -77,7 +77,6 @@ proof fn unkept_pieces_differ(
       old_at = in_old.at + number - in_old.footage.start
       new_at = in_new.at + number - in_new.footage.start
       prove frames(old_shots)[old_at] == frames(new_shots)[new_at]
-      prove is_matched(matches, :old_cut, old_at) or is_matched(matches, :new_cut, new_at)
     }
   }
 }
@@ -114,11 +113,5 @@ proof fn marks_lead_to_matches(
     }
   } by {
     carrying_joins(at, moves, splices)
-  }
-
-  prove every index, found in matches {
-    every at in found.old_at..found.old_at + found.length {
-      marks(old_pieces)[at] == Mark { index, offset: at - found.old_at }
-    }
   }
 }

@@ -47,7 +47,6 @@ proof fn exhausted_is_complete(matcher: Matcher) {
   } by {
     unmatched_is_free(matcher.old_cut, matcher.matches, :old_cut, old_at)
     unmatched_is_free(matcher.new_cut, matcher.matches, :new_cut, new_at)
-    prove matcher.is_exhausted(clip_at(old_shots, old_at), clip_at(new_shots, new_at))
   }
 }
 
@@ -61,7 +60,6 @@ proof fn unmatched_is_free(cut: Timeline, matches: [Match], side: Side, at: Int)
   claim is_matched(matches, side, at) or cut.is_free(shot, frame.number)
 
   clip_plays_at_its_start(cut.shots, shot)
-  prove at == start_of(cut.shots, shot) + frame.number - cut.shots[shot].start
 }
 
 proof fn marking_records(
@@ -91,7 +89,6 @@ proof fn marking_records(
     }
   }
 
-  prove fit(matches + [found], side, shots)
   prove every index, clip in shots {
     every number in clip.start..clip.end {
       after.is_free(index, number)
@@ -99,7 +96,5 @@ proof fn marking_records(
     }
   } by {
     clip_plays_at_its_start(shots, index)
-    if index < shot { starts_rise(shots, index + 1, shot) }
-    if shot < index { starts_rise(shots, shot + 1, index) }
   }
 }

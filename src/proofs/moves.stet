@@ -73,7 +73,6 @@ proof fn nothing_is_settled_at_first(
   claim is_partway(slots, 0, found, 0, old_pieces, stays)
 
   prove every slot in 1..slots.size { settled(slots, found)[slot].is_empty() } by {
-    prove slots[slot] == [old_pieces[slot - 1]]
     if old_pieces[slot - 1].role is :kept(_) {
       kept_piece_is_in_a_block(found, old_pieces, stays, slot - 1)
     }
@@ -103,9 +102,7 @@ proof fn staying_settles_a_block(
   empty_lists_join(was[start..])
   empty_lists_join(now[end..])
   slots_keep(slots[start..end], now[start..end])
-  prove joined(was) == joined(was[..start]) + joined(was[start..])
   prove joined(now) == joined(now[..start]) + joined(now[start..end]) + joined(now[end..])
-  prove matches_of(found[..done + 1]) == matches_of(found[..done]) + block.matches()
 }
 
 proof fn moving_settles_a_block(
@@ -125,18 +122,10 @@ proof fn moving_settles_a_block(
   (was, now) = (settled(before, found[done..]), settled(after, found[done + 1..]))
   one_fewer_is_waiting(found, done, old_pieces, stays)
   waiting_block_is_whole(before, landing, found, done, old_pieces, stays)
-  prove not is_waiting(landing, found[done..])
-  prove every slot in 0..after.size { slot == landing or now[slot] == was[slot] }
   prove was[..landing] == now[..landing]
   prove now[landing] == was[landing] + block.matches()
-  empty_lists_join(was[landing + 1..])
   empty_lists_join(now[landing + 1..])
   prove joined(was) == joined(was[..landing]) + was[landing] + joined(was[landing + 1..])
-  prove joined(now) == joined(now[..landing]) + now[landing] + joined(now[landing + 1..])
-  prove matches_of(found[..done + 1]) == matches_of(found[..done]) + block.matches()
-  prove every other in found[done + 1..] {
-    every slot in other.start + 1..other.end + 1 { after[slot] == before[slot] }
-  }
 }
 
 proof fn all_is_settled_at_last(
@@ -177,8 +166,9 @@ proof fn waiting_block_is_whole(
   spec block = found[done]
   claim kept(joined(slots[block.start + 1..block.end + 1])) == block.matches()
 
-  prove found[done..][0] == block
   single_pieces_join(slots[block.start + 1..block.end + 1], old_pieces[block.start..block.end])
+
+  // Its slots still hold the old pieces, and those have just its matches.
   block_has_its_matches(block, old_pieces, stays)
 }
 
@@ -234,11 +224,7 @@ proof fn move_rearranges(
   film = played(head + lifted + tail)
   prove film == played(head) + played(lifted) + played(tail)
   prove played(head + tail) == played(head) + played(tail)
-  prove played(new_head + new_tail) == played(new_head) + played(new_tail)
-  prove played(head) + played(tail) == played(new_head) + played(new_tail)
   prove is_permutation(new_head + lifted + new_tail, new_head + new_tail + lifted)
-  prove is_permutation(head + tail + lifted, head + lifted + tail)
-  permutation_transitive(new_head + lifted + new_tail, head + tail + lifted, head + lifted + tail)
   prove film[..move.from] == played(head) and film[move.from + move.length..] == played(tail)
   prove film[move.from..move.from + move.length] == played(lifted)
 }
@@ -285,7 +271,6 @@ proof fn move_carries_marks(
   prove before == marks(head) + marks(lifted) + marks(tail)
   prove after == marks(new_head) + marks(lifted) + marks(new_tail)
   prove rest == marks(head) + marks(tail)
-  prove marks(new_head + new_tail) == marks(new_head) + marks(new_tail)
   move_carries_items(
     move,
     marks(head),
@@ -296,14 +281,7 @@ proof fn move_carries_marks(
   )
 
   marks_are_of_kept_pieces(head)
-  marks_are_of_kept_pieces(lifted)
-  marks_are_of_kept_pieces(tail)
   prove kept(head + lifted + tail) == kept(head) + kept(lifted) + kept(tail)
-  prove every index in kept(lifted) { not kept(head).has(index) and not kept(tail).has(index) } by {
-    prove kept(head + lifted + tail).has(index)
-    prove kept(head).count_of(index) + kept(lifted).count_of(index) + kept(tail).count_of(index)
-      <= 1
-  }
 }
 
 proof fn move_carries_items(
@@ -320,9 +298,6 @@ proof fn move_carries_items(
   spec after = new_head + lifted + new_tail
   claim every at, mark in head + lifted + tail {
     0 <= moved(at, move) < after.size and after[moved(at, move)] == mark
-  } by {
-    closed_up = if at < move.from { at } else { at - move.length }
-    prove lifts(move, at) or (new_head + new_tail)[closed_up] == (head + tail)[closed_up]
   }
 }
 
@@ -343,28 +318,15 @@ proof fn one_more_move(
   claim moves_lift(first, moves + [Change.move(move)], done + lifted, stays)
 }
 
-proof fn one_more_block(found: [Block], done: Int) {
-  require 0 <= done < found.size
-  claim matches_of(found[..done + 1]) == matches_of(found[..done]) + found[done].matches()
-}
-
 proof fn each_match_is_kept_once(pieces: [Piece], old_pieces: [Piece], count: Int) {
   require is_permutation(pieces, old_pieces), is_old_order(kept(old_pieces), count)
   claim has_no_repeats(kept(pieces))
 
   prove every index in kept(pieces) { kept(pieces).count_of(index) <= 1 } by {
-    count_of_kept(pieces, index)
     count_of_kept(old_pieces, index)
-    permutation_sum(pieces, old_pieces, piece => kept([piece]).count_of(index))
-    old_order_has_no_repeats(kept(old_pieces), index)
   }
 }
 
 proof fn count_of_kept(pieces: [Piece], index: Int) {
   claim kept(pieces).count_of(index) == pieces.sum(piece => kept([piece]).count_of(index))
-}
-
-proof fn old_order_has_no_repeats(order: [Int], index: Int) {
-  require is_old_order(order, order.size)
-  claim order.count_of(index) == if 0 <= index < order.size { 1 } else { 0 }
 }

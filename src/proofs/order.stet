@@ -70,11 +70,6 @@ proof fn linking_keeps_the_best(
   claim every i in done + [index] {
     is_best_link(links.with_item_at(index, link), matches, weights, i)
   }
-
-  prove is_best_link(links.with_item_at(index, link), matches, weights, index)
-  prove every i in done {
-    is_best_link(links.with_item_at(index, link), matches, weights, i)
-  }
 }
 
 proof fn links_bound_chains(links: [Link], matches: [Match], weights: [Int], chain: [Int]) {
@@ -86,7 +81,6 @@ proof fn links_bound_chains(links: [Link], matches: [Match], weights: [Int], cha
 
   if chain.last() is some(last) {
     links_bound_chains(links, matches, weights, chain[..chain.size - 1])
-    prove is_best_link(links, matches, weights, last)
   }
 }
 
@@ -98,11 +92,6 @@ proof fn choosing_adds_weight(is_chosen: [Bool], weights: [Int], index: Int) {
 
 // A node of the tree stands for the ends from this index up to its own.
 spec fn first_under(node: Size) -> Int { node & (node + 1) }
-
-proof fn skipped_nodes_start_later(node: Size, other: Size) {
-  require node < other < node | (node + 1)
-  claim first_under(other) > node by bits
-}
 
 spec fn BestChains.is_for(self, matches: [Match]) -> Bool {
   every found in matches {

@@ -29,19 +29,6 @@ spec fn Divider.ends_in_kept(self, source: Text, end: Int) -> Bool {
     and last.footage.end == end
 }
 
-// A match that starts before the end of a shot doesn't go past it.
-proof fn stays_in_shot(found: Match, side: Side, shots: [Clip], index: Int) {
-  require 0 <= index < shots.size, found.is_inside_its_shot(side, shots)
-  require found.at(side) < start_of(shots, index + 1)
-  claim found.at(side) + found.length <= start_of(shots, index + 1)
-
-  if found.shot(side) <= index {
-    starts_rise(shots, found.shot(side) + 1, index + 1)
-  } else {
-    starts_rise(shots, index + 1, found.shot(side))
-  }
-}
-
 pub proof fn pieces_are_in_order(pieces: [Piece], end: Int) {
   require are_laid_up_to(pieces, end)
   claim every j in 0..pieces.size {
@@ -62,7 +49,6 @@ pub proof fn pieces_play_the_cut(pieces: [Piece], film: [Frame], end: Int) {
 
   if pieces.last() is some(last) {
     pieces_play_the_cut(pieces[..pieces.size - 1], film, last.at)
-    prove frames_of(last.footage) == film[last.at..end]
   }
 }
 
@@ -109,7 +95,6 @@ proof fn kept_are_in_order(pieces: [Piece], shots: [Clip], matches: [Match], sid
 
   if pieces.last() is some(last) {
     kept_are_in_order(pieces[..pieces.size - 1], shots, matches, side, last.at)
-    prove kept(pieces) == kept(pieces[..pieces.size - 1]) + kept([last])
   }
 }
 
@@ -123,11 +108,5 @@ proof fn counts_up(indexes: [Int], count: Int) {
   claim indexes.size == count and every at in 0..count { indexes[at] == at }
   decreases count
 
-  if count > 0 {
-    prove indexes.has(count - 1)
-    prove indexes[indexes.size - 1] == count - 1
-    counts_up(indexes[..indexes.size - 1], count - 1)
-  } else {
-    prove if indexes.size > 0 { indexes[0] < count }
-  }
+  if count > 0 { counts_up(indexes[..indexes.size - 1], count - 1) }
 }

@@ -44,20 +44,6 @@ pub proof fn the_heaviest_order_is_unmoved(
   claim is_moved_only_if_reordered(shared)
   claim keeps_the_most_in_place(shared)
 
-  prove every i, a in shared {
-    every j, b in shared {
-      a.is_before(b) == matches[i].is_before(matches[j])
-        and (i == j or (a.old_at != b.old_at and a.new_at != b.new_at))
-    }
-  }
-
   prove chosen_weight(stays, lengths)
     == shared.sum(item => if item.is_moved { 0 } else { item.length() })
-  prove every indexes: List<Int> {
-    if keep_their_order(indexes, shared) {
-      is_chain(indexes, matches)
-        and indexes.sum(index => shared.get(index)?.length() else 0)
-          == chain_weight(indexes, lengths)
-    }
-  }
 }

@@ -33,8 +33,6 @@ proof fn keeping_carries(
   claim are_spliced_up_to(old_pieces, next_old + 1, changes, new_pieces, next_new + 1)
 
   one_more_piece(old_pieces, next_old)
-  one_more_piece(new_pieces, next_new)
-  prove marks_of(old_pieces[next_old]) == marks_of(new_pieces[next_new])
 }
 
 // The change takes out the next old piece, puts in the next new one, or does both.
@@ -89,8 +87,6 @@ proof fn one_more_piece(pieces: [Piece], next: Int) {
   require 0 <= next < pieces.size
   claim marks(pieces[..next + 1]) == marks(pieces[..next]) + marks_of(pieces[next])
   claim marks(pieces[..next + 1]).size <= marks(pieces).size
-
-  prove marks(pieces) == marks(pieces[..next + 1]) + marks(pieces[next + 1..])
 }
 
 proof fn first_piece_leads(pieces: [Piece], next: Int) {
