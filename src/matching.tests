@@ -1,8 +1,11 @@
-import ./footage { shots }
+import ./footage { running_length, shots }
 import ./helpers { SmallClip, cut, play, small_cut }
 
 // Each match as its old position, its new position and its length.
 fn matched(old_cut: Str, new_cut: Str) -> List<(Int, Int, Int)> {
+  // `compare` refuses a longer cut before it gets this far.
+  require running_length(cut(old_cut)) <= max_length, running_length(cut(new_cut)) <= max_length
+
   match_footage(shots(cut(old_cut)), shots(cut(new_cut)))
     .map(found => (found.old_at, found.new_at, found.length))
 }
