@@ -3,7 +3,7 @@
 import /recut { compare }
 import /src/cues { Placement }
 import /src/footage { Clip }
-import /src/helpers { Few, cut, insert, remove }
+import /src/helpers { Few, cut, insert, remove, trim }
 
 fn cues_after(old_cut: Str, new_cut: Str, cues: [Int]) -> List<Placement> {
   compare(cut(old_cut), cut(new_cut), cues).cues
@@ -60,6 +60,24 @@ test "the neighbor that's kept may be the one before, or the end of the cut" {
 
 test "a shot that's known by its marks keeps its cues when it takes another use's place" {
   expect cues_after("P Q S P:0-90", "S P", [50, 350]) == [:placed(150), :removed]
+}
+
+test "a use that's trimmed to another's old marks doesn't take its cues" {
+  (old_cut, new_cut) = ("P S Q S:0-90 R", "P S:0-90 Q S:0-80 R")
+  expect cues_after(old_cut, new_cut, [150, 350]) == [:placed(150), :placed(340)]
+  expect compare(cut(old_cut), cut(new_cut), []).changes
+    == [trim(190, :tail, "S:90-100"), trim(370, :tail, "S:80-90")]
+}
+
+test "a dropped scene's cue is flagged, though another scene's shot is trimmed to its marks" {
+  expect cues_after("P S Q R S:0-90 T", "P S:0-90 Q", [150, 450]) == [:placed(150), :removed]
+}
+
+test "a cutaway that comes or goes doesn't make one use pass for another" {
+  expect cues_after("P S:0-40 X S:40-100 Q S R", "P S Q S:0-90 R", [110, 410])
+    == [:placed(110), :placed(310)]
+  expect cues_after("P S Q S:0-40 R", "P S:0-40 X S:40-100 Q R", [110, 310])
+    == [:placed(110), :removed]
 }
 
 test "a use that moves with one neighbor keeps its cues, though another shares more frames" {
