@@ -3,7 +3,7 @@
 import /recut { compare }
 import /src/cues { Placement }
 import /src/footage { Clip }
-import /src/helpers { Few, cut, insert, remove, trim }
+import /src/helpers { Few, cut, every_frame, insert, remove, trim }
 
 fn cues_after(old_cut: Str, new_cut: Str, cues: [Int]) -> List<Placement> {
   compare(cut(old_cut), cut(new_cut), cues).cues
@@ -142,4 +142,54 @@ test "cues end up where the editor really put their shots" (edits: [SceneEdit]) 
   }
 
   expect compare(old_cut, new_cut, cues).cues == expected
+}
+
+// A scene in a long cut and in a short one. The stock shot's marks are drawn from so few that one
+// scene's often become what another's were.
+data Scene { order: Few, start: Nudge, end: Nudge, long_has_cutaway: Bool, short: Shortening }
+type Nudge = Int where 0 <= it <= 2
+type Shortening = drop_scene | drop_shot | trim(Nudge, Nudge) | cut_away
+
+const earliest_end = 7
+
+// A frame, and the scene that it's in.
+data SceneFrame { scene: Int, frame: Clip }
+
+fn play_scene(scene: Int, start: Int, end: Int, has_cutaway: Bool) -> List<SceneFrame> {
+  var frames = List.filled(1, one_frame("open {scene}"))
+  for number in start..end {
+    if has_cutaway and number == earliest_end { frames.push(one_frame("cutaway {scene}")) }
+    frames.push(Clip { source: "stock", start: number, end: number + 1 })
+  }
+
+  frames.push(one_frame("close {scene}"))
+  frames.map(frame => SceneFrame { scene, frame })
+}
+
+fn expect_cues_to_keep_their_scenes(old_film: [SceneFrame], new_film: [SceneFrame]) {
+  (old_cut, new_cut) = (old_film.map(shown => shown.frame), new_film.map(shown => shown.frame))
+  for cue, placement in compare(old_cut, new_cut, every_frame(old_cut)).cues {
+    own_frame = new_film.find(old_film[cue])
+    expect placement == if own_frame is some(at) { :placed(at) } else { :removed }
+  }
+}
+
+test "whatever their marks, uses that only lose frames, or only gain them, keep their cues" (
+  scenes: [Scene],
+) {
+  var long = List<SceneFrame>(), short = List<SceneFrame>()
+  for index, scene in scenes {
+    (start, end) = (scene.start, earliest_end + scene.end)
+    long.append(play_scene(index, start, end, scene.long_has_cutaway))
+    short.append(match scene.short {
+      :drop_scene => []
+      :drop_shot => play_scene(index, start, start, false)
+      :trim(head, tail) => play_scene(index, start + head, end - tail, false)
+      :cut_away => play_scene(index, start, end, true)
+    })
+  }
+
+  short.sort_by(shown => scenes[shown.scene].order)
+  expect_cues_to_keep_their_scenes(long, short)
+  expect_cues_to_keep_their_scenes(short, long)
 }
