@@ -25,6 +25,9 @@
 - Where several shots are replaced at once, they're paired in order, and any that are left over are
   removed or inserted.
 - A cutaway that covers the middle of a shot is a replacement, and so is taking one out again.
+- Shots with the same in and out points aren't taken for the same use if their places account for
+  both without moving any of their footage. So `P S Q S:0-90 R` to `P S:0-90 Q R` is a trim and a
+  removal. (`S:0-90` is the first 90 of shot S's 100 frames.)
 - If the new cut shows a cue's footage more often than the old one did, the cue isn't copied.
 - `apply` refuses a change that's outside the cut, or that takes out footage which isn't there. It
   can't tell that a move or an insertion was meant for another cut.

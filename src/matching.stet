@@ -10,9 +10,10 @@ import ./landmarks { Landmarks, Sides }
 import ./order { heaviest_in_order }
 import ./overlaps {
   Coverage, Match, Side, are_apart, are_in_old_order, fit, has_pair, is_complete, is_identity,
-  is_matched, is_matching, possible_matches,
+  is_matched, is_matching, overlapping, possible_matches,
 }
 import ./timeline { Stretch, Timeline }
+import ./twins { Trial, find_twins, shot_pairs }
 
 // Returns the matches in the old cut's order. No frame is in two of them, and a frame is only left
 // out if its cut shows that footage more often than the other does.
@@ -28,10 +29,7 @@ pub fn match_footage(old_shots: [Clip], new_shots: [Clip]) -> List<Match> {
   var matcher = Matcher { old_cut: Timeline(old_shots), new_cut: Timeline(new_shots) }
   matcher.pair_unrepeated()
   matcher.pair_twins()
-  matcher.pair_by_place(Landmarks(matcher.matches), :both)
-  matcher.pair_by_place(Landmarks.unmoved(matcher.matches), :both)
-  matcher.pair_by_place(Landmarks(matcher.matches), :before)
-  matcher.pair_by_place(Landmarks(matcher.matches), :after)
+  matcher.pair_by_places()
   matcher.pair_longest_first()
   proof exhausted_is_complete(matcher)
   in_old_order(matcher.matches)
@@ -101,28 +99,37 @@ fn unrepeated(stretches: [Stretch]) -> List<Stretch> {
   stretches.filter(stretch => coverage.count(stretch.footage) == 1)
 }
 
-// Pairs two shots that have the same in and out points, if no other shot has those.
+// Pairs the shots that are known by their in and out points.
 fn Matcher.pair_twins(edit self) {
-  in_new = one_of_a_kind(@new_cut.shots)
-  for clip, old_shot in one_of_a_kind(@old_cut.shots) {
-    if in_new.get(clip) is some(new_shot) { @pair(old_shot, new_shot) }
+  found = find_twins(@old_cut.shots, @new_cut.shots)
+  if found.is_empty() { return }
+
+  // Twins that have kept a neighbor need no trial. Freeze frames are spared one, since without
+  // their landmarks it would cost the square of their length.
+  known = shot_pairs(@matches)
+  for twins in found {
+    if twins.are_beside_any(known) or twins.are_freeze_frames {
+      @pair(twins.old_shot, twins.new_shot)
+    }
+  }
+
+  trial = @try_places()
+  for twins in found {
+    if not trial.explains_away(twins) { @pair(twins.old_shot, twins.new_shot) }
   }
 }
 
-// Returns the index of each shot that has no exact copy. A freeze frame is one frame over and over,
-// and counts as a single shot, so that its first frame can be a landmark for the rest.
-fn one_of_a_kind(shots: [Clip]) -> Map<Clip, Size> {
-  proved require every shot in shots { 0 < shot.end - shot.start <= max_length }
-  claim every _, index in result { index < shots.size }
+fn Matcher.try_places(self) -> Trial {
+  var draft = copy self
+  draft.pair_by_places()
+  Trial(draft.matches, draft.old_cut.unmatched_stretches(), draft.new_cut.unmatched_stretches())
+}
 
-  var indexes = Map<Clip, Size>(), copied = Set<Clip>()
-  for index, shot in shots {
-    if shot.length() == 1 and shots.get(index - 1) == shot { continue }
-    if indexes.has(shot) { copied.add(shot) } else { indexes[shot] = index }
-  }
-
-  indexes.retain((shot, _) => not copied.has(shot))
-  indexes
+fn Matcher.pair_by_places(edit self) {
+  @pair_by_place(Landmarks(@matches), :both)
+  @pair_by_place(Landmarks.unmoved(@matches), :both)
+  @pair_by_place(Landmarks(@matches), :before)
+  @pair_by_place(Landmarks(@matches), :after)
 }
 
 // Pairs shots that are beside the same landmarks in both cuts.
@@ -135,13 +142,6 @@ fn Matcher.pair_by_place(edit self, landmarks: Landmarks, sides: Sides) {
     news = new_places.get(place) else continue
     @pair_in_order(overlapping(olds, news), overlapping(news, olds))
   }
-}
-
-fn overlapping(stretches: [Stretch], others: [Stretch]) -> List<Stretch> {
-  claim every stretch in result { stretches.has(stretch) }
-
-  coverage = Coverage(others)
-  stretches.filter(stretch => coverage.count(stretch.footage) > 0)
 }
 
 // Pairs as much of two runs of footage as it can without changing their order.

@@ -211,3 +211,11 @@ pub fn Coverage.count(self, clip: Clip) -> Int {
   ended = @ends.partition_point(end => end <= (clip.source[..], clip.start))
   started - ended
 }
+
+// Returns the stretches that have a frame in common with any of the others.
+pub fn overlapping(stretches: [Stretch], others: [Stretch]) -> List<Stretch> {
+  claim every stretch in result { stretches.has(stretch) }
+
+  coverage = Coverage(others)
+  stretches.filter(stretch => coverage.count(stretch.footage) > 0)
+}

@@ -80,6 +80,12 @@ test "a cutaway that comes or goes doesn't make one use pass for another" {
     == [:placed(110), :removed]
 }
 
+test "a use that keeps its marks and a neighbor isn't taken for a trim of the one it displaces" {
+  old_cut = "P S Q L:0-900 R S:20-40 T"
+  expect cues_after(old_cut, "P S:20-40 T Q L:0-900 R", [130, 1310]) == [:removed, :placed(110)]
+  expect cues_after(old_cut, "P R S:20-40 Q L:0-900 T", [130, 1310]) == [:removed, :placed(210)]
+}
+
 test "a use that moves with one neighbor keeps its cues, though another shares more frames" {
   old_cut = "P S Q R S:0-80 T L:0-900"
   expect cues_after(old_cut, "P Q T L:0-900 R S:0-90", [150, 450]) == [:removed, :placed(1350)]
