@@ -65,6 +65,16 @@ test "a replacement is still seen when the shot that moves in beside it is exten
     == [move(200, 5, 100), replace_with(0, "X", "Y"), extend(100, :head, "M:0-5")]
 }
 
+test "two replacements are still seen when a shot moves in between them" {
+  expect changes_between("A W X B M:0-10", "A Y M:0-10 Z B")
+    == [move(400, 10, 200), replace_with(100, "W", "Y"), replace_with(210, "X", "Z")]
+}
+
+test "a replacement is still seen when one shot moves away from it and another moves in" {
+  expect changes_between("A M:0-10 X B N:0-10", "A Y N:0-10 B M:0-10")
+    == [move(310, 10, 210), move(100, 10, 310), replace_with(100, "X", "Y")]
+}
+
 test "shared footage says where it was, where it is, and whether it moved" {
   expect compare(cut("A B C"), cut("C:20-50 X A"), []).shared_footage == [
     SharedFootage { footage: clip("A"), old_at: 0, new_at: 130, is_moved: false },
