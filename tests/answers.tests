@@ -1,7 +1,7 @@
 // A mixer follows the change list a frame at a time, and finds what the rest of the answer says.
 
 import /recut { Comparison, compare }
-import /src/changes { Change, ShotPart }
+import /src/changes { Change, Replacement, ShotPart }
 import /src/cues { Placement }
 import /src/footage { Clip }
 import /src/helpers { Recut, every_frame, play }
@@ -280,4 +280,37 @@ fn stage(change: Change) -> Int {
     :trim(step) | :extend(step) if step.part is :head => 3
     else => 2
   }
+}
+
+test "shots that go and come between the same unmoved footage are replacements" (recut: Recut) {
+  for (old_cut, new_cut) in recut.pairs() {
+    (answer, session) = follow_list(old_cut, new_cut)
+    origins = session.cells.map(cell => cell.origin)
+    lost = unkept_runs(play(old_cut), answer.cues.map(cue => cue is :placed(_)))
+    gained = unkept_runs(play(new_cut), origins.map(origin => origin is not none))
+    unmoved =
+      origins.filter_map(origin => origin).filter(origin => session.moved_by[origin] is none)
+
+    // A place is named by how much unmoved footage plays before it, so it doesn't depend on where
+    // the moves land. A shot that's inside a scene that moves has its place in that scene.
+    var to_replace = Map<Int, Deque<Clip>>()
+    for at, run in lost {
+      if not is_replaceable(run.part) or session.moved_by[at] is not none { continue }
+      to_replace.get_or_insert(unmoved.count(origin => origin < at), Deque()).push_back(run.footage)
+    }
+
+    for at, run in gained {
+      (before, after) = (session.movers(0, at), session.movers(at, origins.size))
+      is_inside_a_move = before.last() is some(some(_)) and before.last() == after.first()
+      if not is_replaceable(run.part) or is_inside_a_move { continue }
+      edit waiting = to_replace.get(before.count(mover => mover is none)) else continue
+      removed = waiting.pop_front() else continue
+      expect answer.changes.has(:replace(Replacement { at, removed, added: run.footage }))
+    }
+  }
+}
+
+// For each frame in this range that came from the old cut, returns the change that moved it.
+fn Session.movers(self, start: Int, end: Int) -> List<Size?> {
+  @cells[start..end].filter_map(cell => cell.origin).map(origin => @moved_by[origin])
 }
