@@ -23,7 +23,7 @@
 - When shots change places, the most frames possible stay put, and the rest are what moved.
 - Neighboring shots that move together are one move, which carries the frames that they then lose.
 - Where several shots are replaced at once, they're paired in order, and any that are left over are
-  removed or inserted.
+  removed or inserted. Shots that move in or out among them make no difference to that.
 - A cutaway that covers the middle of a shot is a replacement, and so is taking one out again.
 - Shots with the same in and out points aren't taken for the same use if their places account for
   both without moving any of their footage. So `P S Q S:0-90 R` to `P S:0-90 Q R` is a trim and a

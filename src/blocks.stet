@@ -13,7 +13,8 @@ pub data Block {
   last_match: Size,
   start: Size,
   end: Size,
-  follows_loose_footage: Bool,
+  // How many loose pieces the new cut has between the block before and this one.
+  loose_before: Size,
 }
 
 pub spec fn Block.matches(self) -> [Int] { range_list(@first_match, @last_match + 1) }
@@ -124,9 +125,9 @@ pub fn blocks(old_pieces: [Piece], new_pieces: [Piece], stays: [Bool]) -> List<B
       prove found[found.size - 1].matches() == earlier[found.size - 1].matches() + [Int(index)]
       prove found == earlier[..found.size - 1] + [found[found.size - 1]]
     } else {
-      before = new_pieces[..at].last_where(other => other.role is not :part(:head))
-      follows_loose_footage = before is some(other) and other.is_loose()
-      found.push(Block { first_match: index, last_match: index, start, end, follows_loose_footage })
+      gap_start = new_pieces[..at].find_last_where(other => other.role is :kept(_)) else 0
+      loose_before = new_pieces[gap_start..at].count(other => other.is_loose())
+      found.push(Block { first_match: index, last_match: index, start, end, loose_before })
     }
 
     prove matches_of(found) == matches_of(earlier) + [Int(index)]

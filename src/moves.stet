@@ -45,6 +45,7 @@ pub fn reorder(old_pieces: [Piece], new_pieces: [Piece], stays: [Bool]) -> Reord
   claim moves_lift(marks(old_pieces), result.moves, kept(new_pieces), stays)
 
   found = blocks(old_pieces, new_pieces, stays)
+  is_moving = moving_pieces(found, old_pieces, stays)
 
   // A block that moves is added to a slot that doesn't.
   var slots = Slots(old_pieces), moves = List<Change>(), landing: Size = 0
@@ -63,10 +64,8 @@ pub fn reorder(old_pieces: [Piece], new_pieces: [Piece], stays: [Bool]) -> Reord
       continue
     }
 
-    // Land after any footage that's about to go, so that the new footage can replace it.
-    if block.follows_loose_footage {
-      while old_pieces.get(landing) is some(next) and next.is_loose() { landing += 1 }
-    }
+    // Land after the footage that's to be replaced by what comes before the block.
+    landing = pass_loose_pieces(old_pieces, is_moving, landing, block.loose_before)
 
     spec before = slots.contents
     proof waiting_block_is_whole(before, landing, found, done, old_pieces, stays)
@@ -88,6 +87,45 @@ pub fn reorder(old_pieces: [Piece], new_pieces: [Piece], stays: [Bool]) -> Reord
 
   proof all_is_settled_at_last(slots.contents, landing, found, old_pieces, stays)
   Reordering { moves, pieces: slots.contents.flat_map(slot => slot) }
+}
+
+// Returns whether each old piece is in a block that moves.
+fn moving_pieces(found: [Block], old_pieces: [Piece], stays: [Bool]) -> List<Bool> {
+  proved require every block in found { block.is_of(old_pieces, stays) }
+  claim result.size == old_pieces.size
+  claim every at, moves in result {
+    moves == any block in found {
+      not stays[block.first_match] and block.start <= at < block.end
+    }
+  }
+
+  var is_moving = List.filled(old_pieces.size, false)
+  for block in found {
+    if stays[block.first_match] { continue }
+    for at in block.start..block.end { is_moving[at] = true }
+  }
+
+  is_moving
+}
+
+// Returns the slot that's `count` loose pieces on from `landing`, or as many as there are before
+// the next footage that stays. Pieces that move don't count, since they won't be there.
+fn pass_loose_pieces(old_pieces: [Piece], is_moving: [Bool], landing: Size, count: Size) -> Size {
+  proved require is_moving.size == old_pieces.size, landing <= old_pieces.size
+  claim landing <= result <= old_pieces.size
+  claim every at in landing..result { is_moving[at] or old_pieces[at].is_loose() }
+  claim result == landing or not is_moving[result - 1]
+
+  var slot = landing, left = count
+  for at in landing..old_pieces.size {
+    if left == 0 { break }
+    if is_moving[at] { continue }
+    if not old_pieces[at].is_loose() { break }
+    slot = at + 1
+    left -= 1
+  }
+
+  slot
 }
 
 // Adds the block's pieces to the end of another slot.
