@@ -5,7 +5,7 @@ must not panic
 
 import ./src/bench { make_changes }
 import ./src/carrying { carried }
-import ./src/changes { Change, added_clips_add_up, added_length, after_changes }
+import ./src/changes { Change, added_clips_add_up, added_length, after_changes, is_first_misfit }
 import ./src/cues { Placement, is_placement_of, place, unmatched_is_surplus }
 import ./src/footage {
   Clip, Frame, are_shots, frames, frames_decide_shots, max_length, running_length, shots,
@@ -53,6 +53,17 @@ export fn compare(old_cut: [Clip], new_cut: [Clip], cues: [Int]) -> Comparison f
     == (is_acceptable(old_cut)
       and is_acceptable(new_cut)
       and every cue in cues { 0 <= cue < old_film.size })
+
+  // A refusal names something that really is wrong.
+  claim if fails problem {
+    match problem {
+      :bad_old_clip(index) => has_bad_clip_at(old_cut, index)
+      :bad_new_clip(index) => has_bad_clip_at(new_cut, index)
+      :too_long => max(old_film.size, new_film.size) > 1 << 56
+      :bad_cue(index) => cues.get(index) is some(cue) and not 0 <= cue < old_film.size
+      :bad_change(_) => false
+    }
+  }
 
   // Following the list gives the new cut, frame for frame.
   claim if succeeds { after_changes(old_film, result.changes) == new_film }
@@ -178,6 +189,17 @@ export fn apply(old_cut: [Clip], changes: [Change]) -> List<Clip> fails Problem 
       and are_acceptable(changes)
       and after_changes(frames(old_cut), changes) is not none)
 
+  // A refusal names something that really is wrong.
+  claim if fails problem {
+    match problem {
+      :bad_old_clip(index) => has_bad_clip_at(old_cut, index)
+      :too_long => max(frames(old_cut).size, added_length(changes)) > 1 << 56
+      :bad_change(index) => (index < changes.size and not are_acceptable([changes[index]]))
+        or is_first_misfit(frames(old_cut), changes, index)
+      :bad_new_clip(_) | :bad_cue(_) => false
+    }
+  }
+
   if old_cut.find_where(clip => not clip.is_valid()) is some(index) { fail :bad_old_clip(index) }
   if changes.find_where(change => not change.has_valid_clips()) is some(index) {
     fail :bad_change(index)
@@ -200,6 +222,10 @@ pub proof fn applying_the_list_gives_the_new_cut(old_cut: [Clip], new_cut: [Clip
 spec fn is_acceptable(cut: [Clip]) -> Bool {
   (every clip in cut { 0 <= clip.start <= clip.end })
     and cut.sum(clip => clip.end - clip.start) <= 1 << 56
+}
+
+spec fn has_bad_clip_at(cut: [Clip], index: Int) -> Bool {
+  cut.get(index) is some(clip) and not 0 <= clip.start <= clip.end
 }
 
 spec fn are_acceptable(changes: [Change]) -> Bool {

@@ -1,8 +1,8 @@
 // Carries out a change list.
 
 import ./changes {
-  Adjustment, Change, Move, Replacement, Splice, added_length, after_change, after_changes, put_in,
-  taken_out,
+  Adjustment, Change, Move, Replacement, Splice, added_length, after_change, after_changes,
+  is_first_misfit, put_in, taken_out,
 }
 import ./footage {
   Clip, Frame, are_shots, frames, frames_decide_shots, frames_of, lengths_count_frames, max_length,
@@ -21,6 +21,7 @@ pub fn make_changes(cut: [Clip], changes: [Change]) -> List<Clip> {
   claim if succeeds { after_changes(frames(cut), changes) == frames(result) }
   claim if succeeds { are_shots(result) }
   claim if fails { after_changes(frames(cut), changes) is none }
+  claim if fails misfit { is_first_misfit(frames(cut), changes, misfit.index) }
 
   var bench = Bench { behind: [], ahead: [], position: 0 }
   bench.lay(shots(cut))

@@ -71,6 +71,13 @@ pub spec fn after_changes(film: [Frame], changes: [Change]) -> [Frame]? {
   after_change(try after_changes(film, changes[..changes.size - 1]), last)
 }
 
+// The changes before this one fit, and it doesn't.
+pub spec fn is_first_misfit(film: [Frame], changes: [Change], index: Int) -> Bool {
+  0 <= index < changes.size
+    and after_changes(film, changes[..index]) is some(partway)
+    and after_change(partway, changes[index]) is none
+}
+
 pub spec fn after_change(film: [Frame], change: Change) -> [Frame]? {
   match change {
     :move(Move { from, length, to }) => {
