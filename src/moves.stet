@@ -53,8 +53,9 @@ pub fn reorder(old_pieces: [Piece], new_pieces: [Piece], stays: [Bool]) -> Reord
   for done, block in found {
     invariant is_partway(slots.contents, landing, found, done, old_pieces, stays)
     invariant after_changes(played(old_pieces), moves) == played(joined(slots.contents))
+
+    // Moving loses no piece, and copies none.
     invariant is_permutation(joined(slots.contents), old_pieces)
-    invariant moves.is_empty() or stays.has(false)
     invariant moves_carry(marks(old_pieces), moves, marks(joined(slots.contents)))
     invariant moves_lift(marks(old_pieces), moves, matches_of(found[..done]), stays)
 

@@ -60,7 +60,6 @@ pub fn heaviest_in_order(matches: [Match], weights: [Int]) -> List<Bool> {
     links_bound_chains(links, matches, weights, chain)
   }
 
-  prove chosen_weight(is_chosen, weights) == 0
   while next is some(index) {
     decreases if next is some(n) { matches[n].old_at + 1 } else { 0 }
     invariant if next is some(n) {
@@ -149,6 +148,8 @@ fn link_matches(matches: [Match], weights: [Int]) -> List<Link> {
 
     prove if before.last is some(i) { is_best_link(links, matches, weights, i) }
     link = Link { total: before.total + weights[index], previous: before.last }
+
+    // This link is the best for its match, and none of the earlier links depends on it.
     proof linking_keeps_the_best(links, link, by_old_at[..done], index, matches, weights)
     links[index] = link
   }
@@ -226,8 +227,6 @@ fn BestChains.best_ending_by(self, position: Int) -> Chain {
   var best = Chain {}, count = @ends.partition_point(end => end <= position)
   spec all = count
   while count > 0 {
-    invariant 0 <= count <= all and best.total >= 0
-
     // The nodes that have been visited stand for all the ends from `count` on.
     invariant every rank in count..all { @is_counted_in(rank, best) }
 

@@ -107,6 +107,7 @@ pub fn Timeline.unmatched_stretches(self) -> List<Stretch> {
 
   var stretches = List<Stretch>()
   for shot, parts in @unmatched {
+    // Every free frame of the earlier shots has been listed.
     invariant every done in 0..shot {
       every number: Int {
         if @is_free(done, number) { has_frame(stretches, done, number) }

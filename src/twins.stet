@@ -48,6 +48,7 @@ pub fn shot_pairs(matches: [Match]) -> Set<(Int, Int)> {
   Set.of(matches.map(found => (Int(found.old_shot), Int(found.new_shot))))
 }
 
+// Returns whether the shots just before the twins, or just after them, are one of these pairs.
 pub fn Twins.are_beside_any(self, pairs: Set<(Int, Int)>) -> Bool {
   [-1, 1].any(side => pairs.has((@old_shot + side, @new_shot + side)))
 }

@@ -166,20 +166,8 @@ proof fn waiting_block_is_whole(
   spec block = found[done]
   claim kept(joined(slots[block.start + 1..block.end + 1])) == block.matches()
 
-  single_pieces_join(slots[block.start + 1..block.end + 1], old_pieces[block.start..block.end])
-
   // Its slots still hold the old pieces, and those have just its matches.
   block_has_its_matches(block, old_pieces, stays)
-}
-
-proof fn single_pieces_join(slots: [List<Piece>], pieces: [Piece]) {
-  require slots.size == pieces.size, every index, piece in pieces { slots[index] == [piece] }
-  claim joined(slots) == pieces
-  decreases slots.size
-
-  if slots.size > 0 {
-    single_pieces_join(slots[..slots.size - 1], pieces[..slots.size - 1])
-  }
 }
 
 proof fn slots_keep(slots: [List<Piece>], orders: [List<Int>]) {
@@ -221,12 +209,8 @@ proof fn move_rearranges(
   )
 
   move_carries_marks(move, head, lifted, tail, new_head, new_tail)
-  film = played(head + lifted + tail)
-  prove film == played(head) + played(lifted) + played(tail)
   prove played(head + tail) == played(head) + played(tail)
   prove is_permutation(new_head + lifted + new_tail, new_head + new_tail + lifted)
-  prove film[..move.from] == played(head) and film[move.from + move.length..] == played(tail)
-  prove film[move.from..move.from + move.length] == played(lifted)
 }
 
 spec fn has_no_repeats(indexes: [Int]) -> Bool {
