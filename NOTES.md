@@ -1,26 +1,7 @@
 # Notes
 
 ## Open questions
-In the examples, a letter is a shot of 100 frames, and `S:0-90` is the first 90 of them.
-
-- **Is it still the same footage when a different shot shows it?** We say yes, since a source's name
-  and a frame number are all that we're given. If frames are trimmed from one shot and added to
-  another, they have moved, and their cues go with them. So when `A B A:20-40 C` becomes
-  `B A:10-50 C`, a cue on frame 15 of the dropped A lands in the lengthened flashback, which strains
-  rule 3. The alternative is to flag it, and report a removal and two extensions. That breaks rule 5,
-  and flags the cues on a piece that really was split off and moved there.
-- **Which use of repeated footage is which?** The spec gives shots no ids, and ids from the editing
-  tool would settle both this question and the one above. We go by the shots' in and out points,
-  the shots beside them and their order. These guesses can put a cue on the wrong use:
-  - When `P S Q S R` becomes `P S R`, one use is kept and the other's cues are flagged.
-  - Matching marks are ignored if the shots' places account for both without moving any of their
-    footage. So `P S Q S:0-90 R` to `P S:0-90 Q R` is a trim and a removal, and not a move.
-  - Otherwise the marks win. So `P S Q S:0-90 R` to `P S:0-90 Q S:5-100 R` is a swap, though one use
-    may just have been trimmed and the other slipped. That gets likelier as a shot has more uses.
-    The alternative is for places to win, which would miss real swaps.
-  - Uses that play back to back can be misread. If a freeze frame loses the shot that led into it
-    and is held for longer, that shot's last frame is said to move into the freeze.
-- **Does a cue have a length?** We say no: a cue is the one frame that it's in sync with.
+None.
 
 ## Rules that must always hold
 1. If I follow the change list from top to bottom, my old cut becomes the new cut, frame for frame.
@@ -29,8 +10,25 @@ In the examples, a letter is a shot of 100 frames, and `S:0-90` is the first 90 
 4. A cue whose footage was removed is flagged. No cue is dropped.
 5. Footage that both cuts have is never reported as removed, so I don't redo work that I could keep.
 6. A shot is only reported as moved if its order changed, and not because a change before it shifted it.
+7. Every frame of a sound is in exactly one part, and is placed or lost just as a cue on it would be.
+8. A gap never covers old footage, and music is never placed off its sync point.
+9. Splitting or joining shots changes no sound's answer.
 
 ## Other rules
+In the examples, a letter is a shot of 100 frames, and `S:0-90` is the first 90 of them.
+
+- Frames that pass from one shot to another have moved, and their cues and sounds go with them. The
+  owner has settled that this doesn't break rule 3. So when `A B A:20-40 C` becomes `B A:10-50 C`, a
+  cue on frame 15 of the dropped A lands in the lengthened flashback.
+- Shots have no ids. The uses of repeated footage are told apart by their in and out points, the
+  shots beside them and their order. The owner accepts that this can pick the wrong use:
+  - When `P S Q S R` becomes `P S R`, one use is kept and the other's cues are flagged.
+  - Matching marks are ignored if the shots' places account for both without moving any of their
+    footage. So `P S Q S:0-90 R` to `P S:0-90 Q R` is a trim and a removal, and not a move.
+  - Otherwise the marks win. So `P S Q S:0-90 R` to `P S:0-90 Q S:5-100 R` is a swap, though one use
+    may just have been trimmed and the other slipped. That gets likelier as a shot has more uses.
+  - Uses that play back to back can be misread. If a freeze frame loses the shot that led into it
+    and is held for longer, that shot's last frame is said to move into the freeze.
 - Sources' names are compared exactly, byte for byte.
 - An empty clip is ignored. A clip that starts before frame 0, or ends before it starts, is refused.
 - When shots change places, the most frames possible stay put, and the rest are what moved.
@@ -41,3 +39,9 @@ In the examples, a letter is a shot of 100 frames, and `S:0-90` is the first 90 
 - If the new cut shows a cue's footage more often than the old one did, the cue isn't copied.
 - `apply` refuses a change that's outside the cut, or that takes out footage which isn't there. It
   can't tell that a move or an insertion was meant for another cut.
+- Each sound is answered by itself. So frames added in the middle of a shot, just where one sound ends
+  and the next starts, are a gap for both, and a new shot between two sounds is a gap for neither.
+- Added frames between two frames of a sound are a gap even if those two have changed places.
+- If the new cut shows a sound's footage more often than the old one did, the sound isn't copied. The
+  extra use counts as added frames.
+- A sound's length in frames makes no difference to the time that it takes.
