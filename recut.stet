@@ -11,9 +11,10 @@ import ./src/footage {
   Clip, Frame, are_shots, frames, frames_decide_shots, max_length, running_length, shots,
 }
 import ./src/kinds { is_right_kind, puts_back_nothing }
-import ./src/listing { list_changes, reproduces }
+import ./src/listing { Listing, Loss, list_changes, reproduces }
 import ./src/matching { match_footage }
 import ./src/order { heaviest_in_order }
+import ./src/overlaps { Match }
 import ./src/sharing {
   SharedFootage, carries_cues, clips_of, is_in_both, is_kept_by, is_moved_only_if_reordered,
   keeps_the_most_in_place, leaves_nothing_out, list_shared_footage, matches_are_shared,
@@ -294,7 +295,7 @@ fn compare_shots(old_shots: [Clip], new_shots: [Clip], cues: [Int]) -> Compariso
     result.shared_footage.any(item => item.is_moved)
   }
 
-  matches = match_footage(old_shots, new_shots)
+  Findings { matches, shared_footage, changes, .. } = find_changes(old_shots, new_shots)
   placements = cues.map(cue => place(cue, matches))
   prove every index, cue in cues { is_placement_of(placements[index], cue, matches) }
   prove every index, cue in cues {
@@ -305,16 +306,33 @@ fn compare_shots(old_shots: [Clip], new_shots: [Clip], cues: [Int]) -> Compariso
     unmatched_is_surplus(matches, old_film, new_film, cue)
   }
 
+  Comparison { changes, shared_footage, cues: placements }
+}
+
+// What the recut did to the picture, whatever cues or sounds are on it.
+data Findings {
+  matches: List<Match>,
+  shared_footage: List<SharedFootage>,
+  changes: List<Change>,
+  losses: List<Loss>,
+}
+
+fn find_changes(old_shots: [Clip], new_shots: [Clip]) -> Findings {
+  proved require are_shots(old_shots), are_shots(new_shots)
+  proved require frames(old_shots).size <= max_length, frames(new_shots).size <= max_length
+
+  matches = match_footage(old_shots, new_shots)
   stays = heaviest_in_order(matches, matches.map(found => found.length))
   shared_footage = list_shared_footage(old_shots, matches, stays)
   proof matches_are_shared(shared_footage, matches, old_shots, new_shots)
-  proof the_heaviest_order_is_unmoved(shared_footage, matches, stays, old_film)
-  changes = list_changes(old_shots, new_shots, matches, stays, proof_only(clips_of(shared_footage)))
+  proof the_heaviest_order_is_unmoved(shared_footage, matches, stays, frames(old_shots))
+  Listing { changes, losses } =
+    list_changes(old_shots, new_shots, matches, stays, proof_only(clips_of(shared_footage)))
 
   // A wrong list would put a whole mix out of sync, so each one is tried, though it's proved right.
   if not reproduces(old_shots, changes, new_shots) {
     panic("the changes don't reproduce the new cut")
   }
 
-  Comparison { changes, shared_footage, cues: placements }
+  Findings { matches, shared_footage, changes, losses }
 }

@@ -82,6 +82,21 @@ test "shared footage says where it was, where it is, and whether it moved" {
   ]
 }
 
+fn losses_between(old_cut: Str, new_cut: Str) -> List<(Int, Int, Size)> {
+  losses = find_changes(shots(cut(old_cut)), shots(cut(new_cut))).losses
+  losses.map(loss => (loss.start, loss.end, loss.change))
+}
+
+test "each loss has its range in the old cut, and the change that takes it out" {
+  expect losses_between("A B", "A {each("B", "X B")}").is_empty()
+  expect losses_between("A B C D", "A:0-90 X:0-50 D")
+    == [(90, 100, 0), (100, 200, 1), (200, 300, 2)]
+}
+
+test "footage that's moved before it's lost keeps its old range" {
+  expect losses_between("A B C", "X C:20-100 A:0-90 B") == [(200, 220, 2), (90, 100, 3)]
+}
+
 test "a bad clip is named" {
   bad = cut("A B:9-8")
   expect compare(bad, [], []) fails :bad_old_clip(1)

@@ -15,7 +15,12 @@ import ./overlaps { Match, Side, is_complete, is_identity, is_matched, is_matchi
 import ./pieces {
   Piece, divide, is_division, kept, old_pieces_keep_all, pieces_keep_all, pieces_play_the_cut,
 }
-import ./splices { agree_on_kept_footage, is_made_of, list_splices, splices_carry }
+import ./splices { Splicing, agree_on_kept_footage, is_made_of, list_splices, splices_carry }
+
+// The change at this index takes out the frames that the old cut has at `start..end`.
+pub data Loss { start: Int, end: Int, change: Size }
+
+pub data Listing { changes: List<Change>, losses: List<Loss> }
 
 // Each clip is what the match with the same index shows.
 pub spec fn is_footage_of(clips: [Clip], matches: [Match], old_film: [Frame]) -> Bool {
@@ -51,7 +56,7 @@ pub fn list_changes(
   matches: [Match],
   stays: [Bool],
   shared: ProofOnly<List<Clip>>,
-) -> List<Change> {
+) -> Listing {
   proved require is_footage_of(shared, matches, frames(old_shots))
   proved require are_shots(old_shots),
     are_shots(new_shots),
@@ -60,16 +65,16 @@ pub fn list_changes(
     is_full_order(stays, matches)
   proved require if old_shots == new_shots { is_identity(matches, frames(old_shots).size) }
   proved require frames(old_shots).size <= max_length, frames(new_shots).size <= max_length
-  claim after_changes(frames(old_shots), result) == frames(new_shots)
-  claim if old_shots == new_shots { result.is_empty() }
-  claim every change in result { is_right_kind(change, old_shots, new_shots, shared) }
-  claim puts_back_nothing(result)
-  claim added_length(result) <= frames(new_shots).size,
-    every change in result { change.is_measurable() }
-  claim follows_matches(result, matches, stays, frames(old_shots).size)
-  claim if result.any(change => change is :move(_)) { stays.has(false) }
+  claim after_changes(frames(old_shots), result.changes) == frames(new_shots)
+  claim if old_shots == new_shots { result.changes.is_empty() }
+  claim every change in result.changes { is_right_kind(change, old_shots, new_shots, shared) }
+  claim puts_back_nothing(result.changes)
+  claim added_length(result.changes) <= frames(new_shots).size,
+    every change in result.changes { change.is_measurable() }
+  claim follows_matches(result.changes, matches, stays, frames(old_shots).size)
+  claim if result.changes.any(change => change is :move(_)) { stays.has(false) }
 
-  if old_shots == new_shots { return [] }
+  if old_shots == new_shots { return Listing { changes: [], losses: [] } }
 
   old_pieces = divide(old_shots, matches, :old_cut)
   new_pieces = divide(new_shots, matches, :new_cut)
@@ -84,7 +89,7 @@ pub fn list_changes(
 
   reordered = reorder(old_pieces, new_pieces, stays)
   proof permutation_has_same_items(reordered.pieces, old_pieces)
-  splices = list_splices(reordered.pieces, new_pieces)
+  Splicing { changes: splices, takers } = list_splices(reordered.pieces, new_pieces)
   proof lists_join(frames(old_shots), reordered.moves, splices)
   prove every change in splices { is_made_of(change, old_pieces, new_pieces) }
   prove every change in splices { is_right_kind(change, old_shots, new_shots, shared) } by {
@@ -105,7 +110,20 @@ pub fn list_changes(
     stays,
   )
   prove added_length(reordered.moves) == 0
-  reordered.moves + splices
+  losses = list_losses(reordered.pieces, takers, reordered.moves.size)
+  Listing { changes: reordered.moves + splices, losses }
+}
+
+// `takers` counts from the first change after the moves.
+fn list_losses(pieces: [Piece], takers: [Size?], move_count: Size) -> List<Loss> {
+  var losses = List<Loss>()
+  for index, piece in pieces {
+    taker = takers[index] else continue
+    end = piece.at + piece.footage.length()
+    losses.push(Loss { start: piece.at, end, change: move_count + taker })
+  }
+
+  losses
 }
 
 // Tries the changes on the old cut.

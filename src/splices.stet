@@ -10,6 +10,9 @@ import ./footage { Clip, frames_of, max_length }
 import ./marks { Mark, marks, marks_of }
 import ./pieces { Piece, Role, kept, played }
 
+// The changes, and for each old piece that isn't kept, the index of the one that takes it out.
+pub data Splicing { changes: List<Change>, takers: List<Size?> }
+
 // A match has the same footage in both cuts.
 pub spec fn agree_on_kept_footage(old_pieces: [Piece], new_pieces: [Piece]) -> Bool {
   every in_old in old_pieces {
@@ -54,15 +57,16 @@ pub spec fn is_spliced(found: Mark?, outcome: Int?, after: [Mark?]) -> Bool {
 }
 
 // The changes run from head to tail, so each one's position is also its position in the new cut.
-pub fn list_splices(old_pieces: [Piece], new_pieces: [Piece]) -> List<Change> {
+pub fn list_splices(old_pieces: [Piece], new_pieces: [Piece]) -> Splicing {
   proved require kept(old_pieces) == kept(new_pieces), agree_on_kept_footage(old_pieces, new_pieces)
   proved require played(new_pieces).size <= max_length
-  claim after_changes(played(old_pieces), result) == played(new_pieces)
-  claim added_length(result) <= played(new_pieces).size
-  claim every change in result { is_made_of(change, old_pieces, new_pieces) }
-  claim splices_carry(marks(old_pieces), result, marks(new_pieces))
+  claim after_changes(played(old_pieces), result.changes) == played(new_pieces)
+  claim added_length(result.changes) <= played(new_pieces).size
+  claim every change in result.changes { is_made_of(change, old_pieces, new_pieces) }
+  claim splices_carry(marks(old_pieces), result.changes, marks(new_pieces))
 
   var changes = List<Change>(), next_old: Size = 0, next_new: Size = 0, at = 0
+  var takers = List<Size?>.filled(old_pieces.size, none)
   while next_old < old_pieces.size or next_new < new_pieces.size {
     invariant next_old <= old_pieces.size and next_new <= new_pieces.size
     invariant kept(old_pieces[next_old..]) == kept(new_pieces[next_new..])
@@ -90,6 +94,7 @@ pub fn list_splices(old_pieces: [Piece], new_pieces: [Piece]) -> List<Change> {
     }
 
     spec earlier = changes
+    if step is :take_out | :replace { takers[next_old] = changes.size }
     match step {
       :keep => {}
       :take_out => changes.push(taking_out(at, old_pieces[next_old]))
@@ -124,7 +129,7 @@ pub fn list_splices(old_pieces: [Piece], new_pieces: [Piece]) -> List<Change> {
     }
   }
 
-  changes
+  Splicing { changes, takers }
 }
 
 type Step = keep | take_out | put_in | replace
