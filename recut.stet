@@ -15,11 +15,13 @@ import ./src/listing { Listing, Loss, list_changes, reproduces }
 import ./src/matching { match_footage }
 import ./src/order { heaviest_in_order }
 import ./src/overlaps { Match }
+import ./src/parts { parts_of_cut }
 import ./src/sharing {
   SharedFootage, carries_cues, clips_of, is_in_both, is_kept_by, is_moved_only_if_reordered,
   keeps_the_most_in_place, leaves_nothing_out, list_shared_footage, matches_are_shared,
   the_heaviest_order_is_unmoved,
 }
+import ./src/sounds { CarriedSound, Sound, carry }
 
 pub data Comparison {
   // What to do to the old cut, in order: first the moves, and then the rest from head to tail.
@@ -28,6 +30,13 @@ pub data Comparison {
   shared_footage: List<SharedFootage>,
   // What became of each cue, in the order that they were given.
   cues: List<Placement>,
+}
+
+pub data SoundSheet {
+  // The list that `compare` gives for the same cuts. The sounds' answers have indexes into it.
+  changes: List<Change>,
+  // What became of each sound, in the order that they were given.
+  sounds: List<CarriedSound>,
 }
 
 pub type Problem =
@@ -42,6 +51,8 @@ pub type Problem =
   // The change at this index has a bad clip, is outside the cut, or removes footage that isn't
   // there.
   | bad_change(Size)
+  // The sound at this index is empty, backwards or not wholly within the old cut.
+  | bad_sound(Size)
 
 // Finds the footage that two cuts share, and the changes that turn the old one into the new one.
 // Each cue is a position in the old cut.
@@ -62,7 +73,7 @@ export fn compare(old_cut: [Clip], new_cut: [Clip], cues: [Int]) -> Comparison f
       :bad_new_clip(index) => has_bad_clip_at(new_cut, index)
       :too_long => max(old_film.size, new_film.size) > 1 << 56
       :bad_cue(index) => cues.get(index) is some(cue) and not 0 <= cue < old_film.size
-      :bad_change(_) => false
+      :bad_change(_) | :bad_sound(_) => false
     }
   }
 
@@ -146,10 +157,7 @@ export fn compare(old_cut: [Clip], new_cut: [Clip], cues: [Int]) -> Comparison f
     result == compare_shots(shots(old_cut), shots(new_cut), cues)
   }
 
-  if old_cut.find_where(clip => not clip.is_valid()) is some(index) { fail :bad_old_clip(index) }
-  if new_cut.find_where(clip => not clip.is_valid()) is some(index) { fail :bad_new_clip(index) }
-  old_length = running_length(old_cut)
-  if max(old_length, running_length(new_cut)) > max_length { fail :too_long }
+  old_length = check_cuts(old_cut, new_cut)
   if cues.find_where(cue => not 0 <= cue < old_length) is some(index) { fail :bad_cue(index) }
 
   (old_shots, new_shots) = (shots(old_cut), shots(new_cut))
@@ -197,7 +205,7 @@ export fn apply(old_cut: [Clip], changes: [Change]) -> List<Clip> fails Problem 
       :too_long => max(frames(old_cut).size, added_length(changes)) > 1 << 56
       :bad_change(index) => (index < changes.size and not are_acceptable([changes[index]]))
         or is_first_misfit(frames(old_cut), changes, index)
-      :bad_new_clip(_) | :bad_cue(_) => false
+      :bad_new_clip(_) | :bad_cue(_) | :bad_sound(_) => false
     }
   }
 
@@ -218,6 +226,26 @@ pub proof fn applying_the_list_gives_the_new_cut(old_cut: [Clip], new_cut: [Clip
   claim if compare(old_cut, new_cut, cues) returns answer {
     frames(apply(old_cut, answer.changes)) == frames(new_cut)
   }
+}
+
+// Says what becomes of each sound when the old cut is changed into the new one.
+export fn carry_sounds(old_cut: [Clip], new_cut: [Clip], sounds: [Sound]) -> SoundSheet
+    fails Problem {
+  old_length = check_cuts(old_cut, new_cut)
+  if sounds.find_where(sound => not sound.is_valid(old_length)) is some(index) {
+    fail :bad_sound(index)
+  }
+
+  carry_across_shots(shots(old_cut), shots(new_cut), sounds)
+}
+
+// Refuses bad cuts, and returns the old one's length.
+fn check_cuts(old_cut: [Clip], new_cut: [Clip]) -> Int fails Problem {
+  if old_cut.find_where(clip => not clip.is_valid()) is some(index) { fail :bad_old_clip(index) }
+  if new_cut.find_where(clip => not clip.is_valid()) is some(index) { fail :bad_new_clip(index) }
+  old_length = running_length(old_cut)
+  if max(old_length, running_length(new_cut)) > max_length { fail :too_long }
+  Int(old_length)
 }
 
 spec fn is_acceptable(cut: [Clip]) -> Bool {
@@ -307,6 +335,15 @@ fn compare_shots(old_shots: [Clip], new_shots: [Clip], cues: [Int]) -> Compariso
   }
 
   Comparison { changes, shared_footage, cues: placements }
+}
+
+fn carry_across_shots(old_shots: [Clip], new_shots: [Clip], sounds: [Sound]) -> SoundSheet {
+  proved require are_shots(old_shots), are_shots(new_shots)
+  proved require frames(old_shots).size <= max_length, frames(new_shots).size <= max_length
+
+  Findings { matches, changes, losses, .. } = find_changes(old_shots, new_shots)
+  parts = parts_of_cut(matches, losses)
+  SoundSheet { changes, sounds: sounds.map(sound => carry(sound, parts)) }
 }
 
 // What the recut did to the picture, whatever cues or sounds are on it.

@@ -54,9 +54,29 @@ struct Comparison {
   std::vector<std::optional<Frame>> cues;
 };
 
-enum class Problem { bad_old_clip, bad_new_clip, bad_cue, bad_change, too_long };
+// A range of the old cut, from `start` up to, but not including, `end`.
+struct Sound { Frame start, end; };
 
-// The input was refused. `index` says which clip, cue or change is at fault, if one is.
+// `start` and `end` are a part's range in the old cut. `change` is an index into the change list.
+struct PlacedPart { Frame start, end, new_at; };
+struct LostPart { Frame start, end; std::size_t change; };
+using SoundPart = std::variant<PlacedPart, LostPart>;
+
+struct CarriedSound {
+  // In the sound's own order, and each as long as possible.
+  std::vector<SoundPart> parts;
+};
+
+struct SoundSheet {
+  // The list that `compare` gives for the same cuts.
+  std::vector<Change> changes;
+  // What became of each sound, in the order that they were given.
+  std::vector<CarriedSound> sounds;
+};
+
+enum class Problem { bad_old_clip, bad_new_clip, bad_cue, bad_change, too_long, bad_sound };
+
+// The input was refused. `index` says which clip, cue, change or sound is at fault, if one is.
 struct BadInput : std::invalid_argument {
   BadInput(Problem kind, std::optional<std::size_t> at, const std::string &message)
       : std::invalid_argument(message), problem(kind), index(at) {}
@@ -90,6 +110,8 @@ inline BadInput from_c(const recut_Problem &p) {
       return bad_item(Problem::bad_cue, "the cue", p.bad_cue, "is outside the old cut");
     case recut_Problem_bad_change:
       return bad_item(Problem::bad_change, "the change", p.bad_change, "doesn't fit the cut");
+    case recut_Problem_bad_sound:
+      return bad_item(Problem::bad_sound, "the sound", p.bad_sound, "has a bad range");
     case recut_Problem_too_long:
       return BadInput(Problem::too_long, std::nullopt, "there are more than 2^56 frames");
   }
@@ -123,11 +145,27 @@ inline Change from_c(const recut_Change &c) {
   throw std::logic_error("recut: unknown change");
 }
 
+inline SoundPart from_c(const recut_SoundPart &part) {
+  if (part.fate.kind == recut_Fate_lost) {
+    return LostPart{part.start, part.end, static_cast<std::size_t>(part.fate.lost)};
+  }
+  return PlacedPart{part.start, part.end, part.fate.placed};
+}
+
+// This and list_from_c call each other.
+inline CarriedSound from_c(const recut_CarriedSound &c);
+
 template <class List> auto list_from_c(const List &list) {
   std::vector<decltype(from_c(*list.data))> items;
   items.reserve(list.size);
   for (std::size_t i = 0; i < list.size; ++i) items.push_back(from_c(list.data[i]));
   return items;
+}
+
+inline CarriedSound from_c(const recut_CarriedSound &c) {
+  CarriedSound sound;
+  sound.parts = list_from_c(c.parts);
+  return sound;
 }
 
 // The C values borrow their sources' names from the C++ ones.
@@ -160,6 +198,8 @@ inline recut_Change to_c(const Change &change) {
   return c;
 }
 
+inline recut_Sound to_c(const Sound &sound) { return {sound.start, sound.end}; }
+
 template <class Item> auto list_to_c(const std::vector<Item> &items) {
   std::vector<decltype(to_c(items[0]))> list;
   list.reserve(items.size());
@@ -172,8 +212,8 @@ template <class Item> auto list_to_c(const std::vector<Item> &items) {
 // Finds the footage that two cuts share, and the changes that turn the old one into the new one.
 // Each cue is a position in the old cut.
 //
-// This and `apply` throw BadInput, std::bad_alloc, or else std::runtime_error for a name that isn't
-// UTF-8 or a fault in the library.
+// This and the calls below throw BadInput, std::bad_alloc, or else std::runtime_error for a name
+// that isn't UTF-8 or a fault in the library.
 inline Comparison compare(const Cut &old_cut, const Cut &new_cut,
                           const std::vector<Frame> &cues = {}) {
   const auto olds = detail::list_to_c(old_cut), news = detail::list_to_c(new_cut);
@@ -186,6 +226,21 @@ inline Comparison compare(const Cut &old_cut, const Cut &new_cut,
   if (result.kind == recut_ComparisonOrProblem_failed) throw detail::from_c(result.failed);
   return {detail::list_from_c(result.ok.changes), detail::list_from_c(result.ok.shared_footage),
           detail::list_from_c(result.ok.cues)};
+}
+
+// Says what becomes of each sound when the old cut is changed into the new one.
+inline SoundSheet carry_sounds(const Cut &old_cut, const Cut &new_cut,
+                               const std::vector<Sound> &sounds) {
+  const auto olds = detail::list_to_c(old_cut), news = detail::list_to_c(new_cut);
+  const auto given = detail::list_to_c(sounds);
+  recut_Heap heap{};
+  const detail::HeapGuard guard(&heap, recut_free_heap);
+  recut_SoundSheetOrProblem result;
+  detail::throw_if_stopped(recut_try_carry_sounds(&heap, {olds.data(), olds.size()},
+                                                  {news.data(), news.size()},
+                                                  {given.data(), given.size()}, &result));
+  if (result.kind == recut_SoundSheetOrProblem_failed) throw detail::from_c(result.failed);
+  return {detail::list_from_c(result.ok.changes), detail::list_from_c(result.ok.sounds)};
 }
 
 // Makes the changes in order. In the result, clips that run into each other are joined.

@@ -50,6 +50,22 @@ void splits_and_empty_cuts_have_no_changes() {
   CHECK(recut::apply({}, {}).empty());
 }
 
+void sounds_cut_to_picture_cross() {
+  const Cut old_cut = {{"A", 0, 100}, {"B", 0, 100}, {"C", 0, 100}};
+  const Cut new_cut = {{"A", 0, 90}, {"X", 0, 50}, {"C", 0, 100}};
+  const SoundSheet sheet = carry_sounds(old_cut, new_cut, {{50, 250}, {0, 9}, {200, 209}, {95, 105}});
+
+  CHECK(sheet.changes.size() == 2 && sheet.sounds.size() == 4);
+  const CarriedSound &across = sheet.sounds[0];
+  CHECK(across.parts.size() == 4);
+  const auto lost = std::get<LostPart>(across.parts[2]);
+  CHECK(lost.start == 100 && lost.end == 200 && lost.change == 1);
+  CHECK(std::get<Replace>(sheet.changes[lost.change]).removed == old_cut[1]);
+  const auto placed = std::get<PlacedPart>(across.parts[3]);
+  CHECK(placed.start == 200 && placed.end == 250 && placed.new_at == 140);
+  CHECK(carry_sounds({}, {}, {}).sounds.empty());
+}
+
 template <class Call> bool refuses(Problem problem, std::optional<std::size_t> index, Call call) {
   try {
     call();
@@ -66,6 +82,7 @@ void bad_input_throws() {
   CHECK(refuses(Problem::bad_cue, 2, [&] { compare(good, good, {0, 9, 10}); }));
   CHECK(refuses(Problem::too_long, std::nullopt, [&] { compare(good, {{"A", 0, INT64_MAX}}); }));
   CHECK(refuses(Problem::bad_change, 0, [&] { recut::apply(good, {Move{5, 6, 0}}); }));
+  CHECK(refuses(Problem::bad_sound, 1, [&] { carry_sounds(good, good, {{0, 10}, {0, 11}}); }));
 }
 
 void a_name_that_is_not_utf8_throws_and_the_next_call_works() {
@@ -85,6 +102,7 @@ void threads_can_call_at_once() {
     threads.emplace_back([] {
       for (int round = 0; round < 200; ++round) {
         every_kind_of_change_crosses_both_ways();
+        sounds_cut_to_picture_cross();
         a_name_that_is_not_utf8_throws_and_the_next_call_works();
       }
     });
@@ -97,6 +115,7 @@ void threads_can_call_at_once() {
 int main() {
   every_kind_of_change_crosses_both_ways();
   splits_and_empty_cuts_have_no_changes();
+  sounds_cut_to_picture_cross();
   bad_input_throws();
   a_name_that_is_not_utf8_throws_and_the_next_call_works();
   threads_can_call_at_once();

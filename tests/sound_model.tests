@@ -1,0 +1,124 @@
+// Works out each sound's answer a frame at a time, from the change list and the rules' own words.
+
+import random
+import /recut { carry_sounds, compare }
+import /src/changes { Change }
+import /src/cues { Placement }
+import /src/footage { Clip }
+import /src/helpers { Few, Recut, every_frame, play, split_after }
+import /src/parts { Fate, SoundPart }
+import /src/sounds { CarriedSound, Sound }
+
+// The fate of each old frame, and for each new frame, its position in the old cut if it has one.
+type Model { fates: List<Fate>, origins: List<Int?> }
+
+fn Model.new(old_cut: [Clip], changes: [Change]) -> Model {
+  var origins = every_frame(old_cut).map(at => some(at)), fates = Map<Int, Fate>()
+  for index, change in changes {
+    match change {
+      :move(step) => {
+        end = step.from + step.length
+        rest = origins[..step.from] + origins[end..]
+        origins = rest[..step.to] + origins[step.from..end] + rest[step.to..]
+      }
+      :trim(step) | :extend(step) => splice(edit origins, edit fates, step.at, index, change)
+      :remove(step) | :insert(step) => splice(edit origins, edit fates, step.at, index, change)
+      :replace(step) => splice(edit origins, edit fates, step.at, index, change)
+    }
+  }
+
+  for at, origin in origins {
+    if origin is some(old_at) { fates[old_at] = :placed(at) }
+  }
+
+  Model { fates: every_frame(old_cut).map(at => fates.get(at) else panic("no fate")), origins }
+}
+
+fn splice(
+  edit origins: List<Int?>,
+  edit fates: Map<Int, Fate>,
+  at: Int,
+  index: Size,
+  change: Change,
+) {
+  if change.removed() is some(clip) {
+    for _ in clip.start..clip.end {
+      fates[origins.remove(at) else panic("new footage is taken out")] = :lost(index)
+    }
+  }
+
+  if change.added() is some(clip) {
+    for _ in clip.start..clip.end { origins.insert(at, none) }
+  }
+}
+
+fn Model.parts(self, sound: Sound) -> List<SoundPart> {
+  var parts = List<SoundPart>()
+  for at in sound.start..sound.end {
+    is_same_part = at > sound.start and match (@fates[at - 1], @fates[at]) {
+      (:placed(first), :placed(second)) => second == first + 1
+      (:lost(first), :lost(second)) => second == first
+      else => false
+    }
+
+    if not is_same_part {
+      parts.push(SoundPart { start: at, end: at, fate: @fates[at] })
+    }
+
+    parts[parts.size - 1].end += 1
+  }
+
+  parts
+}
+
+fn Model.answer(self, sound: Sound) -> CarriedSound { CarriedSound { parts: @parts(sound) } }
+
+// Returns a sound that covers the cut, and some that are drawn.
+fn any_sounds(cut: [Clip], seed: u64) -> List<Sound> {
+  length = play(cut).size
+  if length == 0 { return [] }
+  var rng = random.new(seed), sounds = List.filled(1, Sound { start: 0, end: length })
+  for _ in 0..20 {
+    start = rng.below(length)
+    sounds.push(Sound { start, end: start + 1 + rng.below(length - start) })
+  }
+
+  sounds
+}
+
+test "each sound's answer is the model's" (recut: Recut) {
+  for (old_cut, new_cut) in recut.pairs() {
+    sounds = any_sounds(old_cut, recut.seed)
+    sheet = carry_sounds(old_cut, new_cut, sounds)
+    model = Model(old_cut, sheet.changes)
+    expect sheet.sounds.size == sounds.size
+    for index, sound in sounds { expect sheet.sounds[index] == model.answer(sound) }
+  }
+}
+
+test "each frame of a sound goes where a cue on it would" (recut: Recut) {
+  for (old_cut, new_cut) in recut.pairs() {
+    sounds = any_sounds(old_cut, recut.seed)
+    sheet = carry_sounds(old_cut, new_cut, sounds)
+    comparison = compare(old_cut, new_cut, every_frame(old_cut))
+    expect sheet.changes == comparison.changes
+    for index, sound in sounds {
+      expect sheet.sounds[index].parts.flat_map(placements)
+        == comparison.cues[sound.start..sound.end]
+    }
+  }
+}
+
+fn placements(part: SoundPart) -> List<Placement> {
+  List<Placement>.filled_by(part.end - part.start, offset => {
+    if part.fate is :placed(at) { :placed(at + offset) } else { :removed }
+  })
+}
+
+test "splits change no sound's answer" (recut: Recut, m: Few, n: Few) {
+  for (old_cut, new_cut) in recut.pairs() {
+    sounds = any_sounds(old_cut, recut.seed)
+    expect carry_sounds(split_after(old_cut, m), split_after(new_cut, n), sounds)
+      == carry_sounds(old_cut, new_cut, sounds)
+  }
+}

@@ -1,0 +1,82 @@
+// Sounds across particular recuts.
+
+import /recut { carry_sounds, compare }
+import /src/footage { Clip }
+import /src/helpers { cut }
+import /src/parts { SoundPart }
+import /src/sounds { CarriedSound, Sound }
+
+fn sound(start: Int, end: Int) -> Sound { Sound { start, end } }
+
+// Returns the answer for one sound, in words.
+fn answer(old_cut: Str, new_cut: Str, given: Sound) -> Text {
+  describe(carry_sounds(cut(old_cut), cut(new_cut), [given]).sounds[0])
+}
+
+fn describe(carried: CarriedSound) -> Text { carried.parts.map(describe_part).join(", ") }
+
+fn describe_part(part: SoundPart) -> Text {
+  match part.fate {
+    :placed(at) => "{part.start}-{part.end} at {at}"
+    :lost(change) => "{part.start}-{part.end} lost to {change}"
+  }
+}
+
+test "a trim leaves a sound alone, slides it, divides it or takes it" {
+  (old_cut, new_cut) = ("A B C", "A B:20-100 C")
+  expect answer(old_cut, new_cut, sound(10, 60)) == "10-60 at 10"
+  expect answer(old_cut, new_cut, sound(210, 260)) == "210-260 at 190"
+  expect answer(old_cut, new_cut, sound(50, 250))
+    == "50-100 at 50, 100-120 lost to 0, 120-250 at 100"
+  expect answer(old_cut, new_cut, sound(105, 115)) == "105-115 lost to 0"
+}
+
+test "a sound is carried across insertions and an extension" {
+  (old_cut, new_cut) = ("A B C", "A X:0-30 B:0-110 Y:0-40 C")
+  expect answer(old_cut, new_cut, sound(0, 200)) == "0-100 at 0, 100-200 at 130"
+  expect answer(old_cut, new_cut, sound(200, 300)) == "200-300 at 280"
+  expect answer(old_cut, new_cut, sound(100, 200)) == "100-200 at 130"
+}
+
+test "a move divides a sound only where its frames stop following one another" {
+  (old_cut, new_cut) = ("A B C:0-150", "C:0-150 A B")
+  expect answer(old_cut, new_cut, sound(50, 250)) == "50-200 at 200, 200-250 at 0"
+  expect answer(old_cut, new_cut, sound(50, 150)) == "50-150 at 200"
+}
+
+test "each change that takes some of a sound has a part of its own" {
+  expect answer("A:0-60 A:60-100 B C D", "A:0-90 X:0-50 D", sound(50, 350))
+    == "50-90 at 50, 90-100 lost to 0, 100-200 lost to 1, 200-300 lost to 2, 300-350 at 140"
+}
+
+test "a lost part names the change that took its own use of repeated footage" {
+  expect answer("S A S B:0-200", "B:0-200 A", sound(0, 300))
+    == "0-100 lost to 1, 100-200 at 200, 200-300 lost to 2"
+}
+
+test "a sound of a trillion frames is answered at once" {
+  end = 1_000_000_000_000
+  (old_cut, new_cut) = ("A:0-{end}", "A:0-30 A:30-{end}")
+  expect answer(old_cut, new_cut, sound(0, end)) == "0-{end} at 0"
+}
+
+test "sounds are answered in the order given, with the change list" {
+  (old_cut, new_cut) = (cut("A B C"), cut("A C"))
+  sheet = carry_sounds(old_cut, new_cut, [sound(250, 300), sound(0, 10), sound(250, 300)])
+  expect sheet.sounds.map(carried => carried.parts[0].start) == [250, 0, 250]
+  expect sheet.changes == compare(old_cut, new_cut, []).changes
+  expect carry_sounds([], new_cut, []).sounds.is_empty()
+}
+
+test "the first bad sound is named" {
+  (low, high) = (Int.min_value(), Int.max_value())
+  bad = each(sound(40, 40), sound(60, 50), sound(250, 301), sound(-1, 10), sound(low, high))
+  expect carry_sounds(cut("A B C"), cut("A C"), [sound(0, 300), bad, bad]) fails :bad_sound(1)
+}
+
+test "bad cuts are refused before bad sounds" {
+  (good, bad, sounds) = (cut("A"), cut("A B:9-8"), [sound(40, 40)])
+  expect carry_sounds(bad, bad, sounds) fails :bad_old_clip(1)
+  expect carry_sounds(good, bad, sounds) fails :bad_new_clip(1)
+  expect carry_sounds(good, cut("A:0-{Int.max_value()}"), sounds) fails :too_long
+}
