@@ -10,6 +10,7 @@ import ./src/cues { Placement, is_placement_of, place, unmatched_is_surplus }
 import ./src/footage {
   Clip, Frame, are_shots, frames, frames_decide_shots, max_length, running_length, shots,
 }
+import ./src/gaps { Additions }
 import ./src/kinds { is_right_kind, puts_back_nothing }
 import ./src/listing { Listing, Loss, list_changes, reproduces }
 import ./src/matching { match_footage }
@@ -343,7 +344,8 @@ fn carry_across_shots(old_shots: [Clip], new_shots: [Clip], sounds: [Sound]) -> 
 
   Findings { matches, changes, losses, .. } = find_changes(old_shots, new_shots)
   parts = parts_of_cut(matches, losses)
-  SoundSheet { changes, sounds: sounds.map(sound => carry(sound, parts)) }
+  additions = Additions(new_shots, matches)
+  SoundSheet { changes, sounds: sounds.map(sound => carry(sound, parts, additions)) }
 }
 
 // What the recut did to the picture, whatever cues or sounds are on it.

@@ -5,14 +5,15 @@ import /recut { carry_sounds, compare }
 import /src/changes { Change }
 import /src/cues { Placement }
 import /src/footage { Clip }
+import /src/gaps { Gap }
 import /src/helpers { Few, Recut, every_frame, play, split_after }
 import /src/parts { Fate, SoundPart }
 import /src/sounds { CarriedSound, Sound }
 
 // The fate of each old frame, and for each new frame, its position in the old cut if it has one.
-type Model { fates: List<Fate>, origins: List<Int?> }
+type Model { fates: List<Fate>, origins: List<Int?>, new_film: List<(Text, Int)> }
 
-fn Model.new(old_cut: [Clip], changes: [Change]) -> Model {
+fn Model.new(old_cut: [Clip], new_cut: [Clip], changes: [Change]) -> Model {
   var origins = every_frame(old_cut).map(at => some(at)), fates = Map<Int, Fate>()
   for index, change in changes {
     match change {
@@ -31,7 +32,11 @@ fn Model.new(old_cut: [Clip], changes: [Change]) -> Model {
     if origin is some(old_at) { fates[old_at] = :placed(at) }
   }
 
-  Model { fates: every_frame(old_cut).map(at => fates.get(at) else panic("no fate")), origins }
+  Model {
+    fates: every_frame(old_cut).map(at => fates.get(at) else panic("no fate")),
+    origins,
+    new_film: play(new_cut),
+  }
 }
 
 fn splice(
@@ -71,7 +76,45 @@ fn Model.parts(self, sound: Sound) -> List<SoundPart> {
   parts
 }
 
-fn Model.answer(self, sound: Sound) -> CarriedSound { CarriedSound { parts: @parts(sound) } }
+fn Model.gaps(self, sound: Sound) -> List<Gap> {
+  var gaps = List<Gap>()
+  for at in 0..@origins.size {
+    if not @is_to_fill(sound, at) { continue }
+    if gaps.last()?.end != at { gaps.push(Gap { start: at, end: at }) }
+    gaps[gaps.size - 1].end += 1
+  }
+
+  gaps
+}
+
+fn Model.is_to_fill(self, sound: Sound, at: Int) -> Bool {
+  if not @is_added(at) { return false }
+  var before = at, after = at
+  while @is_added(before) { before -= 1 }
+  while @is_added(after) { after += 1 }
+
+  match (@is_of(sound, before), @is_of(sound, after)) {
+    (true, true) => true
+    (true, false) => @is_one_shot(before, at)
+    (false, true) => @is_one_shot(at, after)
+    (false, false) => false
+  }
+}
+
+fn Model.is_added(self, at: Int) -> Bool { @origins.get(at) is some(none) }
+
+fn Model.is_of(self, sound: Sound, at: Int) -> Bool {
+  @origins.get(at) is some(some(old_at)) and sound.start <= old_at < sound.end
+}
+
+fn Model.is_one_shot(self, first: Int, last: Int) -> Bool {
+  (source, number) = @new_film[first]
+  @new_film[first..=last] == play([Clip { source, start: number, end: number + last - first + 1 }])
+}
+
+fn Model.answer(self, sound: Sound) -> CarriedSound {
+  CarriedSound { parts: @parts(sound), gaps: @gaps(sound) }
+}
 
 // Returns a sound that covers the cut, and some that are drawn.
 fn any_sounds(cut: [Clip], seed: u64) -> List<Sound> {
@@ -90,7 +133,7 @@ test "each sound's answer is the model's" (recut: Recut) {
   for (old_cut, new_cut) in recut.pairs() {
     sounds = any_sounds(old_cut, recut.seed)
     sheet = carry_sounds(old_cut, new_cut, sounds)
-    model = Model(old_cut, sheet.changes)
+    model = Model(old_cut, new_cut, sheet.changes)
     expect sheet.sounds.size == sounds.size
     for index, sound in sounds { expect sheet.sounds[index] == model.answer(sound) }
   }

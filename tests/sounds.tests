@@ -13,7 +13,12 @@ fn answer(old_cut: Str, new_cut: Str, given: Sound) -> Text {
   describe(carry_sounds(cut(old_cut), cut(new_cut), [given]).sounds[0])
 }
 
-fn describe(carried: CarriedSound) -> Text { carried.parts.map(describe_part).join(", ") }
+fn describe(carried: CarriedSound) -> Text {
+  var words = carried.parts.map(describe_part).join(", ")
+  for gap in carried.gaps { words.add("; gap {gap.start}-{gap.end}") }
+
+  words
+}
 
 fn describe_part(part: SoundPart) -> Text {
   match part.fate {
@@ -31,11 +36,45 @@ test "a trim leaves a sound alone, slides it, divides it or takes it" {
   expect answer(old_cut, new_cut, sound(105, 115)) == "105-115 lost to 0"
 }
 
-test "a sound is carried across insertions and an extension" {
+test "a gap is a run inside the sound, or an extension of a shot at its edge" {
   (old_cut, new_cut) = ("A B C", "A X:0-30 B:0-110 Y:0-40 C")
-  expect answer(old_cut, new_cut, sound(0, 200)) == "0-100 at 0, 100-200 at 130"
+  expect answer(old_cut, new_cut, sound(0, 200))
+    == "0-100 at 0, 100-200 at 130; gap 100-130; gap 230-240"
   expect answer(old_cut, new_cut, sound(200, 300)) == "200-300 at 280"
-  expect answer(old_cut, new_cut, sound(100, 200)) == "100-200 at 130"
+  expect answer(old_cut, new_cut, sound(100, 200)) == "100-200 at 130; gap 230-240"
+}
+
+fn gaps(old_cut: Str, new_cut: Str, given: Sound) -> List<(Int, Int)> {
+  carried = carry_sounds(cut(old_cut), cut(new_cut), [given]).sounds[0]
+  carried.gaps.map(gap => (gap.start, gap.end))
+}
+
+test "at the ends of the cut, only an extension is a gap" {
+  expect gaps("A:10-90", "X A Y", sound(0, 80)) == [(100, 110), (190, 200)]
+  expect gaps("A:10-90", "X A Y", sound(1, 79)).is_empty()
+  expect gaps("A", "X A Y", sound(0, 100)).is_empty()
+}
+
+test "an extension is one gap however it's split" {
+  expect gaps("A B", "A:0-105 A:105-120 X B", sound(0, 100)) == [(100, 120)]
+}
+
+test "frames restored to a shot between two sounds are a gap for both" {
+  expect gaps("A:0-40 A:60-100", "A", each(sound(0, 40), sound(40, 80))) == [(40, 60)]
+}
+
+test "footage that moves in is never a gap, and nor is a new shot beside it" {
+  expect gaps("A B M:0-10", "A M:0-10 B", sound(0, 200)).is_empty()
+  expect gaps("A B M:0-10", "A:0-105 X M:0-10 Y B", sound(0, 200)) == [(100, 105)]
+  expect gaps("A B A:110-120", "A:0-130 B", sound(0, 100)) == [(100, 110)]
+}
+
+test "gaps run from head to tail when the sound's shots change places" {
+  expect gaps("A B", "B X A:0-110", sound(0, 200)) == [(100, 200), (300, 310)]
+}
+
+test "a second use of the sound's footage is added frames" {
+  expect gaps("A B C", "A B A C", sound(0, 300)) == [(200, 300)]
 }
 
 test "a move divides a sound only where its frames stop following one another" {
@@ -47,6 +86,7 @@ test "a move divides a sound only where its frames stop following one another" {
 test "each change that takes some of a sound has a part of its own" {
   expect answer("A:0-60 A:60-100 B C D", "A:0-90 X:0-50 D", sound(50, 350))
     == "50-90 at 50, 90-100 lost to 0, 100-200 lost to 1, 200-300 lost to 2, 300-350 at 140"
+      + "; gap 90-140"
 }
 
 test "a lost part names the change that took its own use of repeated footage" {

@@ -62,9 +62,14 @@ struct PlacedPart { Frame start, end, new_at; };
 struct LostPart { Frame start, end; std::size_t change; };
 using SoundPart = std::variant<PlacedPart, LostPart>;
 
+// A range of the new cut.
+struct Gap { Frame start, end; };
+
 struct CarriedSound {
   // In the sound's own order, and each as long as possible.
   std::vector<SoundPart> parts;
+  // What has to be filled, from head to tail.
+  std::vector<Gap> gaps;
 };
 
 struct SoundSheet {
@@ -152,6 +157,8 @@ inline SoundPart from_c(const recut_SoundPart &part) {
   return PlacedPart{part.start, part.end, part.fate.placed};
 }
 
+inline Gap from_c(const recut_Gap &gap) { return {gap.start, gap.end}; }
+
 // This and list_from_c call each other.
 inline CarriedSound from_c(const recut_CarriedSound &c);
 
@@ -165,6 +172,7 @@ template <class List> auto list_from_c(const List &list) {
 inline CarriedSound from_c(const recut_CarriedSound &c) {
   CarriedSound sound;
   sound.parts = list_from_c(c.parts);
+  sound.gaps = list_from_c(c.gaps);
   return sound;
 }
 

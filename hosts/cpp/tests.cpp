@@ -63,6 +63,7 @@ void sounds_cut_to_picture_cross() {
   CHECK(std::get<Replace>(sheet.changes[lost.change]).removed == old_cut[1]);
   const auto placed = std::get<PlacedPart>(across.parts[3]);
   CHECK(placed.start == 200 && placed.end == 250 && placed.new_at == 140);
+  CHECK(across.gaps.size() == 1 && across.gaps[0].start == 90 && across.gaps[0].end == 140);
   CHECK(carry_sounds({}, {}, {}).sounds.empty());
 }
 
