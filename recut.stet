@@ -52,7 +52,8 @@ pub type Problem =
   // The change at this index has a bad clip, is outside the cut, or removes footage that isn't
   // there.
   | bad_change(Size)
-  // The sound at this index is empty, backwards or not wholly within the old cut.
+  // The sound at this index is empty, backwards or not wholly within the old cut, or its sync point
+  // is outside it.
   | bad_sound(Size)
 
 // Finds the footage that two cuts share, and the changes that turn the old one into the new one.
@@ -345,7 +346,8 @@ fn carry_across_shots(old_shots: [Clip], new_shots: [Clip], sounds: [Sound]) -> 
   Findings { matches, changes, losses, .. } = find_changes(old_shots, new_shots)
   parts = parts_of_cut(matches, losses)
   additions = Additions(new_shots, matches)
-  SoundSheet { changes, sounds: sounds.map(sound => carry(sound, parts, additions)) }
+  new_length = Int(running_length(new_shots))
+  SoundSheet { changes, sounds: sounds.map(sound => carry(sound, parts, additions, new_length)) }
 }
 
 // What the recut did to the picture, whatever cues or sounds are on it.

@@ -5,7 +5,14 @@ import ./listing { Loss }
 import ./overlaps { Match }
 
 // The frames that the old cut has at `start..end`, and what became of them.
-pub data SoundPart { start: Int, end: Int, fate: Fate }
+pub data SoundPart {
+  start: Int,
+  end: Int,
+  fate: Fate,
+  // How many frames later its picture now comes than its music. Only a placed part of a sound
+  // that's placed whole has one.
+  drift: Int? = none,
+}
 
 pub type Fate =
   // The part starts at this position in the new cut.
@@ -39,7 +46,7 @@ fn join_parts(parts: [SoundPart]) -> List<SoundPart> {
 }
 
 // Returns the fate that the part would have if it started at this position of the old cut.
-pub fn SoundPart.fate_at(self, at: Int) -> Fate {
+fn SoundPart.fate_at(self, at: Int) -> Fate {
   match @fate {
     :placed(new_at) => :placed(new_at + (at - @start))
     :lost(change) => :lost(change)
@@ -54,4 +61,8 @@ pub fn parts_within(parts: [SoundPart], start: Int, end: Int) -> List<SoundPart>
     from = max(part.start, start)
     SoundPart { start: from, end: min(part.end, end), fate: part.fate_at(from) }
   })
+}
+
+pub fn fate_of_frame(parts: [SoundPart], at: Int) -> Fate {
+  parts[parts.partition_point(part => part.end <= at)].fate_at(at)
 }

@@ -8,7 +8,7 @@ import /src/footage { Clip }
 import /src/gaps { Gap }
 import /src/helpers { Few, Recut, every_frame, play, split_after }
 import /src/parts { Fate, SoundPart }
-import /src/sounds { CarriedSound, Sound }
+import /src/sounds { CarriedSound, PlacedWhole, Sound }
 
 // The fate of each old frame, and for each new frame, its position in the old cut if it has one.
 type Model { fates: List<Fate>, origins: List<Int?>, new_film: List<(Text, Int)> }
@@ -113,17 +113,45 @@ fn Model.is_one_shot(self, first: Int, last: Int) -> Bool {
 }
 
 fn Model.answer(self, sound: Sound) -> CarriedSound {
-  CarriedSound { parts: @parts(sound), gaps: @gaps(sound) }
+  var carried = CarriedSound { parts: @parts(sound), gaps: [], whole: none }
+  match sound.sync_point {
+    none => carried.gaps = @gaps(sound)
+    some(sync_point) => @keep_whole(sound, sync_point, edit carried)
+  }
+
+  carried
 }
 
-// Returns a sound that covers the cut, and some that are drawn.
+fn Model.keep_whole(self, sound: Sound, sync_point: Int, edit carried: CarriedSound) {
+  match @fates[sync_point] {
+    :lost(change) => carried.whole = :lost(change)
+    :placed(at) => {
+      // Where each frame of the music plays in the new cut.
+      lead_in = sync_point - sound.start
+      heard = List.filled_by(sound.end - sound.start, offset => at - lead_in + offset)
+      carried.whole = :placed(PlacedWhole {
+        start: heard[0],
+        head_overhang: heard.count(position => position < 0),
+        tail_overhang: heard.count(position => position >= @new_film.size),
+      })
+
+      for edit part in carried.parts {
+        if part.fate is :placed(seen) { part.drift = seen - heard[part.start - sound.start] }
+      }
+    }
+  }
+}
+
+// Returns a sound that covers the cut, and some of each kind that are drawn.
 fn any_sounds(cut: [Clip], seed: u64) -> List<Sound> {
   length = play(cut).size
   if length == 0 { return [] }
   var rng = random.new(seed), sounds = List.filled(1, Sound { start: 0, end: length })
   for _ in 0..20 {
     start = rng.below(length)
-    sounds.push(Sound { start, end: start + 1 + rng.below(length - start) })
+    end = start + 1 + rng.below(length - start)
+    sounds.push(Sound { start, end })
+    sounds.push(Sound { start, end, sync_point: start + rng.below(end - start) })
   }
 
   sounds

@@ -7,6 +7,7 @@ import /src/parts { SoundPart }
 import /src/sounds { CarriedSound, Sound }
 
 fn sound(start: Int, end: Int) -> Sound { Sound { start, end } }
+fn music(start: Int, end: Int, sync_point: Int) -> Sound { Sound { start, end, sync_point } }
 
 // Returns the answer for one sound, in words.
 fn answer(old_cut: Str, new_cut: Str, given: Sound) -> Text {
@@ -16,15 +17,23 @@ fn answer(old_cut: Str, new_cut: Str, given: Sound) -> Text {
 fn describe(carried: CarriedSound) -> Text {
   var words = carried.parts.map(describe_part).join(", ")
   for gap in carried.gaps { words.add("; gap {gap.start}-{gap.end}") }
+  words.add(match carried.whole {
+    none => ""
+    some(:lost(change)) => "; sync point lost to {change}"
+    some(:placed(whole)) =>
+      "; starts at {whole.start}, overhangs {whole.head_overhang} and {whole.tail_overhang}"
+  })
 
   words
 }
 
 fn describe_part(part: SoundPart) -> Text {
-  match part.fate {
+  words = match part.fate {
     :placed(at) => "{part.start}-{part.end} at {at}"
     :lost(change) => "{part.start}-{part.end} lost to {change}"
   }
+
+  if part.drift is some(drift) { "{words} with drift {drift}" } else { words }
 }
 
 test "a trim leaves a sound alone, slides it, divides it or takes it" {
@@ -94,10 +103,45 @@ test "a lost part names the change that took its own use of repeated footage" {
     == "0-100 lost to 1, 100-200 at 200, 200-300 lost to 2"
 }
 
+test "music keeps its sync point, and the rest of its picture drifts" {
+  expect answer("A B C", "A B:20-100 C", music(50, 250, 220))
+    == "50-100 at 50 with drift 20, 100-120 lost to 0, 120-250 at 100 with drift 0"
+      + "; starts at 30, overhangs 0 and 0"
+  expect answer("A B C", "A B:20-100 C", music(50, 250, 99))
+    == "50-100 at 50 with drift 0, 100-120 lost to 0, 120-250 at 100 with drift -20"
+      + "; starts at 50, overhangs 0 and 0"
+}
+
+test "music whose sync point is removed has its parts, and no place" {
+  expect answer("A B C", "A B:20-100 C", music(50, 250, each(100, 110, 119)))
+    == "50-100 at 50, 100-120 lost to 0, 120-250 at 100; sync point lost to 0"
+}
+
+test "music overhangs the new cut, and isn't shortened or nudged" {
+  expect answer("A B C", "A:40-100 B C:0-50", music(0, 300, 150))
+    == "0-40 lost to 0, 40-250 at 0 with drift 0, 250-300 lost to 1"
+      + "; starts at -40, overhangs 40 and 50"
+}
+
+test "music has no gaps" {
+  expect answer("A", "A:0-110", music(0, 100, 0))
+    == "0-100 at 0 with drift 0; starts at 0, overhangs 0 and 0"
+  expect gaps("A B", "A X B", music(0, 200, 0)).is_empty()
+}
+
+test "music may be as long as the longest cut, and overhang it by nearly all of that" {
+  end = 1 << 56
+  expect answer("A:0-{end}", "A:{end - 1}-{end} A:0-{end - 1}", music(0, end, end - 1))
+    == "0-{end - 1} at 1 with drift {end}, {end - 1}-{end} at 0 with drift 0"
+      + "; starts at {1 - end}, overhangs {end - 1} and 0"
+}
+
 test "a sound of a trillion frames is answered at once" {
   end = 1_000_000_000_000
   (old_cut, new_cut) = ("A:0-{end}", "A:0-30 A:30-{end}")
   expect answer(old_cut, new_cut, sound(0, end)) == "0-{end} at 0"
+  expect answer(old_cut, new_cut, music(0, end, 30))
+    == "0-{end} at 0 with drift 0; starts at 0, overhangs 0 and 0"
 }
 
 test "sounds are answered in the order given, with the change list" {
@@ -110,7 +154,16 @@ test "sounds are answered in the order given, with the change list" {
 
 test "the first bad sound is named" {
   (low, high) = (Int.min_value(), Int.max_value())
-  bad = each(sound(40, 40), sound(60, 50), sound(250, 301), sound(-1, 10), sound(low, high))
+  bad = each(
+    sound(40, 40),
+    sound(60, 50),
+    sound(250, 301),
+    sound(-1, 10),
+    sound(low, high),
+    music(50, 100, 100),
+    music(50, 100, 49),
+    music(50, 100, low),
+  )
   expect carry_sounds(cut("A B C"), cut("A C"), [sound(0, 300), bad, bad]) fails :bad_sound(1)
 }
 

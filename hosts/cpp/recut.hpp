@@ -54,22 +54,31 @@ struct Comparison {
   std::vector<std::optional<Frame>> cues;
 };
 
-// A range of the old cut, from `start` up to, but not including, `end`.
-struct Sound { Frame start, end; };
+// A range of the old cut, from `start` up to, but not including, `end`. With a sync point, which is
+// a position in that range, the sound is kept whole. Without one, it's cut to picture.
+struct Sound { Frame start, end; std::optional<Frame> sync_point = std::nullopt; };
 
 // `start` and `end` are a part's range in the old cut. `change` is an index into the change list.
-struct PlacedPart { Frame start, end, new_at; };
+// If the sound is placed whole, `drift` is how many frames later the picture comes than the music.
+struct PlacedPart { Frame start, end, new_at; std::optional<Frame> drift; };
 struct LostPart { Frame start, end; std::size_t change; };
 using SoundPart = std::variant<PlacedPart, LostPart>;
 
 // A range of the new cut.
 struct Gap { Frame start, end; };
 
+// `start` is a position in the new cut, and may be negative. The overhangs count the frames of the
+// sound that are before that cut's head, and after its tail.
+struct PlacedWhole { Frame start, head_overhang, tail_overhang; };
+
 struct CarriedSound {
   // In the sound's own order, and each as long as possible.
   std::vector<SoundPart> parts;
-  // What has to be filled, from head to tail.
+  // If it's cut to picture, what has to be filled, from head to tail.
   std::vector<Gap> gaps;
+  // If it's kept whole, either where it goes or the index of the change that takes its sync point.
+  std::optional<PlacedWhole> whole;
+  std::optional<std::size_t> sync_point_lost_to;
 };
 
 struct SoundSheet {
@@ -116,7 +125,7 @@ inline BadInput from_c(const recut_Problem &p) {
     case recut_Problem_bad_change:
       return bad_item(Problem::bad_change, "the change", p.bad_change, "doesn't fit the cut");
     case recut_Problem_bad_sound:
-      return bad_item(Problem::bad_sound, "the sound", p.bad_sound, "has a bad range");
+      return bad_item(Problem::bad_sound, "the sound", p.bad_sound, "has a bad range or sync point");
     case recut_Problem_too_long:
       return BadInput(Problem::too_long, std::nullopt, "there are more than 2^56 frames");
   }
@@ -154,7 +163,8 @@ inline SoundPart from_c(const recut_SoundPart &part) {
   if (part.fate.kind == recut_Fate_lost) {
     return LostPart{part.start, part.end, static_cast<std::size_t>(part.fate.lost)};
   }
-  return PlacedPart{part.start, part.end, part.fate.placed};
+  const auto drift = part.drift.is_some ? std::optional<Frame>(part.drift.value) : std::nullopt;
+  return PlacedPart{part.start, part.end, part.fate.placed, drift};
 }
 
 inline Gap from_c(const recut_Gap &gap) { return {gap.start, gap.end}; }
@@ -173,6 +183,13 @@ inline CarriedSound from_c(const recut_CarriedSound &c) {
   CarriedSound sound;
   sound.parts = list_from_c(c.parts);
   sound.gaps = list_from_c(c.gaps);
+  if (!c.whole.is_some) return sound;
+  const recut_WholeFate &fate = c.whole.value;
+  if (fate.kind == recut_WholeFate_lost) {
+    sound.sync_point_lost_to = static_cast<std::size_t>(fate.lost);
+  } else {
+    sound.whole = {fate.placed.start, fate.placed.head_overhang, fate.placed.tail_overhang};
+  }
   return sound;
 }
 
@@ -206,7 +223,9 @@ inline recut_Change to_c(const Change &change) {
   return c;
 }
 
-inline recut_Sound to_c(const Sound &sound) { return {sound.start, sound.end}; }
+inline recut_Sound to_c(const Sound &sound) {
+  return {sound.start, sound.end, {sound.sync_point.has_value(), sound.sync_point.value_or(0)}};
+}
 
 template <class Item> auto list_to_c(const std::vector<Item> &items) {
   std::vector<decltype(to_c(items[0]))> list;

@@ -64,7 +64,28 @@ void sounds_cut_to_picture_cross() {
   const auto placed = std::get<PlacedPart>(across.parts[3]);
   CHECK(placed.start == 200 && placed.end == 250 && placed.new_at == 140);
   CHECK(across.gaps.size() == 1 && across.gaps[0].start == 90 && across.gaps[0].end == 140);
+  CHECK(!placed.drift && !across.whole && !across.sync_point_lost_to);
   CHECK(carry_sounds({}, {}, {}).sounds.empty());
+}
+
+void sounds_kept_whole_cross() {
+  const Cut old_cut = {{"A", 0, 100}, {"B", 0, 100}, {"C", 0, 100}};
+  const Cut new_cut = {{"A", 0, 60}, {"B", 0, 100}, {"C", 0, 50}};
+  const SoundSheet sheet = carry_sounds(old_cut, new_cut, {{0, 300, 150}, {0, 300, 260}, {0, 9, 0}});
+
+  const CarriedSound &placed = sheet.sounds.at(0);
+  CHECK(placed.whole && !placed.sync_point_lost_to && placed.gaps.empty());
+  CHECK(placed.whole->start == -40);
+  CHECK(placed.whole->head_overhang == 40 && placed.whole->tail_overhang == 50);
+  CHECK(std::get<PlacedPart>(placed.parts.at(0)).drift == 40);
+  CHECK(std::get<PlacedPart>(placed.parts.at(2)).drift == 0);
+
+  const CarriedSound &lost = sheet.sounds.at(1);
+  CHECK(!lost.whole && lost.sync_point_lost_to == 1u);
+  CHECK(lost.parts.size() == 4 && !std::get<PlacedPart>(lost.parts[0]).drift);
+
+  // A sync point of 0 isn't taken for none.
+  CHECK(sheet.sounds.at(2).whole.has_value());
 }
 
 template <class Call> bool refuses(Problem problem, std::optional<std::size_t> index, Call call) {
@@ -84,6 +105,7 @@ void bad_input_throws() {
   CHECK(refuses(Problem::too_long, std::nullopt, [&] { compare(good, {{"A", 0, INT64_MAX}}); }));
   CHECK(refuses(Problem::bad_change, 0, [&] { recut::apply(good, {Move{5, 6, 0}}); }));
   CHECK(refuses(Problem::bad_sound, 1, [&] { carry_sounds(good, good, {{0, 10}, {0, 11}}); }));
+  CHECK(refuses(Problem::bad_sound, 0, [&] { carry_sounds(good, good, {{0, 5, 5}}); }));
 }
 
 void a_name_that_is_not_utf8_throws_and_the_next_call_works() {
@@ -117,6 +139,7 @@ int main() {
   every_kind_of_change_crosses_both_ways();
   splits_and_empty_cuts_have_no_changes();
   sounds_cut_to_picture_cross();
+  sounds_kept_whole_cross();
   bad_input_throws();
   a_name_that_is_not_utf8_throws_and_the_next_call_works();
   threads_can_call_at_once();
