@@ -8,6 +8,7 @@ import ./parts { SoundPart, fate_of_frame, parts_within }
 pub data Sound { start: Int, end: Int, sync_point: Int? = none }
 
 pub data CarriedSound {
+  verdict: Verdict,
   // In the sound's own order, and each as long as possible.
   parts: List<SoundPart>,
   // If it's cut to picture, the ranges of the new cut that have to be filled, from head to tail.
@@ -15,6 +16,16 @@ pub data CarriedSound {
   // If it's kept whole, where it goes.
   whole: WholeFate?,
 }
+
+// A sound gets the first of these that fits.
+pub type Verdict =
+  // All its frames are lost, or its sync point is.
+  | lost
+  // It has several parts, or a gap.
+  | needs_work
+  // Its position changed.
+  | slid
+  | untouched
 
 pub type WholeFate =
   | placed(PlacedWhole)
@@ -37,20 +48,30 @@ pub fn carry(
   new_length: Int,
 ) -> CarriedSound {
   parts = parts_within(cut_parts, sound.start, sound.end)
-  sync_point = sound.sync_point
-    else return CarriedSound { parts, gaps: additions.gaps(sound.start, sound.end), whole: none }
+  sync_point = sound.sync_point else {
+    gaps = additions.gaps(sound.start, sound.end)
+    return CarriedSound { verdict: judge(sound, parts, gaps), parts, gaps, whole: none }
+  }
 
   match fate_of_frame(parts, sync_point) {
-    :lost(change) => CarriedSound { parts, gaps: [], whole: :lost(change) }
+    :lost(change) => CarriedSound { verdict: :lost, parts, gaps: [], whole: :lost(change) }
     :placed(at) => {
       shift = at - sync_point
       CarriedSound {
+        verdict: judge(sound, parts, []),
         parts: parts.map(part => with_drift(part, shift)),
         gaps: [],
         whole: :placed(place_whole(sound, shift, new_length)),
       }
     }
   }
+}
+
+// Returns the verdict on a sound that hasn't lost a sync point.
+fn judge(sound: Sound, parts: [SoundPart], gaps: [Gap]) -> Verdict {
+  if parts.all(part => part.fate is :lost(_)) { return :lost }
+  if parts.size > 1 or not gaps.is_empty() { return :needs_work }
+  if parts[0].fate == :placed(sound.start) { :untouched } else { :slid }
 }
 
 // `shift` is how many frames later the music starts than it did.

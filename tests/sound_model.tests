@@ -8,7 +8,7 @@ import /src/footage { Clip }
 import /src/gaps { Gap }
 import /src/helpers { Few, Recut, every_frame, play, split_after }
 import /src/parts { Fate, SoundPart }
-import /src/sounds { CarriedSound, PlacedWhole, Sound }
+import /src/sounds { CarriedSound, PlacedWhole, Sound, Verdict }
 
 // The fate of each old frame, and for each new frame, its position in the old cut if it has one.
 type Model { fates: List<Fate>, origins: List<Int?>, new_film: List<(Text, Int)> }
@@ -113,13 +113,28 @@ fn Model.is_one_shot(self, first: Int, last: Int) -> Bool {
 }
 
 fn Model.answer(self, sound: Sound) -> CarriedSound {
-  var carried = CarriedSound { parts: @parts(sound), gaps: [], whole: none }
+  var carried = CarriedSound { verdict: :untouched, parts: @parts(sound), gaps: [], whole: none }
   match sound.sync_point {
     none => carried.gaps = @gaps(sound)
     some(sync_point) => @keep_whole(sound, sync_point, edit carried)
   }
 
+  carried.verdict = @verdict(sound, carried)
   carried
+}
+
+table first_that_fits(is_lost: Bool, needs_work: Bool, has_moved: Bool) -> Verdict {
+  true | _    | _    => :lost
+  _    | true | _    => :needs_work
+  _    | _    | true => :slid
+  _    | _    | _    => :untouched
+}
+
+fn Model.verdict(self, sound: Sound, carried: CarriedSound) -> Verdict {
+  is_lost =
+    @fates[sound.start..sound.end].all(fate => fate is :lost(_)) or carried.whole is some(:lost(_))
+  needs_work = carried.parts.size > 1 or carried.gaps.size > 0
+  first_that_fits(is_lost, needs_work, @fates[sound.start] != :placed(sound.start))
 }
 
 fn Model.keep_whole(self, sound: Sound, sync_point: Int, edit carried: CarriedSound) {

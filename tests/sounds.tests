@@ -15,7 +15,7 @@ fn answer(old_cut: Str, new_cut: Str, given: Sound) -> Text {
 }
 
 fn describe(carried: CarriedSound) -> Text {
-  var words = carried.parts.map(describe_part).join(", ")
+  var words = "{carried.verdict.name}: " + carried.parts.map(describe_part).join(", ")
   for gap in carried.gaps { words.add("; gap {gap.start}-{gap.end}") }
   words.add(match carried.whole {
     none => ""
@@ -38,19 +38,19 @@ fn describe_part(part: SoundPart) -> Text {
 
 test "a trim leaves a sound alone, slides it, divides it or takes it" {
   (old_cut, new_cut) = ("A B C", "A B:20-100 C")
-  expect answer(old_cut, new_cut, sound(10, 60)) == "10-60 at 10"
-  expect answer(old_cut, new_cut, sound(210, 260)) == "210-260 at 190"
+  expect answer(old_cut, new_cut, sound(10, 60)) == "untouched: 10-60 at 10"
+  expect answer(old_cut, new_cut, sound(210, 260)) == "slid: 210-260 at 190"
   expect answer(old_cut, new_cut, sound(50, 250))
-    == "50-100 at 50, 100-120 lost to 0, 120-250 at 100"
-  expect answer(old_cut, new_cut, sound(105, 115)) == "105-115 lost to 0"
+    == "needs_work: 50-100 at 50, 100-120 lost to 0, 120-250 at 100"
+  expect answer(old_cut, new_cut, sound(105, 115)) == "lost: 105-115 lost to 0"
 }
 
 test "a gap is a run inside the sound, or an extension of a shot at its edge" {
   (old_cut, new_cut) = ("A B C", "A X:0-30 B:0-110 Y:0-40 C")
   expect answer(old_cut, new_cut, sound(0, 200))
-    == "0-100 at 0, 100-200 at 130; gap 100-130; gap 230-240"
-  expect answer(old_cut, new_cut, sound(200, 300)) == "200-300 at 280"
-  expect answer(old_cut, new_cut, sound(100, 200)) == "100-200 at 130; gap 230-240"
+    == "needs_work: 0-100 at 0, 100-200 at 130; gap 100-130; gap 230-240"
+  expect answer(old_cut, new_cut, sound(200, 300)) == "slid: 200-300 at 280"
+  expect answer(old_cut, new_cut, sound(100, 200)) == "needs_work: 100-200 at 130; gap 230-240"
 }
 
 fn gaps(old_cut: Str, new_cut: Str, given: Sound) -> List<(Int, Int)> {
@@ -88,60 +88,73 @@ test "a second use of the sound's footage is added frames" {
 
 test "a move divides a sound only where its frames stop following one another" {
   (old_cut, new_cut) = ("A B C:0-150", "C:0-150 A B")
-  expect answer(old_cut, new_cut, sound(50, 250)) == "50-200 at 200, 200-250 at 0"
-  expect answer(old_cut, new_cut, sound(50, 150)) == "50-150 at 200"
+  expect answer(old_cut, new_cut, sound(50, 250)) == "needs_work: 50-200 at 200, 200-250 at 0"
+  expect answer(old_cut, new_cut, sound(50, 150)) == "slid: 50-150 at 200"
 }
 
 test "each change that takes some of a sound has a part of its own" {
   expect answer("A:0-60 A:60-100 B C D", "A:0-90 X:0-50 D", sound(50, 350))
-    == "50-90 at 50, 90-100 lost to 0, 100-200 lost to 1, 200-300 lost to 2, 300-350 at 140"
-      + "; gap 90-140"
+    == "needs_work: 50-90 at 50, 90-100 lost to 0, 100-200 lost to 1, 200-300 lost to 2"
+      + ", 300-350 at 140; gap 90-140"
+}
+
+test "a sound that's all lost is lost, however many parts it has" {
+  expect answer("A B C", "C", sound(50, 150)) == "lost: 50-100 lost to 0, 100-150 lost to 1"
+}
+
+test "a sound that ends up where it was is untouched, whatever changed ahead of it" {
+  expect answer("A B C", "B A C", sound(200, 300)) == "untouched: 200-300 at 200"
 }
 
 test "a lost part names the change that took its own use of repeated footage" {
   expect answer("S A S B:0-200", "B:0-200 A", sound(0, 300))
-    == "0-100 lost to 1, 100-200 at 200, 200-300 lost to 2"
+    == "needs_work: 0-100 lost to 1, 100-200 at 200, 200-300 lost to 2"
 }
 
 test "music keeps its sync point, and the rest of its picture drifts" {
   expect answer("A B C", "A B:20-100 C", music(50, 250, 220))
-    == "50-100 at 50 with drift 20, 100-120 lost to 0, 120-250 at 100 with drift 0"
-      + "; starts at 30, overhangs 0 and 0"
+    == "needs_work: 50-100 at 50 with drift 20, 100-120 lost to 0"
+      + ", 120-250 at 100 with drift 0; starts at 30, overhangs 0 and 0"
   expect answer("A B C", "A B:20-100 C", music(50, 250, 99))
-    == "50-100 at 50 with drift 0, 100-120 lost to 0, 120-250 at 100 with drift -20"
-      + "; starts at 50, overhangs 0 and 0"
+    == "needs_work: 50-100 at 50 with drift 0, 100-120 lost to 0"
+      + ", 120-250 at 100 with drift -20; starts at 50, overhangs 0 and 0"
 }
 
 test "music whose sync point is removed has its parts, and no place" {
   expect answer("A B C", "A B:20-100 C", music(50, 250, each(100, 110, 119)))
-    == "50-100 at 50, 100-120 lost to 0, 120-250 at 100; sync point lost to 0"
+    == "lost: 50-100 at 50, 100-120 lost to 0, 120-250 at 100; sync point lost to 0"
 }
 
 test "music overhangs the new cut, and isn't shortened or nudged" {
   expect answer("A B C", "A:40-100 B C:0-50", music(0, 300, 150))
-    == "0-40 lost to 0, 40-250 at 0 with drift 0, 250-300 lost to 1"
+    == "needs_work: 0-40 lost to 0, 40-250 at 0 with drift 0, 250-300 lost to 1"
       + "; starts at -40, overhangs 40 and 50"
+}
+
+test "music that stays in one piece is slid" {
+  expect answer("A B C", "B C", music(150, 250, 249))
+    == "slid: 150-250 at 50 with drift 0; starts at 50, overhangs 0 and 0"
 }
 
 test "music has no gaps" {
   expect answer("A", "A:0-110", music(0, 100, 0))
-    == "0-100 at 0 with drift 0; starts at 0, overhangs 0 and 0"
+    == "untouched: 0-100 at 0 with drift 0; starts at 0, overhangs 0 and 0"
   expect gaps("A B", "A X B", music(0, 200, 0)).is_empty()
 }
 
 test "music may be as long as the longest cut, and overhang it by nearly all of that" {
   end = 1 << 56
   expect answer("A:0-{end}", "A:{end - 1}-{end} A:0-{end - 1}", music(0, end, end - 1))
-    == "0-{end - 1} at 1 with drift {end}, {end - 1}-{end} at 0 with drift 0"
+    == "needs_work: 0-{end - 1} at 1 with drift {end}, {end - 1}-{end} at 0 with drift 0"
       + "; starts at {1 - end}, overhangs {end - 1} and 0"
 }
 
 test "a sound of a trillion frames is answered at once" {
   end = 1_000_000_000_000
   (old_cut, new_cut) = ("A:0-{end}", "A:0-30 A:30-{end}")
-  expect answer(old_cut, new_cut, sound(0, end)) == "0-{end} at 0"
+  expect answer(old_cut, new_cut, sound(0, end)) == "untouched: 0-{end} at 0"
   expect answer(old_cut, new_cut, music(0, end, 30))
-    == "0-{end} at 0 with drift 0; starts at 0, overhangs 0 and 0"
+    == "untouched: 0-{end} at 0 with drift 0; starts at 0, overhangs 0 and 0"
 }
 
 test "sounds are answered in the order given, with the change list" {

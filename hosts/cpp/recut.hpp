@@ -71,7 +71,16 @@ struct Gap { Frame start, end; };
 // sound that are before that cut's head, and after its tail.
 struct PlacedWhole { Frame start, head_overhang, tail_overhang; };
 
+// A sound gets the first of these that fits.
+enum class Verdict : recut_Verdict {
+  lost = recut_Verdict_lost,              // All its frames are lost, or its sync point is.
+  needs_work = recut_Verdict_needs_work,  // It has several parts, or a gap.
+  slid = recut_Verdict_slid,              // Its position changed.
+  untouched = recut_Verdict_untouched,
+};
+
 struct CarriedSound {
+  Verdict verdict;
   // In the sound's own order, and each as long as possible.
   std::vector<SoundPart> parts;
   // If it's cut to picture, what has to be filled, from head to tail.
@@ -181,6 +190,7 @@ template <class List> auto list_from_c(const List &list) {
 
 inline CarriedSound from_c(const recut_CarriedSound &c) {
   CarriedSound sound;
+  sound.verdict = Verdict{c.verdict};
   sound.parts = list_from_c(c.parts);
   sound.gaps = list_from_c(c.gaps);
   if (!c.whole.is_some) return sound;

@@ -65,6 +65,9 @@ void sounds_cut_to_picture_cross() {
   CHECK(placed.start == 200 && placed.end == 250 && placed.new_at == 140);
   CHECK(across.gaps.size() == 1 && across.gaps[0].start == 90 && across.gaps[0].end == 140);
   CHECK(!placed.drift && !across.whole && !across.sync_point_lost_to);
+
+  CHECK(across.verdict == Verdict::needs_work && sheet.sounds[1].verdict == Verdict::untouched);
+  CHECK(sheet.sounds[2].verdict == Verdict::slid && sheet.sounds[3].verdict == Verdict::lost);
   CHECK(carry_sounds({}, {}, {}).sounds.empty());
 }
 
