@@ -67,6 +67,62 @@ void check(bool holds, const char *rule) {
   if (!holds) throw std::logic_error(rule);
 }
 
+// Each sound is a few shots long, and every other one is kept whole.
+std::vector<Sound> make_sounds(Frame length) {
+  std::mt19937_64 draw(2);
+  std::vector<Sound> sounds;
+  for (int i = 0; i < 20000; ++i) {
+    const Frame start = draw() % length, end = std::min<Frame>(start + 1 + draw() % 600, length);
+    sounds.push_back({start, end});
+    if (i % 2) sounds.back().sync_point = start + draw() % (end - start);
+  }
+  return sounds;
+}
+
+// `cues` has the answer for a cue on each frame of the old cut.
+void check_sound(const Sound &sound, const CarriedSound &carried,
+                 const std::vector<std::optional<Frame>> &cues, const std::vector<bool> &is_old) {
+  std::vector<std::optional<Frame>> frames;
+  for (const SoundPart &part : carried.parts) {
+    if (const auto *lost = std::get_if<LostPart>(&part)) {
+      frames.resize(frames.size() + (lost->end - lost->start));
+      continue;
+    }
+    const auto &placed = std::get<PlacedPart>(part);
+    for (Frame i = 0; i < placed.end - placed.start; ++i) frames.push_back(placed.new_at + i);
+  }
+  check(std::equal(frames.begin(), frames.end(), cues.begin() + sound.start,
+                   cues.begin() + sound.end),
+        "a sound's frames go where cues would");
+
+  for (const Gap &gap : carried.gaps) {
+    for (Frame at = gap.start; at < gap.end; ++at) check(!is_old.at(at), "a gap is added frames");
+  }
+  if (carried.whole) {
+    check(cues[*sound.sync_point] == carried.whole->start + (*sound.sync_point - sound.start),
+          "music is on its sync point");
+  }
+}
+
+void try_sounds(const Cut &old_cut, const Cut &new_cut,
+                const std::vector<std::optional<Frame>> &cues) {
+  const std::vector<Sound> sounds = make_sounds(cues.size());
+
+  const auto started = std::chrono::steady_clock::now();
+  const SoundSheet sheet = carry_sounds(old_cut, new_cut, sounds);
+  const std::chrono::duration<double, std::milli> took = std::chrono::steady_clock::now() - started;
+
+  std::vector<bool> is_old(play(new_cut).size());
+  for (const std::optional<Frame> &cue : cues) {
+    if (cue) is_old[*cue] = true;
+  }
+  for (std::size_t i = 0; i < sounds.size(); ++i) {
+    check_sound(sounds[i], sheet.sounds.at(i), cues, is_old);
+  }
+
+  std::cout << "  " << sounds.size() << " sounds, " << took.count() << " ms" << std::endl;
+}
+
 void try_recut(const char *name, const Cut &old_cut, const Cut &new_cut) {
   auto old_frames = play(old_cut), new_frames = play(new_cut);
   std::vector<Frame> cues(old_frames.size());
@@ -93,6 +149,7 @@ void try_recut(const char *name, const Cut &old_cut, const Cut &new_cut) {
 
   std::cout << name << ": " << old_cut.size() << " shots, " << cues.size() << " cues, "
             << result.changes.size() << " changes, " << took.count() << " ms" << std::endl;
+  try_sounds(old_cut, new_cut, result.cues);
 }
 
 }  // namespace

@@ -134,7 +134,8 @@ inline BadInput from_c(const recut_Problem &p) {
     case recut_Problem_bad_change:
       return bad_item(Problem::bad_change, "the change", p.bad_change, "doesn't fit the cut");
     case recut_Problem_bad_sound:
-      return bad_item(Problem::bad_sound, "the sound", p.bad_sound, "has a bad range or sync point");
+      return bad_item(Problem::bad_sound, "the sound", p.bad_sound,
+                      "has a bad range or sync point");
     case recut_Problem_too_long:
       return BadInput(Problem::too_long, std::nullopt, "there are more than 2^56 frames");
   }

@@ -53,7 +53,8 @@ void splits_and_empty_cuts_have_no_changes() {
 void sounds_cut_to_picture_cross() {
   const Cut old_cut = {{"A", 0, 100}, {"B", 0, 100}, {"C", 0, 100}};
   const Cut new_cut = {{"A", 0, 90}, {"X", 0, 50}, {"C", 0, 100}};
-  const SoundSheet sheet = carry_sounds(old_cut, new_cut, {{50, 250}, {0, 9}, {200, 209}, {95, 105}});
+  const SoundSheet sheet =
+      carry_sounds(old_cut, new_cut, {{50, 250}, {0, 9}, {200, 209}, {95, 105}});
 
   CHECK(sheet.changes.size() == 2 && sheet.sounds.size() == 4);
   const CarriedSound &across = sheet.sounds[0];
@@ -74,7 +75,8 @@ void sounds_cut_to_picture_cross() {
 void sounds_kept_whole_cross() {
   const Cut old_cut = {{"A", 0, 100}, {"B", 0, 100}, {"C", 0, 100}};
   const Cut new_cut = {{"A", 0, 60}, {"B", 0, 100}, {"C", 0, 50}};
-  const SoundSheet sheet = carry_sounds(old_cut, new_cut, {{0, 300, 150}, {0, 300, 260}, {0, 9, 0}});
+  const SoundSheet sheet =
+      carry_sounds(old_cut, new_cut, {{0, 300, 150}, {0, 300, 260}, {0, 9, 0}});
 
   const CarriedSound &placed = sheet.sounds.at(0);
   CHECK(placed.whole && !placed.sync_point_lost_to && placed.gaps.empty());
