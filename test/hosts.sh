@@ -30,4 +30,22 @@ hawker: 60 -> 108
 door slam: 300 -> FOOTAGE REMOVED
 bus horn: 370 -> 10
 phone: 600 -> 566
+street: needs work
+  [200, 240) at 248
+  [240, 360) lost to change 3
+  [360, 432) at 0
+  [432, 500) at 398
+  fill [288, 398)
+Tunde's line: slid
+  [450, 600) at 416
+highlife: needs work
+  [0, 24) lost to change 2
+  [24, 240) at 72, drift 82
+  [240, 360) lost to change 3
+  [360, 432) at 0, drift -326
+  [432, 500) at 398, drift 0
+  start at -34, overhanging the head by 34 and the tail by 0
+sting: LOST
+  [290, 330) lost to change 3
+  sync point lost to change 3
 END

@@ -111,6 +111,10 @@ test "a lost part names the change that took its own use of repeated footage" {
     == "needs_work: 0-100 lost to 1, 100-200 at 200, 200-300 lost to 2"
 }
 
+test "the README's misread recut sends a sound to the other use, as it does a cue" {
+  expect answer("P S Q S:0-90 R", "P S:0-90 Q S:5-100 R", sound(300, 390)) == "slid: 300-390 at 100"
+}
+
 test "music keeps its sync point, and the rest of its picture drifts" {
   expect answer("A B C", "A B:20-100 C", music(50, 250, 220))
     == "needs_work: 50-100 at 50 with drift 20, 100-120 lost to 0"
