@@ -9,6 +9,13 @@ pub spec fn carried(at: Int, changes: [Change]) -> Int? {
   carried_by(try carried(at, changes[..changes.size - 1]), last)
 }
 
+// Whether the change at this index is the one that takes out the frame that starts at `at`.
+pub spec fn is_taken_by(at: Int, changes: [Change], index: Int) -> Bool {
+  0 <= index < changes.size
+    and carried(at, changes[..index]) is not none
+    and carried(at, changes[..index + 1]) is none
+}
+
 // Whether one of the moves lifts the frame that starts at this position.
 pub spec fn is_lifted(at: Int, changes: [Change]) -> Bool {
   last = changes.last() else return false

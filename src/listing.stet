@@ -4,18 +4,23 @@ part proofs/listing
 
 import ./bench { make_changes }
 import ./blocks { full_order_is_new_order }
-import ./carrying { carried, carrying_joins, is_lifted }
+import ./carrying { carried, carrying_joins, is_lifted, is_taken_by }
 import ./changes { Change, added_length, after_changes, lists_join }
 import ./footage { Clip, Frame, are_shots, frames, frames_decide_shots, max_length, plays_at }
 import ./kinds { is_part, is_right_kind, puts_back_nothing }
-import ./marks { Mark, marks, marks_follow_matches }
-import ./moves { moves_carry, moves_lift, reorder }
+import ./marks {
+  Mark, marks, marks_follow_matches, each_frame_has_an_origin, origins, origins_count_up,
+}
+import ./moves { moves_bring, moves_carry, moves_lift, reorder }
 import ./order { is_full_order }
 import ./overlaps { Match, Side, is_complete, is_identity, is_matched, is_matching }
 import ./pieces {
-  Piece, divide, is_division, kept, old_pieces_keep_all, pieces_keep_all, pieces_play_the_cut,
+  Piece, divide, is_division, kept, old_pieces_keep_all, pieces_are_in_order, pieces_cover, played,
+  pieces_keep_all, pieces_play_the_cut,
 }
-import ./splices { Splicing, agree_on_kept_footage, is_made_of, list_splices, splices_carry }
+import ./splices {
+  Splicing, agree_on_kept_footage, are_takers, is_taker, is_made_of, list_splices, splices_carry,
+}
 
 // The change at this index takes out the frames that the old cut has at `start..end`.
 pub data Loss { start: Int, end: Int, change: Size }
@@ -49,6 +54,32 @@ pub spec fn follows_matches(
     }
 }
 
+// Each frame of the old cut is in a match or in one loss, and that names the change which takes it.
+pub spec fn are_losses(
+  losses: [Loss],
+  changes: [Change],
+  matches: [Match],
+  old_length: Int,
+) -> Bool {
+  (every loss in losses { loss.is_true_of(changes, matches, old_length) })
+    and (every j in 0..losses.size {
+      every i in 0..j {
+        losses[i].end <= losses[j].start or losses[j].end <= losses[i].start
+      }
+    })
+    and every at in 0..old_length {
+      is_matched(matches, :old_cut, at) or any loss in losses { loss.start <= at < loss.end }
+    }
+}
+
+pub spec fn Loss.is_true_of(self, changes: [Change], matches: [Match], old_length: Int) -> Bool {
+  0 <= @start < @end <= old_length
+    and (every found in matches {
+      found.old_at + found.length <= @start or @end <= found.old_at
+    })
+    and every at in @start..@end { is_taken_by(at, changes, @change) }
+}
+
 // `stays` says, for each match, whether it keeps its place.
 pub fn list_changes(
   old_shots: [Clip],
@@ -73,6 +104,7 @@ pub fn list_changes(
     every change in result.changes { change.is_measurable() }
   claim follows_matches(result.changes, matches, stays, frames(old_shots).size)
   claim if result.changes.any(change => change is :move(_)) { stays.has(false) }
+  claim are_losses(result.losses, result.changes, matches, frames(old_shots).size)
 
   if old_shots == new_shots { return Listing { changes: [], losses: [] } }
 
@@ -84,6 +116,7 @@ pub fn list_changes(
     old_pieces_keep_all(old_pieces, old_shots, matches)
     pieces_keep_all(new_pieces, new_shots, matches, :new_cut)
     full_order_is_new_order(kept(new_pieces), matches, stays)
+    origins_count_up(old_pieces, frames(old_shots).size)
     kept_pieces_agree(old_pieces, new_pieces, old_shots, new_shots, matches)
   }
 
@@ -111,13 +144,25 @@ pub fn list_changes(
   )
   prove added_length(reordered.moves) == 0
   losses = list_losses(reordered.pieces, takers, reordered.moves.size)
+  proof takers_give_losses(
+    losses, takers, reordered.pieces, old_pieces, reordered.moves, splices, old_shots, matches,
+  )
   Listing { changes: reordered.moves + splices, losses }
 }
 
 // `takers` counts from the first change after the moves.
 fn list_losses(pieces: [Piece], takers: [Size?], move_count: Size) -> List<Loss> {
+  proved require takers.size == pieces.size
+  proved require every taker in takers {
+    if taker is some(index) { move_count + index <= 1 << 56 }
+  }
+
+  claim lists_losses(result, pieces, takers, move_count)
+
   var losses = List<Loss>()
   for index, piece in pieces {
+    invariant lists_losses(losses, pieces[..index], takers[..index], move_count)
+
     taker = takers[index] else continue
     end = piece.at + piece.footage.length()
     losses.push(Loss { start: piece.at, end, change: move_count + taker })

@@ -18,6 +18,29 @@ pub spec fn marks_of(piece: Piece) -> [Mark?] {
 
 pub spec fn marks(pieces: [Piece]) -> [Mark?] { pieces.flat_map(piece => marks_of(piece)) }
 
+// Where each frame of the pieces was in its own cut, before any moves.
+pub spec fn origins(pieces: [Piece]) -> [Int] {
+  pieces.flat_map(piece => range_list(piece.at, piece.end()))
+}
+
+pub proof fn each_frame_has_an_origin(pieces: [Piece]) {
+  claim origins(pieces).size == played(pieces).size
+  decreases pieces.size
+
+  if pieces.last() is some(last) { each_frame_has_an_origin(pieces[..pieces.size - 1]) }
+}
+
+pub proof fn origins_count_up(pieces: [Piece], end: Int) {
+  require are_laid_up_to(pieces, end)
+  claim origins(pieces).size == end and every at, origin in origins(pieces) { origin == at }
+  decreases pieces.size
+
+  if pieces.last() is some(last) {
+    origins_count_up(pieces[..pieces.size - 1], last.at)
+    prove origins(pieces) == origins(pieces[..pieces.size - 1]) + range_list(last.at, last.end())
+  }
+}
+
 pub proof fn each_frame_has_a_mark(pieces: [Piece]) {
   about marks(pieces)
   claim marks(pieces).size == played(pieces).size

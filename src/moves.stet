@@ -9,7 +9,7 @@ import ./blocks {
 import ./carrying { carried, is_lifted, lifts, moved }
 import ./changes { Change, Move, after_change, after_changes }
 import ./footage { max_length }
-import ./marks { Mark, marks, marks_are_of_kept_pieces }
+import ./marks { Mark, each_frame_has_an_origin, marks, marks_are_of_kept_pieces, origins }
 import ./pieces { Piece, kept, played }
 import ./slots { Slots, joined }
 
@@ -21,6 +21,11 @@ pub spec fn moves_carry(before: [Mark?], moves: [Change], after: [Mark?]) -> Boo
   every at, mark in before {
     carried(at, moves) is some(now) and 0 <= now < after.size and after[now] == mark
   }
+}
+
+// The moves bring each frame of the pieces, kept or not, from where it was in the old cut.
+pub spec fn moves_bring(moves: [Change], pieces: [Piece]) -> Bool {
+  every now, origin in origins(pieces) { carried(origin, moves) == now }
 }
 
 // Of the kept frames, the moves lift just those that don't stay and are in one of these matches.
@@ -35,7 +40,7 @@ pub spec fn moves_lift(before: [Mark?], moves: [Change], indexes: [Int], stays: 
 // `stays` says, for each match, whether it keeps its place.
 pub fn reorder(old_pieces: [Piece], new_pieces: [Piece], stays: [Bool]) -> Reordering {
   proved require is_old_order(kept(old_pieces), stays.size), is_new_order(kept(new_pieces), stays)
-  proved require played(old_pieces).size <= max_length
+  proved require played(old_pieces).size <= max_length, moves_bring([], old_pieces)
   claim after_changes(played(old_pieces), result.moves) == played(result.pieces)
   claim is_permutation(result.pieces, old_pieces)
   claim kept(result.pieces) == kept(new_pieces)
@@ -43,6 +48,7 @@ pub fn reorder(old_pieces: [Piece], new_pieces: [Piece], stays: [Bool]) -> Reord
   claim result.moves.is_empty() or stays.has(false)
   claim moves_carry(marks(old_pieces), result.moves, marks(result.pieces))
   claim moves_lift(marks(old_pieces), result.moves, kept(new_pieces), stays)
+  claim moves_bring(result.moves, result.pieces)
 
   found = blocks(old_pieces, new_pieces, stays)
   is_moving = moving_pieces(found, old_pieces, stays)
@@ -58,6 +64,7 @@ pub fn reorder(old_pieces: [Piece], new_pieces: [Piece], stays: [Bool]) -> Reord
     invariant is_permutation(joined(slots.contents), old_pieces)
     invariant moves_carry(marks(old_pieces), moves, marks(joined(slots.contents)))
     invariant moves_lift(marks(old_pieces), moves, matches_of(found[..done]), stays)
+    invariant moves_bring(moves, joined(slots.contents))
 
     if stays[block.first_match] {
       proof staying_settles_a_block(slots.contents, landing, found, done, old_pieces, stays)
@@ -82,6 +89,7 @@ pub fn reorder(old_pieces: [Piece], new_pieces: [Piece], stays: [Bool]) -> Reord
       block.matches(),
       stays,
     )
+    proof one_more_move_brings(moves, joined(before), move, joined(slots.contents))
     proof moving_settles_a_block(before, slots.contents, landing, found, done, old_pieces, stays)
     moves.push(:move(move))
   }
@@ -138,6 +146,7 @@ fn move_block(edit slots: Slots, block: Block, landing: Size) -> Move {
   claim has_landed(before, slots.contents, block, landing)
   claim after_change(played(joined(before)), :move(result)) == played(joined(slots.contents))
   claim is_permutation(joined(slots.contents), joined(before))
+  claim move_brings(origins(joined(before)), result, origins(joined(slots.contents)))
   claim move_carries(
     marks(joined(before)),
     result,

@@ -2,7 +2,7 @@
 
 part proofs/splices
 
-import ./carrying { carried, carried_by, length_of }
+import ./carrying { carried, carried_by, is_taken_by, length_of }
 import ./changes {
   Adjustment, Change, Replacement, Splice, added_length, after_changes, put_in, taken_out,
 }
@@ -56,6 +56,20 @@ pub spec fn is_spliced(found: Mark?, outcome: Int?, after: [Mark?]) -> Bool {
   }
 }
 
+// Each of the first pieces is either kept, or has all its frames taken out by its taker.
+pub spec fn are_takers(takers: [Size?], pieces: [Piece], changes: [Change]) -> Bool {
+  takers.size <= pieces.size and every index, taker in takers {
+    is_taker(taker, pieces[index], played(pieces[..index]).size, changes)
+  }
+}
+
+pub spec fn is_taker(taker: Size?, piece: Piece, start: Int, changes: [Change]) -> Bool {
+  index = taker else return piece.role is :kept(_)
+  piece.role is not :kept(_)
+    and index < changes.size
+    and every at in start..start + length_of(piece.footage) { is_taken_by(at, changes, index) }
+}
+
 // The changes run from head to tail, so each one's position is also its position in the new cut.
 pub fn list_splices(old_pieces: [Piece], new_pieces: [Piece]) -> Splicing {
   proved require kept(old_pieces) == kept(new_pieces), agree_on_kept_footage(old_pieces, new_pieces)
@@ -64,14 +78,16 @@ pub fn list_splices(old_pieces: [Piece], new_pieces: [Piece]) -> Splicing {
   claim added_length(result.changes) <= played(new_pieces).size
   claim every change in result.changes { is_made_of(change, old_pieces, new_pieces) }
   claim splices_carry(marks(old_pieces), result.changes, marks(new_pieces))
+  claim result.takers.size == old_pieces.size, are_takers(result.takers, old_pieces, result.changes)
 
   var changes = List<Change>(), next_old: Size = 0, next_new: Size = 0, at = 0
-  var takers = List<Size?>.filled(old_pieces.size, none)
+  var takers = List<Size?>()
   while next_old < old_pieces.size or next_new < new_pieces.size {
     invariant next_old <= old_pieces.size and next_new <= new_pieces.size
     invariant kept(old_pieces[next_old..]) == kept(new_pieces[next_new..])
     invariant every change in changes { is_made_of(change, old_pieces, new_pieces) }
     invariant are_spliced_up_to(old_pieces, next_old, changes, new_pieces, next_new)
+    invariant takers.size == next_old and are_takers(takers, old_pieces, changes)
     invariant added_length(changes) <= at
     invariant at == played(new_pieces[..next_new]).size
     invariant after_changes(played(old_pieces), changes)
@@ -94,7 +110,6 @@ pub fn list_splices(old_pieces: [Piece], new_pieces: [Piece]) -> Splicing {
     }
 
     spec earlier = changes
-    if step is :take_out | :replace { takers[next_old] = changes.size }
     match step {
       :keep => {}
       :take_out => changes.push(taking_out(at, old_pieces[next_old]))
@@ -122,7 +137,14 @@ pub fn list_splices(old_pieces: [Piece], new_pieces: [Piece]) -> Splicing {
       }
     }
 
-    if step is not :put_in { next_old += 1 }
+    proof takers_stay(takers, old_pieces, earlier, changes)
+    if step is not :put_in {
+      taker: Size? = if step is :keep { none } else { changes.size - 1 }
+      proof one_more_taker(takers, taker, old_pieces, earlier, changes, new_pieces, next_new)
+      takers.push(taker)
+      next_old += 1
+    }
+
     if step is not :take_out {
       at += new_pieces[next_new].footage.length()
       next_new += 1

@@ -115,3 +115,108 @@ proof fn marks_lead_to_matches(
     carrying_joins(at, moves, splices)
   }
 }
+
+spec fn are_pieces_apart(pieces: [Piece]) -> Bool {
+  every j in 0..pieces.size {
+    every i in 0..j {
+      pieces[i].end() <= pieces[j].at or pieces[j].end() <= pieces[i].at
+    }
+  }
+}
+
+spec fn Loss.is_of(self, piece: Piece, taker: Size?, move_count: Int) -> Bool {
+  @start == piece.at
+    and @end == piece.end()
+    and taker is some(index)
+    and @change == move_count + index
+}
+
+// There's one loss for each piece that has a taker.
+spec fn lists_losses(losses: [Loss], pieces: [Piece], takers: [Size?], move_count: Int) -> Bool {
+  takers.size == pieces.size
+    and (every loss in losses {
+      any index in 0..pieces.size { loss.is_of(pieces[index], takers[index], move_count) }
+    })
+    and (every index in 0..pieces.size {
+      takers[index] is none
+        or any loss in losses { loss.is_of(pieces[index], takers[index], move_count) }
+    })
+    and (not are_pieces_apart(pieces) or every j in 0..losses.size {
+      every i in 0..j {
+        losses[i].end <= losses[j].start or losses[j].end <= losses[i].start
+      }
+    })
+}
+
+proof fn takers_give_losses(
+  losses: [Loss],
+  takers: [Size?],
+  pieces: [Piece],
+  old_pieces: [Piece],
+  moves: [Change],
+  splices: [Change],
+  old_shots: [Clip],
+  matches: [Match],
+) {
+  spec old_length = frames(old_shots).size
+
+  require is_division(old_pieces, old_shots, matches, :old_cut), is_permutation(pieces, old_pieces)
+  require moves_bring(moves, pieces), every change in splices { change is not :move(_) }
+  require are_takers(takers, pieces, splices), lists_losses(losses, pieces, takers, moves.size)
+
+  claim are_losses(losses, moves + splices, matches, old_length)
+
+  pieces_are_in_order(old_pieces, old_length)
+  prove are_pieces_apart(old_pieces)
+  prove are_pieces_apart(pieces)
+  prove every piece in pieces {
+    piece.is_right(old_shots, matches, :old_cut) and piece.end() <= old_length
+  }
+
+  prove every index, piece in pieces {
+    if takers[index] is some(taker) {
+      every at in piece.at..piece.end() { is_taken_by(at, moves + splices, moves.size + taker) }
+    }
+  } by {
+    if takers[index] is some(taker) { taker_follows_moves(pieces, index, moves, splices, taker) }
+  }
+
+  prove every loss in losses { loss.is_true_of(moves + splices, matches, old_length) }
+  prove every at in 0..old_length {
+    is_matched(matches, :old_cut, at) or any loss in losses { loss.start <= at < loss.end }
+  } by {
+    pieces_cover(old_pieces, old_length, at)
+    prove any piece in pieces { piece.at <= at < piece.end() }
+  }
+}
+
+proof fn taker_follows_moves(
+  pieces: [Piece],
+  index: Int,
+  moves: [Change],
+  splices: [Change],
+  taker: Size,
+) {
+  require 0 <= index < pieces.size, moves_bring(moves, pieces)
+  require every change in splices { change is not :move(_) }
+
+  spec piece = pieces[index]
+  spec start = played(pieces[..index]).size
+
+  require is_taker(taker, piece, start, splices)
+
+  claim every at in piece.at..piece.end() {
+    is_taken_by(at, moves + splices, moves.size + taker)
+  } by {
+    each_frame_has_an_origin(pieces[..index])
+    prove origins(pieces)
+      == origins(pieces[..index]) + range_list(piece.at, piece.end()) + origins(pieces[index + 1..])
+    now = start + at - piece.at
+    prove origins(pieces)[now] == at
+    prove carried(at, moves) == now and is_taken_by(now, splices, taker)
+    prove (moves + splices)[..moves.size + taker] == moves + splices[..taker]
+    prove (moves + splices)[..moves.size + taker + 1] == moves + splices[..taker + 1]
+    carrying_joins(at, moves, splices[..taker])
+    carrying_joins(at, moves, splices[..taker + 1])
+  }
+}

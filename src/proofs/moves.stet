@@ -201,6 +201,7 @@ proof fn move_rearranges(
   claim after_change(played(head + lifted + tail), :move(move))
     == played(new_head + lifted + new_tail)
   claim is_permutation(new_head + lifted + new_tail, head + lifted + tail)
+  claim move_brings(origins(head + lifted + tail), move, origins(new_head + lifted + new_tail))
   claim move_carries(
     marks(head + lifted + tail),
     move,
@@ -209,6 +210,7 @@ proof fn move_rearranges(
   )
 
   move_carries_marks(move, head, lifted, tail, new_head, new_tail)
+  move_brings_origins(move, head, lifted, tail, new_head, new_tail)
   prove played(head + tail) == played(head) + played(tail)
   prove is_permutation(new_head + lifted + new_tail, new_head + new_tail + lifted)
 }
@@ -268,20 +270,20 @@ proof fn move_carries_marks(
   prove kept(head + lifted + tail) == kept(head) + kept(lifted) + kept(tail)
 }
 
-proof fn move_carries_items(
+proof fn move_carries_items<T: Exact>(
   move: Move,
-  head: [Mark?],
-  lifted: [Mark?],
-  tail: [Mark?],
-  new_head: [Mark?],
-  new_tail: [Mark?],
+  head: [T],
+  lifted: [T],
+  tail: [T],
+  new_head: [T],
+  new_tail: [T],
 ) {
   require head + tail == new_head + new_tail
   require move.from == head.size, move.length == lifted.size, move.to == new_head.size
 
   spec after = new_head + lifted + new_tail
   claim every at, mark in head + lifted + tail {
-    0 <= moved(at, move) < after.size and after[moved(at, move)] == mark
+    0 <= moved(at, move) < after.size and identical(after[moved(at, move)], mark)
   }
 }
 
@@ -300,6 +302,59 @@ proof fn one_more_move(
     every index in lifted { stays.get(index) == false }
   claim moves_carry(first, moves + [Change.move(move)], after)
   claim moves_lift(first, moves + [Change.move(move)], done + lifted, stays)
+}
+
+spec fn undoing(move: Move) -> Move { Move { ..move, from: move.to, to: move.from } }
+
+// Undoing the move takes each frame back to one with the same origin.
+spec fn move_brings(before: [Int], move: Move, after: [Int]) -> Bool {
+  move.length >= 0 and every now, origin in after {
+    0 <= moved(now, undoing(move)) < before.size and before[moved(now, undoing(move))] == origin
+  }
+}
+
+proof fn move_brings_origins(
+  move: Move,
+  head: [Piece],
+  lifted: [Piece],
+  tail: [Piece],
+  new_head: [Piece],
+  new_tail: [Piece],
+) {
+  require head + tail == new_head + new_tail
+  require move.from == played(head).size,
+    move.length == played(lifted).size,
+    move.to == played(new_head).size
+  claim move_brings(origins(head + lifted + tail), move, origins(new_head + lifted + new_tail))
+
+  each_frame_has_an_origin(head)
+  each_frame_has_an_origin(lifted)
+  each_frame_has_an_origin(new_head)
+  prove origins(head + lifted + tail) == origins(head) + origins(lifted) + origins(tail)
+  prove origins(new_head + lifted + new_tail)
+    == origins(new_head) + origins(lifted) + origins(new_tail)
+  prove origins(head + tail) == origins(head) + origins(tail)
+  prove origins(new_head + new_tail) == origins(new_head) + origins(new_tail)
+  move_carries_items(
+    undoing(move),
+    origins(new_head),
+    origins(lifted),
+    origins(new_tail),
+    origins(head),
+    origins(tail),
+  )
+}
+
+proof fn one_more_move_brings(moves: [Change], before: [Piece], move: Move, after: [Piece]) {
+  require moves_bring(moves, before), move_brings(origins(before), move, origins(after))
+  claim moves_bring(moves + [Change.move(move)], after)
+
+  prove every now, origin in origins(after) {
+    carried(origin, moves + [Change.move(move)]) == now
+  } by {
+    prove carried(origin, moves) == moved(now, undoing(move))
+    prove moved(moved(now, undoing(move)), move) == now
+  }
 }
 
 proof fn each_match_is_kept_once(pieces: [Piece], old_pieces: [Piece], count: Int) {

@@ -41,6 +41,16 @@ pub proof fn pieces_are_in_order(pieces: [Piece], end: Int) {
   if pieces.last() is some(last) { pieces_are_in_order(pieces[..pieces.size - 1], last.at) }
 }
 
+pub proof fn pieces_cover(pieces: [Piece], end: Int, at: Int) {
+  require are_laid_up_to(pieces, end), 0 <= at < end
+  claim any piece in pieces { piece.at <= at < piece.end() }
+  decreases pieces.size
+
+  if pieces.last() is some(last) and at < last.at {
+    pieces_cover(pieces[..pieces.size - 1], last.at, at)
+  }
+}
+
 pub proof fn pieces_play_the_cut(pieces: [Piece], film: [Frame], end: Int) {
   require are_laid_up_to(pieces, end), 0 <= end <= film.size
   require every piece in pieces { plays_at(film, piece.at, piece.footage) }

@@ -71,6 +71,47 @@ proof fn splicing_carries(
   }
 }
 
+proof fn takers_stay(takers: [Size?], pieces: [Piece], earlier: [Change], changes: [Change]) {
+  require are_takers(takers, pieces, earlier), earlier.is_prefix_of(changes)
+  claim are_takers(takers, pieces, changes)
+
+  prove every count in 0..earlier.size + 1 { changes[..count] == earlier[..count] }
+}
+
+// If the next old piece has a taker, that's the change that has just been added.
+proof fn one_more_taker(
+  takers: [Size?],
+  taker: Size?,
+  old_pieces: [Piece],
+  earlier: [Change],
+  changes: [Change],
+  new_pieces: [Piece],
+  next_new: Int,
+) {
+  require takers.size < old_pieces.size, are_takers(takers, old_pieces, changes)
+  require are_spliced_up_to(old_pieces, takers.size, earlier, new_pieces, next_new)
+
+  spec piece = old_pieces[takers.size]
+
+  require (taker is none) == (piece.role is :kept(_))
+  require if taker is some(index) {
+    index == earlier.size
+      and changes.size == index + 1
+      and changes[..index] == earlier
+      and is_splice(
+        changes[index],
+        played(new_pieces[..next_new]).size,
+        length_of(piece.footage),
+        changes[index].added_length(),
+      )
+  }
+
+  claim are_takers(takers + [taker], old_pieces, changes)
+
+  one_more_piece(old_pieces, takers.size)
+  prove is_taker(taker, piece, played(old_pieces[..takers.size]).size, changes)
+}
+
 spec fn is_splice(change: Change, at: Int, taken: Int, added: Int) -> Bool {
   match change {
     :move(_) => false
