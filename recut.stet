@@ -17,6 +17,7 @@ import ./src/matching { match_footage }
 import ./src/order { heaviest_in_order }
 import ./src/overlaps { Match }
 import ./src/parts { parts_of_cut }
+import ./src/picture { Picture }
 import ./src/sharing {
   SharedFootage, carries_cues, clips_of, is_in_both, is_kept_by, is_moved_only_if_reordered,
   keeps_the_most_in_place, leaves_nothing_out, list_shared_footage, matches_are_shared,
@@ -233,6 +234,47 @@ pub proof fn applying_the_list_gives_the_new_cut(old_cut: [Clip], new_cut: [Clip
 // Says what becomes of each sound when the old cut is changed into the new one.
 export fn carry_sounds(old_cut: [Clip], new_cut: [Clip], sounds: [Sound]) -> SoundSheet
     fails Problem {
+  spec old_film = frames(old_cut)
+  spec new_film = frames(new_cut)
+
+  claim terminates
+  claim succeeds
+    == (is_acceptable(old_cut)
+      and is_acceptable(new_cut)
+      and every sound in sounds { is_acceptable_sound(sound, old_film.size) })
+
+  // A refusal names something that really is wrong. It's a sound only if nothing before it is.
+  claim if fails problem {
+    match problem {
+      :bad_old_clip(index) => has_bad_clip_at(old_cut, index)
+      :bad_new_clip(index) => has_bad_clip_at(new_cut, index)
+      :too_long => max(old_film.size, new_film.size) > 1 << 56
+      :bad_sound(index) => is_acceptable(old_cut)
+        and is_acceptable(new_cut)
+        and index < sounds.size
+        and not is_acceptable_sound(sounds[index], old_film.size)
+        and every sound in sounds[..index] { is_acceptable_sound(sound, old_film.size) }
+      :bad_cue(_) | :bad_change(_) => false
+    }
+  }
+
+  // Every sound is answered, with the parts, gaps, place and verdict that the list gives it.
+  claim if succeeds { result.sounds.size == sounds.size }
+  claim if succeeds {
+    every index, sound in sounds {
+      result.sounds[index].is_answer(sound, Picture {
+        changes: result.changes,
+        old_length: old_film.size,
+        new_shots: shots(new_cut),
+      })
+    }
+  }
+
+  // The whole answer depends on the shots alone, and not on the clips that they're given as.
+  claim if succeeds {
+    result == carry_across_shots(shots(old_cut), shots(new_cut), sounds)
+  }
+
   old_length = check_cuts(old_cut, new_cut)
   if sounds.find_where(sound => not sound.is_valid(old_length)) is some(index) {
     fail :bad_sound(index)
@@ -253,6 +295,11 @@ fn check_cuts(old_cut: [Clip], new_cut: [Clip]) -> Int fails Problem {
 spec fn is_acceptable(cut: [Clip]) -> Bool {
   (every clip in cut { 0 <= clip.start <= clip.end })
     and cut.sum(clip => clip.end - clip.start) <= 1 << 56
+}
+
+spec fn is_acceptable_sound(sound: Sound, old_length: Int) -> Bool {
+  0 <= sound.start < sound.end <= old_length
+    and (if sound.sync_point is some(at) { sound.start <= at < sound.end } else { true })
 }
 
 spec fn has_bad_clip_at(cut: [Clip], index: Int) -> Bool {
@@ -340,14 +387,31 @@ fn compare_shots(old_shots: [Clip], new_shots: [Clip], cues: [Int]) -> Compariso
 }
 
 fn carry_across_shots(old_shots: [Clip], new_shots: [Clip], sounds: [Sound]) -> SoundSheet {
+  spec old_length = frames(old_shots).size
+
   proved require are_shots(old_shots), are_shots(new_shots)
-  proved require frames(old_shots).size <= max_length, frames(new_shots).size <= max_length
+  proved require old_length <= max_length, frames(new_shots).size <= max_length
+  proved require every sound in sounds { is_acceptable_sound(sound, old_length) }
+  claim result.changes == find_changes(old_shots, new_shots).changes
+  claim result.sounds.size == sounds.size
+  claim every index, sound in sounds {
+    result.sounds[index].is_answer(sound, Picture {
+      changes: result.changes,
+      old_length,
+      new_shots,
+    })
+  }
 
   Findings { matches, changes, losses, .. } = find_changes(old_shots, new_shots)
-  parts = parts_of_cut(matches, losses)
-  additions = Additions(new_shots, matches)
+  picture: ProofOnly<Picture> = proof_only(Picture { changes, old_length, new_shots })
+  prove picture.follows(matches)
+  parts = parts_of_cut(matches, losses, picture)
+  additions = Additions(new_shots, matches, picture)
   new_length = Int(running_length(new_shots))
-  SoundSheet { changes, sounds: sounds.map(sound => carry(sound, parts, additions, new_length)) }
+  SoundSheet {
+    changes,
+    sounds: sounds.map(sound => carry(sound, parts, additions, new_length, picture)),
+  }
 }
 
 // What the recut did to the picture, whatever cues or sounds are on it.

@@ -1,10 +1,52 @@
 // Finds the added frames that a sound has to be filled across.
 
-import ./footage { Clip }
-import ./overlaps { Match }
+part proofs/gaps
+
+import ./carrying { carried }
+import ./footage { Clip, are_shots, clip_plays_at_its_start, frames, max_length, start_of }
+import ./overlaps { Match, is_matched }
+import ./picture { Picture }
 
 // A range of the new cut, from `start` up to, but not including, `end`.
 pub data Gap { start: Int, end: Int }
+
+pub spec fn has_frame(gaps: [Gap], at: Int) -> Bool {
+  any gap in gaps { gap.start <= at < gap.end }
+}
+
+// They're the gaps of a sound that has the old cut's frames `start..end`. They have only added
+// frames, run from head to tail without touching, and have just the right frames of each run.
+pub spec fn are_gaps(gaps: [Gap], start: Int, end: Int, picture: Picture) -> Bool {
+  (every gap in gaps {
+    gap.start < gap.end and every at in gap.start..gap.end { picture.is_added(at) }
+  })
+    and (every j in 0..gaps.size {
+      every i in 0..j { gaps[i].end < gaps[j].start }
+    })
+    and every run: Gap {
+      if picture.is_run(run.start, run.end) {
+        every at in run.start..run.end {
+          has_frame(gaps, at) == is_to_fill(at, run.start, run.end, start, end, picture)
+        }
+      }
+    }
+}
+
+// The rule for one frame of a run.
+pub spec fn is_to_fill(
+  at: Int,
+  run_start: Int,
+  run_end: Int,
+  start: Int,
+  end: Int,
+  picture: Picture,
+) -> Bool {
+  has_before = picture.lands(start, end, run_start - 1)
+  has_after = picture.lands(start, end, run_end)
+  (has_before and has_after)
+    or (has_before and picture.is_one_shot(run_start - 1, at))
+    or (has_after and picture.is_one_shot(at, run_end))
+}
 
 // A longest run of the new cut's frames on which no old frame lands. At an end of the cut, it has
 // no neighbor.
@@ -20,23 +62,56 @@ data Contact { old_at: Int, run: Size }
 // only the runs that it touches.
 pub type Additions { runs: List<Run>, contacts: List<Contact> }
 
-pub fn Additions.new(new_shots: [Clip], matches: [Match]) -> Additions {
-  runs = find_runs(matches.sorted_by(found => found.new_at), shot_starts(new_shots))
+pub spec fn Additions.is_of(self, picture: Picture) -> Bool {
+  are_runs(@runs, picture.new_length(), picture)
+    and are_contacts(@contacts, @runs)
+    and every j in 0..@contacts.size {
+      every i in 0..j { @contacts[i].old_at <= @contacts[j].old_at }
+    }
+}
+
+pub fn Additions.new(
+  new_shots: [Clip],
+  matches: [Match],
+  picture: ProofOnly<Picture>,
+) -> Additions {
+  proved require are_shots(new_shots), new_shots == picture.new_shots
+  proved require picture.is_bounded(), picture.follows(matches)
+  claim result.is_of(picture)
+
+  in_new_order = matches.sorted_by(found => found.new_at)
+  prove picture.follows(in_new_order)
+  runs = find_runs(in_new_order, shot_starts(new_shots), picture)
   Additions { runs, contacts: list_contacts(runs).sorted_by(contact => contact.old_at) }
 }
 
 // Returns where each shot starts, and then where the cut ends.
 fn shot_starts(shots: [Clip]) -> List<Int> {
+  proved require are_shots(shots), frames(shots).size <= max_length
+  claim are_starts(result, shots)
+
   var starts = List.filled(1, 0)
-  for index, shot in shots { starts.push(starts[index] + shot.length()) }
+  for index, shot in shots {
+    invariant starts.size == index + 1 and every i, start in starts { start == start_of(shots, i) }
+
+    proof clip_plays_at_its_start(shots, index)
+    starts.push(starts[index] + shot.length())
+  }
 
   starts
 }
 
 // The matches are in the new cut's order.
-fn find_runs(matches: [Match], starts: [Int]) -> List<Run> {
+fn find_runs(matches: [Match], starts: [Int], picture: ProofOnly<Picture>) -> List<Run> {
+  proved require picture.follows(matches),
+    are_in_new_order(matches),
+    are_starts(starts, picture.new_shots)
+  claim are_runs(result, picture.new_length(), picture)
+
   var runs = List<Run>()
   for next in 0..matches.size + 1 {
+    invariant are_runs(runs, match_start(matches, next - 1, picture), picture)
+
     var run = Run { start: 0, end: starts[starts.size - 1], before: none, after: none }
     if matches.get(next - 1) is some(found) {
       run.start = found.new_end()
@@ -48,6 +123,7 @@ fn find_runs(matches: [Match], starts: [Int]) -> List<Run> {
       run.after = neighbor(found.old_at, found.new_shot, starts)
     }
 
+    proof one_more_run(runs, run, matches, next, picture)
     if run.start < run.end { runs.push(run) }
   }
 
@@ -55,12 +131,18 @@ fn find_runs(matches: [Match], starts: [Int]) -> List<Run> {
 }
 
 fn neighbor(old_at: Int, new_shot: Size, starts: [Int]) -> Neighbor {
+  proved require new_shot + 1 < starts.size
+
   Neighbor { old_at, shot_start: starts[new_shot], shot_end: starts[new_shot + 1] }
 }
 
 fn list_contacts(runs: [Run]) -> List<Contact> {
+  claim are_contacts(result, runs)
+
   var contacts = List<Contact>()
   for index, run in runs {
+    invariant are_contacts(contacts, runs[..index])
+
     if run.before is some(frame) { contacts.push(Contact { old_at: frame.old_at, run: index }) }
     if run.after is some(frame) { contacts.push(Contact { old_at: frame.old_at, run: index }) }
   }
@@ -69,13 +151,53 @@ fn list_contacts(runs: [Run]) -> List<Contact> {
 }
 
 // Returns the gaps of a sound that has the old cut's frames `start..end`, from head to tail.
-pub fn Additions.gaps(self, start: Int, end: Int) -> List<Gap> {
+pub fn Additions.gaps(self, start: Int, end: Int, picture: ProofOnly<Picture>) -> List<Gap> {
+  proved require @is_of(picture), picture.is_bounded(), 0 <= start < end <= picture.old_length
+  claim are_gaps(result, start, end, picture)
+
   first = @contacts.partition_point(contact => contact.old_at < start)
   count = @contacts[first..].partition_point(contact => contact.old_at < end)
   var touched = @contacts[first..first + count].map(contact => contact.run)
+  prove every i, contact in @contacts {
+    if start <= contact.old_at < end {
+      first <= i < first + count and touched[i - first] == contact.run
+    }
+  }
+
+  prove every index, run in @runs {
+    if run.touches(start, end) { touched.has(index) }
+  }
+
   touched.sort()
   touched.dedup()
-  touched.filter_map(index => @runs[index].gap(start, end))
+  prove every index in touched { index < @runs.size }
+  prove every j in 0..touched.size {
+    every i in 0..j { touched[i] < touched[j] }
+  }
+
+  prove every index, run in @runs {
+    if run.touches(start, end) { touched.has(index) }
+  }
+
+  var gaps = List<Gap>()
+  for done, index in touched {
+    invariant every gap in gaps {
+      any i in 0..done { @runs[touched[i]].gap(start, end) == gap }
+    }
+
+    invariant every i in 0..done {
+      if @runs[touched[i]].gap(start, end) is some(gap) { gaps.has(gap) }
+    }
+
+    invariant every j in 0..gaps.size {
+      every i in 0..j { gaps[i].end < gaps[j].start }
+    }
+
+    if @runs[index].gap(start, end) is some(gap) { gaps.push(gap) }
+  }
+
+  proof runs_give_gaps(gaps, @runs, start, end, picture)
+  gaps
 }
 
 // Returns as much of the run as a sound with the old cut's frames `start..end` has to fill.
