@@ -10,13 +10,13 @@ import ./src/cues { Placement, is_placement_of, place, unmatched_is_surplus }
 import ./src/footage {
   Clip, Frame, are_shots, frames, frames_decide_shots, max_length, running_length, shots,
 }
-import ./src/gaps { Additions }
+import ./src/gaps { Additions, has_frame }
 import ./src/kinds { is_right_kind, puts_back_nothing }
 import ./src/listing { Listing, Loss, list_changes, reproduces }
 import ./src/matching { match_footage }
 import ./src/order { heaviest_in_order }
 import ./src/overlaps { Match }
-import ./src/parts { parts_of_cut }
+import ./src/parts { parts_follow_the_changes, parts_of_cut, sends_frame_to }
 import ./src/picture { Picture }
 import ./src/sharing {
   SharedFootage, carries_cues, clips_of, is_in_both, is_kept_by, is_moved_only_if_reordered,
@@ -283,6 +283,110 @@ export fn carry_sounds(old_cut: [Clip], new_cut: [Clip], sounds: [Sound]) -> Sou
   carry_across_shots(shots(old_cut), shots(new_cut), sounds)
 }
 
+// The sounds' answers refer to the list that `compare` gives. Each frame of a sound is in a part
+// that places or loses it just as a cue on that frame would be.
+pub proof fn sounds_go_where_cues_do(
+  old_cut: [Clip],
+  new_cut: [Clip],
+  sounds: [Sound],
+  cues: [Int],
+) {
+  claim if carry_sounds(old_cut, new_cut, sounds) returns sheet
+      and compare(old_cut, new_cut, cues) returns answer {
+    sheet.changes == answer.changes and every index, sound in sounds {
+      every i, cue in cues {
+        if sound.start <= cue < sound.end {
+          sends_frame_to(sheet.sounds[index].parts, cue, answer.cues[i].position())
+        }
+      }
+    }
+  }
+
+  if carry_sounds(old_cut, new_cut, sounds) returns sheet
+      and compare(old_cut, new_cut, cues) returns answer {
+    picture = Picture {
+      changes: sheet.changes,
+      old_length: frames(old_cut).size,
+      new_shots: shots(new_cut),
+    }
+
+    prove sheet.changes == answer.changes
+    prove every index, sound in sounds {
+      every at in sound.start..sound.end {
+        sends_frame_to(sheet.sounds[index].parts, at, carried(at, sheet.changes))
+      }
+    } by {
+      parts_follow_the_changes(sheet.sounds[index].parts, sound.start, sound.end, picture, at)
+    }
+  }
+}
+
+// No gap covers a frame that an old one lands on, whether or not that's the sound's own.
+pub proof fn gaps_cover_no_old_footage(
+  old_cut: [Clip],
+  new_cut: [Clip],
+  sounds: [Sound],
+  cue: Int,
+) {
+  claim if carry_sounds(old_cut, new_cut, sounds) returns sheet
+      and compare(old_cut, new_cut, [cue]) returns answer {
+    if answer.cues[0] is :placed(at) {
+      every sound in sheet.sounds { not has_frame(sound.gaps, at) }
+    }
+  }
+
+  if carry_sounds(old_cut, new_cut, sounds) returns sheet
+      and compare(old_cut, new_cut, [cue]) returns answer {
+    picture = Picture {
+      changes: sheet.changes,
+      old_length: frames(old_cut).size,
+      new_shots: shots(new_cut),
+    }
+
+    prove sheet.changes == answer.changes
+    if answer.cues[0] is :placed(at) {
+      prove carried(cue, sheet.changes) == at and not picture.is_added(at)
+      prove every index, sound in sheet.sounds { not has_frame(sound.gaps, at) } by {
+        prove sound.is_answer(sounds[index], picture)
+      }
+    }
+  }
+}
+
+// Music that's laid at its new start has its sync point on the same frame of footage as before.
+pub proof fn music_stays_on_its_sync_point(
+  old_cut: [Clip],
+  new_cut: [Clip],
+  sounds: [Sound],
+  index: Size,
+) {
+  require index < sounds.size
+  claim if carry_sounds(old_cut, new_cut, sounds) returns sheet {
+    if sounds[index].sync_point is some(sync_point)
+        and sheet.sounds[index].whole is some(:placed(whole)) {
+      frames(new_cut).get(whole.start + sync_point - sounds[index].start)
+        == frames(old_cut)[sync_point]
+    }
+  }
+}
+
+// Splitting or joining shots in either cut changes no sound's answer.
+pub proof fn splits_change_no_sound(
+  old_cut: [Clip],
+  new_cut: [Clip],
+  old_resplit: [Clip],
+  new_resplit: [Clip],
+  sounds: [Sound],
+) {
+  require frames(old_resplit) == frames(old_cut), frames(new_resplit) == frames(new_cut)
+  claim if carry_sounds(old_cut, new_cut, sounds) returns sheet {
+    if carry_sounds(old_resplit, new_resplit, sounds) returns other { other == sheet }
+  } by {
+    frames_decide_shots(shots(old_resplit), shots(old_cut))
+    frames_decide_shots(shots(new_resplit), shots(new_cut))
+  }
+}
+
 // Refuses bad cuts, and returns the old one's length.
 fn check_cuts(old_cut: [Clip], new_cut: [Clip]) -> Int fails Problem {
   if old_cut.find_where(clip => not clip.is_valid()) is some(index) { fail :bad_old_clip(index) }
@@ -350,6 +454,7 @@ fn compare_shots(old_shots: [Clip], new_shots: [Clip], cues: [Int]) -> Compariso
     is_right_kind(change, old_shots, new_shots, clips_of(result.shared_footage))
   }
 
+  claim result.changes == find_changes(old_shots, new_shots).changes
   claim result.cues.size == cues.size
   claim every index, cue in cues {
     if result.cues[index] is :placed(at) { new_film.get(at) == old_film[cue] }
@@ -393,6 +498,12 @@ fn carry_across_shots(old_shots: [Clip], new_shots: [Clip], sounds: [Sound]) -> 
   proved require old_length <= max_length, frames(new_shots).size <= max_length
   proved require every sound in sounds { is_acceptable_sound(sound, old_length) }
   claim result.changes == find_changes(old_shots, new_shots).changes
+  claim every at in 0..old_length {
+    if carried(at, result.changes) is some(now) {
+      frames(new_shots).get(now) == frames(old_shots)[at]
+    }
+  }
+
   claim result.sounds.size == sounds.size
   claim every index, sound in sounds {
     result.sounds[index].is_answer(sound, Picture {

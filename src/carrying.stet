@@ -50,6 +50,17 @@ pub spec fn spliced(at: Int, start: Int, taken: Int, added: Int) -> Int? {
 
 pub spec fn length_of(clip: Clip) -> Int { clip.end - clip.start }
 
+pub proof fn what_is_taken_stays_out(at: Int, changes: [Change], index: Int) {
+  require is_taken_by(at, changes, index)
+  claim carried(at, changes) is none
+
+  decreases changes.size
+
+  if index < changes.size - 1 {
+    what_is_taken_stays_out(at, changes[..changes.size - 1], index)
+  }
+}
+
 pub proof fn carrying_joins(at: Int, first: [Change], second: [Change]) {
   require every change in second { change is not :move(_) }
   claim if carried(at, first) is some(partway) {

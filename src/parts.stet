@@ -1,7 +1,7 @@
 // Divides a range of the old cut into the parts that are placed in the new cut, and those that are
 // lost.
 
-import ./carrying { carried, is_taken_by }
+import ./carrying { carried, is_taken_by, what_is_taken_stays_out }
 import ./footage { max_length }
 import ./listing { Loss, are_losses }
 import ./overlaps { Match, are_in_old_order }
@@ -60,6 +60,18 @@ pub spec fn are_parts(parts: [SoundPart], start: Int, end: Int, picture: Picture
   divides(parts, start, end)
     and (every part in parts { part.is_true_of(picture) })
     and every i in 1..parts.size { not parts[i - 1].runs_into(parts[i]) }
+}
+
+// A part has the old cut's frame `at`, and places it at this position, or loses it if that's none.
+pub spec fn sends_frame_to(parts: [SoundPart], at: Int, position: Int?) -> Bool {
+  any part in parts {
+    part.has(at)
+      and if part.fate is :placed(new_at) {
+        position == new_at + at - part.start
+      } else {
+        position is none
+      }
+  }
 }
 
 pub spec fn have_no_drift(parts: [SoundPart]) -> Bool {
@@ -205,5 +217,20 @@ pub proof fn parts_meet(parts: [SoundPart], start: Int, end: Int) {
   } by {
     prove any part in parts { part.has(start) }
     prove any part in parts { part.has(end - 1) }
+  }
+}
+
+pub proof fn parts_follow_the_changes(
+  parts: [SoundPart],
+  start: Int,
+  end: Int,
+  picture: Picture,
+  at: Int,
+) {
+  require are_parts(parts, start, end, picture), start <= at < end
+  claim sends_frame_to(parts, at, carried(at, picture.changes))
+
+  if parts.first_where(part => part.has(at)) is some(part) and part.fate is :lost(change) {
+    what_is_taken_stays_out(at, picture.changes, change)
   }
 }
