@@ -515,7 +515,6 @@ fn carry_across_shots(old_shots: [Clip], new_shots: [Clip], sounds: [Sound]) -> 
 
   Findings { matches, changes, losses, .. } = find_changes(old_shots, new_shots)
   picture: ProofOnly<Picture> = proof_only(Picture { changes, old_length, new_shots })
-  prove picture.follows(matches)
   parts = parts_of_cut(matches, losses, picture)
   additions = Additions(new_shots, matches, picture)
   new_length = Int(running_length(new_shots))

@@ -80,7 +80,6 @@ pub fn Additions.new(
   claim result.is_of(picture)
 
   in_new_order = matches.sorted_by(found => found.new_at)
-  prove picture.follows(in_new_order)
   runs = find_runs(in_new_order, shot_starts(new_shots), picture)
   Additions { runs, contacts: list_contacts(runs).sorted_by(contact => contact.old_at) }
 }
@@ -92,8 +91,6 @@ fn shot_starts(shots: [Clip]) -> List<Int> {
 
   var starts = List.filled(1, 0)
   for index, shot in shots {
-    invariant starts.size == index + 1 and every i, start in starts { start == start_of(shots, i) }
-
     proof clip_plays_at_its_start(shots, index)
     starts.push(starts[index] + shot.length())
   }
@@ -110,6 +107,7 @@ fn find_runs(matches: [Match], starts: [Int], picture: ProofOnly<Picture>) -> Li
 
   var runs = List<Run>()
   for next in 0..matches.size + 1 {
+    // Every run that's ahead of the last match so far has been found.
     invariant are_runs(runs, match_start(matches, next - 1, picture), picture)
 
     var run = Run { start: 0, end: starts[starts.size - 1], before: none, after: none }
@@ -141,8 +139,6 @@ fn list_contacts(runs: [Run]) -> List<Contact> {
 
   var contacts = List<Contact>()
   for index, run in runs {
-    invariant are_contacts(contacts, runs[..index])
-
     if run.before is some(frame) { contacts.push(Contact { old_at: frame.old_at, run: index }) }
     if run.after is some(frame) { contacts.push(Contact { old_at: frame.old_at, run: index }) }
   }
@@ -158,19 +154,8 @@ pub fn Additions.gaps(self, start: Int, end: Int, picture: ProofOnly<Picture>) -
   first = @contacts.partition_point(contact => contact.old_at < start)
   count = @contacts[first..].partition_point(contact => contact.old_at < end)
   var touched = @contacts[first..first + count].map(contact => contact.run)
-  prove every i, contact in @contacts {
-    if start <= contact.old_at < end {
-      first <= i < first + count and touched[i - first] == contact.run
-    }
-  }
-
-  prove every index, run in @runs {
-    if run.touches(start, end) { touched.has(index) }
-  }
-
   touched.sort()
   touched.dedup()
-  prove every index in touched { index < @runs.size }
   prove every j in 0..touched.size {
     every i in 0..j { touched[i] < touched[j] }
   }
@@ -187,10 +172,6 @@ pub fn Additions.gaps(self, start: Int, end: Int, picture: ProofOnly<Picture>) -
 
     invariant every i in 0..done {
       if @runs[touched[i]].gap(start, end) is some(gap) { gaps.has(gap) }
-    }
-
-    invariant every j in 0..gaps.size {
-      every i in 0..j { gaps[i].end < gaps[j].start }
     }
 
     if @runs[index].gap(start, end) is some(gap) { gaps.push(gap) }

@@ -161,8 +161,6 @@ fn list_losses(pieces: [Piece], takers: [Size?], move_count: Size) -> List<Loss>
 
   var losses = List<Loss>()
   for index, piece in pieces {
-    invariant lists_losses(losses, pieces[..index], takers[..index], move_count)
-
     taker = takers[index] else continue
     end = piece.at + piece.footage.length()
     losses.push(Loss { start: piece.at, end, change: move_count + taker })

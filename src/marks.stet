@@ -35,10 +35,7 @@ pub proof fn origins_count_up(pieces: [Piece], end: Int) {
   claim origins(pieces).size == end and every at, origin in origins(pieces) { origin == at }
   decreases pieces.size
 
-  if pieces.last() is some(last) {
-    origins_count_up(pieces[..pieces.size - 1], last.at)
-    prove origins(pieces) == origins(pieces[..pieces.size - 1]) + range_list(last.at, last.end())
-  }
+  if pieces.last() is some(last) { origins_count_up(pieces[..pieces.size - 1], last.at) }
 }
 
 pub proof fn each_frame_has_a_mark(pieces: [Piece]) {

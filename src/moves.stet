@@ -64,6 +64,8 @@ pub fn reorder(old_pieces: [Piece], new_pieces: [Piece], stays: [Bool]) -> Reord
     invariant is_permutation(joined(slots.contents), old_pieces)
     invariant moves_carry(marks(old_pieces), moves, marks(joined(slots.contents)))
     invariant moves_lift(marks(old_pieces), moves, matches_of(found[..done]), stays)
+
+    // Frames that will be lost have no marks, so they're followed by where they came from.
     invariant moves_bring(moves, joined(slots.contents))
 
     if stays[block.first_match] {

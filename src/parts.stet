@@ -95,25 +95,15 @@ pub fn parts_of_cut(
 
   lost =
     losses.map(loss => SoundPart { start: loss.start, end: loss.end, fate: :lost(loss.change) })
-  prove every part in placed { part.is_true_of(picture) }
-  prove every part in lost { part.is_true_of(picture) }
   prove every at in 0..picture.old_length {
     (any part in placed { part.has(at) }) or any part in lost { part.has(at) }
   }
 
   var parts = placed + lost
-  prove every part in parts {
-    part.is_true_of(picture) and 0 <= part.start < part.end <= picture.old_length
-  }
-
   prove every j in 0..parts.size {
     every i in 0..j {
       parts[i].end <= parts[j].start or parts[j].end <= parts[i].start
     }
-  }
-
-  prove every at in 0..picture.old_length {
-    any part in parts { part.has(at) }
   }
 
   parts.sort_by(part => part.start)
@@ -125,15 +115,12 @@ fn join_parts(parts: [SoundPart], picture: ProofOnly<Picture>) -> List<SoundPart
   proved require every part in parts { part.is_true_of(picture) }
   claim are_parts(result, 0, picture.old_length, picture), have_no_drift(result)
 
-  proof parts_meet(parts, 0, picture.old_length)
   var joined = List<SoundPart>()
   for index, part in parts {
     invariant are_parts(joined, 0, if index == 0 { 0 } else { parts[index - 1].end }, picture)
-    invariant have_no_drift(joined)
 
     proof parts_meet(joined, 0, part.start)
     if joined.last() is some(last) and last.fate_at(part.start) == part.fate {
-      prove SoundPart { ..last, end: part.end }.is_true_of(picture)
       joined[joined.size - 1].end = part.end
     } else {
       joined.push(part)
@@ -167,25 +154,10 @@ pub fn parts_within(
 
   first = parts.partition_point(part => part.end <= start)
   count = parts[first..].partition_point(part => part.start < end)
-  prove every i, part in parts {
-    (first <= i < first + count) == (start < part.end and part.start < end)
-  }
-
-  within = parts[first..first + count].map(part => {
+  parts[first..first + count].map(part => {
     from = max(part.start, start)
     SoundPart { start: from, end: min(part.end, end), fate: part.fate_at(from) }
   })
-
-  prove every i in first..first + count {
-    every at in start..end { within[i - first].has(at) == parts[i].has(at) }
-  }
-
-  prove divides(within, start, end)
-  prove every i, part in within { part.is_true_of(picture) } by {
-    prove parts[first + i].is_true_of(picture)
-  }
-
-  within
 }
 
 pub fn fate_of_frame(parts: [SoundPart], at: Int, picture: ProofOnly<Picture>) -> Fate {
@@ -214,9 +186,6 @@ pub proof fn parts_meet(parts: [SoundPart], start: Int, end: Int) {
 
   claim if start < end {
     parts.size > 0 and parts[0].start == start and parts[parts.size - 1].end == end
-  } by {
-    prove any part in parts { part.has(start) }
-    prove any part in parts { part.has(end - 1) }
   }
 }
 

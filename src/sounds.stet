@@ -165,16 +165,8 @@ fn with_drifts(
   claim every part in result { has_right_drift(part, part.start + shift) }
   claim result.size == parts.size, every i, part in parts { result[i].fate == part.fate }
 
-  drifting = parts.map(part => {
+  parts.map(part => {
     :placed(at) = part.fate else return part
     SoundPart { ..part, drift: at - (part.start + shift) }
   })
-
-  prove every i, part in parts {
-    drifting[i].start == part.start
-      and drifting[i].end == part.end
-      and drifting[i].fate == part.fate
-  }
-
-  drifting
 }

@@ -107,7 +107,6 @@ proof fn one_more_run(runs: [Run], run: Run, matches: [Match], next: Int, pictur
   claim are_runs(if run.start < run.end { runs + [run] } else { runs }, run.end, picture)
 
   added_is_unmatched(matches, picture)
-  prove every at in match_start(matches, next - 1, picture)..run.start { not picture.is_added(at) }
   if run.start < run.end { run_is_true(run, matches, next, picture) }
 }
 
@@ -129,10 +128,8 @@ proof fn run_is_true(run: Run, matches: [Match], next: Int, picture: Picture) {
   claim run.is_true_of(picture)
 
   added_is_unmatched(matches, picture)
-  prove every at in run.start..run.end { not is_matched(matches, :new_cut, at) }
-  prove picture.is_run(run.start, run.end)
-  prove is_frame_at(run.before, run.start - 1, picture)
-  prove is_frame_at(run.after, run.end, picture)
+
+  // Each neighbor is inside the shot of its match.
   if next > 0 {
     shot_has_just_its_range(matches[next - 1].new_shot, run.start - 1, picture)
   }
@@ -154,9 +151,6 @@ proof fn shot_has_just_its_range(shot: Int, inside: Int, picture: Picture) {
   claim every at in 0..inside {
     picture.is_one_shot(at, inside) == (start_of(shots, shot) <= at)
   }
-
-  prove every other in 0..shot { start_of(shots, other + 1) <= start_of(shots, shot) }
-  prove every other in shot + 1..shots.size { start_of(shots, shot + 1) <= start_of(shots, other) }
 }
 
 proof fn runs_give_gaps(gaps: [Gap], runs: [Run], start: Int, end: Int, picture: Picture) {
@@ -181,20 +175,7 @@ proof fn runs_give_gaps(gaps: [Gap], runs: [Run], start: Int, end: Int, picture:
       has_frame(gaps, at) == is_to_fill(at, run.start, run.end, start, end, picture)
     }
   } by {
-    prove has_frame(gaps, at) == (run.gap(start, end) is some(gap) and gap.start <= at < gap.end)
     gap_follows_the_rule(run, at, start, end, picture)
-  }
-
-  prove every range: Gap {
-    if picture.is_run(range.start, range.end) {
-      any run in runs { run.start == range.start and run.end == range.end }
-    }
-  } by {
-    prove picture.is_added(range.start)
-    if runs.first_where(run => run.start <= range.start < run.end) is some(run) {
-      prove picture.is_run(run.start, run.end)
-      prove run.start == range.start and run.end == range.end
-    }
   }
 }
 

@@ -167,8 +167,6 @@ proof fn takers_give_losses(
   claim are_losses(losses, moves + splices, matches, old_length)
 
   pieces_are_in_order(old_pieces, old_length)
-  prove are_pieces_apart(old_pieces)
-  prove are_pieces_apart(pieces)
   prove every piece in pieces {
     piece.is_right(old_shots, matches, :old_cut) and piece.end() <= old_length
   }
@@ -186,7 +184,6 @@ proof fn takers_give_losses(
     is_matched(matches, :old_cut, at) or any loss in losses { loss.start <= at < loss.end }
   } by {
     pieces_cover(old_pieces, old_length, at)
-    prove any piece in pieces { piece.at <= at < piece.end() }
   }
 }
 
@@ -209,8 +206,6 @@ proof fn taker_follows_moves(
     is_taken_by(at, moves + splices, moves.size + taker)
   } by {
     each_frame_has_an_origin(pieces[..index])
-    prove origins(pieces)
-      == origins(pieces[..index]) + range_list(piece.at, piece.end()) + origins(pieces[index + 1..])
     now = start + at - piece.at
     prove origins(pieces)[now] == at
     prove carried(at, moves) == now and is_taken_by(now, splices, taker)

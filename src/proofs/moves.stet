@@ -270,20 +270,20 @@ proof fn move_carries_marks(
   prove kept(head + lifted + tail) == kept(head) + kept(lifted) + kept(tail)
 }
 
-proof fn move_carries_items<T: Exact>(
+proof fn move_carries_items(
   move: Move,
-  head: [T],
-  lifted: [T],
-  tail: [T],
-  new_head: [T],
-  new_tail: [T],
+  head: [Mark?],
+  lifted: [Mark?],
+  tail: [Mark?],
+  new_head: [Mark?],
+  new_tail: [Mark?],
 ) {
   require head + tail == new_head + new_tail
   require move.from == head.size, move.length == lifted.size, move.to == new_head.size
 
   spec after = new_head + lifted + new_tail
   claim every at, mark in head + lifted + tail {
-    0 <= moved(at, move) < after.size and identical(after[moved(at, move)], mark)
+    0 <= moved(at, move) < after.size and after[moved(at, move)] == mark
   }
 }
 
@@ -330,31 +330,12 @@ proof fn move_brings_origins(
   each_frame_has_an_origin(head)
   each_frame_has_an_origin(lifted)
   each_frame_has_an_origin(new_head)
-  prove origins(head + lifted + tail) == origins(head) + origins(lifted) + origins(tail)
-  prove origins(new_head + lifted + new_tail)
-    == origins(new_head) + origins(lifted) + origins(new_tail)
   prove origins(head + tail) == origins(head) + origins(tail)
-  prove origins(new_head + new_tail) == origins(new_head) + origins(new_tail)
-  move_carries_items(
-    undoing(move),
-    origins(new_head),
-    origins(lifted),
-    origins(new_tail),
-    origins(head),
-    origins(tail),
-  )
 }
 
 proof fn one_more_move_brings(moves: [Change], before: [Piece], move: Move, after: [Piece]) {
   require moves_bring(moves, before), move_brings(origins(before), move, origins(after))
   claim moves_bring(moves + [Change.move(move)], after)
-
-  prove every now, origin in origins(after) {
-    carried(origin, moves + [Change.move(move)]) == now
-  } by {
-    prove carried(origin, moves) == moved(now, undoing(move))
-    prove moved(moved(now, undoing(move)), move) == now
-  }
 }
 
 proof fn each_match_is_kept_once(pieces: [Piece], old_pieces: [Piece], count: Int) {

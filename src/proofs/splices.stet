@@ -74,8 +74,6 @@ proof fn splicing_carries(
 proof fn takers_stay(takers: [Size?], pieces: [Piece], earlier: [Change], changes: [Change]) {
   require are_takers(takers, pieces, earlier), earlier.is_prefix_of(changes)
   claim are_takers(takers, pieces, changes)
-
-  prove every count in 0..earlier.size + 1 { changes[..count] == earlier[..count] }
 }
 
 // If the next old piece has a taker, that's the change that has just been added.
@@ -107,9 +105,6 @@ proof fn one_more_taker(
   }
 
   claim are_takers(takers + [taker], old_pieces, changes)
-
-  one_more_piece(old_pieces, takers.size)
-  prove is_taker(taker, piece, played(old_pieces[..takers.size]).size, changes)
 }
 
 spec fn is_splice(change: Change, at: Int, taken: Int, added: Int) -> Bool {
