@@ -9,17 +9,17 @@ import ./changes { Change, added_length, after_changes, lists_join }
 import ./footage { Clip, Frame, are_shots, frames, frames_decide_shots, max_length, plays_at }
 import ./kinds { is_part, is_right_kind, puts_back_nothing }
 import ./marks {
-  Mark, marks, marks_follow_matches, each_frame_has_an_origin, origins, origins_count_up,
+  Mark, each_frame_has_an_origin, marks, marks_follow_matches, origins, origins_count_up,
 }
 import ./moves { moves_bring, moves_carry, moves_lift, reorder }
 import ./order { is_full_order }
 import ./overlaps { Match, Side, is_complete, is_identity, is_matched, is_matching }
 import ./pieces {
-  Piece, divide, is_division, kept, old_pieces_keep_all, pieces_are_in_order, pieces_cover, played,
-  pieces_keep_all, pieces_play_the_cut,
+  Piece, divide, is_division, kept, old_pieces_keep_all, pieces_are_in_order, pieces_cover,
+  pieces_keep_all, pieces_play_the_cut, played,
 }
 import ./splices {
-  Splicing, agree_on_kept_footage, are_takers, is_taker, is_made_of, list_splices, splices_carry,
+  Splicing, agree_on_kept_footage, are_takers, is_made_of, is_taker, list_splices, splices_carry,
 }
 
 // The change at this index takes out the frames that the old cut has at `start..end`.

@@ -3,9 +3,7 @@
 import ./carrying { carried, is_taken_by }
 import ./footage { max_length }
 import ./gaps { Additions, Gap, are_gaps }
-import ./parts {
-  SoundPart, are_parts, divides, fate_of_frame, have_no_drift, parts_meet, parts_within,
-}
+import ./parts { SoundPart, are_parts, fate_of_frame, have_no_drift, parts_within }
 import ./picture { Picture }
 
 // A range of the old cut, from `start` up to, but not including, `end`. With a sync point, which is

@@ -1,7 +1,6 @@
 // Sounds across particular recuts.
 
 import /recut { carry_sounds, compare }
-import /src/footage { Clip }
 import /src/helpers { cut }
 import /src/parts { SoundPart }
 import /src/sounds { CarriedSound, Sound }
