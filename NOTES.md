@@ -1,18 +1,27 @@
 # Notes
 
 ## Open questions
-None.
+- **May a nudge cross into another shot? For now it never does.** The ticket on nudges asks for the
+  nearest kept frame, and says that the tool attaches the cue there. But SPEC.md and rule 3 say that a
+  cue is never attached to a different shot, and neither the ticket's words nor its cases lift that.
+  So only the kept frames of the cue's own shot count. When `A B C` becomes `A B:10-100 C`, cue 100 is
+  1 frame from the end of A and 10 from what's left of B. With a reach of 3 it has no nudge, and with
+  10 it goes to B. A cue whose whole shot was removed or replaced is never nudged.
 
 ## Rules that must always hold
 1. If I follow the change list from top to bottom, my old cut becomes the new cut, frame for frame.
 2. Splitting a shot, or joining its parts again, is never reported as a change.
-3. A cue stays on its own frame of footage, and is never attached to a different shot.
-4. A cue whose footage was removed is flagged. No cue is dropped.
+3. A cue that's placed stays on its own frame of footage. No cue is ever attached to a different
+   shot, even by a nudge.
+4. A cue whose footage was removed is flagged, even if it's nudged. No cue is dropped.
 5. Footage that both cuts have is never reported as removed, so I don't redo work that I could keep.
 6. A shot is only reported as moved if its order changed, and not because a change before it shifted it.
 7. Every frame of a sound is in exactly one part, and is placed or lost just as a cue on it would be.
 8. A gap never covers old footage, and music is never placed off its sync point.
 9. Splitting or joining shots changes no sound's answer.
+10. A cue whose frame was kept is never nudged.
+11. A nudge lands on footage that both cuts have, and never goes further than the reach.
+12. The reach makes no difference to the change list, or to which cues are flagged.
 
 ## Other rules
 In the examples, a letter is a shot of 100 frames, and `S:0-90` is the first 90 of them.
@@ -37,11 +46,16 @@ In the examples, a letter is a shot of 100 frames, and `S:0-90` is the first 90 
   removed or inserted. Shots that move in or out among them make no difference to that.
 - A cutaway that covers the middle of a shot is a replacement, and so is taking one out again.
 - If the new cut shows a cue's footage more often than the old one did, the cue isn't copied.
+- A cue's own shot is the one that it was on in the old cut. So a nudge crosses a split, but not a jump
+  cut or a cutaway that the old cut had, and doesn't go to another use of the same footage. It follows
+  its frame wherever that has moved.
 - `apply` refuses a change that's outside the cut, or that takes out footage which isn't there. It
   can't tell that a move or an insertion was meant for another cut.
 - Each sound is answered by itself. So frames added in the middle of a shot, just where one sound ends
   and the next starts, are a gap for both, and a new shot between two sounds is a gap for neither.
+  The owner has settled that the gap rule stands as written.
 - Added frames between two frames of a sound are a gap even if those two have changed places.
 - If the new cut shows a sound's footage more often than the old one did, the sound isn't copied. The
   extra use counts as added frames.
 - A sound's length in frames makes no difference to the time that it takes.
+- A new kind of refusal may be added, though a caller that lists every kind then has to add it.
