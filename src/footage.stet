@@ -107,6 +107,24 @@ pub spec fn are_shots(cut: [Clip]) -> Bool {
     and (every i in 1..cut.size { not cut[i - 1].runs_into(cut[i]) })
 }
 
+// Returns where each shot starts, and then where the cut ends.
+pub fn shot_starts(shots: [Clip]) -> List<Int> {
+  proved require are_shots(shots), frames(shots).size <= max_length
+  claim are_starts(result, shots)
+
+  var starts = List.filled(1, 0)
+  for index, shot in shots {
+    proof clip_plays_at_its_start(shots, index)
+    starts.push(starts[index] + shot.length())
+  }
+
+  starts
+}
+
+pub spec fn are_starts(starts: [Int], shots: [Clip]) -> Bool {
+  starts.size == shots.size + 1 and every i, start in starts { start == start_of(shots, i) }
+}
+
 // Two cuts that play the same frames have the same shots.
 pub proof fn frames_decide_shots(a: [Clip], b: [Clip]) {
   require are_shots(a), are_shots(b), frames(a) == frames(b)

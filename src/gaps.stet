@@ -3,7 +3,7 @@
 part proofs/gaps
 
 import ./carrying { carried }
-import ./footage { Clip, are_shots, clip_plays_at_its_start, frames, max_length, start_of }
+import ./footage { Clip, are_shots, are_starts, max_length, shot_starts, start_of }
 import ./overlaps { Match, is_matched }
 import ./picture { Picture }
 
@@ -82,20 +82,6 @@ pub fn Additions.new(
   in_new_order = matches.sorted_by(found => found.new_at)
   runs = find_runs(in_new_order, shot_starts(new_shots), picture)
   Additions { runs, contacts: list_contacts(runs).sorted_by(contact => contact.old_at) }
-}
-
-// Returns where each shot starts, and then where the cut ends.
-fn shot_starts(shots: [Clip]) -> List<Int> {
-  proved require are_shots(shots), frames(shots).size <= max_length
-  claim are_starts(result, shots)
-
-  var starts = List.filled(1, 0)
-  for index, shot in shots {
-    proof clip_plays_at_its_start(shots, index)
-    starts.push(starts[index] + shot.length())
-  }
-
-  starts
 }
 
 // The matches are in the new cut's order.

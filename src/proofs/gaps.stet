@@ -2,10 +2,6 @@
 
 part of gaps
 
-spec fn are_starts(starts: [Int], shots: [Clip]) -> Bool {
-  starts.size == shots.size + 1 and every i, start in starts { start == start_of(shots, i) }
-}
-
 spec fn are_in_new_order(matches: [Match]) -> Bool {
   every j in 0..matches.size {
     every i in 0..j { matches[i].new_at + matches[i].length <= matches[j].new_at }
