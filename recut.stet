@@ -8,12 +8,14 @@ import ./src/carrying { carried }
 import ./src/changes { Change, added_clips_add_up, added_length, after_changes, is_first_misfit }
 import ./src/cues { Placement, is_placement_of, place, unmatched_is_surplus }
 import ./src/footage {
-  Clip, Frame, are_shots, frames, frames_decide_shots, max_length, running_length, shots,
+  Clip, Frame, are_shots, frames, frames_decide_shots, max_length, running_length, shot_starts,
+  shots,
 }
 import ./src/gaps { Additions, has_frame }
 import ./src/kinds { is_right_kind, puts_back_nothing }
 import ./src/listing { Listing, Loss, list_changes, reproduces }
 import ./src/matching { match_footage }
+import ./src/nudges { Nudge, nudge }
 import ./src/order { heaviest_in_order }
 import ./src/overlaps { Match }
 import ./src/parts { parts_follow_the_changes, parts_of_cut, sends_frame_to }
@@ -32,6 +34,13 @@ pub data Comparison {
   shared_footage: List<SharedFootage>,
   // What became of each cue, in the order that they were given.
   cues: List<Placement>,
+}
+
+pub data NudgedComparison {
+  // What `compare` gives for the same cuts and cues, so a cue that's nudged is flagged there.
+  comparison: Comparison,
+  // Each cue's nudge, if it has one, in the order that they were given.
+  nudges: List<Nudge?>,
 }
 
 pub data SoundSheet {
@@ -56,6 +65,8 @@ pub type Problem =
   // The sound at this index is empty, backwards or not wholly within the old cut, or its sync point
   // is outside it.
   | bad_sound(Size)
+  // The reach is negative.
+  | bad_reach
 
 // Finds the footage that two cuts share, and the changes that turn the old one into the new one.
 // Each cue is a position in the old cut.
@@ -76,7 +87,7 @@ export fn compare(old_cut: [Clip], new_cut: [Clip], cues: [Int]) -> Comparison f
       :bad_new_clip(index) => has_bad_clip_at(new_cut, index)
       :too_long => max(old_film.size, new_film.size) > 1 << 56
       :bad_cue(index) => cues.get(index) is some(cue) and not 0 <= cue < old_film.size
-      :bad_change(_) | :bad_sound(_) => false
+      :bad_change(_) | :bad_sound(_) | :bad_reach => false
     }
   }
 
@@ -161,7 +172,7 @@ export fn compare(old_cut: [Clip], new_cut: [Clip], cues: [Int]) -> Comparison f
   }
 
   old_length = check_cuts(old_cut, new_cut)
-  if cues.find_where(cue => not 0 <= cue < old_length) is some(index) { fail :bad_cue(index) }
+  check_cues(cues, old_length)
 
   (old_shots, new_shots) = (shots(old_cut), shots(new_cut))
   prove if old_film == new_film { old_shots == new_shots } by {
@@ -189,6 +200,25 @@ pub proof fn splits_make_no_difference(
   }
 }
 
+// Compares the cuts as `compare` does, and nudges each flagged cue to the nearest kept frame of its
+// own shot, if that's at most `reach` frames away in the old cut.
+export fn nudge_cues(
+  old_cut: [Clip],
+  new_cut: [Clip],
+  cues: [Int],
+  reach: Int = 0,
+) -> NudgedComparison fails Problem {
+  old_length = check_cuts(old_cut, new_cut)
+  check_cues(cues, old_length)
+  if reach < 0 { fail :bad_reach }
+
+  old_shots = shots(old_cut)
+  comparison = compare_shots(old_shots, shots(new_cut), cues)
+  starts = shot_starts(old_shots)
+  nudges = cues.map(cue => nudge(cue, reach, comparison.shared_footage, starts))
+  NudgedComparison { comparison, nudges }
+}
+
 // Makes the changes in order, and returns the shots of the cut that results. With the first few
 // changes of a list, that's the cut as it should be partway through the work.
 export fn apply(old_cut: [Clip], changes: [Change]) -> List<Clip> fails Problem {
@@ -208,7 +238,7 @@ export fn apply(old_cut: [Clip], changes: [Change]) -> List<Clip> fails Problem 
       :too_long => max(frames(old_cut).size, added_length(changes)) > 1 << 56
       :bad_change(index) => (index < changes.size and not are_acceptable([changes[index]]))
         or is_first_misfit(frames(old_cut), changes, index)
-      :bad_new_clip(_) | :bad_cue(_) | :bad_sound(_) => false
+      :bad_new_clip(_) | :bad_cue(_) | :bad_sound(_) | :bad_reach => false
     }
   }
 
@@ -254,7 +284,7 @@ export fn carry_sounds(old_cut: [Clip], new_cut: [Clip], sounds: [Sound]) -> Sou
         and index < sounds.size
         and not is_acceptable_sound(sounds[index], old_film.size)
         and every sound in sounds[..index] { is_acceptable_sound(sound, old_film.size) }
-      :bad_cue(_) | :bad_change(_) => false
+      :bad_cue(_) | :bad_change(_) | :bad_reach => false
     }
   }
 
@@ -394,6 +424,10 @@ fn check_cuts(old_cut: [Clip], new_cut: [Clip]) -> Int fails Problem {
   old_length = running_length(old_cut)
   if max(old_length, running_length(new_cut)) > max_length { fail :too_long }
   Int(old_length)
+}
+
+fn check_cues(cues: [Int], old_length: Int) fails Problem {
+  if cues.find_where(cue => not 0 <= cue < old_length) is some(index) { fail :bad_cue(index) }
 }
 
 spec fn is_acceptable(cut: [Clip]) -> Bool {

@@ -54,6 +54,15 @@ struct Comparison {
   std::vector<std::optional<Frame>> cues;
 };
 
+// A kept frame for a flagged cue. It's at `new_at` in the new cut. In the old cut, it was `offset`
+// frames after the cue, which is negative if it was before.
+struct Nudge { Frame new_at, offset; };
+
+struct NudgedComparison : Comparison {
+  // Each cue's nudge, if it has one. A cue that's nudged is still nullopt in `cues`.
+  std::vector<std::optional<Nudge>> nudges;
+};
+
 // A range of the old cut, from `start` up to, but not including, `end`. With a sync point, which is
 // a position in that range, the sound is kept whole. Without one, it's cut to picture.
 struct Sound { Frame start, end; std::optional<Frame> sync_point = std::nullopt; };
@@ -97,7 +106,9 @@ struct SoundSheet {
   std::vector<CarriedSound> sounds;
 };
 
-enum class Problem { bad_old_clip, bad_new_clip, bad_cue, bad_change, too_long, bad_sound };
+enum class Problem {
+  bad_old_clip, bad_new_clip, bad_cue, bad_change, too_long, bad_sound, bad_reach
+};
 
 // The input was refused. `index` says which clip, cue, change or sound is at fault, if one is.
 struct BadInput : std::invalid_argument {
@@ -138,6 +149,8 @@ inline BadInput from_c(const recut_Problem &p) {
                       "has a bad range or sync point");
     case recut_Problem_too_long:
       return BadInput(Problem::too_long, std::nullopt, "there are more than 2^56 frames");
+    case recut_Problem_bad_reach:
+      return BadInput(Problem::bad_reach, std::nullopt, "the reach is negative");
   }
   throw std::logic_error("recut: unknown problem");
 }
@@ -153,6 +166,11 @@ inline SharedFootage from_c(const recut_SharedFootage &shared) {
 inline std::optional<Frame> from_c(const recut_Placement &cue) {
   if (cue.kind == recut_Placement_removed) return std::nullopt;
   return cue.placed;
+}
+
+inline std::optional<Nudge> from_c(const recut_NudgeOrNone &nudge) {
+  if (!nudge.is_some) return std::nullopt;
+  return Nudge{nudge.value.new_at, nudge.value.offset};
 }
 
 inline Change from_c(const recut_Change &c) {
@@ -187,6 +205,10 @@ template <class List> auto list_from_c(const List &list) {
   items.reserve(list.size);
   for (std::size_t i = 0; i < list.size; ++i) items.push_back(from_c(list.data[i]));
   return items;
+}
+
+inline Comparison from_c(const recut_Comparison &c) {
+  return {list_from_c(c.changes), list_from_c(c.shared_footage), list_from_c(c.cues)};
 }
 
 inline CarriedSound from_c(const recut_CarriedSound &c) {
@@ -262,8 +284,22 @@ inline Comparison compare(const Cut &old_cut, const Cut &new_cut,
                                              {news.data(), news.size()},
                                              {cues.data(), cues.size()}, &result));
   if (result.kind == recut_ComparisonOrProblem_failed) throw detail::from_c(result.failed);
-  return {detail::list_from_c(result.ok.changes), detail::list_from_c(result.ok.shared_footage),
-          detail::list_from_c(result.ok.cues)};
+  return detail::from_c(result.ok);
+}
+
+// Compares the cuts as `compare` does, and nudges each flagged cue to the nearest kept frame of its
+// own shot, if that's at most `reach` frames away in the old cut.
+inline NudgedComparison nudge_cues(const Cut &old_cut, const Cut &new_cut,
+                                   const std::vector<Frame> &cues, Frame reach = 0) {
+  const auto olds = detail::list_to_c(old_cut), news = detail::list_to_c(new_cut);
+  recut_Heap heap{};
+  const detail::HeapGuard guard(&heap, recut_free_heap);
+  recut_NudgedComparisonOrProblem result;
+  detail::throw_if_stopped(recut_try_nudge_cues(&heap, {olds.data(), olds.size()},
+                                                {news.data(), news.size()},
+                                                {cues.data(), cues.size()}, reach, &result));
+  if (result.kind == recut_NudgedComparisonOrProblem_failed) throw detail::from_c(result.failed);
+  return {detail::from_c(result.ok.comparison), detail::list_from_c(result.ok.nudges)};
 }
 
 // Says what becomes of each sound when the old cut is changed into the new one.

@@ -50,6 +50,25 @@ void splits_and_empty_cuts_have_no_changes() {
   CHECK(recut::apply({}, {}).empty());
 }
 
+void nudges_cross() {
+  const Cut old_cut = {{"A", 0, 100}, {"B", 0, 100}, {"C", 0, 100}};
+  const Cut new_cut = {{"A", 0, 100}, {"B", 10, 90}, {"C", 0, 100}};
+  const std::vector<Frame> cues = {50, 107, 106, 191, 100};
+  const NudgedComparison result = nudge_cues(old_cut, new_cut, cues, 3);
+
+  CHECK(result.cues == compare(old_cut, new_cut, cues).cues && result.shared_footage.size() == 3);
+  CHECK(recut::apply(old_cut, result.changes) == new_cut);
+  CHECK(result.nudges.size() == 5 && !result.nudges[0] && !result.nudges[2] && !result.nudges[4]);
+  CHECK(result.nudges[1] && result.nudges[1]->new_at == 100 && result.nudges[1]->offset == 3);
+  CHECK(result.nudges[3] && result.nudges[3]->new_at == 179 && result.nudges[3]->offset == -2);
+  CHECK(!nudge_cues(old_cut, new_cut, {109}).nudges.at(0));
+  CHECK(nudge_cues({}, {}, {}, 3).nudges.empty());
+
+  const auto distant =
+      nudge_cues({{"A", 0, 1000000000000}}, {{"A", 0, 10}}, {999999999999}, INT64_MAX).nudges.at(0);
+  CHECK(distant && distant->new_at == 9 && distant->offset == -999999999990);
+}
+
 void sounds_cut_to_picture_cross() {
   const Cut old_cut = {{"A", 0, 100}, {"B", 0, 100}, {"C", 0, 100}};
   const Cut new_cut = {{"A", 0, 90}, {"X", 0, 50}, {"C", 0, 100}};
@@ -111,6 +130,8 @@ void bad_input_throws() {
   CHECK(refuses(Problem::bad_change, 0, [&] { recut::apply(good, {Move{5, 6, 0}}); }));
   CHECK(refuses(Problem::bad_sound, 1, [&] { carry_sounds(good, good, {{0, 10}, {0, 11}}); }));
   CHECK(refuses(Problem::bad_sound, 0, [&] { carry_sounds(good, good, {{0, 5, 5}}); }));
+  CHECK(refuses(Problem::bad_reach, std::nullopt, [&] { nudge_cues(good, good, {9}, -1); }));
+  CHECK(refuses(Problem::bad_cue, 0, [&] { nudge_cues(good, good, {10}, -1); }));
 }
 
 void a_name_that_is_not_utf8_throws_and_the_next_call_works() {
@@ -130,6 +151,7 @@ void threads_can_call_at_once() {
     threads.emplace_back([] {
       for (int round = 0; round < 200; ++round) {
         every_kind_of_change_crosses_both_ways();
+        nudges_cross();
         sounds_cut_to_picture_cross();
         a_name_that_is_not_utf8_throws_and_the_next_call_works();
       }
@@ -143,6 +165,7 @@ void threads_can_call_at_once() {
 int main() {
   every_kind_of_change_crosses_both_ways();
   splits_and_empty_cuts_have_no_changes();
+  nudges_cross();
   sounds_cut_to_picture_cross();
   sounds_kept_whole_cross();
   bad_input_throws();
