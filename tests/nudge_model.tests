@@ -1,0 +1,68 @@
+// Works out each cue's nudge by walking away from it a frame at a time.
+
+import /recut { compare, nudge_cues }
+import /src/cues { Placement }
+import /src/helpers { Few, Recut, every_frame, play, split_after }
+import /src/nudges { Nudge }
+
+// The lists have the answer for a cue on each frame of the old cut, and that frame's shot.
+fn nearest_kept(cue: Int, reach: Int, placements: [Placement], shot_of: [Int]) -> Nudge? {
+  if placements[cue] is :placed(_) { return none }
+  for distance in 1..=min(reach, placements.size) {
+    for offset in [-distance, distance] {
+      if placements.get(cue + offset) is some(:placed(new_at))
+          and shot_of[cue + offset] == shot_of[cue] {
+        return Nudge { new_at, offset }
+      }
+    }
+  }
+
+  none
+}
+
+// Numbers the shot that each frame is in. A new one starts wherever the audience would see a cut.
+fn shot_numbers(film: [(Text, Int)]) -> List<Int> {
+  var numbers = List<Int>(), shot = 0
+  for at, (source, number) in film {
+    if film.get(at - 1) != (source, number - 1) { shot += 1 }
+    numbers.push(shot)
+  }
+
+  numbers
+}
+
+test "each cue's nudge is the model's" (recut: Recut, few: Few) {
+  for (old_cut, new_cut) in recut.pairs() {
+    (cues, shot_of) = (every_frame(old_cut), shot_numbers(play(old_cut)))
+    comparison = compare(old_cut, new_cut, cues)
+    for reach in [0, Int(few), Int.max_value()] {
+      answer = nudge_cues(old_cut, new_cut, cues, reach)
+      expect answer.comparison == comparison
+      expect answer.nudges == cues.map(cue => nearest_kept(cue, reach, comparison.cues, shot_of))
+    }
+  }
+}
+
+test "a nudge lands on the cue's own source, as far from its frame as it says" (
+  recut: Recut,
+  reach: Few,
+) {
+  for (old_cut, new_cut) in recut.pairs() {
+    (old_film, new_film) = (play(old_cut), play(new_cut))
+    answer = nudge_cues(old_cut, new_cut, every_frame(old_cut), reach)
+    for cue, (source, number) in old_film {
+      nudge = answer.nudges[cue] else continue
+      expect answer.comparison.cues[cue] is :removed and nudge.offset.abs() <= reach
+      expect new_film[nudge.new_at] == (source, number + nudge.offset)
+      expect new_film[nudge.new_at] == old_film[cue + nudge.offset]
+    }
+  }
+}
+
+test "splits change no nudge" (recut: Recut, reach: Few, m: Few, n: Few) {
+  for (old_cut, new_cut) in recut.pairs() {
+    cues = every_frame(old_cut)
+    expect nudge_cues(split_after(old_cut, m), split_after(new_cut, n), cues, reach)
+      == nudge_cues(old_cut, new_cut, cues, reach)
+  }
+}
