@@ -2,6 +2,7 @@
 // Usage: feature_length [SHOTS]
 #include <algorithm>
 #include <chrono>
+#include <cstdlib>
 #include <iostream>
 #include <numeric>
 #include <random>
@@ -123,6 +124,31 @@ void try_sounds(const Cut &old_cut, const Cut &new_cut,
   std::cout << "  " << sounds.size() << " sounds, " << took.count() << " ms" << std::endl;
 }
 
+// `cues` has every frame of the old cut, and `plain` is what `compare` gives for them.
+void try_nudges(const Cut &old_cut, const Cut &new_cut, const std::vector<Frame> &cues,
+                const Comparison &plain, Frame reach) {
+  const auto started = std::chrono::steady_clock::now();
+  const NudgedComparison result = nudge_cues(old_cut, new_cut, cues, reach);
+  const std::chrono::duration<double, std::milli> took = std::chrono::steady_clock::now() - started;
+
+  check(result.cues == plain.cues, "the same cues are flagged");
+  const auto old_frames = play(old_cut);
+  std::size_t nudged = 0;
+  for (Frame cue : cues) {
+    const std::optional<Nudge> &nudge = result.nudges.at(cue);
+    if (!nudge) continue;
+    const auto [source, number] = old_frames[cue];
+    check(!plain.cues[cue] && std::abs(nudge->offset) <= reach, "a nudge is needed and in reach");
+    check(plain.cues.at(cue + nudge->offset) == nudge->new_at, "a nudge is to a kept frame");
+    check(old_frames[cue + nudge->offset] == Picture{source, number + nudge->offset},
+          "a nudge stays on its cue's source");
+    ++nudged;
+  }
+
+  std::cout << "  reach " << reach << ", " << nudged << " nudges, " << took.count() << " ms"
+            << std::endl;
+}
+
 void try_recut(const char *name, const Cut &old_cut, const Cut &new_cut) {
   auto old_frames = play(old_cut), new_frames = play(new_cut);
   std::vector<Frame> cues(old_frames.size());
@@ -149,6 +175,7 @@ void try_recut(const char *name, const Cut &old_cut, const Cut &new_cut) {
 
   std::cout << name << ": " << old_cut.size() << " shots, " << cues.size() << " cues, "
             << result.changes.size() << " changes, " << took.count() << " ms" << std::endl;
+  for (Frame reach : {Frame{3}, INT64_MAX}) try_nudges(old_cut, new_cut, cues, result, reach);
   try_sounds(old_cut, new_cut, result.cues);
 }
 
