@@ -26,6 +26,7 @@ diff - dist/demo.txt <<'END'
 2. at 72 trim head: market [0, 24)
 3. at 288 replace ada-take1 [100, 220) with ada-take3 [90, 200)
 4. at 598 insert lagoon [0, 96)
+footstep: 22 -> FOOTAGE REMOVED, nudged to 72 with offset 2
 hawker: 60 -> 108
 door slam: 300 -> FOOTAGE REMOVED
 bus horn: 370 -> 10

@@ -89,10 +89,11 @@ int main() try {
       {"market", 0, 240}, {"ada-take1", 100, 220}, {"danfo", 0, 72}, {"tunde", 50, 250}};
   const recut::Cut new_cut = {{"danfo", 0, 72},   {"market", 24, 240}, {"ada-take3", 90, 200},
                               {"tunde", 50, 150}, {"tunde", 150, 250}, {"lagoon", 0, 96}};
-  const std::vector<std::string> names = {"hawker", "door slam", "bus horn", "phone"};
-  const std::vector<recut::Frame> cues = {60, 300, 370, 600};
+  const std::vector<std::string> names = {"footstep", "hawker", "door slam", "bus horn", "phone"};
+  const std::vector<recut::Frame> cues = {22, 60, 300, 370, 600};
+  const recut::Frame reach = 3;
 
-  const recut::Comparison result = recut::compare(old_cut, new_cut, cues);
+  const recut::NudgedComparison result = recut::nudge_cues(old_cut, new_cut, cues, reach);
 
   for (std::size_t i = 0; i < result.changes.size(); ++i) {
     std::cout << i + 1 << ". ";
@@ -103,7 +104,11 @@ int main() try {
   for (std::size_t i = 0; i < cues.size(); ++i) {
     const std::optional<recut::Frame> now = result.cues[i];
     std::cout << names[i] << ": " << cues[i] << " -> "
-              << (now ? std::to_string(*now) : "FOOTAGE REMOVED") << "\n";
+              << (now ? std::to_string(*now) : "FOOTAGE REMOVED");
+    if (const std::optional<recut::Nudge> &nudge = result.nudges[i]) {
+      std::cout << ", nudged to " << nudge->new_at << " with offset " << nudge->offset;
+    }
+    std::cout << "\n";
   }
 
   // The first two are cut to picture. The others have sync points, so they're kept whole.
