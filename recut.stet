@@ -15,7 +15,7 @@ import ./src/gaps { Additions, has_frame }
 import ./src/kinds { is_right_kind, puts_back_nothing }
 import ./src/listing { Listing, Loss, list_changes, reproduces }
 import ./src/matching { match_footage }
-import ./src/nudges { Nudge, nudge }
+import ./src/nudges { Nudge, is_nudge_of, nudge }
 import ./src/order { heaviest_in_order }
 import ./src/overlaps { Match }
 import ./src/parts { parts_follow_the_changes, parts_of_cut, sends_frame_to }
@@ -208,14 +208,52 @@ export fn nudge_cues(
   cues: [Int],
   reach: Int = 0,
 ) -> NudgedComparison fails Problem {
+  spec old_film = frames(old_cut)
+  spec new_film = frames(new_cut)
+  spec are_cuts_good = is_acceptable(old_cut) and is_acceptable(new_cut)
+  spec are_cues_good = every cue in cues { 0 <= cue < old_film.size }
+
+  claim terminates
+  claim succeeds == (are_cuts_good and are_cues_good and reach >= 0)
+
+  // A refusal names something that really is wrong. Cuts come first, then cues, and then the reach.
+  claim if fails problem {
+    match problem {
+      :bad_old_clip(index) => has_bad_clip_at(old_cut, index)
+      :bad_new_clip(index) => has_bad_clip_at(new_cut, index)
+      :too_long => max(old_film.size, new_film.size) > 1 << 56
+      :bad_cue(index) =>
+        are_cuts_good and cues.get(index) is some(cue) and not 0 <= cue < old_film.size
+      :bad_reach => are_cuts_good and are_cues_good and reach < 0
+      :bad_change(_) | :bad_sound(_) => false
+    }
+  }
+
+  // The comparison doesn't depend on the reach.
+  claim if succeeds {
+    result.comparison == compare_shots(shots(old_cut), shots(new_cut), cues)
+  }
+
+  // Every cue has just the nudge that the rule gives it, or none.
+  claim if succeeds { result.nudges.size == cues.size }
+  claim if succeeds {
+    every index, cue in cues {
+      is_nudge_of(result.nudges[index], cue, reach, old_film, result.comparison.changes)
+    }
+  }
+
   old_length = check_cuts(old_cut, new_cut)
   check_cues(cues, old_length)
   if reach < 0 { fail :bad_reach }
 
-  old_shots = shots(old_cut)
-  comparison = compare_shots(old_shots, shots(new_cut), cues)
+  (old_shots, new_shots) = (shots(old_cut), shots(new_cut))
+  comparison = compare_shots(old_shots, new_shots, cues)
   starts = shot_starts(old_shots)
-  nudges = cues.map(cue => nudge(cue, reach, comparison.shared_footage, starts))
+  proof_shots: ProofOnly<List<Clip>> = proof_only(old_shots)
+  picture: ProofOnly<Picture> =
+    proof_only(Picture { changes: comparison.changes, old_length, new_shots })
+  nudges =
+    cues.map(cue => nudge(cue, reach, comparison.shared_footage, starts, proof_shots, picture))
   NudgedComparison { comparison, nudges }
 }
 

@@ -23,6 +23,13 @@ pub spec fn plays_at(film: [Frame], at: Int, clip: Clip) -> Bool {
   }
 }
 
+// Both positions are in the film, and the audience sees no cut between them.
+pub spec fn plays_on(film: [Frame], from: Int, to: Int) -> Bool {
+  0 <= from < film.size and 0 <= to < film.size and every at in min(from, to)..max(from, to) + 1 {
+    film[at] == Frame { source: film[from].source, number: film[from].number + at - from }
+  }
+}
+
 // Where the clip at this index starts in its cut. One past the last gives the cut's length.
 pub spec fn start_of(cut: [Clip], index: Int) -> Int {
   require 0 <= index <= cut.size
@@ -162,6 +169,30 @@ pub proof fn clip_plays_at_its_start(cut: [Clip], index: Int) {
   require 0 <= index < cut.size, cut[index].start <= cut[index].end
   claim plays_at(frames(cut), start_of(cut, index), cut[index])
   claim start_of(cut, index + 1) == start_of(cut, index) + cut[index].end - cut[index].start
+}
+
+// The frames that play on from one of a shot's, forward or back, are just that shot's.
+pub proof fn shot_is_what_plays_on(cut: [Clip], index: Int, from: Int) {
+  require are_shots(cut), 0 <= index < cut.size
+  require start_of(cut, index) <= from < start_of(cut, index + 1)
+  claim every to in 0..frames(cut).size {
+    plays_on(frames(cut), from, to) == (start_of(cut, index) <= to < start_of(cut, index + 1))
+  }
+
+  clip_plays_at_its_start(cut, index)
+
+  // The run is broken at the frame before the shot and the one after it, and so at all beyond them.
+  (film, start, end) = (frames(cut), start_of(cut, index), start_of(cut, index + 1))
+  source = film[from].source
+  if index > 0 {
+    clip_plays_at_its_start(cut, index - 1)
+    prove film[start - 1] != Frame { source, number: film[from].number + start - 1 - from }
+  }
+
+  if index + 1 < cut.size {
+    clip_plays_at_its_start(cut, index + 1)
+    prove film[end] != Frame { source, number: film[from].number + end - from }
+  }
 }
 
 pub proof fn no_clip_is_longer_than_its_cut(cut: [Clip]) {
