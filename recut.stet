@@ -8,8 +8,8 @@ import ./src/carrying { carried }
 import ./src/changes { Change, added_clips_add_up, added_length, after_changes, is_first_misfit }
 import ./src/cues { Placement, is_placement_of, place, unmatched_is_surplus }
 import ./src/footage {
-  Clip, Frame, are_shots, frames, frames_decide_shots, max_length, running_length, shot_starts,
-  shots,
+  Clip, Frame, are_shots, clip_at, frames, frames_decide_shots, max_length, running_length,
+  shot_is_what_plays_on, shot_starts, shots,
 }
 import ./src/gaps { Additions, has_frame }
 import ./src/kinds { is_right_kind, puts_back_nothing }
@@ -255,6 +255,60 @@ export fn nudge_cues(
   nudges =
     cues.map(cue => nudge(cue, reach, comparison.shared_footage, starts, proof_shots, picture))
   NudgedComparison { comparison, nudges }
+}
+
+// Whatever the reach, the change list and the flagged cues are those that `compare` gives.
+pub proof fn reach_changes_only_nudges(old_cut: [Clip], new_cut: [Clip], cues: [Int], reach: Int) {
+  claim if nudge_cues(old_cut, new_cut, cues, reach) returns answer
+      and compare(old_cut, new_cut, cues) returns plain {
+    answer.comparison == plain
+  }
+}
+
+// Only a flagged cue is nudged. It lands within reach, on footage that both cuts have, and never on
+// a frame from a different shot.
+pub proof fn nudges_stay_near_and_in_their_shots(
+  old_cut: [Clip],
+  new_cut: [Clip],
+  cues: [Int],
+  reach: Int,
+  index: Size,
+) {
+  require index < cues.size
+  claim if nudge_cues(old_cut, new_cut, cues, reach) returns answer {
+    if answer.nudges[index] is some(found) {
+      answer.comparison.cues[index] is :removed
+        and 0 < found.offset.abs() <= reach
+        and frames(new_cut).get(found.new_at) == frames(old_cut)[cues[index] + found.offset]
+        and clip_at(shots(old_cut), cues[index] + found.offset)
+          == clip_at(shots(old_cut), cues[index])
+    }
+  }
+
+  if nudge_cues(old_cut, new_cut, cues, reach) returns answer
+      and answer.nudges[index] is some(found) {
+    (cue, old_shots) = (cues[index], shots(old_cut))
+    prove is_nudge_of(found, cue, reach, frames(old_cut), answer.comparison.changes)
+    shot_is_what_plays_on(old_shots, clip_at(old_shots, cue), cue)
+  }
+}
+
+// Splitting or joining shots in either cut changes no nudge.
+pub proof fn splits_change_no_nudge(
+  old_cut: [Clip],
+  new_cut: [Clip],
+  old_resplit: [Clip],
+  new_resplit: [Clip],
+  cues: [Int],
+  reach: Int,
+) {
+  require frames(old_resplit) == frames(old_cut), frames(new_resplit) == frames(new_cut)
+  claim if nudge_cues(old_cut, new_cut, cues, reach) returns answer {
+    if nudge_cues(old_resplit, new_resplit, cues, reach) returns other { other == answer }
+  } by {
+    frames_decide_shots(shots(old_resplit), shots(old_cut))
+    frames_decide_shots(shots(new_resplit), shots(new_cut))
+  }
 }
 
 // Makes the changes in order, and returns the shots of the cut that results. With the first few
