@@ -61,3 +61,66 @@ README.md or NOTES.md names each of these gaps, and each could hurt a mixer.
 - Eight threads making over a million calls, half of them refused, with no wrong answer or leak.
 - A film of 190,000 one-frame clips (2 s), and shots reversed, doubled or halved a frame at a time
   (under 1 s each). README.md's times for a feature are about right.
+
+## 2027-01-07, a second look
+This looks where the review above didn't, with the same notation. Every answer here was seen in a
+release build, called through hosts/cpp/recut.hpp.
+
+### Bug: when a run of shots is used twice, the cues can go to the use that kept neither neighbor
+The sequence `A B` plays twice. The editor deletes one stretch, `Q A B R`, which has the first use in
+it. She changes nothing else, so `P Q A B R A B U` becomes `P A B U`.
+
+| | Right | What it did |
+|-|-|-|
+| Changes | remove Q, A, B and R, all at 100 | remove Q at 100, and then R, A and B at 300 |
+| Cue 250, on the deleted A | flagged | placed at 150, on the other A |
+| Cue 550, on the A that's left | placed at 150 | flagged |
+| Sound 200 to 400, the deleted use | `lost` | `slid`, to 100 |
+| Sound 500 to 700, the use that's left | `slid`, to 100 | `lost` |
+
+So the mixer is told to throw away the work that survived, and the deleted work takes its place
+without a flag. SPEC.md rules that out for a cue whose footage was removed. NOTES.md says that uses are
+told apart by their marks, the shots beside them and their order. The marks tie, and only the second
+use still has a neighbor, U. The answer given needs two separate deletions, where one would do.
+The owner has accepted that the wrong use can be picked, but this isn't among the cases in NOTES.md.
+
+Nothing moves here, unlike in the bug above. It's answered rightly if just one shot is repeated, as in
+`P Q A R A U` to `P A U`, or if it's mirrored, as in `U A B R A B Q P` to `U A B P`. It's also wrong
+with a run of four shots, and in the middle of a film of 3,000. Two more inputs, each a single edit:
+- **The marks don't save it.** From `P Q A B:20-60 R A B U` to `P A B U`, only the second use has the
+  marks of `A B`, so sound 440 to 640 should be `slid`, to 100. The library takes A from the first use
+  and B from the second. That sound `needs_work`, with its A lost. Cue 490 is flagged, and should go
+  to 150. Cue 250 goes to 150, and should be flagged.
+- **A flash-forward takes the scene's cues.** The editor inserts `X A B Y`, so `P A B Q` becomes
+  `P X A B Y A B Q`. Cues 150 and 250 should go to 550 and 650, where `A B Q` still plays. They go to
+  250 and 350, in the new copy. Music from 100 to 400, with sync point 150, should be `slid` to 500,
+  and starts at 200. `P A Q` to `P X A Y A Q` is right.
+
+### For the owner to decide
+These follow on from the five above. NOTES.md names the gaps behind the first two.
+
+6. **Copying a scene as a teaser, and trimming the original, sends the trimmed shot's cues to the
+   teaser.** `P A B C Q` to `A B C P A:0-99 B C Q` trims just one frame. The marks win, so A is said to
+   move to the teaser, and the A in the scene to be new. Cue 150 goes to 50 without a flag, while cues
+   250 and 350 stay in the scene. Without the trim, all three stay in it.
+7. **A cue on a frame that's then frozen can go to the end of the hold.** Hold frame 39 of A for 48
+   more frames, given one at a time, and cue 39 goes to 87, which is two seconds after that frame first
+   shows. Hold frame 69 instead, and cue 69 stays at 69. README.md does say to give an effect its own name.
+8. **Shots that move do sometimes hide a replacement,** though NOTES.md says that they make no
+   difference. Say that M and N are 10 frames long. `A X B M N` to `A M Y N B` inserts Y and removes X,
+   but to `A N Y M B` it replaces X with Y. `A M X N B` to `A Y B M N` has no replacement either.
+   tests/answers.tests leaves this case out on purpose, and the cues are right, so it may be NOTES.md
+   that should change.
+
+### What else was tried, and was right
+- About 1.7 million drawn recuts with known edits, of films with repeated shots, repeated sequences
+  and overlapping shots from one take. Many were misread. The others that I looked at were like those
+  listed in this file or NOTES.md, or were of cuts that another recut, about as simple, would also give.
+- One or two edits that only add footage, or only take it out, never gave a move. Nor did trimming
+  many shots in place, or undoing that, even with their neighbors replaced.
+- Three processes gave the same answers to 20,000 pairs of cuts that were full of ties.
+- The header in two files of one program, as C++20, and in a plug-in loaded by `dlopen`. A thread with
+  a 128 KB stack, 15,000 short-lived threads, and 300,000 names that aren't UTF-8, with no leak.
+- Running out of memory throws `std::bad_alloc`, gives the memory back, and leaves the library usable.
+- Cuts of up to 3,000 shots from one take or with 1,500 uses of a stock shot, whether nested, retrimmed
+  or shuffled, took under 2 s and about 250 MB at most. A film that plays twice over took 40 ms.
