@@ -99,3 +99,17 @@ test "a negative reach is refused, after bad cuts and bad cues" {
   expect answers("A B C", "A:9-8", reach, [300]) fails :bad_new_clip(0)
   expect answers("A B C", "A:0-{Int.max_value()}", reach, [300]) fails :too_long
 }
+
+test "a dropped shot's cue isn't nudged into another shot from the same take" {
+  expect answers("P A:0-50 Q A:50-100 R", "P Q A:48-100 R", 3, [145, 147, 148])
+    == ["flagged", "flagged", "at 200"]
+}
+
+test "a nudge passes over frames that another shot gained, to those that its own shot kept" {
+  expect answers("P A:0-50 Q A:50-100 R", "P A:0-40 Q A:43-100 R", 3, [142])
+    == ["flagged, to 139 by -3"]
+}
+
+test "a shot that gains no other shot's frames still takes nudges" {
+  expect answers("P A:0-50 Q A:50-100 R", "P Q A:50-97 R", 3, [298]) == ["flagged, to 246 by -2"]
+}
