@@ -293,6 +293,26 @@ pub proof fn nudges_stay_near_and_in_their_shots(
   }
 }
 
+// Whatever else is kept in the shot that a nudge lands in came from the cue's own shot. `other` is
+// any position in the old cut.
+pub proof fn nudges_land_in_no_other_shot(
+  old_cut: [Clip],
+  new_cut: [Clip],
+  cues: [Int],
+  reach: Int,
+  index: Size,
+  other: Size,
+) {
+  require index < cues.size, other < frames(old_cut).size
+  claim if nudge_cues(old_cut, new_cut, cues, reach) returns answer {
+    if answer.nudges[index] is some(found)
+        and carried(other, answer.comparison.changes) is some(now)
+        and clip_at(shots(new_cut), now) == clip_at(shots(new_cut), found.new_at) {
+      clip_at(shots(old_cut), other) == clip_at(shots(old_cut), cues[index])
+    }
+  }
+}
+
 // Splitting or joining shots in either cut changes no nudge.
 pub proof fn splits_change_no_nudge(
   old_cut: [Clip],

@@ -59,6 +59,20 @@ test "a nudge lands on the cue's own source, as far from its frame as it says" (
   }
 }
 
+test "no cue from another shot is placed in the shot that a nudge lands in" (recut: Recut) {
+  for (old_cut, new_cut) in recut.pairs() {
+    (old_shot_of, new_shot_of) = (shot_numbers(play(old_cut)), shot_numbers(play(new_cut)))
+    answer = nudge_cues(old_cut, new_cut, every_frame(old_cut), Int.max_value())
+    for cue, shot in old_shot_of {
+      nudge = answer.nudges[cue] else continue
+      for other, placement in answer.comparison.cues {
+        :placed(at) = placement else continue
+        expect new_shot_of[at] != new_shot_of[nudge.new_at] or old_shot_of[other] == shot
+      }
+    }
+  }
+}
+
 test "splits change no nudge" (recut: Recut, reach: Few, m: Few, n: Few) {
   for (old_cut, new_cut) in recut.pairs() {
     cues = every_frame(old_cut)
