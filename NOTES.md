@@ -1,12 +1,7 @@
 # Notes
 
 ## Open questions
-- **May a nudge cross into another shot? For now it never does.** The ticket on nudges asks for the
-  nearest kept frame, and says that the tool attaches the cue there. But SPEC.md and rule 3 say that a
-  cue is never attached to a different shot, and neither the ticket's words nor its cases lift that.
-  So only the kept frames of the cue's own shot count. When `A B C` becomes `A B:10-100 C`, cue 100 is
-  1 frame from the end of A and 10 from what's left of B. With a reach of 3 it has no nudge, and with
-  10 it goes to B. A cue whose whole shot was removed or replaced is never nudged.
+None.
 
 ## Rules that must always hold
 1. If I follow the change list from top to bottom, my old cut becomes the new cut, frame for frame.
@@ -22,6 +17,7 @@
 10. A cue whose frame was kept is never nudged.
 11. A nudge lands on footage that both cuts have, and never goes further than the reach.
 12. The reach makes no difference to the change list, or to which cues are flagged.
+13. A nudge never lands in a shot that has another old shot's kept frames.
 
 ## Other rules
 In the examples, a letter is a shot of 100 frames, and `S:0-90` is the first 90 of them.
@@ -48,7 +44,8 @@ In the examples, a letter is a shot of 100 frames, and `S:0-90` is the first 90 
 - If the new cut shows a cue's footage more often than the old one did, the cue isn't copied.
 - A cue's own shot is the one that it was on in the old cut. So a nudge crosses a split, but not a jump
   cut or a cutaway that the old cut had, and doesn't go to another use of the same footage. It follows
-  its frame wherever that has moved.
+  its frame wherever that has moved, within rule 13. The owner has settled that it never crosses into
+  another shot, even in a freeze that's given a frame at a time.
 - `apply` refuses a change that's outside the cut, or that takes out footage which isn't there. It
   can't tell that a move or an insertion was meant for another cut.
 - Each sound is answered by itself. So frames added in the middle of a shot, just where one sound ends

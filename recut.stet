@@ -15,7 +15,7 @@ import ./src/gaps { Additions, has_frame }
 import ./src/kinds { is_right_kind, puts_back_nothing }
 import ./src/listing { Listing, Loss, list_changes, reproduces }
 import ./src/matching { match_footage }
-import ./src/nudges { Nudge, is_nudge_of, nudge }
+import ./src/nudges { Nudge, is_nudge_of, nudge, nudge_targets }
 import ./src/order { heaviest_in_order }
 import ./src/overlaps { Match }
 import ./src/parts { parts_follow_the_changes, parts_of_cut, sends_frame_to }
@@ -201,7 +201,8 @@ pub proof fn splits_make_no_difference(
 }
 
 // Compares the cuts as `compare` does, and nudges each flagged cue to the nearest kept frame of its
-// own shot, if that's at most `reach` frames away in the old cut.
+// own shot, if that's at most `reach` frames away in the old cut. It passes over any frame that's
+// now in one shot with another old shot's frames.
 export fn nudge_cues(
   old_cut: [Clip],
   new_cut: [Clip],
@@ -238,7 +239,11 @@ export fn nudge_cues(
   claim if succeeds { result.nudges.size == cues.size }
   claim if succeeds {
     every index, cue in cues {
-      is_nudge_of(result.nudges[index], cue, reach, old_film, result.comparison.changes)
+      is_nudge_of(result.nudges[index], cue, reach, old_film, Picture {
+        changes: result.comparison.changes,
+        old_length: old_film.size,
+        new_shots: shots(new_cut),
+      })
     }
   }
 
@@ -252,8 +257,12 @@ export fn nudge_cues(
   proof_shots: ProofOnly<List<Clip>> = proof_only(old_shots)
   picture: ProofOnly<Picture> =
     proof_only(Picture { changes: comparison.changes, old_length, new_shots })
-  nudges =
-    cues.map(cue => nudge(cue, reach, comparison.shared_footage, starts, proof_shots, picture))
+  targets = nudge_targets(comparison.shared_footage, old_shots, new_shots, picture)
+  nudges = List.filled_by(cues.size, index => match comparison.cues[index] {
+    :placed(_) => none
+    :removed => nudge(cues[index], reach, targets, starts, proof_shots, picture)
+  })
+
   NudgedComparison { comparison, nudges }
 }
 
@@ -288,7 +297,6 @@ pub proof fn nudges_stay_near_and_in_their_shots(
   if nudge_cues(old_cut, new_cut, cues, reach) returns answer
       and answer.nudges[index] is some(found) {
     (cue, old_shots) = (cues[index], shots(old_cut))
-    prove is_nudge_of(found, cue, reach, frames(old_cut), answer.comparison.changes)
     shot_is_what_plays_on(old_shots, clip_at(old_shots, cue), cue)
   }
 }

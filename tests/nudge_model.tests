@@ -5,13 +5,21 @@ import /src/cues { Placement }
 import /src/helpers { Few, Recut, every_frame, play, split_after }
 import /src/nudges { Nudge }
 
-// The lists have the answer for a cue on each frame of the old cut, and that frame's shot.
-fn nearest_kept(cue: Int, reach: Int, placements: [Placement], shot_of: [Int]) -> Nudge? {
+// The lists have the answer for a cue on each frame of the old cut, that frame's shot, and whether
+// each frame of the new cut is in a shot that's mixed.
+fn nearest_kept(
+  cue: Int,
+  reach: Int,
+  placements: [Placement],
+  shot_of: [Int],
+  is_mixed: [Bool],
+) -> Nudge? {
   if placements[cue] is :placed(_) { return none }
   for distance in 1..=min(reach, placements.size) {
     for offset in [-distance, distance] {
       if placements.get(cue + offset) is some(:placed(new_at))
-          and shot_of[cue + offset] == shot_of[cue] {
+          and shot_of[cue + offset] == shot_of[cue]
+          and not is_mixed[new_at] {
         return Nudge { new_at, offset }
       }
     }
@@ -31,14 +39,27 @@ fn shot_numbers(film: [(Text, Int)]) -> List<Int> {
   numbers
 }
 
+// For each frame of the new cut, says whether its shot has kept frames from several old shots.
+fn mixed_frames(placements: [Placement], old_shot_of: [Int], new_shot_of: [Int]) -> List<Bool> {
+  var origins = Map<Int, Set<Int>>()
+  for cue, placement in placements {
+    :placed(at) = placement else continue
+    origins.get_or_insert(new_shot_of[at], Set()).add(old_shot_of[cue])
+  }
+
+  new_shot_of.map(shot => origins.get(shot) is some(old_shots) and old_shots.size > 1)
+}
+
 test "each cue's nudge is the model's" (recut: Recut, few: Few) {
   for (old_cut, new_cut) in recut.pairs() {
     (cues, shot_of) = (every_frame(old_cut), shot_numbers(play(old_cut)))
     comparison = compare(old_cut, new_cut, cues)
+    is_mixed = mixed_frames(comparison.cues, shot_of, shot_numbers(play(new_cut)))
     for reach in [0, Int(few), Int.max_value()] {
       answer = nudge_cues(old_cut, new_cut, cues, reach)
       expect answer.comparison == comparison
-      expect answer.nudges == cues.map(cue => nearest_kept(cue, reach, comparison.cues, shot_of))
+      expect answer.nudges
+        == cues.map(cue => nearest_kept(cue, reach, comparison.cues, shot_of, is_mixed))
     }
   }
 }

@@ -113,3 +113,7 @@ test "a nudge passes over frames that another shot gained, to those that its own
 test "a shot that gains no other shot's frames still takes nudges" {
   expect answers("P A:0-50 Q A:50-100 R", "P Q A:50-97 R", 3, [298]) == ["flagged, to 246 by -2"]
 }
+
+test "where a cutaway was taken out, neither half of the shot takes a nudge" {
+  expect answers("A:0-50 X A:50-100", "A:2-98", 3, [1, 198]) == ["flagged", "flagged"]
+}

@@ -288,7 +288,8 @@ inline Comparison compare(const Cut &old_cut, const Cut &new_cut,
 }
 
 // Compares the cuts as `compare` does, and nudges each flagged cue to the nearest kept frame of its
-// own shot, if that's at most `reach` frames away in the old cut.
+// own shot, if that's at most `reach` frames away in the old cut. It passes over any frame that's
+// now in one shot with another old shot's frames.
 inline NudgedComparison nudge_cues(const Cut &old_cut, const Cut &new_cut,
                                    const std::vector<Frame> &cues, Frame reach = 0) {
   const auto olds = detail::list_to_c(old_cut), news = detail::list_to_c(new_cut);
