@@ -19,6 +19,9 @@ dist/tests
 build feature_length -O2
 dist/feature_length
 
+build long_loops -O2
+dist/long_loops
+
 build demo
 dist/demo > dist/demo.txt
 diff - dist/demo.txt <<'END'
