@@ -61,10 +61,42 @@ void try_moves(int passes) {
   try_recut("moving a still", join({p, still, q, r, still, u}), join({p, q, r, still, u, still}));
 }
 
+// Each way to lay out a loop, in each of its forms, is recut into each of the others.
+void try_all_recuts(int passes) {
+  Cut sequence;
+  for (int i = 0; i < 50; ++i) sequence.push_back({"S" + std::to_string(i), 0, 4});
+  const std::vector<std::vector<Cut>> families = {
+      {loop(shot("F", 1), passes), loop(shot("F", 1), passes / 2)},
+      {loop(shot("F", 8), passes), loop({{"F", 1, 7}}, passes), loop({{"F", 6, 14}}, passes),
+       loop({{"F", 0, 4}, {"X", 0, 1}, {"F", 4, 8}}, passes / 3)},
+      {loop(sequence, passes / 50), loop({sequence[0], sequence[1]}, passes / 2)},
+  };
+
+  for (std::size_t family = 0; family < families.size(); ++family) {
+    std::vector<Cut> cuts;
+    for (const Cut &form : families[family]) {
+      const Cut head(form.begin(), form.begin() + form.size() / 3);
+      const Cut tail(form.begin() + form.size() / 3, form.end());
+      cuts.push_back(join({p, form, q, r}));
+      cuts.push_back(join({shot("P", 90), q, shot("Y"), form, shot("Z"), r}));
+      cuts.push_back(join({tail, r, p, head, q}));
+    }
+
+    for (std::size_t from = 0; from < cuts.size(); ++from) {
+      for (std::size_t to = 0; to < cuts.size(); ++to) {
+        try_recut("family " + std::to_string(family) + ", cut " + std::to_string(from) + " to " +
+                      std::to_string(to),
+                  cuts[from], cuts[to]);
+      }
+    }
+  }
+}
+
 }  // namespace
 
 int main(int argc, char **argv) {
   const int passes = argc > 1 ? std::stoi(argv[1]) : 6000;
+  try_all_recuts(passes);
   try_moves(passes);
   std::cout << "long loops: at most " << slowest << " s and " << peak_megabytes() << " MB\n";
 }
