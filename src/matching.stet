@@ -7,6 +7,7 @@ part proofs/matching
 
 import ./footage { Clip, are_shots, clip_at, clip_plays_at_its_start, frames, max_length, start_of }
 import ./landmarks { Landmarks, Sides }
+import ./loops { shared_loops, without_shared_loops }
 import ./order { heaviest_in_order }
 import ./overlaps {
   Coverage, Match, Side, are_apart, are_in_old_order, fit, has_pair, is_complete, is_identity,
@@ -30,6 +31,7 @@ pub fn match_footage(old_shots: [Clip], new_shots: [Clip]) -> List<Match> {
   matcher.pair_unrepeated()
   matcher.pair_twins()
   matcher.pair_by_places()
+  matcher.pair_loops()
   matcher.pair_longest_first()
   proof exhausted_is_complete(matcher)
   in_old_order(matcher.matches)
@@ -148,8 +150,7 @@ fn Matcher.pair_by_place(edit self, landmarks: Landmarks, sides: Sides) {
 fn Matcher.pair_in_order(edit self, olds: [Stretch], news: [Stretch]) {
   proved require @old_cut.has_all(olds), @new_cut.has_all(news)
 
-  // Ends that haven't changed are paired directly. Otherwise a freeze frame would give a candidate
-  // for every pair of its frames.
+  // Ends that haven't changed are paired directly.
   var start: Size = 0, old_end = olds.size, new_end = news.size
   while start < min(old_end, new_end) and @is_undisturbed(olds[start], news[start]) {
     @pair(olds[start].shot, news[start].shot)
@@ -161,7 +162,8 @@ fn Matcher.pair_in_order(edit self, olds: [Stretch], news: [Stretch]) {
     @pair(olds[old_end].shot, news[new_end].shot)
   }
 
-  @pair_heaviest(olds[start..old_end], news[start..new_end])
+  (old_rest, new_rest) = (olds[start..old_end], news[start..new_end])
+  @pair_heaviest(without_shared_loops(old_rest, new_rest), without_shared_loops(new_rest, old_rest))
 }
 
 fn Matcher.pair_heaviest(edit self, olds: [Stretch], news: [Stretch]) {
@@ -175,6 +177,15 @@ fn Matcher.pair_heaviest(edit self, olds: [Stretch], news: [Stretch]) {
     if is_chosen {
       @pair(candidates[index].old_shot, candidates[index].new_shot)
     }
+  }
+}
+
+// Pairs in order the passes of loops that have no match yet.
+fn Matcher.pair_loops(edit self) {
+  for found in shared_loops(@old_cut.unmatched_stretches(), @new_cut.unmatched_stretches()) {
+    olds = found.old_shots.filter(shot => @old_cut.has_unmatched(shot, found.footage))
+    news = found.new_shots.filter(shot => @new_cut.has_unmatched(shot, found.footage))
+    for pass in 0..min(olds.size, news.size) { @pair(olds[pass], news[pass]) }
   }
 }
 

@@ -141,6 +141,13 @@ pub spec fn has_frame(stretches: [Stretch], shot: Int, number: Int) -> Bool {
   }
 }
 
+// Returns whether the cut has this shot, and some of `wanted` in it has no match yet.
+pub fn Timeline.has_unmatched(self, shot: Size, wanted: Clip) -> Bool {
+  claim if result { shot < @shots.size }
+
+  @unmatched.get(shot) is some(parts) and parts.any(part => part.overlaps(wanted))
+}
+
 // Returns the parts of `wanted` that a shot has, and that have no match yet.
 pub fn Timeline.unmatched_in(self, shot: Size, wanted: Clip) -> List<Clip> {
   proved require shot < @shots.size and wanted.is_part_of(@shots[shot])

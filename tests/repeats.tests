@@ -107,6 +107,12 @@ test "a long freeze frame moves as one" {
   expect compare(old_cut, new_cut, []).changes.count(change => change is :move(_)) == 1
 }
 
+test "a long loop moves as one, though each pass is trimmed" {
+  (passes, trimmed) = ("F:0-3 ".repeat(100), "F:0-2 ".repeat(100))
+  (old_cut, new_cut) = ("P {passes} Q:0-900 R", "P Q:0-900 X {trimmed} Y R")
+  expect cues_after(old_cut, new_cut, [100, 102, 398]) == [:placed(1100), :removed, :placed(1299)]
+}
+
 // What an editor does to a scene that has a shot of its own on each side of the same stock shot.
 data SceneEdit { order: Few, stock: StockEdit }
 type StockEdit = drop_scene | drop_shot | trim(Few, Few) | cut_away(Few)
