@@ -1,0 +1,81 @@
+// Uses with the same marks are told apart by the joins that survive.
+
+import /recut { carry_sounds, compare }
+import /src/changes { Change }
+import /src/helpers { cut, insert, move, remove }
+import /src/sounds { Sound }
+
+fn changes(old_cut: Str, new_cut: Str) -> List<Change> {
+  compare(cut(old_cut), cut(new_cut), []).changes
+}
+
+// A cue that's flagged has no position.
+fn positions(old_cut: Str, new_cut: Str, cues: [Int]) -> List<Int?> {
+  compare(cut(old_cut), cut(new_cut), cues).cues
+    .map(cue => if cue is :placed(at) { some(at) } else { none })
+}
+
+// Returns a sound's verdict, and where it starts if it slid.
+fn fate(old_cut: Str, new_cut: Str, start: Int, end: Int, sync_point: Int? = none) -> Text {
+  sheet = carry_sounds(cut(old_cut), cut(new_cut), [Sound { start, end, sync_point }])
+  sound = sheet.sounds[0]
+  if sound.verdict is not :slid { return "{sound.verdict.name}" }
+  if sound.whole is some(:placed(whole)) { return "slid to {whole.start}" }
+  :placed(at) = sound.parts[0].fate else panic("a sound that slid is placed")
+  "slid to {at}"
+}
+
+test "deleted work doesn't take the place of work that survived" {
+  (old_cut, new_cut) = ("P Q A B R A B U", "P A B U")
+  expect changes(old_cut, new_cut) == ["Q", "A", "B", "R"].map(shot => remove(100, shot))
+  expect positions(old_cut, new_cut, [250, 550]) == [none, 150]
+  expect fate(old_cut, new_cut, 200, 400) == "lost"
+  expect fate(old_cut, new_cut, 500, 700) == "slid to 100"
+}
+
+test "a run that survived isn't pieced together from one that was deleted" {
+  (old_cut, new_cut) = ("P Q A B:20-60 R A B U", "P A B U")
+  expect positions(old_cut, new_cut, [250, 490]) == [none, 150]
+  expect fate(old_cut, new_cut, 440, 640) == "slid to 100"
+}
+
+test "a flash-forward doesn't take its scene's cues" {
+  (old_cut, new_cut) = ("P A B Q", "P X A B Y A B Q")
+  expect changes(old_cut, new_cut)
+    == [insert(100, "X"), insert(200, "A"), insert(300, "B"), insert(400, "Y")]
+  expect positions(old_cut, new_cut, [150, 250]) == [550, 650]
+  expect fate(old_cut, new_cut, 100, 400, sync_point: 150) == "slid to 500"
+}
+
+test "two scenes that change places take their opening cues with them" {
+  (old_cut, new_cut) = ("P S A B S C D Q", "P S C D S A B Q")
+  expect changes(old_cut, new_cut) is [:move(step)] and step.length == 300
+  expect positions(old_cut, new_cut, [150, 450]) == [450, 150]
+  expect fate(old_cut, new_cut, 100, 400) == "slid to 400"
+}
+
+test "a shot that moves past a repeated one is all that moves" {
+  (old_cut, new_cut) = ("P A S B S C", "P S B A S C")
+  expect changes(old_cut, new_cut) == [move(100, 100, 300)]
+  expect positions(old_cut, new_cut, [250, 450]) == [150, 450]
+}
+
+test "a scene that moves past others that open on the same shot is all that moves" {
+  (old_cut, new_cut) = ("P S A B S C D S E F Q", "P S C D S E F S A B Q")
+  expect changes(old_cut, new_cut) == [move(100, 300, 700)]
+  expect positions(old_cut, new_cut, [150, 450, 750]) == [750, 150, 450]
+}
+
+test "a long loop moves as one" {
+  passes = "F:0-2 ".repeat(6000)
+  (old_cut, new_cut) = ("P {passes} Q:0-20000 R", "P Q:0-20000 {passes} R")
+  expect changes(old_cut, new_cut) == [move(100, 12000, 20100)]
+  expect positions(old_cut, new_cut, [100, 12099]) == [20100, 32099]
+}
+
+test "one use of a long still moves past another" {
+  still = "F:0-1 ".repeat(6000)
+  (old_cut, new_cut) = ("P {still} Q R {still} U", "P Q R {still} U {still}")
+  expect changes(old_cut, new_cut) == [move(100, 6000, 6400)]
+  expect positions(old_cut, new_cut, [100, 6099, 6300]) == [6400, 12399, 300]
+}
