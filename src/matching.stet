@@ -8,6 +8,7 @@ part proofs/matching
 import ./footage { Clip, are_shots, clip_at, clip_plays_at_its_start, frames, max_length, start_of }
 import ./landmarks { Landmarks, Sides }
 import ./loops { shared_loops, without_shared_loops }
+import ./one_edit { read_as_one_edit }
 import ./order { heaviest_in_order }
 import ./overlaps {
   Coverage, Match, Side, are_apart, are_in_old_order, fit, has_pair, is_complete, is_identity,
@@ -15,6 +16,7 @@ import ./overlaps {
 }
 import ./timeline { Stretch, Timeline }
 import ./twins { Trial, find_twins, shot_pairs }
+import ./uses { label_shots }
 
 // Returns the matches in the old cut's order. No frame is in two of them, and a frame is only left
 // out if its cut shows that footage more often than the other does.
@@ -28,6 +30,7 @@ pub fn match_footage(old_shots: [Clip], new_shots: [Clip]) -> List<Match> {
   if old_shots == new_shots { return match_with_itself(old_shots) }
 
   var matcher = Matcher { old_cut: Timeline(old_shots), new_cut: Timeline(new_shots) }
+  matcher.pair_after_one_edit()
   matcher.pair_unrepeated()
   matcher.pair_twins()
   matcher.pair_by_places()
@@ -86,6 +89,16 @@ type Matcher { old_cut: Timeline, new_cut: Timeline, matches: List<Match> = [] }
   claim every method {
     @old_cut.shots == old @old_cut.shots and @new_cut.shots == old @new_cut.shots
   }
+
+// If the recut only deletes, inserts or moves one stretch of shots, this pairs all that it keeps.
+fn Matcher.pair_after_one_edit(edit self) {
+  var labels = Map<Clip, Int>()
+  olds = label_shots(@old_cut.shots, edit labels)
+  news = label_shots(@new_cut.shots, edit labels)
+  for run in read_as_one_edit(olds, news) else [] {
+    for offset in 0..run.size { @pair(run.old_start + offset, run.new_start + offset) }
+  }
+}
 
 // Pairs the shots that share no footage with another shot of their own cut.
 fn Matcher.pair_unrepeated(edit self) {
