@@ -2,7 +2,7 @@
 
 import /recut { carry_sounds, compare }
 import /src/changes { Change }
-import /src/helpers { cut, insert, move, remove }
+import /src/helpers { cut, insert, move, remove, replace_with, trim }
 import /src/sounds { Sound }
 
 fn changes(old_cut: Str, new_cut: Str) -> List<Change> {
@@ -64,6 +64,33 @@ test "a scene that moves past others that open on the same shot is all that move
   (old_cut, new_cut) = ("P S A B S C D S E F Q", "P S C D S E F S A B Q")
   expect changes(old_cut, new_cut) == [move(100, 300, 700)]
   expect positions(old_cut, new_cut, [150, 450, 750]) == [750, 150, 450]
+}
+
+test "scenes that change places keep their opening cues, whatever else changed" {
+  (old_cut, new_cut) = ("K L P S A B S C D Q T V", "K:10-100 L P S C D S A B Q V")
+  [:move(step), first, second] = changes(old_cut, new_cut) else panic("there isn't just one move")
+  expect step.length == 300 and [first, second] == [trim(0, :head, "K:0-10"), remove(990, "T")]
+  expect positions(old_cut, new_cut, [350, 650]) == [640, 340]
+}
+
+test "replacing one pass of a loop leaves the others' cues where they were" {
+  (old_cut, new_cut) = ("P S S S S Q", "P X S S S Q")
+  expect changes(old_cut, new_cut) == [replace_with(100, "S", "X")]
+  expect positions(old_cut, new_cut, [150, 250, 450]) == [none, 250, 450]
+}
+
+test "the use that survived keeps its cues, though it's trimmed or given a cutaway" {
+  new_cut = each("P A:0-90 B U", "P A B:0-90 U", "P A B U:10-100", "P A:0-60 X A:60-100 B U")
+  expect positions("P Q A B R A B U", new_cut, [250, 550]) == [none, 150]
+}
+
+test "a scene keeps its cues, though it's trimmed just as its flash-forward is" {
+  expect positions("P A B Q", "P X A:0-90 B Y A:0-90 B Q", [150, 250]) == [540, 630]
+}
+
+test "order breaks a tie between readings that keep as many joins" {
+  expect positions("A S B C S D T", "C S B A S D", [150, 450]) == [150, 450]
+  expect positions("A S B C S D T", "A S D C S B", [150, 450]) == [150, 450]
 }
 
 test "a long loop moves as one" {
