@@ -55,10 +55,13 @@ fn keep_best(edit best: Map<(Int, Int?), Int>, key: (Int, Int?), count: Int) {
   best[key] = max(best.get(key) else 0, count)
 }
 
-// Two of these are uses of the same footage, with different marks.
-const stock = "A:0-3 B:0-2 A:0-2 C:0-5 D:0-1 E:0-4"
+const separate_shots = "A:0-3 B:0-2 C:0-5 D:0-2 E:0-4 F:0-7"
 
-fn any_film(edit rng: random.Rng, size: Int, kinds: Int) -> List<Clip> {
+// Two of these are uses of the same footage, with different marks.
+const overlapping_shots = "A:0-3 B:0-2 A:0-2 C:0-5 D:0-1 E:0-4"
+
+// Draws from the first few kinds of shot in the stock.
+fn any_film(edit rng: random.Rng, size: Int, stock: Str, kinds: Int) -> List<Clip> {
   shots = cut(stock)
   List.filled_by(size, _ => shots[rng.below(kinds)])
 }
@@ -89,7 +92,7 @@ fn one_edit_recuts(edit rng: random.Rng, film: [Clip]) -> List<(List<Clip>, List
 test "after one deletion, insertion or move, no other pairing keeps more joins" (seed: u64) {
   var rng = random.new(seed)
   for kinds in 2..=6 {
-    film = any_film(edit rng, rng.below(10), kinds)
+    film = any_film(edit rng, rng.below(10), overlapping_shots, kinds)
     for (old_cut, new_cut) in one_edit_recuts(edit rng, film) {
       expect joins_kept(old_cut, new_cut) == most_joins(old_cut, new_cut)
     }
@@ -97,14 +100,18 @@ test "after one deletion, insertion or move, no other pairing keeps more joins" 
 }
 
 // A few short phrases, each of which loops.
-fn looping_film(edit rng: random.Rng) -> List<Clip> {
+fn looping_film(edit rng: random.Rng, stock: Str) -> List<Clip> {
   var film = List<Clip>()
   for _ in 0..rng.below(9) {
-    phrase = any_film(edit rng, 1 + rng.below(5), 4)
+    phrase = any_film(edit rng, 1 + rng.below(5), stock, 4)
     film.append(phrase.repeat(1 + rng.below(12)))
   }
 
   film
+}
+
+fn tangled_films(edit rng: random.Rng, stock: Str) -> List<List<Clip>> {
+  [looping_film(edit rng, stock), any_film(edit rng, 150, stock, 2)]
 }
 
 // Cuts that differ break at least one join of the shorter, and reordering breaks at least three.
@@ -115,9 +122,46 @@ fn most_joins_after_one_edit(old_cut: [Clip], new_cut: [Clip]) -> Int {
 
 test "one edit breaks as few joins as it can, however tangled the repeats" (seed: u64) {
   var rng = random.new(seed)
-  for film in [looping_film(edit rng), any_film(edit rng, 150, 2)] {
+  for film in tangled_films(edit rng, overlapping_shots) {
     for (old_cut, new_cut) in one_edit_recuts(edit rng, film) {
       expect joins_kept(old_cut, new_cut) == most_joins_after_one_edit(old_cut, new_cut)
     }
+  }
+}
+
+test "a tangled edit keeps as many joins, whatever changed elsewhere" (seed: u64) {
+  var rng = random.new(seed)
+  for film in tangled_films(edit rng, separate_shots) {
+    for (old_part, new_part) in one_edit_recuts(edit rng, film) {
+      old_cut = cut("K L M P") + old_part + cut("Q T V")
+      new_cut = cut("K:0-90 M L P") + new_part + cut("Q V")
+
+      // K is still first, and V is still last.
+      expect joins_kept(old_cut, new_cut) == most_joins_after_one_edit(old_part, new_part) + 2
+    }
+  }
+}
+
+// Returns a recut of several edits, and a pair of films that have nothing to do with each other.
+fn small_recuts(edit rng: random.Rng, kinds: Int) -> List<(List<Clip>, List<Clip>)> {
+  film = any_film(edit rng, rng.below(10), separate_shots, kinds)
+  moved = move_any(edit rng, film)
+  (old_cut, new_cut) = (delete_any(edit rng, film), move_any(edit rng, moved))
+  unrelated = any_film(edit rng, rng.below(10), separate_shots, kinds)
+  [(old_cut, new_cut), (new_cut, old_cut), (film, new_cut), (film, unrelated)]
+}
+
+test "after any recut of a few shots, no other pairing keeps more joins" (seed: u64) {
+  var rng = random.new(seed)
+  for (old_cut, new_cut) in small_recuts(edit rng, 2 + rng.below(5)) {
+    expect joins_kept(old_cut, new_cut) == most_joins(old_cut, new_cut)
+  }
+}
+
+test "trimming every use alike costs no joins" (seed: u64) {
+  var rng = random.new(seed)
+  for (old_cut, new_cut) in small_recuts(edit rng, 2 + rng.below(5)) {
+    trimmed = new_cut.map(shot => Clip { ..shot, end: shot.end - 1 })
+    expect joins_kept(old_cut, trimmed) == most_joins(old_cut, new_cut)
   }
 }
