@@ -64,6 +64,12 @@ pub fn Pairing.pair(edit self, in_old: Size, in_new: Size) {
   @news.set_partner(in_new, in_old)
 }
 
+pub fn Pairing.pair_runs(edit self, runs: [Run]) {
+  for run in runs {
+    for offset in 0..run.size { @pair(run.old_start + offset, run.new_start + offset) }
+  }
+}
+
 pub fn Pairing.unpair(edit self, in_old: Size) {
   @news.set_partner(@olds.partner(in_old), none)
   @olds.set_partner(in_old, none)

@@ -118,7 +118,8 @@ fn Search.add_choice(edit self, first_join: Size, run: Run?) {
 
 fn join_run(old_start: Size, new_start: Size) -> Run { Run { old_start, new_start, size: 2 } }
 
-// The longest run that could be paired beside a pair of uses, and the joins at its far end.
+// The longest run that could be paired beside a pair of uses, and the joins at its far end. One of
+// those is -1 if the run reaches the head of that row.
 data Opening { run: Run, old_far: Int, new_far: Int }
 
 fn opening_at(pairing: Pairing, old_join: Size) -> Opening? {
@@ -167,14 +168,18 @@ fn FreeJoins.rivals(
 ) -> (List<Run>, List<Run>) {
   proved require limit >= 0
 
-  old_far = Size.of(opening.old_far) else return ([], [])
-  new_far = Size.of(opening.new_far) else return ([], [])
   Pairing { olds, news } = pairing
-  if olds.opening(old_far, news) == new_far { return ([], []) }  // The run itself keeps them.
-  (
-    counterparts(old_far, olds, news, @news, limit).map(join => join_run(old_far, join)),
-    counterparts(new_far, news, olds, @olds, limit).map(join => join_run(join, new_far)),
-  )
+  var in_old = List<Run>(), in_new = List<Run>()
+  if Size.of(opening.old_far) is some(far) {
+    if olds.opening(far, news) == opening.new_far { return ([], []) }  // The run itself keeps both.
+    in_old = counterparts(far, olds, news, @news, limit).map(join => join_run(far, join))
+  }
+
+  if Size.of(opening.new_far) is some(far) {
+    in_new = counterparts(far, news, olds, @olds, limit).map(join => join_run(join, far))
+  }
+
+  (in_old, in_new)
 }
 
 // Says roughly how many rivals a run has, at the join that has fewer and at the other. If one has

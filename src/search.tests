@@ -33,6 +33,7 @@ test "a run needs no neighbor that's known" {
 
 test "readings that tie are all found" {
   expect readings("PsQsR", "PsR") == [[(0, 0)], [(3, 1)]]
+  expect readings("sACs", "CsA") == [[(0, 1)], [(2, 0)]]
   expect readings("ssss", "sss") == [[(0, 0), (1, 1)], [(1, 0), (2, 1)]]
 }
 

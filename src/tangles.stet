@@ -1,0 +1,187 @@
+// Divides the repeats into tangles, and gives each the reading in which the most joins survive.
+
+import ./one_edit { read_as_one_edit }
+import ./order { heaviest_in_order }
+import ./overlaps { Match }
+import ./pairing { Kind, Pairing, Row }
+import ./search { Reading, Tangle, best_readings }
+import ./uses { Run, Use }
+
+// A tangle's search has this many steps, and more if it's small, since a step then costs less.
+const least_steps = 32
+const extra_work = 50_000
+
+// The order of a use is judged among the uses that are this near to it, in either row.
+const order_range = 8
+
+// `pairing` has to pair as many uses as the labels allow, and still does afterwards. A tangle only
+// changes if another reading keeps more joins, or as many joins and more frames in order. Returns
+// whether any did.
+pub fn keep_most_joins(edit pairing: Pairing) -> Bool {
+  var certain = pair_unique_uses(pairing.olds.uses, pairing.news.uses), has_changed = false
+  for tangle in find_tangles(certain) {
+    current = tangle.reading(pairing)
+    known = [current, one_edit_reading(certain, tangle)]
+    steps = least_steps + extra_work / (1 + tangle.old_joins.size + tangle.new_joins.size)
+    readings = best_readings(edit certain, tangle, known, steps)
+    best = most_in_order(edit pairing, tangle, readings) else continue
+    if readings[best] == current { continue }
+    pairing.pair_runs(readings[best])
+    has_changed = true
+  }
+
+  has_changed
+}
+
+fn pair_unique_uses(olds: [Use], news: [Use]) -> Pairing {
+  var pairing = Pairing(olds, news)
+  in_new = indexes_by_label(news)
+  for label, in_old in indexes_by_label(olds) {
+    if in_old is [only] and in_new.get(label) is some([partner]) { pairing.pair(only, partner) }
+  }
+
+  pairing
+}
+
+fn indexes_by_label(uses: [Use]) -> Map<Int, List<Size>> {
+  List<Size>.filled_by(uses.size, at => at).group_by(at => uses[at].label)
+}
+
+// Joins compete if they're of the same kind, or are on the two sides of a use that's in doubt.
+// Those of a kind that only one row has can't survive, and are in no tangle.
+fn find_tangles(certain: Pairing) -> List<Tangle> {
+  new_kinds = doubtful_joins(certain.news)
+  var unvisited = Map<Kind?, Tangle>()
+  for kind, old_joins in doubtful_joins(certain.olds) {
+    if new_kinds.get(kind) is some(new_joins) { unvisited[kind] = Tangle { old_joins, new_joins } }
+  }
+
+  var tangles = List<Tangle>()
+  for first in unvisited.keys() {
+    var tangle = Tangle { old_joins: [], new_joins: [] }, waiting = List.filled(1, first)
+    while waiting.pop() is some(kind) {
+      Tangle { old_joins, new_joins } = unvisited.swap_remove(kind) else continue
+      waiting.append(kinds_beside(certain.olds, old_joins))
+      waiting.append(kinds_beside(certain.news, new_joins))
+      tangle.old_joins.append(old_joins)
+      tangle.new_joins.append(new_joins)
+    }
+
+    if tangle.old_joins.is_empty() { continue }
+    tangle.old_joins.sort()
+    tangle.new_joins.sort()
+    tangles.push(tangle)
+  }
+
+  tangles
+}
+
+fn doubtful_joins(row: Row) -> Map<Kind?, List<Size>> {
+  List<Size>
+    .filled_by(max(row.uses.size - 1, 0), join => join)
+    .filter(join => row.partner(join) is none or row.partner(join + 1) is none)
+    .group_by(join => row.kind(join))
+}
+
+// Returns the kinds of the joins that share a use that's in doubt with one of these.
+fn kinds_beside(row: Row, joins: [Size]) -> List<Kind?> {
+  var kinds = List<Kind?>()
+  for join in joins {
+    if join > 0 and row.partner(join) is none { kinds.push(row.kind(join - 1)) }
+    if row.partner(join + 1) is none { kinds.push(row.kind(join + 1)) }
+  }
+
+  kinds
+}
+
+// Returns each use that meets another at one of these joins, which have to be in order.
+fn uses_at(joins: [Size]) -> List<Size> {
+  var uses: List<Size> = joins.flat_map(join => [join, join + 1])
+  uses.dedup()
+  uses
+}
+
+// This finds one edit in a tangle that's too big to search, whatever has changed outside it.
+fn one_edit_reading(certain: Pairing, tangle: Tangle) -> Reading {
+  (olds, news) = (uses_at(tangle.old_joins), uses_at(tangle.new_joins))
+  runs = read_as_one_edit(
+    olds.map(at => certain.olds.uses[at]),
+    news.map(at => certain.news.uses[at]),
+  ) else return []
+
+  var partners = Map<Int, Size>()
+  for run in runs {
+    for offset in 0..run.size {
+      partners[olds[run.old_start + offset]] = news[run.new_start + offset]
+    }
+  }
+
+  tangle.old_joins.filter_map(join => {
+    new_start = try partners.get(join)
+    if partners.get(join + 1) == new_start + 1 {
+      Run { old_start: join, new_start, size: 2 }
+    } else {
+      none
+    }
+  })
+}
+
+// Returns the index of the first reading that leaves the most frames unmoved around the tangle.
+// `pairing` is left as it was.
+fn most_in_order(edit pairing: Pairing, tangle: Tangle, readings: [Reading]) -> Size? {
+  claim if result is some(index) { index < readings.size }
+
+  if readings.size == 1 { return 0 }
+  var nearby = uses_near(tangle.old_joins, pairing.olds)
+  nearby.append(
+    uses_near(tangle.new_joins, pairing.news).filter_map(at => pairing.news.partner(at))
+  )
+  nearby.sort()
+  nearby.dedup()
+
+  before = pairs_of(pairing, nearby)
+  var unmoved = List<i128>()
+  for reading in readings {
+    pairing.pair_runs(reading)
+    unmoved.push(frames_in_order(pairing, pairs_of(pairing, nearby)))
+    pairing.pair_runs(before)
+  }
+
+  unmoved.find_max_by(frames => frames)
+}
+
+// The joins have to be in order.
+fn uses_near(joins: [Size], row: Row) -> List<Size> {
+  var uses = List<Size>()
+  for join in joins {
+    first = max(join - order_range, (uses.last() else -1) + 1)
+    for at in first..min(join + 2 + order_range, row.uses.size) { uses.push(at) }
+  }
+
+  uses
+}
+
+// Returns a run of one use for each of these old uses that has a partner.
+fn pairs_of(pairing: Pairing, olds: [Size]) -> List<Run> {
+  olds.filter_map(at => Run { old_start: at, new_start: try pairing.olds.partner(at), size: 1 })
+}
+
+fn frames_in_order(pairing: Pairing, pairs: [Run]) -> i128 {
+  matches = pairs.filter_map(pair => {
+    (in_old, in_new) = (pairing.olds.uses[pair.old_start], pairing.news.uses[pair.new_start])
+    length = min(in_old.length, in_new.length)
+    if length == 0 { return none }
+    Match {
+      old_shot: pair.old_start,
+      new_shot: pair.new_start,
+      old_at: in_old.at,
+      new_at: in_new.at,
+      length,
+    }
+  })
+
+  stays = heaviest_in_order(matches, matches.map(found => found.length))
+  List
+    .filled_by(matches.size, index => if stays[index] { matches[index].length } else { 0 })
+    .sum(length => i128(length))
+}
