@@ -14,6 +14,7 @@ import ./overlaps {
   Coverage, Match, Side, are_apart, are_in_old_order, fit, has_pair, is_complete, is_identity,
   is_matched, is_matching, overlapping, possible_matches,
 }
+import ./rereading { reread }
 import ./timeline { Stretch, Timeline }
 import ./twins { Trial, find_twins, shot_pairs }
 import ./uses { label_shots }
@@ -36,6 +37,7 @@ pub fn match_footage(old_shots: [Clip], new_shots: [Clip]) -> List<Match> {
   matcher.pair_by_places()
   matcher.pair_loops()
   matcher.pair_longest_first()
+  matcher.keep_most_joins()
   proof exhausted_is_complete(matcher)
   in_old_order(matcher.matches)
 }
@@ -226,6 +228,27 @@ fn Matcher.pair_longest_first(edit self) {
   }
 }
 
+// Lets the old shots that have the same marks exchange their matches, and then the new ones.
+fn Matcher.keep_most_joins(edit self) {
+  proved require @is_all_exhausted()
+  claim @is_all_exhausted()
+
+  if reread(@old_cut.shots, @new_cut.shots, @matches) is some(pairs) { @start_again(pairs) }
+  if reread(@new_cut.shots, @old_cut.shots, @matches.map(found => found.mirrored()))
+      is some(pairs) {
+    @start_again(pairs.map(((new_shot, old_shot)) => (old_shot, new_shot)))
+  }
+}
+
+fn Matcher.start_again(edit self, pairs: [(Size, Size)]) {
+  proved require every pair in pairs { @has_shots(pair.0, pair.1) }
+  claim @is_all_exhausted()
+
+  self = Matcher { old_cut: Timeline(@old_cut.shots), new_cut: Timeline(@new_cut.shots) }
+  for (old_shot, new_shot) in pairs { @pair(old_shot, new_shot) }
+  @pair_longest_first()
+}
+
 // A longer match is better. A tie goes to a shot that hasn't changed, and then to one that has kept
 // a neighbor.
 fn Matcher.weight(self, found: Match) -> Int {
@@ -238,13 +261,12 @@ fn Matcher.weight(self, found: Match) -> Int {
   weight
 }
 
-// Different shots from one take often share a few frames, so being in the same place isn't enough
-// to pair them. They can still be paired at the end, if nothing better has taken those frames.
+// Being in the same place isn't enough to pair shots that share just a few frames. They can still
+// be paired at the end, if nothing better has taken those frames.
 fn Matcher.is_slight(self, found: Match) -> Bool {
   proved require @has_shots(found.old_shot, found.new_shot)
 
-  shorter = min(@old_cut.shots[found.old_shot].length(), @new_cut.shots[found.new_shot].length())
-  2 * found.length < shorter
+  found.is_slight(@old_cut.shots[found.old_shot].length(), @new_cut.shots[found.new_shot].length())
 }
 
 fn Matcher.is_undisturbed(self, in_old: Stretch, in_new: Stretch) -> Bool {

@@ -20,6 +20,16 @@ pub spec fn Match.shot(self, side: Side) -> Int {
 pub fn Match.old_end(self) -> Int { @old_at + @length }
 pub fn Match.new_end(self) -> Int { @new_at + @length }
 
+// Returns the same match, as if the new cut had been changed into the old one.
+pub fn Match.mirrored(self) -> Match {
+  Match { ..self, old_shot: @new_shot, new_shot: @old_shot, old_at: @new_at, new_at: @old_at }
+}
+
+// Different shots from one take often share a few frames. These are the two shots' lengths.
+pub fn Match.is_slight(self, old_length: Int, new_length: Int) -> Bool {
+  2 * @length < min(old_length, new_length)
+}
+
 pub spec fn Match.is_true_of(self, old_film: [Frame], new_film: [Frame]) -> Bool {
   0 <= @old_at <= old_film.size - @length
     and 0 <= @new_at <= new_film.size - @length
