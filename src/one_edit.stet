@@ -24,7 +24,7 @@ pub fn read_as_one_edit(olds: [Use], news: [Use]) -> List<Run>? {
 
   if olds.size != news.size { return none }
   exchanges = find_exchanges(old_labels, new_labels, head, olds.size - head - tail)
-  Exchange { start, first, second } = try exchanges.min_by(found => found.frames_moved(olds, news))
+  Exchange { start, first, second } = try exchanges.min_by(found => found.cost(olds, news))
   end = start + first + second
   [
     Run { old_start: 0, new_start: 0, size: start },
@@ -41,10 +41,13 @@ spec fn Exchange.fits(self, size: Int) -> Bool {
   @first > 0 and @second > 0 and @start + @first + @second <= size
 }
 
-fn Exchange.frames_moved(self, olds: [Use], news: [Use]) -> Int {
+// Order breaks a tie, so it's best to move the fewest frames, and then to pass the fewest.
+fn Exchange.cost(self, olds: [Use], news: [Use]) -> (Int, Int) {
   proved require @fits(olds.size), olds.size == news.size
 
-  min(olds[@start + @first].at - olds[@start].at, news[@start + @second].at - news[@start].at)
+  first_length = olds[@start + @first].at - olds[@start].at
+  second_length = news[@start + @second].at - news[@start].at
+  (min(first_length, second_length), max(first_length, second_length))
 }
 
 // The rows agree on their first `head` labels, and again after the `span` that follows those.

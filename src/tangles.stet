@@ -126,8 +126,8 @@ fn one_edit_reading(certain: Pairing, tangle: Tangle) -> Reading {
   })
 }
 
-// Returns the index of the first reading that leaves the most frames unmoved around the tangle.
-// `pairing` is left as it was.
+// Returns the index of the first reading that leaves the most frames unmoved around the tangle, and
+// then has the fewest uses out of turn. `pairing` is left as it was.
 fn most_in_order(edit pairing: Pairing, tangle: Tangle, readings: [Reading]) -> Size? {
   claim if result is some(index) { index < readings.size }
 
@@ -140,14 +140,15 @@ fn most_in_order(edit pairing: Pairing, tangle: Tangle, readings: [Reading]) -> 
   nearby.dedup()
 
   before = pairs_of(pairing, nearby)
-  var unmoved = List<i128>()
+  var scores = List<(i128, Int)>()
   for reading in readings {
     pairing.pair_runs(reading)
-    unmoved.push(frames_in_order(pairing, pairs_of(pairing, nearby)))
+    pairs = pairs_of(pairing, nearby)
+    scores.push((frames_in_order(pairing, pairs), -count_out_of_turn(pairing, pairs)))
     pairing.pair_runs(before)
   }
 
-  unmoved.find_max_by(frames => frames)
+  scores.find_max_by(score => score)
 }
 
 // The joins have to be in order.
@@ -184,4 +185,16 @@ fn frames_in_order(pairing: Pairing, pairs: [Run]) -> i128 {
   List
     .filled_by(matches.size, index => if stays[index] { matches[index].length } else { 0 })
     .sum(length => i128(length))
+}
+
+// Counts the uses that now come before the one with the same label that they followed.
+fn count_out_of_turn(pairing: Pairing, pairs: [Run]) -> Int {
+  var latest = Map<Int, Size>(), count: Size = 0
+  for pair in pairs {
+    label = pairing.olds.uses[pair.old_start].label
+    if latest.get(label) is some(before) and before > pair.new_start { count += 1 }
+    latest[label] = pair.new_start
+  }
+
+  count
 }

@@ -93,6 +93,14 @@ test "order breaks a tie between readings that keep as many joins" {
   expect positions("A S B C S D T", "A S D C S B", [150, 450]) == [150, 450]
 }
 
+test "if as many frames move either way, the uses keep their own order" {
+  expect positions("G S S F C", "S G S F X C", [150, 250]) == [50, 250]
+}
+
+test "a shot that moves passes no more of its own kind than it has to" {
+  expect positions("S A S A", "S S A A", [150, 350]) == [250, 350]
+}
+
 test "a long loop moves as one" {
   passes = "F:0-2 ".repeat(6000)
   (old_cut, new_cut) = ("P {passes} Q:0-20000 R", "P Q:0-20000 {passes} R")
