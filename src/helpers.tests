@@ -3,6 +3,7 @@
 import random
 import ./changes { Adjustment, Change, Move, Replacement, ShotPart, Splice }
 import ./footage { Clip }
+import ./uses { Use }
 
 // Reads a clip such as "A:10-40". A name by itself stands for its first 100 frames.
 pub fn clip(text: Str) -> Clip {
@@ -13,6 +14,11 @@ pub fn clip(text: Str) -> Clip {
 }
 
 pub fn cut(text: Str) -> List<Clip> { text.words().map(word => clip(word)) }
+
+// Returns a use of one frame for each letter.
+pub fn row(letters: Str) -> List<Use> {
+  List.filled_by(letters.size, at => Use { label: letters[at], at, length: 1 })
+}
 
 pub fn play(clips: [Clip]) -> List<(Text, Int)> {
   var seen = List<(Text, Int)>()

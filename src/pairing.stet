@@ -34,10 +34,12 @@ pub fn Row.kind(self, join: Size) -> Kind? {
   Kind { before: try @uses.get(join)?.label, after: try @uses.get(join + 1)?.label }
 }
 
-// Returns whether neither of the uses that meet at a join has a partner.
-pub fn Row.is_free(self, join: Size) -> Bool {
-  @partner(join) is none and @partner(join + 1) is none
+// Returns whether neither the first nor the last of some uses has a partner.
+pub fn Row.has_free_ends(self, start: Size, size: Size) -> Bool {
+  @partner(start) is none and @partner(start + size - 1) is none
 }
+
+pub fn Row.is_free(self, join: Size) -> Bool { @has_free_ends(join, 2) }
 
 // If just one of a join's uses has a partner, returns the join beside it that this could become.
 pub fn Row.opening(self, join: Size, other: Row) -> Size? {
@@ -73,6 +75,14 @@ pub fn Pairing.pair_runs(edit self, runs: [Run]) {
 pub fn Pairing.unpair(edit self, in_old: Size) {
   @news.set_partner(@olds.partner(in_old), none)
   @olds.set_partner(in_old, none)
+}
+
+// Returns the longest run that could be paired, of those that would pair these two uses.
+pub fn Pairing.run_through(self, in_old: Size, in_new: Size) -> Run {
+  var behind: Size = 0, ahead: Size = 0
+  while @olds.can_pair(in_old - behind - 1, @news, in_new - behind - 1) { behind += 1 }
+  while @olds.can_pair(in_old + ahead, @news, in_new + ahead) { ahead += 1 }
+  Run { old_start: in_old - behind, new_start: in_new - behind, size: behind + ahead }
 }
 
 // Returns the run of two uses that meet at this old join, if it survives.

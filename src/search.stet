@@ -116,24 +116,20 @@ fn Search.add_choice(edit self, first_join: Size, run: Run?) {
   @choices.push(Choice { depth: @trail.size, first_join, run })
 }
 
-fn join_run(old_start: Size, new_start: Size) -> Run { Run { old_start, new_start, size: 2 } }
+pub fn join_run(old_start: Size, new_start: Size) -> Run { Run { old_start, new_start, size: 2 } }
 
 // The longest run that could be paired beside a pair of uses, and the joins at its far end. One of
 // those is -1 if the run reaches the head of that row.
 data Opening { run: Run, old_far: Int, new_far: Int }
 
 fn opening_at(pairing: Pairing, old_join: Size) -> Opening? {
-  Pairing { olds, news } = pairing
-  new_join = try olds.opening(old_join, news)
-  var size: Size = 0
-  if olds.partner(old_join) is not none {
-    while olds.can_pair(old_join + 1 + size, news, new_join + 1 + size) { size += 1 }
-    run = Run { old_start: old_join + 1, new_start: new_join + 1, size }
-    Opening { run, old_far: old_join + size, new_far: new_join + size }
+  new_join = try pairing.olds.opening(old_join, pairing.news)
+  if pairing.olds.partner(old_join) is none {
+    run = pairing.run_through(old_join, new_join)
+    Opening { run, old_far: run.old_start - 1, new_far: run.new_start - 1 }
   } else {
-    while olds.can_pair(old_join - size, news, new_join - size) { size += 1 }
-    run = Run { old_start: old_join + 1 - size, new_start: new_join + 1 - size, size }
-    Opening { run, old_far: old_join - size, new_far: new_join - size }
+    run = pairing.run_through(old_join + 1, new_join + 1)
+    Opening { run, old_far: old_join + run.size, new_far: new_join + run.size }
   }
 }
 

@@ -1,8 +1,4 @@
-import ./uses { Use }
-
-fn row(letters: Str) -> List<Use> {
-  List.filled_by(letters.size, at => Use { label: letters[at], at, length: 1 })
-}
+import ./helpers { row }
 
 // Returns each best reading, as the old and new index of each join that survives. A capital letter
 // is a use that isn't in doubt.

@@ -1,10 +1,11 @@
 // Divides the repeats into tangles, and gives each the reading in which the most joins survive.
 
+import ./long_runs { long_runs_first }
 import ./one_edit { read_as_one_edit }
 import ./order { heaviest_in_order }
 import ./overlaps { Match }
 import ./pairing { Kind, Pairing, Row }
-import ./search { Reading, Tangle, best_readings }
+import ./search { Reading, Tangle, best_readings, join_run }
 import ./uses { Run, Use }
 
 // A tangle's search has this many steps, and more if it's small, since a step then costs less.
@@ -21,7 +22,7 @@ pub fn keep_most_joins(edit pairing: Pairing) -> Bool {
   var certain = pair_unique_uses(pairing.olds.uses, pairing.news.uses), has_changed = false
   for tangle in find_tangles(certain) {
     current = tangle.reading(pairing)
-    known = [current, one_edit_reading(certain, tangle)]
+    known = [current, quick_reading(certain, tangle)]
     steps = least_steps + extra_work / (1 + tangle.old_joins.size + tangle.new_joins.size)
     readings = best_readings(edit certain, tangle, known, steps)
     best = most_in_order(edit pairing, tangle, readings) else continue
@@ -101,28 +102,25 @@ fn uses_at(joins: [Size]) -> List<Size> {
   uses
 }
 
-// This finds one edit in a tangle that's too big to search, whatever has changed outside it.
-fn one_edit_reading(certain: Pairing, tangle: Tangle) -> Reading {
-  (olds, news) = (uses_at(tangle.old_joins), uses_at(tangle.new_joins))
-  runs = read_as_one_edit(
-    olds.map(at => certain.olds.uses[at]),
-    news.map(at => certain.news.uses[at]),
-  ) else return []
+// A search may not get far in a big tangle, so it starts from this. It's the best reading if
+// there's just one edit in the tangle, whatever has changed outside it.
+fn quick_reading(certain: Pairing, tangle: Tangle) -> Reading {
+  (old_indexes, new_indexes) = (uses_at(tangle.old_joins), uses_at(tangle.new_joins))
+  olds = old_indexes.map(at => certain.olds.uses[at])
+  news = new_indexes.map(at => certain.news.uses[at])
+  runs = read_as_one_edit(olds, news) else long_runs_first(olds, news)
 
   var partners = Map<Int, Size>()
   for run in runs {
     for offset in 0..run.size {
-      partners[olds[run.old_start + offset]] = news[run.new_start + offset]
+      partners[old_indexes[run.old_start + offset]] = new_indexes[run.new_start + offset]
     }
   }
 
   tangle.old_joins.filter_map(join => {
     new_start = try partners.get(join)
-    if partners.get(join + 1) == new_start + 1 {
-      Run { old_start: join, new_start, size: 2 }
-    } else {
-      none
-    }
+    if partners.get(join + 1) != new_start + 1 { return none }
+    join_run(join, new_start)
   })
 }
 

@@ -1,6 +1,4 @@
-fn row(letters: Str) -> List<Use> {
-  List.filled_by(letters.size, at => Use { label: letters[at], at, length: 1 })
-}
+import ./helpers { row }
 
 // Pairs the uses of each letter in order, and returns each old use's partner once that's weighed.
 fn partners(old_row: Str, new_row: Str) -> List<Int?> {

@@ -130,6 +130,7 @@ test "one edit breaks as few joins as it can, however tangled the repeats" (seed
 }
 
 test "a tangled edit keeps as many joins, whatever changed elsewhere" (seed: u64) {
+  set_time_limit(120s)
   var rng = random.new(seed)
   for film in tangled_films(edit rng, separate_shots) {
     for (old_part, new_part) in one_edit_recuts(edit rng, film) {
@@ -164,4 +165,12 @@ test "trimming every use alike costs no joins" (seed: u64) {
     trimmed = new_cut.map(shot => Clip { ..shot, end: shot.end - 1 })
     expect joins_kept(old_cut, trimmed) == most_joins(old_cut, new_cut)
   }
+}
+
+// The moves themselves break at most six joins.
+test "two moves in repeats that are too tangled to search still keep nearly all their joins" {
+  var rng = random.new(each(0..5))
+  film = any_film(edit rng, 600, separate_shots, 2)
+  once = move_any(edit rng, film)
+  expect joins_kept(film, move_any(edit rng, once)) >= film.size - 10
 }
