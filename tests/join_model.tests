@@ -100,18 +100,18 @@ test "after one deletion, insertion or move, no other pairing keeps more joins" 
 }
 
 // A few short phrases, each of which loops.
-fn looping_film(edit rng: random.Rng, stock: Str) -> List<Clip> {
+fn looping_film(edit rng: random.Rng) -> List<Clip> {
   var film = List<Clip>()
   for _ in 0..rng.below(9) {
-    phrase = any_film(edit rng, 1 + rng.below(5), stock, 4)
+    phrase = any_film(edit rng, 1 + rng.below(5), overlapping_shots, 4)
     film.append(phrase.repeat(1 + rng.below(12)))
   }
 
   film
 }
 
-fn tangled_films(edit rng: random.Rng, stock: Str) -> List<List<Clip>> {
-  [looping_film(edit rng, stock), any_film(edit rng, 150, stock, 2)]
+fn tangled_films(edit rng: random.Rng) -> List<List<Clip>> {
+  [looping_film(edit rng), any_film(edit rng, 150, separate_shots, 2)]
 }
 
 // Cuts that differ break at least one join of the shorter, and reordering breaks at least three.
@@ -122,7 +122,7 @@ fn most_joins_after_one_edit(old_cut: [Clip], new_cut: [Clip]) -> Int {
 
 test "one edit breaks as few joins as it can, however tangled the repeats" (seed: u64) {
   var rng = random.new(seed)
-  for film in tangled_films(edit rng, overlapping_shots) {
+  for film in tangled_films(edit rng) {
     for (old_cut, new_cut) in one_edit_recuts(edit rng, film) {
       expect joins_kept(old_cut, new_cut) == most_joins_after_one_edit(old_cut, new_cut)
     }
@@ -132,7 +132,7 @@ test "one edit breaks as few joins as it can, however tangled the repeats" (seed
 test "a tangled edit keeps as many joins, whatever changed elsewhere" (seed: u64) {
   set_time_limit(120s)
   var rng = random.new(seed)
-  for film in tangled_films(edit rng, separate_shots) {
+  for film in tangled_films(edit rng) {
     for (old_part, new_part) in one_edit_recuts(edit rng, film) {
       old_cut = cut("K L M P") + old_part + cut("Q T V")
       new_cut = cut("K:0-90 M L P") + new_part + cut("Q V")

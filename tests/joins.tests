@@ -73,6 +73,12 @@ test "scenes that change places keep their opening cues, whatever else changed" 
   expect positions(old_cut, new_cut, [350, 650]) == [640, 340]
 }
 
+test "a move among uses with two sets of marks is read the same, whatever else changed" {
+  (before, after) = each(("K", "K"), ("K", "X"))
+  (old_cut, new_cut) = ("{before} P S S:0-90 S:0-90 S Q", "{after} P S S S:0-90 S:0-90 Q")
+  expect positions(old_cut, new_cut, [250, 350, 440, 530]) == [250, 450, 540, 350]
+}
+
 test "replacing one pass of a loop leaves the others' cues where they were" {
   (old_cut, new_cut) = ("P S S S S Q", "P X S S S Q")
   expect changes(old_cut, new_cut) == [replace_with(100, "S", "X")]
