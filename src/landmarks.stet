@@ -29,6 +29,11 @@ pub fn Landmarks.unmoved(matches: [Match]) -> Landmarks {
   Landmarks(unmoved)
 }
 
+// Returns the old shot and the new shot of each landmark, in the old cut's order.
+pub fn Landmarks.shots(self) -> List<(Size, Size)> {
+  @in_old_order.map(found => (found.old_shot, found.new_shot))
+}
+
 pub fn Landmarks.in_old(self, at: Int, sides: Sides) -> Place {
   place(@in_old_order, @in_old_order.partition_point(found => found.old_at < at), sides)
 }

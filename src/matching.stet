@@ -31,8 +31,9 @@ pub fn match_footage(old_shots: [Clip], new_shots: [Clip]) -> List<Match> {
   if old_shots == new_shots { return match_with_itself(old_shots) }
 
   var matcher = Matcher { old_cut: Timeline(old_shots), new_cut: Timeline(new_shots) }
-  matcher.pair_after_one_edit()
+  matcher.pair_after_one_edit(Landmarks([]))
   matcher.pair_unrepeated()
+  matcher.pair_after_one_edit(Landmarks.unmoved(matcher.matches))
   matcher.pair_twins()
   matcher.pair_by_places()
   matcher.pair_loops()
@@ -92,13 +93,26 @@ type Matcher { old_cut: Timeline, new_cut: Timeline, matches: List<Match> = [] }
     @old_cut.shots == old @old_cut.shots and @new_cut.shots == old @new_cut.shots
   }
 
-// If the recut only deletes, inserts or moves one stretch of shots, this pairs all that it keeps.
-fn Matcher.pair_after_one_edit(edit self) {
+// If one deletion, insertion or move explains all that's between two landmarks, or a landmark and
+// an end of the cut, this pairs the shots that it keeps.
+fn Matcher.pair_after_one_edit(edit self, landmarks: Landmarks) {
   var labels = Map<Clip, Int>()
   olds = label_shots(@old_cut.shots, edit labels)
   news = label_shots(@new_cut.shots, edit labels)
-  for run in read_as_one_edit(olds, news) else [] {
-    for offset in 0..run.size { @pair(run.old_start + offset, run.new_start + offset) }
+  ends = landmarks.shots() + [(olds.size, news.size)]
+
+  var old_start: Size = 0, new_start: Size = 0
+  for (old_end, new_end) in ends {
+    if olds.slice(old_start, old_end) is some(old_part)
+        and news.slice(new_start, new_end) is some(new_part) {
+      for run in read_as_one_edit(old_part, new_part) else [] {
+        for offset in 0..run.size {
+          @pair(old_start + run.old_start + offset, new_start + run.new_start + offset)
+        }
+      }
+    }
+
+    (old_start, new_start) = (old_end + 1, new_end + 1)
   }
 }
 
