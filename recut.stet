@@ -8,14 +8,14 @@ import ./src/carrying { carried }
 import ./src/changes { Change, added_clips_add_up, added_length, after_changes, is_first_misfit }
 import ./src/cues { Placement, is_placement_of, place, unmatched_is_surplus }
 import ./src/footage {
-  Clip, Frame, are_shots, clip_at, frames, frames_decide_shots, max_length, running_length,
-  shot_is_what_plays_on, shot_starts, shots,
+  Clip, Frame, are_shots, clip_at, frames, frames_decide_shots, max_length, plays_on,
+  running_length, shot_is_what_plays_on, shot_starts, shots,
 }
 import ./src/gaps { Additions, has_frame }
 import ./src/kinds { is_right_kind, puts_back_nothing }
 import ./src/listing { Listing, Loss, list_changes, reproduces }
 import ./src/matching { match_footage }
-import ./src/nudges { Nudge, is_nudge_of, nudge, nudge_targets }
+import ./src/nudges { Nudge, is_nudge_of, is_target, nudge, nudge_targets }
 import ./src/order { heaviest_in_order }
 import ./src/overlaps { Match }
 import ./src/parts { parts_follow_the_changes, parts_of_cut, sends_frame_to }
@@ -297,6 +297,7 @@ pub proof fn nudges_stay_near_and_in_their_shots(
   if nudge_cues(old_cut, new_cut, cues, reach) returns answer
       and answer.nudges[index] is some(found) {
     (cue, old_shots) = (cues[index], shots(old_cut))
+    prove carried(cue + found.offset, answer.comparison.changes) == found.new_at
     shot_is_what_plays_on(old_shots, clip_at(old_shots, cue), cue)
   }
 }
@@ -317,6 +318,29 @@ pub proof fn nudges_land_in_no_other_shot(
         and carried(other, answer.comparison.changes) is some(now)
         and clip_at(shots(new_cut), now) == clip_at(shots(new_cut), found.new_at) {
       clip_at(shots(old_cut), other) == clip_at(shots(old_cut), cues[index])
+    }
+  }
+
+  if nudge_cues(old_cut, new_cut, cues, reach) returns answer
+      and answer.nudges[index] is some(found) {
+    (cue, old_shots, new_shots) = (cues[index], shots(old_cut), shots(new_cut))
+    prove carried(cue + found.offset, answer.comparison.changes) == found.new_at
+    shot_is_what_plays_on(new_shots, clip_at(new_shots, found.new_at), found.new_at)
+    shot_is_what_plays_on(old_shots, clip_at(old_shots, cue), cue)
+    shot_is_what_plays_on(old_shots, clip_at(old_shots, cue), cue + found.offset)
+    picture = Picture {
+      changes: answer.comparison.changes,
+      old_length: frames(old_cut).size,
+      new_shots,
+    }
+
+    prove is_target(cue + found.offset, frames(old_cut), picture)
+    if carried(other, picture.changes) is some(now) {
+      prove 0 <= now < frames(new_cut).size
+      if clip_at(new_shots, now) == clip_at(new_shots, found.new_at) {
+        prove plays_on(frames(new_shots), found.new_at, now)
+        prove plays_on(frames(old_shots), cue + found.offset, other)
+      }
     }
   }
 }

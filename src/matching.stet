@@ -101,7 +101,7 @@ fn Matcher.pair_after_one_edit(edit self, landmarks: Landmarks) {
   news = label_shots(@new_cut.shots, edit labels)
   ends = landmarks.shots() + [(olds.size, news.size)]
 
-  var old_start: Size = 0, new_start: Size = 0
+  var old_start = 0, new_start = 0
   for (old_end, new_end) in ends {
     if olds.slice(old_start, old_end) is some(old_part)
         and news.slice(new_start, new_end) is some(new_part) {

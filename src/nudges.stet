@@ -1,9 +1,11 @@
 // Finds a kept frame for a cue that a trim only just missed.
 
+part proofs/nudges
+
 import ./carrying { carried }
 import ./footage {
-  Clip, Frame, are_shots, are_starts, frames, max_length, plays_on, shot_is_what_plays_on,
-  shot_starts,
+  Clip, Frame, are_shots, are_starts, frames, max_length, plays_at, plays_on, shot_is_what_plays_on,
+  shot_starts, start_of,
 }
 import ./picture { Picture }
 import ./sharing { SharedFootage, is_in_both, is_kept_by }
@@ -91,7 +93,25 @@ pub fn nudge_targets(
     new_shot: shot_at(new_starts, item.new_at),
   })
 
+  prove every index, item in shared {
+    is_in_shot(old_shots, routes[index].old_shot, item.old_at, item.length())
+      and is_in_shot(new_shots, routes[index].new_shot, item.new_at, item.length())
+  } by {
+    starts_find_the_shot(old_starts, old_shots, item.old_at)
+    starts_find_the_shot(new_starts, new_shots, item.new_at)
+    clip_is_in_one_shot(old_shots, routes[index].old_shot, item.old_at, item.footage)
+    clip_is_in_one_shot(new_shots, routes[index].new_shot, item.new_at, item.footage)
+  }
+
   mixed = mixed_shots(routes)
+  prove every index, item in shared {
+    every at in item.old_at..item.old_at + item.length() {
+      is_target(at, old_film, picture) != mixed.has(shot_at(new_starts, item.new_at))
+    }
+  } by {
+    target_is_unmixed(shared, routes, old_shots, picture, index, at)
+  }
+
   shared.filter(item => not mixed.has(shot_at(new_starts, item.new_at)))
 }
 
@@ -100,8 +120,21 @@ data Route { old_shot: Int, new_shot: Int }
 
 // Returns the new shots that more than one old shot leads to.
 fn mixed_shots(routes: [Route]) -> Set<Int> {
+  claim every route in routes { result.has(route.new_shot) == is_mixed(route, routes) }
+
   var origins = Map<Int, Int>(), mixed = Set<Int>()
-  for route in routes {
+  for done, route in routes {
+    invariant every shot, origin in origins {
+      routes[..done].has(Route { old_shot: origin, new_shot: shot })
+    }
+
+    invariant every earlier in routes[..done] { origins.has(earlier.new_shot) }
+    invariant every shot: Int {
+      mixed.has(shot) == any earlier in routes[..done] {
+        earlier.new_shot == shot and origins.get(shot) != earlier.old_shot
+      }
+    }
+
     if origins.get_or_insert(route.new_shot, route.old_shot) != route.old_shot {
       mixed.add(route.new_shot)
     }

@@ -19,15 +19,18 @@ fn Row.set_partner(edit self, at: Size?, partner: Size?) {
   if at is some(index) and index < @partners.size { @partners[index] = partner }
 }
 
-// Returns the label of a use that has no partner yet.
-fn Row.free_label(self, at: Int) -> Int? {
-  if @partner(at) is none { @uses.get(at)?.label } else { none }
+// Returns whether the row has this use, and it has no partner.
+pub fn Row.is_unpaired(self, at: Int) -> Bool { @partners.get(at) is some(none) }
+
+// Returns whether both rows have these uses, with the same label.
+fn Row.is_like(self, at: Int, other: Row, other_at: Int) -> Bool {
+  @uses.get(at) is some(use) and other.uses.get(other_at)?.label == use.label
 }
 
 pub fn Row.can_pair(self, at: Int, other: Row, other_at: Int) -> Bool {
   claim if result { 0 <= at < @uses.size and 0 <= other_at < other.uses.size }
 
-  @free_label(at) is some(label) and other.free_label(other_at) == label
+  @is_unpaired(at) and other.is_unpaired(other_at) and @is_like(at, other, other_at)
 }
 
 pub fn Row.kind(self, join: Size) -> Kind? {
@@ -36,7 +39,7 @@ pub fn Row.kind(self, join: Size) -> Kind? {
 
 // Returns whether neither the first nor the last of some uses has a partner.
 pub fn Row.has_free_ends(self, start: Size, size: Size) -> Bool {
-  @partner(start) is none and @partner(start + size - 1) is none
+  @is_unpaired(start) and @is_unpaired(start + size - 1)
 }
 
 pub fn Row.is_free(self, join: Size) -> Bool { @has_free_ends(join, 2) }
@@ -51,14 +54,29 @@ pub fn Row.opening(self, join: Size, other: Row) -> Size? {
 }
 
 pub type Pairing { pub readonly olds: Row, pub readonly news: Row }
+  claim @olds.points_into(@news) and @news.points_into(@olds)
+  claim every method {
+    @olds.uses == old @olds.uses and @news.uses == old @news.uses
+  }
+
+spec fn Row.points_into(self, other: Row) -> Bool {
+  every partner in @partners {
+    if partner is some(at) { at < other.uses.size }
+  }
+}
+
+pub spec fn Pairing.has_all(self, runs: [Run]) -> Bool {
+  every run in runs { run.size > 0 and run.fits(@olds.uses.size, @news.uses.size) }
+}
 
 // Nothing is paired at first.
 pub fn Pairing.new(olds: [Use], news: [Use]) -> Pairing {
   Pairing { olds: Row(olds), news: Row(news) }
 }
 
-// Pairs two uses, and pairs any partners that they had with each other.
-pub fn Pairing.pair(edit self, in_old: Size, in_new: Size) {
+// Pairs two uses if they have the same label, and pairs any partners that they had with each other.
+pub fn Pairing.pair(edit self, in_old: Int, in_new: Int) {
+  if not @olds.is_like(in_old, @news, in_new) { return }
   (left_in_old, left_in_new) = (@news.partner(in_new), @olds.partner(in_old))
   @olds.set_partner(left_in_old, left_in_new)
   @news.set_partner(left_in_new, left_in_old)
@@ -79,6 +97,10 @@ pub fn Pairing.unpair(edit self, in_old: Size) {
 
 // Returns the longest run that could be paired, of those that would pair these two uses.
 pub fn Pairing.run_through(self, in_old: Size, in_new: Size) -> Run {
+  claim if in_old <= @olds.uses.size and in_new <= @news.uses.size {
+    result.fits(@olds.uses.size, @news.uses.size)
+  }
+
   var behind: Size = 0, ahead: Size = 0
   while @olds.can_pair(in_old - behind - 1, @news, in_new - behind - 1) { behind += 1 }
   while @olds.can_pair(in_old + ahead, @news, in_new + ahead) { ahead += 1 }

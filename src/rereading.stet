@@ -31,6 +31,9 @@ pub fn reread(old_shots: [Clip], new_shots: [Clip], matches: [Match]) -> List<(S
   proved require are_shots(old_shots), frames(old_shots).size <= max_length
   proved require are_shots(new_shots), frames(new_shots).size <= max_length
   proved require are_of_shots(matches, old_shots.size, new_shots.size)
+  claim if result is some(pairs) {
+    every pair in pairs { pair.0 < old_shots.size and pair.1 < new_shots.size }
+  }
 
   var labels = Map<Clip, Int>()
   olds = label_shots(old_shots, edit labels)
@@ -47,17 +50,20 @@ pub fn reread(old_shots: [Clip], new_shots: [Clip], matches: [Match]) -> List<(S
 
   if not keep_most_joins(edit pairing) { return none }
 
-  var takers = Map<Size, Size>(), spare_pairs = List<(Size, Size)>()
+  var takers = Map<Role, Size>()
   for shot in 0..olds.size {
-    index = pairing.olds.partner(shot + 1) else continue
-    match parts[index].role {
-      :of_old_shot(former) => takers[former] = shot
-      :spare(new_shot) => spare_pairs.push((shot, new_shot))
-      :marker => {}
-    }
+    invariant every _, taker in takers { taker < olds.size }
+
+    if pairing.olds.partner(shot + 1) is some(index) { takers[parts[index].role] = shot }
   }
 
-  matches.filter_map(found => (try takers.get(found.old_shot), found.new_shot)) + spare_pairs
+  var pairs =
+    matches.filter_map(found => (try takers.get(:of_old_shot(found.old_shot)), found.new_shot))
+  for new_shot in 0..new_shots.size {
+    if takers.get(:spare(new_shot)) is some(shot) { pairs.push((shot, new_shot)) }
+  }
+
+  pairs
 }
 
 pub spec fn are_of_shots(matches: [Match], old_count: Int, new_count: Int) -> Bool {
@@ -74,15 +80,16 @@ fn list_roles(olds: [Use], news: [Use], matches: [Match]) -> List<Part> {
     .filter(found => not found.is_slight(olds[found.old_shot].length, news[found.new_shot].length))
     .sorted_by(found => found.new_at)
   last_pieces = Map.of(pieces, found => (found.old_shot, found.new_at))
-  pieces_by_shot = pieces.group_by(found => found.new_shot)
+  pieces_by_shot =
+    pieces.map(found => (found, part_of(found, olds))).group_by(((found, _)) => found.new_shot)
   spares = spare_labels(olds, news, matches)
 
   var chains = Chains {}
   chains.add(Part { role: :marker, use: head })
   for shot, use in news {
     if pieces_by_shot.get(shot) is some(in_shot) {
-      for found in in_shot {
-        chains.add(part_of(found, olds))
+      for (found, part) in in_shot {
+        chains.add(part)
         if last_pieces.get(found.old_shot) != found.new_at { chains.open = none }
       }
     } else if spares.get(shot) is some(label) {

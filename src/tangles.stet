@@ -19,6 +19,8 @@ const order_range = 8
 // changes if another reading keeps more joins, or as many joins and more frames in order. Returns
 // whether any did.
 pub fn keep_most_joins(edit pairing: Pairing) -> Bool {
+  claim pairing.news.uses == old pairing.news.uses
+
   var certain = pair_unique_uses(pairing.olds.uses, pairing.news.uses), has_changed = false
   for tangle in find_tangles(certain) {
     current = tangle.reading(pairing)
@@ -61,6 +63,8 @@ fn find_tangles(certain: Pairing) -> List<Tangle> {
   for first in unvisited.keys() {
     var tangle = Tangle { old_joins: [], new_joins: [] }, waiting = List.filled(1, first)
     while waiting.pop() is some(kind) {
+      decreases (unvisited.size, waiting.size)
+
       Tangle { old_joins, new_joins } = unvisited.swap_remove(kind) else continue
       waiting.append(kinds_beside(certain.olds, old_joins))
       waiting.append(kinds_beside(certain.news, new_joins))
@@ -88,24 +92,18 @@ fn doubtful_joins(row: Row) -> Map<Kind?, List<Size>> {
 fn kinds_beside(row: Row, joins: [Size]) -> List<Kind?> {
   var kinds = List<Kind?>()
   for join in joins {
-    if join > 0 and row.partner(join) is none { kinds.push(row.kind(join - 1)) }
-    if row.partner(join + 1) is none { kinds.push(row.kind(join + 1)) }
+    if join > 0 and row.is_unpaired(join) { kinds.push(row.kind(join - 1)) }
+    if row.is_unpaired(join + 1) { kinds.push(row.kind(join + 1)) }
   }
 
   kinds
 }
 
-// Returns each use that meets another at one of these joins, which have to be in order.
-fn uses_at(joins: [Size]) -> List<Size> {
-  var uses: List<Size> = joins.flat_map(join => [join, join + 1])
-  uses.dedup()
-  uses
-}
-
 // A search may not get far in a big tangle, so it starts from this. It's the best reading if
 // there's just one edit in the tangle, whatever has changed outside it.
 fn quick_reading(certain: Pairing, tangle: Tangle) -> Reading {
-  (old_indexes, new_indexes) = (uses_at(tangle.old_joins), uses_at(tangle.new_joins))
+  old_indexes = uses_near(tangle.old_joins, certain.olds, 0)
+  new_indexes = uses_near(tangle.new_joins, certain.news, 0)
   olds = old_indexes.map(at => certain.olds.uses[at])
   news = new_indexes.map(at => certain.news.uses[at])
   runs = read_as_one_edit(olds, news) else long_runs_first(olds, news)
@@ -130,9 +128,10 @@ fn most_in_order(edit pairing: Pairing, tangle: Tangle, readings: [Reading]) -> 
   claim if result is some(index) { index < readings.size }
 
   if readings.size == 1 { return 0 }
-  var nearby = uses_near(tangle.old_joins, pairing.olds)
+  var nearby = uses_near(tangle.old_joins, pairing.olds, order_range)
   nearby.append(
-    uses_near(tangle.new_joins, pairing.news).filter_map(at => pairing.news.partner(at))
+    uses_near(tangle.new_joins, pairing.news, order_range)
+      .filter_map(at => pairing.news.partner(at))
   )
   nearby.sort()
   nearby.dedup()
@@ -149,12 +148,15 @@ fn most_in_order(edit pairing: Pairing, tangle: Tangle, readings: [Reading]) -> 
   scores.find_max_by(score => score)
 }
 
-// The joins have to be in order.
-fn uses_near(joins: [Size], row: Row) -> List<Size> {
+// Returns the uses that meet at some joins, and `range` more on each side. The joins have to be in
+// order.
+fn uses_near(joins: [Size], row: Row, range: Size) -> List<Size> {
+  claim every at in result { at < row.uses.size }
+
   var uses = List<Size>()
   for join in joins {
-    first = max(join - order_range, (uses.last() else -1) + 1)
-    for at in first..min(join + 2 + order_range, row.uses.size) { uses.push(at) }
+    first = max(join - range, (uses.last() else -1) + 1)
+    for at in first..min(join + 2 + range, row.uses.size) { uses.push(at) }
   }
 
   uses
@@ -162,10 +164,14 @@ fn uses_near(joins: [Size], row: Row) -> List<Size> {
 
 // Returns a run of one use for each of these old uses that has a partner.
 fn pairs_of(pairing: Pairing, olds: [Size]) -> List<Run> {
+  claim pairing.has_all(result)
+
   olds.filter_map(at => Run { old_start: at, new_start: try pairing.olds.partner(at), size: 1 })
 }
 
 fn frames_in_order(pairing: Pairing, pairs: [Run]) -> i128 {
+  proved require pairing.has_all(pairs)
+
   matches = pairs.filter_map(pair => {
     (in_old, in_new) = (pairing.olds.uses[pair.old_start], pairing.news.uses[pair.new_start])
     length = min(in_old.length, in_new.length)
@@ -187,6 +193,8 @@ fn frames_in_order(pairing: Pairing, pairs: [Run]) -> i128 {
 
 // Counts the uses that now come before the one with the same label that they followed.
 fn count_out_of_turn(pairing: Pairing, pairs: [Run]) -> Int {
+  proved require pairing.has_all(pairs)
+
   var latest = Map<Int, Size>(), count: Size = 0
   for pair in pairs {
     label = pairing.olds.uses[pair.old_start].label
