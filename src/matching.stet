@@ -17,7 +17,7 @@ import ./overlaps {
 import ./rereading { reread }
 import ./timeline { Stretch, Timeline }
 import ./twins { Trial, find_twins, shot_pairs }
-import ./uses { label_shots }
+import ./uses { Use, label_shots }
 
 // Returns the matches in the old cut's order. No frame is in two of them, and a frame is only left
 // out if its cut shows that footage more often than the other does.
@@ -30,15 +30,19 @@ pub fn match_footage(old_shots: [Clip], new_shots: [Clip]) -> List<Match> {
 
   if old_shots == new_shots { return match_with_itself(old_shots) }
 
+  var labels = Map<Clip, Int>()
+  olds = label_shots(old_shots, edit labels)
+  news = label_shots(new_shots, edit labels)
+
   var matcher = Matcher { old_cut: Timeline(old_shots), new_cut: Timeline(new_shots) }
-  matcher.pair_after_one_edit(Landmarks([]))
+  matcher.pair_after_one_edit(olds, news, Landmarks([]))
   matcher.pair_unrepeated()
-  matcher.pair_after_one_edit(Landmarks.unmoved(matcher.matches))
+  matcher.pair_after_one_edit(olds, news, Landmarks.unmoved(matcher.matches))
   matcher.pair_twins()
   matcher.pair_by_places()
   matcher.pair_loops()
   matcher.pair_longest_first()
-  matcher.keep_most_joins()
+  matcher.keep_most_joins(olds, news)
   proof exhausted_is_complete(matcher)
   in_old_order(matcher.matches)
 }
@@ -95,10 +99,9 @@ type Matcher { old_cut: Timeline, new_cut: Timeline, matches: List<Match> = [] }
 
 // If one deletion, insertion or move explains all that's between two landmarks, or a landmark and
 // an end of the cut, this pairs the shots that it keeps.
-fn Matcher.pair_after_one_edit(edit self, landmarks: Landmarks) {
-  var labels = Map<Clip, Int>()
-  olds = label_shots(@old_cut.shots, edit labels)
-  news = label_shots(@new_cut.shots, edit labels)
+fn Matcher.pair_after_one_edit(edit self, olds: [Use], news: [Use], landmarks: Landmarks) {
+  proved require @has_uses(olds, news)
+
   ends = landmarks.shots() + [(olds.size, news.size)]
 
   var old_start = 0, new_start = 0
@@ -243,13 +246,12 @@ fn Matcher.pair_longest_first(edit self) {
 }
 
 // Lets the old shots that have the same marks exchange their matches, and then the new ones.
-fn Matcher.keep_most_joins(edit self) {
-  proved require @is_all_exhausted()
+fn Matcher.keep_most_joins(edit self, olds: [Use], news: [Use]) {
+  proved require @has_uses(olds, news), @is_all_exhausted()
   claim @is_all_exhausted()
 
-  if reread(@old_cut.shots, @new_cut.shots, @matches) is some(pairs) { @start_again(pairs) }
-  if reread(@new_cut.shots, @old_cut.shots, @matches.map(found => found.mirrored()))
-      is some(pairs) {
+  if reread(olds, news, @matches) is some(pairs) { @start_again(pairs) }
+  if reread(news, olds, @matches.map(found => found.mirrored())) is some(pairs) {
     @start_again(pairs.map(((new_shot, old_shot)) => (old_shot, new_shot)))
   }
 }

@@ -4,11 +4,10 @@
 // Any old shot with the same marks could have that role instead. So the old cut is a row of shots,
 // the new cut is a row of roles, and both are labeled by the old shots' marks.
 
-import ./footage { Clip, are_shots, frames, max_length }
 import ./overlaps { Match }
 import ./pairing { Pairing }
 import ./tangles { keep_most_joins }
-import ./uses { Use, label_shots }
+import ./uses { Use }
 
 // The ends of a cut are uses too, since staying first or last counts as a join.
 const head = Use { label: -1, at: 0, length: 0 }
@@ -27,18 +26,15 @@ type Role =
 data Part { role: Role, use: Use }
 
 // Returns the old and new shots to pair, in order, or none if the matches can't be bettered.
-pub fn reread(old_shots: [Clip], new_shots: [Clip], matches: [Match]) -> List<(Size, Size)>? {
-  proved require are_shots(old_shots), frames(old_shots).size <= max_length
-  proved require are_shots(new_shots), frames(new_shots).size <= max_length
-  proved require are_of_shots(matches, old_shots.size, new_shots.size)
+// There's a use for each shot.
+pub fn reread(olds: [Use], news: [Use], matches: [Match]) -> List<(Size, Size)>? {
+  proved require are_of_shots(matches, olds.size, news.size)
   claim if result is some(pairs) {
-    every pair in pairs { pair.0 < old_shots.size and pair.1 < new_shots.size }
+    every pair in pairs { pair.0 < olds.size and pair.1 < news.size }
   }
 
-  var labels = Map<Clip, Int>()
-  olds = label_shots(old_shots, edit labels)
-  if labels.size == olds.size { return none }  // No two have the same marks.
-  parts = list_roles(olds, label_shots(new_shots, edit labels), matches)
+  if Set.of(olds.map(use => use.label)).size == olds.size { return none }  // None has a double.
+  parts = list_roles(olds, news, matches)
 
   // An old shot's index in its row is one more than in its cut.
   var pairing = Pairing([head] + olds + [tail], parts.map(part => part.use))
@@ -59,7 +55,7 @@ pub fn reread(old_shots: [Clip], new_shots: [Clip], matches: [Match]) -> List<(S
 
   var pairs =
     matches.filter_map(found => (try takers.get(:of_old_shot(found.old_shot)), found.new_shot))
-  for new_shot in 0..new_shots.size {
+  for new_shot in 0..news.size {
     if takers.get(:spare(new_shot)) is some(shot) { pairs.push((shot, new_shot)) }
   }
 

@@ -6,6 +6,10 @@ spec fn Matcher.has_shots(self, old_shot: Int, new_shot: Int) -> Bool {
   old_shot < @old_cut.shots.size and new_shot < @new_cut.shots.size
 }
 
+spec fn Matcher.has_uses(self, olds: [Use], news: [Use]) -> Bool {
+  olds.size == @old_cut.shots.size and news.size == @new_cut.shots.size
+}
+
 // The timeline's free frames are just those that are in no match.
 spec fn is_record_of(cut: Timeline, matches: [Match], side: Side) -> Bool {
   fit(matches, side, cut.shots) and every index, shot in cut.shots {
