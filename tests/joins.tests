@@ -107,6 +107,13 @@ test "a shot that moves passes no more of its own kind than it has to" {
   expect positions("S A S A", "S S A A", [150, 350]) == [250, 350]
 }
 
+test "replacing any one pass of a long loop leaves the others where they were" {
+  before = each(0, 1, 250, 499)
+  (passes, rest) = ("S ".repeat(before), "S ".repeat(499 - before))
+  expect changes("P {passes} S {rest} Q", "P {passes} X {rest} Q")
+    == [replace_with(100 + 100 * before, "S", "X")]
+}
+
 test "a long loop moves as one" {
   passes = "F:0-2 ".repeat(6000)
   (old_cut, new_cut) = ("P {passes} Q:0-20000 R", "P Q:0-20000 {passes} R")

@@ -205,3 +205,24 @@ test "whatever their marks, uses that only lose frames, or only gain them, keep 
   expect_cues_to_keep_their_scenes(long, short)
   expect_cues_to_keep_their_scenes(short, long)
 }
+
+// README.md gives each of these as a limit, with these ways round it.
+test "a trim and a slip read as a swap, unless they're compared one at a time" {
+  (old_cut, trimmed, new_cut) = ("P S Q S:0-90 R", "P S:0-90 Q S:0-90 R", "P S:0-90 Q S:5-100 R")
+  expect cues_after(old_cut, new_cut, [150, 350]) == [:placed(335), :placed(150)]
+  expect cues_after(old_cut, trimmed, [150, 350]) == [:placed(150), :placed(340)]
+  expect cues_after(trimmed, new_cut, [150, 340]) == [:placed(150), :placed(335)]
+}
+
+test "a teaser takes the cues of a shot that's also trimmed, unless it's compared first" {
+  (old_cut, copied, new_cut) = ("P A B C Q", "A B C P A B C Q", "A B C P A:0-99 B C Q")
+  expect cues_after(old_cut, new_cut, [150, 250, 350]) == [:placed(50), :placed(549), :placed(649)]
+  expect cues_after(old_cut, copied, [150]) == [:placed(450)]
+  expect cues_after(copied, new_cut, [450]) == [:placed(450)]
+}
+
+test "a cue on a frame that's then frozen goes to the end of the hold, unless that has a name" {
+  hold = "A:39-40 ".repeat(48)
+  expect cues_after("A", "A:0-40 {hold} A:40-100", [39]) == [:placed(87)]
+  expect cues_after("A", "A:0-40 hold:0-48 A:40-100", [39]) == [:placed(39)]
+}
