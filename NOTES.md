@@ -18,6 +18,8 @@ None.
 11. A nudge lands on footage that both cuts have, and never goes further than the reach.
 12. The reach makes no difference to the change list, or to which cues are flagged.
 13. A nudge never lands in a shot that has another old shot's kept frames.
+14. When I delete, insert or move one stretch of shots, no other pairing of uses with the same marks
+    keeps more joins.
 
 ## Other rules
 In the examples, a letter is a shot of 100 frames, and `S:0-90` is the first 90 of them.
@@ -25,21 +27,24 @@ In the examples, a letter is a shot of 100 frames, and `S:0-90` is the first 90 
 - Frames that pass from one shot to another have moved, and their cues and sounds go with them. The
   owner has settled that this doesn't break rule 3. So when `A B A:20-40 C` becomes `B A:10-50 C`, a
   cue on frame 15 of the dropped A lands in the lengthened flashback.
-- Shots have no ids. The uses of repeated footage are told apart by their in and out points, the
-  shots beside them and their order. The owner accepts that this can pick the wrong use:
-  - When `P S Q S R` becomes `P S R`, one use is kept and the other's cues are flagged.
+- Shots have no ids, and the owner accepts that the wrong use of repeated footage can be picked.
+  README.md has the rule for uses with the same marks. For the rest:
+  - If one deletion, insertion or move explains a part of the film, each shot there keeps its marks.
+    So `P S S:0-90 Q` to `P S:0-90 S Q` is a move, and not a trim and an extension.
   - Matching marks are ignored if the shots' places account for both without moving any of their
     footage. So `P S Q S:0-90 R` to `P S:0-90 Q R` is a trim and a removal, and not a move.
   - Otherwise the marks win. So `P S Q S:0-90 R` to `P S:0-90 Q S:5-100 R` is a swap, though one use
     may just have been trimmed and the other slipped. That gets likelier as a shot has more uses.
   - Uses that play back to back can be misread. If a freeze frame loses the shot that led into it
     and is held for longer, that shot's last frame is said to move into the freeze.
+- A shot that keeps less than half of its frames, and has less than half from before, keeps no joins.
 - Sources' names are compared exactly, byte for byte.
 - An empty clip is ignored. A clip that starts before frame 0, or ends before it starts, is refused.
 - When shots change places, the most frames possible stay put, and the rest are what moved.
 - Neighboring shots that move together are one move, which carries the frames that they then lose.
 - Where several shots are replaced at once, they're paired in order, and any that are left over are
-  removed or inserted. Shots that move in or out among them make no difference to that.
+  removed or inserted. Shots that move can turn a replacement into a removal and an insertion. If M and
+  N are 10 frames long, `A X B M N` to `A M Y N B` inserts Y and removes X.
 - A cutaway that covers the middle of a shot is a replacement, and so is taking one out again.
 - If the new cut shows a cue's footage more often than the old one did, the cue isn't copied.
 - A cue's own shot is the one that it was on in the old cut. So a nudge crosses a split, but not a jump

@@ -1,7 +1,8 @@
 // Decides which frames of the old cut have become which frames of the new one.
 //
 // That's only in doubt where a cut shows the same footage twice, as a flashback does. A wrong
-// choice there would put a cue on the wrong shot, so the strongest evidence is used first.
+// choice there would put a cue on the wrong shot, so the strongest evidence is used first. Uses
+// that have the same marks are then told apart by the joins that survive.
 
 part proofs/matching
 
