@@ -93,6 +93,7 @@ pub fn nudge_targets(
     new_shot: shot_at(new_starts, item.new_at),
   })
 
+  // Shared footage plays without a cut, so it ends in the shots that it starts in.
   prove every index, item in shared {
     is_in_shot(old_shots, routes[index].old_shot, item.old_at, item.length())
       and is_in_shot(new_shots, routes[index].new_shot, item.new_at, item.length())

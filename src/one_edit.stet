@@ -131,7 +131,6 @@ fn prefix_lengths(pattern: [Int], text: [Int]) -> List<Size> {
   var lengths = List<Size>.filled(labels.size + 1, 0), start: Size = 0, end: Size = 0
   for at in 1..labels.size {
     invariant lengths.size == labels.size + 1 and end <= labels.size
-    invariant every i, found in lengths { found <= labels.size - i }
 
     var length: Size = if at < end { min(end - at, lengths[at - start]) } else { 0 }
     while at + length < labels.size and labels[length] == labels[at + length] { length += 1 }

@@ -39,7 +39,6 @@ proof fn clip_is_in_one_shot(shots: [Clip], shot: Int, at: Int, clip: Clip) {
   claim is_in_shot(shots, shot, at, clip.end - clip.start)
 
   shot_is_what_plays_on(shots, shot, at)
-  prove plays_on(frames(shots), at, at + clip.end - clip.start - 1)
 }
 
 proof fn plays_on_in_one_shot(shots: [Clip], shot: Int, at: Int, other_shot: Int, other: Int) {
@@ -92,7 +91,5 @@ proof fn target_is_unmixed(
     other => other.new_shot == route.new_shot and other.old_shot != route.old_shot
   ) is some(i) {
     prove carried(shared[i].old_at, picture.changes) == shared[i].new_at
-    prove 0 <= shared[i].old_at < old_film.size and not plays_on(old_film, at, shared[i].old_at)
-    prove plays_on(frames(new_shots), now, shared[i].new_at)
   }
 }
