@@ -36,8 +36,8 @@ In the examples, a letter is a shot of 100 frames, and `S:0-90` is the first 90 
   - Otherwise the marks win. So `P S Q S:0-90 R` to `P S:0-90 Q S:5-100 R` is a swap, though one use
     may just have been trimmed and the other slipped. That gets likelier as a shot has more uses.
   - Uses that play back to back can be misread. If a freeze frame loses the shot that led into it
-    and is held for longer, that shot's last frame is said to move into the freeze.
-- A shot that keeps less than half of its frames, and has less than half from before, keeps no joins.
+    and is held for longer, that shot's last frame is said to be kept in the freeze.
+- A use keeps no joins if the frames that it keeps are less than half of it, in both cuts.
 - Sources' names are compared exactly, byte for byte.
 - An empty clip is ignored. A clip that starts before frame 0, or ends before it starts, is refused.
 - When shots change places, the most frames possible stay put, and the rest are what moved.

@@ -75,6 +75,11 @@ test "a replacement is still seen when one shot moves away from it and another m
     == [move(310, 10, 210), move(100, 10, 310), replace_with(100, "X", "Y")]
 }
 
+test "shots that move can turn a replacement into an insertion and a removal" {
+  changes = changes_between("A X B M:0-10 N:0-10", "A M:0-10 Y N:0-10 B")
+  expect changes.filter(change => change is not :move(_)) == [insert(110, "Y"), remove(220, "X")]
+}
+
 test "shared footage says where it was, where it is, and whether it moved" {
   expect compare(cut("A B C"), cut("C:20-50 X A"), []).shared_footage == [
     SharedFootage { footage: clip("A"), old_at: 0, new_at: 130, is_moved: false },
