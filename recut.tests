@@ -2,6 +2,7 @@ import ./src/helpers {
   Few, SmallClip, clip, cut, every_frame, extend, insert, move, play, remove, replace_with,
   small_cut, split_after, trim,
 }
+import ./src/session { Session }
 
 fn changes_between(old_cut: Str, new_cut: Str) -> List<Change> {
   compare(cut(old_cut), cut(new_cut), []).changes
@@ -117,51 +118,12 @@ test "frame numbers and lengths may be huge, up to the limit" {
   expect changes_between("A:0-{top} A:0-{top}", "A") fails :too_long
 }
 
-// A plain model of the instructions, which works on single frames.
-type Film { frames: List<(Text, Int)> }
-
-fn Film.lift(edit self, at: Int, length: Int) -> List<(Text, Int)> {
-  expect length > 0
-  lifted = copy @frames[at..at + length]
-  @frames.remove_range(at, at + length)
-  lifted
-}
-
-fn Film.put(edit self, at: Int, added: [(Text, Int)]) {
-  expect not added.is_empty()
-  @frames = @frames[..at] + added + @frames[at..]
-}
-
-fn Film.take_out(edit self, at: Int, footage: Clip) {
-  lifted = @lift(at, footage.end - footage.start)
-  expect lifted == play([footage])
-}
-
-fn Film.follow(edit self, change: Change) {
-  match change {
-    :move(step) => {
-      expect step.from != step.to
-      lifted = @lift(step.from, step.length)
-      @put(step.to, lifted)
-    }
-    :trim(step) => @take_out(step.at, step.footage)
-    :remove(step) => @take_out(step.at, step.footage)
-    :extend(step) => @put(step.at, play([step.footage]))
-    :insert(step) => @put(step.at, play([step.footage]))
-    :replace(step) => {
-      @take_out(step.at, step.removed)
-      @put(step.at, play([step.added]))
-    }
-  }
-}
-
 test "following the list gives the new cut, and no change is idle" (
   a: [SmallClip],
   b: [SmallClip],
 ) {
-  var film = Film { frames: play(small_cut(a)) }
-  for change in compare(small_cut(a), small_cut(b), []).changes { film.follow(change) }
-  expect film.frames == play(small_cut(b))
+  changes = compare(small_cut(a), small_cut(b), []).changes
+  expect Session.after(small_cut(a), changes).frames() == play(small_cut(b))
 }
 
 test "splits make no difference beside other changes" (
@@ -231,10 +193,10 @@ test "a new last shot leaves every cue where it was" (a: [SmallClip]) {
 
 test "apply agrees with the model after each change" (a: [SmallClip], b: [SmallClip]) {
   changes = compare(small_cut(a), small_cut(b), []).changes
-  var film = Film { frames: play(small_cut(a)) }
+  var session = Session(small_cut(a))
   for index, change in changes {
-    film.follow(change)
-    expect play(apply(small_cut(a), changes[..index + 1])) == film.frames
+    session.follow(index, change)
+    expect play(apply(small_cut(a), changes[..index + 1])) == session.frames()
   }
 }
 

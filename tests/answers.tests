@@ -5,66 +5,13 @@ import /src/changes { Change, Replacement, ShotPart }
 import /src/cues { Placement }
 import /src/footage { Clip }
 import /src/helpers { Recut, every_frame, play }
-
-// A frame on the mixer's timeline. `origin` is its position in the old cut, if it came from there.
-data Cell { frame: (Text, Int), origin: Int? }
-
-// The timeline, and for each frame of the old cut, the change that moved it.
-type Session { cells: List<Cell>, moved_by: List<Size?> }
-
-fn Session.new(cut: [Clip]) -> Session {
-  film = play(cut)
-  Session {
-    cells: List.filled_by(film.size, at => Cell { frame: film[at], origin: at }),
-    moved_by: List<Size?>.filled(film.size, none),
-  }
-}
-
-fn Session.lift(edit self, at: Int, length: Int) -> List<Cell> {
-  lifted = copy @cells[at..at + length]
-  @cells.remove_range(at, at + length)
-  lifted
-}
-
-fn Session.put(edit self, at: Int, cells: [Cell]) { @cells = @cells[..at] + cells + @cells[at..] }
-
-fn Session.take_out(edit self, at: Int, footage: Clip) {
-  lifted = @lift(at, footage.end - footage.start)
-  expect lifted.map(cell => cell.frame) == play([footage])
-}
-
-fn Session.put_in(edit self, at: Int, footage: Clip) {
-  @put(at, play([footage]).map(frame => Cell { frame, origin: none }))
-}
-
-fn Session.follow(edit self, index: Size, change: Change) {
-  match change {
-    :move(step) => {
-      lifted = @lift(step.from, step.length)
-      for origin in lifted.filter_map(cell => cell.origin) {
-        expect @moved_by[origin] is none
-        @moved_by[origin] = index
-      }
-
-      @put(step.to, lifted)
-    }
-    :trim(step) => @take_out(step.at, step.footage)
-    :remove(step) => @take_out(step.at, step.footage)
-    :extend(step) => @put_in(step.at, step.footage)
-    :insert(step) => @put_in(step.at, step.footage)
-    :replace(step) => {
-      @take_out(step.at, step.removed)
-      @put_in(step.at, step.added)
-    }
-  }
-}
+import /src/session { Session }
 
 // Compares the cuts with a cue on every frame, and follows the list.
 fn follow_list(old_cut: [Clip], new_cut: [Clip]) -> (Comparison, Session) {
   answer = compare(old_cut, new_cut, every_frame(old_cut))
-  var session = Session.new(old_cut)
-  for index, change in answer.changes { session.follow(index, change) }
-  expect session.cells.map(cell => cell.frame) == play(new_cut)
+  session = Session.after(old_cut, answer.changes)
+  expect session.frames() == play(new_cut)
   (answer, session)
 }
 

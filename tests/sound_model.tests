@@ -8,53 +8,21 @@ import /src/footage { Clip }
 import /src/gaps { Gap }
 import /src/helpers { Few, Recut, every_frame, play, split_after }
 import /src/parts { Fate, SoundPart }
+import /src/session { Session }
 import /src/sounds { CarriedSound, PlacedWhole, Sound, Verdict }
 
 // The fate of each old frame, and for each new frame, its position in the old cut if it has one.
 type Model { fates: List<Fate>, origins: List<Int?>, new_film: List<(Text, Int)> }
 
 fn Model.new(old_cut: [Clip], new_cut: [Clip], changes: [Change]) -> Model {
-  var origins = every_frame(old_cut).map(at => some(at)), fates = Map<Int, Fate>()
-  for index, change in changes {
-    match change {
-      :move(step) => {
-        end = step.from + step.length
-        rest = origins[..step.from] + origins[end..]
-        origins = rest[..step.to] + origins[step.from..end] + rest[step.to..]
-      }
-      :trim(step) | :extend(step) => splice(edit origins, edit fates, step.at, index, change)
-      :remove(step) | :insert(step) => splice(edit origins, edit fates, step.at, index, change)
-      :replace(step) => splice(edit origins, edit fates, step.at, index, change)
-    }
-  }
+  session = Session.after(old_cut, changes)
+  origins = session.cells.map(cell => cell.origin)
+  fates = List<Fate>.filled_by(session.taken_by.size, old_at => {
+    if origins.find(old_at) is some(at) { return :placed(at) }
+    :lost(session.taken_by[old_at] else panic("no fate"))
+  })
 
-  for at, origin in origins {
-    if origin is some(old_at) { fates[old_at] = :placed(at) }
-  }
-
-  Model {
-    fates: every_frame(old_cut).map(at => fates.get(at) else panic("no fate")),
-    origins,
-    new_film: play(new_cut),
-  }
-}
-
-fn splice(
-  edit origins: List<Int?>,
-  edit fates: Map<Int, Fate>,
-  at: Int,
-  index: Size,
-  change: Change,
-) {
-  if change.removed() is some(clip) {
-    for _ in clip.start..clip.end {
-      fates[origins.remove(at) else panic("new footage is taken out")] = :lost(index)
-    }
-  }
-
-  if change.added() is some(clip) {
-    for _ in clip.start..clip.end { origins.insert(at, none) }
-  }
+  Model { fates, origins, new_film: play(new_cut) }
 }
 
 fn Model.parts(self, sound: Sound) -> List<SoundPart> {
