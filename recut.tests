@@ -1,12 +1,8 @@
 import ./src/helpers {
-  Few, SmallClip, clip, cut, every_frame, extend, insert, move, play, remove, replace_with,
-  small_cut, split_after, trim,
+  Few, SmallClip, changes_between, clip, cues_after, cut, every_frame, extend, insert, move, play,
+  remove, replace_with, small_cut, split_after, trim,
 }
 import ./src/session { Session }
-
-fn changes_between(old_cut: Str, new_cut: Str) -> List<Change> {
-  compare(cut(old_cut), cut(new_cut), []).changes
-}
 
 test "splitting or joining a shot isn't a change" {
   expect changes_between("A B", "A:0-30 A:30-100 B").is_empty()
@@ -136,10 +132,6 @@ test "splits make no difference beside other changes" (
   cues = every_frame(old_cut)
   expect compare(split_after(old_cut, m), split_after(new_cut, n), cues)
     == compare(old_cut, new_cut, cues)
-}
-
-fn cues_after(old_cut: Str, new_cut: Str, cues: [Int]) -> List<Placement> {
-  compare(cut(old_cut), cut(new_cut), cues).cues
 }
 
 test "cues follow their footage, and may be unsorted or share a frame" {

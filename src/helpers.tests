@@ -1,7 +1,9 @@
-// Ways to write cuts and changes, to generate cuts, and to play them a frame at a time.
+// Ways to write cuts and changes, to compare and generate cuts, and to play them a frame at a time.
 
 import random
+import /recut { compare }
 import ./changes { Adjustment, Change, Move, Replacement, ShotPart, Splice }
+import ./cues { Placement }
 import ./footage { Clip }
 import ./uses { Use }
 
@@ -15,9 +17,17 @@ pub fn clip(text: Str) -> Clip {
 
 pub fn cut(text: Str) -> List<Clip> { text.words().map(word => clip(word)) }
 
-// Returns a use of one frame for each letter.
-pub fn row(letters: Str) -> List<Use> {
-  List.filled_by(letters.size, at => Use { label: letters[at], at, length: 1 })
+pub fn changes_between(old_cut: Str, new_cut: Str) -> List<Change> {
+  compare(cut(old_cut), cut(new_cut), []).changes
+}
+
+pub fn cues_after(old_cut: Str, new_cut: Str, cues: [Int]) -> List<Placement> {
+  compare(cut(old_cut), cut(new_cut), cues).cues
+}
+
+// Returns a use of one frame for each label, such as each letter of a text.
+pub fn row(labels: [u8]) -> List<Use> {
+  List.filled_by(labels.size, at => Use { label: labels[at], at, length: 1 })
 }
 
 pub fn play(clips: [Clip]) -> List<(Text, Int)> {

@@ -1,8 +1,7 @@
-import ../recut { compare }
-import ./helpers { cut }
+import ./helpers { changes_between }
 
 fn moves_between(old_cut: Str, new_cut: Str) -> List<Move> {
-  compare(cut(old_cut), cut(new_cut), []).changes
+  changes_between(old_cut, new_cut)
     .filter_map(change => if change is :move(move) { move } else { none })
 }
 

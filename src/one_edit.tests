@@ -1,10 +1,8 @@
-fn row(labels: [Int]) -> List<Use> {
-  List.filled_by(labels.size, at => Use { label: labels[at], at, length: 1 })
-}
+import ./helpers { row }
 
 // Returns the rows that one move makes of this one, and the fewest uses that have to move for each.
-fn moves_of(labels: [Int]) -> Map<List<Int>, Int> {
-  var rows = Map<List<Int>, Int>()
+fn moves_of(labels: [u8]) -> Map<List<u8>, Int> {
+  var rows = Map<List<u8>, Int>()
   for start in 0..labels.size {
     for middle in start..labels.size {
       for end in middle..=labels.size {
@@ -17,7 +15,9 @@ fn moves_of(labels: [Int]) -> Map<List<Int>, Int> {
   rows
 }
 
-fn binary(number: Int, size: Int) -> List<Int> { List.filled_by(size, bit => (number >> bit) & 1) }
+fn binary(number: Int, size: Int) -> List<u8> {
+  List.filled_by(size, bit => u8((number >> bit) & 1))
+}
 
 test "every move in a row of two labels is found, and moves the fewest uses that it can" {
   size = each(1..=9)

@@ -3,11 +3,7 @@
 import /recut { compare }
 import /src/cues { Placement }
 import /src/footage { Clip }
-import /src/helpers { Few, cut, every_frame, insert, remove, trim }
-
-fn cues_after(old_cut: Str, new_cut: Str, cues: [Int]) -> List<Placement> {
-  compare(cut(old_cut), cut(new_cut), cues).cues
-}
+import /src/helpers { Few, changes_between, cues_after, cut, every_frame, insert, remove, trim }
 
 test "a cue on a removed use isn't passed to the use that's left" {
   expect cues_after("P S Q S R", "P Q S R", [150, 350]) == [:removed, :placed(250)]
@@ -21,8 +17,8 @@ test "of two uses in the same place, the one that kept its neighbor is the one t
 }
 
 test "a new copy of a shot is an insertion" {
-  expect compare(cut("P S Q"), cut("S P S Q"), []).changes == [insert(0, "S")]
-  expect compare(cut("S P S Q"), cut("P S Q"), []).changes == [remove(0, "S")]
+  expect changes_between("P S Q", "S P S Q") == [insert(0, "S")]
+  expect changes_between("S P S Q", "P S Q") == [remove(0, "S")]
 }
 
 test "a cue that's trimmed from a shot isn't passed to its flashback" {
@@ -65,7 +61,7 @@ test "a shot that's known by its marks keeps its cues when it takes another use'
 test "a use that's trimmed to another's old marks doesn't take its cues" {
   (old_cut, new_cut) = ("P S Q S:0-90 R", "P S:0-90 Q S:0-80 R")
   expect cues_after(old_cut, new_cut, [150, 350]) == [:placed(150), :placed(340)]
-  expect compare(cut(old_cut), cut(new_cut), []).changes
+  expect changes_between(old_cut, new_cut)
     == [trim(190, :tail, "S:90-100"), trim(370, :tail, "S:80-90")]
 }
 
