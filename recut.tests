@@ -35,6 +35,13 @@ test "a shot that keeps no footage is replaced, even from the same source" {
   expect changes_between("A B C", "A {other} C") == [replace_with(100, "B", other)]
 }
 
+test "names are compared byte for byte" {
+  (name, lookalike) = each(("A", "a"), ("\u{e0}", "a\u{300}"))
+  (old_cut, new_cut) = ("P {name} Q", "P {lookalike} Q")
+  expect changes_between(old_cut, new_cut) == [replace_with(100, name, lookalike)]
+  expect cues_after(old_cut, new_cut, [150]) == [:removed]
+}
+
 test "only footage in the same place is a replacement" {
   expect changes_between("A B C", "X A C") == [insert(0, "X"), remove(200, "B")]
   expect changes_between("A B C D", "A X D") == [replace_with(100, "B", "X"), remove(200, "C")]

@@ -86,6 +86,19 @@ test "a scene keeps its cues, though it's trimmed just as its flash-forward is" 
     == [:placed(540), :placed(630)]
 }
 
+test "an end of the cut says which run is left" {
+  expect cues_after("A B P A B", "X A B", [50, 350]) == [:removed, :placed(150)]
+  expect cues_after("A B P A B", "A B X", [50, 350]) == [:placed(50), :removed]
+}
+
+test "a use keeps its joins with exactly half its frames, and not with fewer" {
+  (old_cut, cues) = ("P Q A B R A B U", [275, 575, 350, 650])
+  expect cues_after(old_cut, "P A:50-150 B U", cues)
+    == [:removed, :placed(125), :removed, :placed(250)]
+  expect cues_after(old_cut, "P A:51-151 B U", cues)
+    == [:placed(124), :removed, :removed, :placed(250)]
+}
+
 test "order breaks a tie between readings that keep as many joins" {
   expect cues_after("A S B C S D T", "C S B A S D", [150, 450]) == [:placed(150), :placed(450)]
   expect cues_after("A S B C S D T", "A S D C S B", [150, 450]) == [:placed(150), :placed(450)]

@@ -117,3 +117,13 @@ test "a shot that gains no other shot's frames still takes nudges" {
 test "where a cutaway was taken out, neither half of the shot takes a nudge" {
   expect answers("A:0-50 X A:50-100", "A:2-98", 3, [1, 198]) == ["flagged", "flagged"]
 }
+
+test "a shot that's given another cutaway still takes nudges" {
+  expect answers("A:0-50 X A:50-100", "A:2-50 Y A:50-98", 3, [1, 198])
+    == ["flagged, to 0 by 1", "flagged, to 195 by -1"]
+}
+
+test "only the use that survived has its cues nudged" {
+  expect answers("P Q A B R A B U", "P A:3-100 B U", 3, [200, 202, 500])
+    == ["flagged", "flagged", "flagged, to 100 by 3"]
+}

@@ -3,7 +3,9 @@
 import /recut { compare }
 import /src/cues { Placement }
 import /src/footage { Clip }
-import /src/helpers { Few, changes_between, cues_after, cut, every_frame, insert, remove, trim }
+import /src/helpers {
+  Few, changes_between, cues_after, cut, every_frame, insert, move, remove, trim,
+}
 
 test "a cue on a removed use isn't passed to the use that's left" {
   expect cues_after("P S Q S R", "P Q S R", [150, 350]) == [:removed, :placed(250)]
@@ -58,6 +60,23 @@ test "a shot that's known by its marks keeps its cues when it takes another use'
   expect cues_after("P Q S P:0-90", "S P", [50, 350]) == [:placed(150), :removed]
 }
 
+test "uses keep their marks if one move explains the recut" {
+  (old_cut, new_cut) = ("P S S:0-90 Q", "P S:0-90 S Q")
+  expect changes_between(old_cut, new_cut) == [move(200, 90, 100)]
+  expect cues_after(old_cut, new_cut, [150, 250]) == [:placed(240), :placed(150)]
+}
+
+test "matching marks are ignored if the shots' places account for both" {
+  (old_cut, new_cut) = ("P S Q S:0-90 R", "P S:0-90 Q R")
+  expect changes_between(old_cut, new_cut) == [trim(190, :tail, "S:90-100"), remove(290, "S:0-90")]
+  expect cues_after(old_cut, new_cut, [150, 350]) == [:placed(150), :removed]
+}
+
+test "frames that pass from a dropped shot to its flashback take their cues with them" {
+  expect cues_after("A B A:20-40 C", "B A:10-50 C", [15, 210, 5, 30])
+    == [:placed(105), :placed(120), :removed, :removed]
+}
+
 test "a use that's trimmed to another's old marks doesn't take its cues" {
   (old_cut, new_cut) = ("P S Q S:0-90 R", "P S:0-90 Q S:0-80 R")
   expect cues_after(old_cut, new_cut, [150, 350]) == [:placed(150), :placed(340)]
@@ -107,6 +126,16 @@ test "a long loop moves as one, though each pass is trimmed" {
   (passes, trimmed) = ("F:0-3 ".repeat(100), "F:0-2 ".repeat(100))
   (old_cut, new_cut) = ("P {passes} Q:0-900 R", "P Q:0-900 X {trimmed} Y R")
   expect cues_after(old_cut, new_cut, [100, 102, 398]) == [:placed(1100), :removed, :placed(1299)]
+}
+
+test "a loop is read alike with 32 passes and with 33" {
+  (count, length, late_cue, late_at) = each((32, 96, 194, 1163), (33, 99, 197, 1165))
+  (passes, trimmed) = ("F:0-3 ".repeat(count), "F:0-2 ".repeat(count))
+  (old_cut, new_cut) = ("P {passes} Q:0-900 R", "P Q:0-900 X {trimmed} Y R")
+  expect changes_between(old_cut, new_cut).filter(change => change is :move(_))
+    == [move(100, length, 1000)]
+  expect cues_after(old_cut, new_cut, [100, 102, late_cue])
+    == [:placed(1100), :removed, :placed(late_at)]
 }
 
 // What an editor does to a scene that has a shot of its own on each side of the same stock shot.

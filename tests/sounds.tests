@@ -1,7 +1,7 @@
 // Sounds across particular recuts.
 
 import /recut { carry_sounds, compare }
-import /src/helpers { cut }
+import /src/helpers { changes_between, cut, replace_with }
 import /src/parts { SoundPart }
 import /src/sounds { CarriedSound, Sound }
 
@@ -112,6 +112,18 @@ test "a lost part names the change that took its own use of repeated footage" {
 
 test "the README's misread recut sends a sound to the other use, as it does a cue" {
   expect answer("P S Q S:0-90 R", "P S:0-90 Q S:5-100 R", sound(300, 390)) == "slid: 300-390 at 100"
+}
+
+test "a sound across a loop loses just the pass that's replaced" {
+  (old_cut, new_cut) = ("P S S S S Q", "P S X S S Q")
+  expect changes_between(old_cut, new_cut) == [replace_with(200, "S", "X")]
+  expect answer(old_cut, new_cut, sound(100, 500))
+    == "needs_work: 100-200 at 100, 200-300 lost to 0, 300-500 at 300; gap 200-300"
+  expect answer(old_cut, new_cut, music(100, 500, 350))
+    == "needs_work: 100-200 at 100 with drift 0, 200-300 lost to 0"
+      + ", 300-500 at 300 with drift 0; starts at 100, overhangs 0 and 0"
+  expect answer(old_cut, new_cut, music(100, 500, 250))
+    == "lost: 100-200 at 100, 200-300 lost to 0, 300-500 at 300; sync point lost to 0"
 }
 
 test "music keeps its sync point, and the rest of its picture drifts" {
