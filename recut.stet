@@ -14,7 +14,7 @@ import ./src/footage {
 import ./src/gaps { Additions, has_frame }
 import ./src/kinds { is_right_kind, puts_back_nothing }
 import ./src/listing { Listing, Loss, list_changes, reproduces }
-import ./src/matching { match_footage }
+import ./src/matching/matching { match_footage }
 import ./src/nudges { Nudge, is_nudge_of, is_target, nudge, nudge_targets }
 import ./src/order { heaviest_in_order }
 import ./src/overlaps { Match }

@@ -5,7 +5,7 @@ import /recut { compare }
 import ./changes { Adjustment, Change, Move, Replacement, ShotPart, Splice }
 import ./cues { Placement }
 import ./footage { Clip }
-import ./uses { Use }
+import ./matching/uses { Use }
 
 // Reads a clip such as "A:10-40". A name by itself stands for its first 100 frames.
 pub fn clip(text: Str) -> Clip {

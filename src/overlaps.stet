@@ -1,7 +1,7 @@
 // Finds footage that's in both cuts.
 
 import ./footage { Clip, Frame, frames, max_length, plays_at, start_of }
-import ./timeline { Stretch }
+import ./matching/timeline { Stretch }
 
 // Frames that one shot of the old cut and one shot of the new cut both show.
 pub data Match { old_shot: Size, new_shot: Size, old_at: Size, new_at: Size, length: Size }

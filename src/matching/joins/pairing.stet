@@ -3,7 +3,7 @@
 // A join is where two uses meet, and has the index of the first. It survives if their partners meet
 // in the same order.
 
-import ./uses { Run, Use }
+import ../uses { Run, Use }
 
 // The labels on the two sides of a join.
 pub data Kind { before: Int, after: Int }

@@ -1,6 +1,6 @@
 // A cut as a row of labels, in which the uses that have the same marks look alike.
 
-import ./footage { Clip, are_shots, frames, max_length, shot_starts }
+import ../footage { Clip, are_shots, frames, max_length, shot_starts }
 
 // A label, and the frames of its cut that it stands for.
 pub data Use { label: Int, at: Size, length: Size } where length <= max_length - at

@@ -4,10 +4,10 @@
 // Any old shot with the same marks could have that role instead. So the old cut is a row of shots,
 // the new cut is a row of roles, and both are labeled by the old shots' marks.
 
-import ./overlaps { Match }
+import ../../overlaps { Match }
 import ./pairing { Pairing }
 import ./tangles { keep_most_joins }
-import ./uses { Use }
+import ../uses { Use }
 
 // The ends of a cut are uses too, since staying first or last counts as a join.
 const head = Use { label: -1, at: 0, length: 0 }

@@ -1,5 +1,5 @@
-import ./footage { running_length, shots }
-import ./helpers { SmallClip, cut, play, small_cut }
+import ../footage { running_length, shots }
+import ../helpers { SmallClip, cut, play, small_cut }
 
 // Each match as its old position, its new position and its length.
 fn matched(old_cut: Str, new_cut: Str) -> List<(Int, Int, Int)> {

@@ -1,7 +1,7 @@
 // Describes a place in a cut by the footage around it that's already matched.
 
-import ./order { heaviest_in_order }
-import ./overlaps { Match }
+import ../order { heaviest_in_order }
+import ../overlaps { Match }
 
 pub type Landmarks { in_old_order: List<Match>, in_new_order: List<Match> }
 

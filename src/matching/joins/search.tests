@@ -1,4 +1,4 @@
-import ./helpers { row }
+import ../../helpers { row }
 
 // Returns each best reading, as the old and new index of each join that survives. A capital letter
 // is a use that isn't in doubt.

@@ -6,16 +6,18 @@
 
 part proofs/matching
 
-import ./footage { Clip, are_shots, clip_at, clip_plays_at_its_start, frames, max_length, start_of }
+import ../footage {
+  Clip, are_shots, clip_at, clip_plays_at_its_start, frames, max_length, start_of,
+}
 import ./landmarks { Landmarks, Sides }
 import ./loops { shared_loops, without_shared_loops }
 import ./one_edit { read_as_one_edit }
-import ./order { heaviest_in_order }
-import ./overlaps {
+import ../order { heaviest_in_order }
+import ../overlaps {
   Coverage, Match, Side, are_apart, are_in_old_order, fit, has_pair, is_complete, is_identity,
   is_matched, is_matching, overlapping, possible_matches,
 }
-import ./rereading { reread }
+import ./joins/rereading { reread }
 import ./timeline { Stretch, Timeline }
 import ./twins { Trial, find_twins, shot_pairs }
 import ./uses { Use, label_shots }

@@ -6,7 +6,7 @@
 // run would gain a join and lose none.
 
 import ./pairing { Kind, Pairing, Row }
-import ./uses { Run }
+import ../uses { Run }
 
 // Joins of each row, in order, that compete with each other and with no others.
 pub data Tangle { old_joins: List<Size>, new_joins: List<Size> }

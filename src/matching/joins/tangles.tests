@@ -1,4 +1,4 @@
-import ./helpers { row }
+import ../../helpers { row }
 
 // Pairs the uses of each letter in order, and returns each old use's partner once that's weighed.
 fn partners(old_row: Str, new_row: Str) -> List<Int?> {

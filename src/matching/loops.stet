@@ -3,8 +3,8 @@
 // Every old pass of a loop could be any new one, so weighing each such pair would cost the square
 // of the loop's length. They're paired in order instead.
 
-import ./footage { Clip }
-import ./overlaps { Coverage, possible_matches }
+import ../footage { Clip }
+import ../overlaps { Coverage, possible_matches }
 import ./timeline { Stretch }
 
 // Footage that plays more often than this is a loop.

@@ -1,4 +1,4 @@
-import ./helpers { row }
+import ../helpers { row }
 
 // Returns the rows that one move makes of this one, and the fewest uses that have to move for each.
 fn moves_of(labels: [u8]) -> Map<List<u8>, Int> {

@@ -3,8 +3,8 @@
 // They're usually the same shot. But a trim, an extension or a cutaway can give one use of repeated
 // footage the marks that another use had.
 
-import ./footage { Clip, max_length }
-import ./overlaps { Match, overlapping }
+import ../footage { Clip, max_length }
+import ../overlaps { Match, overlapping }
 import ./timeline { Stretch }
 
 pub data Twins { old_shot: Size, new_shot: Size, are_freeze_frames: Bool }

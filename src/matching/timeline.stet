@@ -1,6 +1,6 @@
 // One cut while it's being matched with another.
 
-import ./footage {
+import ../footage {
   Clip, are_shots, clip_plays_at_its_start, frames, max_length, no_clip_is_longer_than_its_cut,
   plays_at, start_of,
 }

@@ -2,7 +2,7 @@
 // the joins after a few edits, but it may not keep the most.
 
 import ./pairing { Pairing }
-import ./uses { Run, Use }
+import ../uses { Run, Use }
 
 // Each run is about as long as any that was left when it was paired.
 pub fn long_runs_first(olds: [Use], news: [Use]) -> List<Run> {

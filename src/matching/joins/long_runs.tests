@@ -1,4 +1,4 @@
-import ./helpers { row }
+import ../../helpers { row }
 
 fn runs(old_row: Str, new_row: Str) -> List<(Int, Int, Int)> {
   long_runs_first(row(old_row), row(new_row))
