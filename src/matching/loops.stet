@@ -4,7 +4,7 @@
 // of the loop's length. They're paired in order instead.
 
 import ../footage { Clip }
-import ../overlaps { Coverage, possible_matches }
+import ./possible_matches { Coverage, possible_matches }
 import ./timeline { Stretch }
 
 // Footage that plays more often than this is a loop.

@@ -9,15 +9,15 @@ part proofs/matching
 import ../footage {
   Clip, are_shots, clip_at, clip_plays_at_its_start, frames, max_length, start_of,
 }
+import ../order { heaviest_in_order }
+import ../overlaps {
+  Match, Side, are_apart, are_in_old_order, fit, is_complete, is_identity, is_matched, is_matching,
+}
+import ./joins/rereading { reread }
 import ./landmarks { Landmarks, Sides }
 import ./loops { shared_loops, without_shared_loops }
 import ./one_edit { read_as_one_edit }
-import ../order { heaviest_in_order }
-import ../overlaps {
-  Coverage, Match, Side, are_apart, are_in_old_order, fit, has_pair, is_complete, is_identity,
-  is_matched, is_matching, overlapping, possible_matches,
-}
-import ./joins/rereading { reread }
+import ./possible_matches { Coverage, has_pair, overlapping, possible_matches }
 import ./timeline { Stretch, Timeline }
 import ./twins { Trial, find_twins, shot_pairs }
 import ./uses { Use, label_shots }

@@ -4,7 +4,8 @@
 // footage the marks that another use had.
 
 import ../footage { Clip, max_length }
-import ../overlaps { Match, overlapping }
+import ../overlaps { Match }
+import ./possible_matches { overlapping }
 import ./timeline { Stretch }
 
 pub data Twins { old_shot: Size, new_shot: Size, are_freeze_frames: Bool }

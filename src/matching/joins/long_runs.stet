@@ -1,8 +1,8 @@
 // Pairs the long runs that two rows share before the short ones. That's quick, and keeps nearly all
 // the joins after a few edits, but it may not keep the most.
 
-import ./pairing { Pairing }
 import ../uses { Run, Use }
+import ./pairing { Pairing }
 
 // Each run is about as long as any that was left when it was paired.
 pub fn long_runs_first(olds: [Use], news: [Use]) -> List<Run> {

@@ -5,9 +5,9 @@
 // the new cut is a row of roles, and both are labeled by the old shots' marks.
 
 import ../../overlaps { Match }
+import ../uses { Use }
 import ./pairing { Pairing }
 import ./tangles { keep_most_joins }
-import ../uses { Use }
 
 // The ends of a cut are uses too, since staying first or last counts as a join.
 const head = Use { label: -1, at: 0, length: 0 }

@@ -5,8 +5,8 @@
 // or keeps one of the two joins at its far end in some other way. If it did neither, pairing the
 // run would gain a join and lose none.
 
-import ./pairing { Kind, Pairing, Row }
 import ../uses { Run }
+import ./pairing { Kind, Pairing, Row }
 
 // Joins of each row, in order, that compete with each other and with no others.
 pub data Tangle { old_joins: List<Size>, new_joins: List<Size> }

@@ -1,12 +1,12 @@
 // Divides the repeats into tangles, and gives each the reading in which the most joins survive.
 
-import ./long_runs { long_runs_first }
-import ../one_edit { read_as_one_edit }
 import ../../order { heaviest_in_order }
 import ../../overlaps { Match }
+import ../one_edit { read_as_one_edit }
+import ../uses { Run, Use }
+import ./long_runs { long_runs_first }
 import ./pairing { Kind, Pairing, Row }
 import ./search { Reading, Tangle, best_readings, join_run }
-import ../uses { Run, Use }
 
 // A tangle's search has this many steps, and more if it's small, since a step then costs less.
 const least_steps = 32

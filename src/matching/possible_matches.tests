@@ -1,4 +1,4 @@
-import ./helpers { SmallClip, play, small_cut }
+import ../helpers { SmallClip, play, small_cut }
 
 test "coverage counts the stretches that have a frame of the clip" (drawn: [SmallClip]) {
   clips = small_cut(drawn).filter(clip => clip.start < clip.end)
