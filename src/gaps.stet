@@ -50,7 +50,7 @@ pub spec fn is_to_fill(
 
 // A longest run of the new cut's frames on which no old frame lands. At an end of the cut, it has
 // no neighbor.
-data Run { start: Int, end: Int, before: Neighbor?, after: Neighbor? }
+data AddedRun { start: Int, end: Int, before: Neighbor?, after: Neighbor? }
 
 // The frame beside a run: where it was in the old cut, and the range of its shot in the new one.
 data Neighbor { old_at: Int, shot_start: Int, shot_end: Int }
@@ -60,7 +60,7 @@ data Contact { old_at: Int, run: Size }
 
 // The runs are in the new cut's order. The contacts are in the old cut's, so that a sound visits
 // only the runs that it touches.
-pub type Additions { runs: List<Run>, contacts: List<Contact> }
+pub type Additions { runs: List<AddedRun>, contacts: List<Contact> }
 
 pub spec fn Additions.is_of(self, picture: Picture) -> Bool {
   are_runs(@runs, picture.new_length(), picture)
@@ -85,18 +85,18 @@ pub fn Additions.new(
 }
 
 // The matches are in the new cut's order.
-fn find_runs(matches: [Match], starts: [Int], picture: ProofOnly<Picture>) -> List<Run> {
+fn find_runs(matches: [Match], starts: [Int], picture: ProofOnly<Picture>) -> List<AddedRun> {
   proved require picture.follows(matches),
     are_in_new_order(matches),
     are_starts(starts, picture.new_shots)
   claim are_runs(result, picture.new_length(), picture)
 
-  var runs = List<Run>()
+  var runs = List<AddedRun>()
   for next in 0..matches.size + 1 {
     // Every run that's ahead of the last match so far has been found.
     invariant are_runs(runs, match_start(matches, next - 1, picture), picture)
 
-    var run = Run { start: 0, end: starts[starts.size - 1], before: none, after: none }
+    var run = AddedRun { start: 0, end: starts[starts.size - 1], before: none, after: none }
     if matches.get(next - 1) is some(found) {
       run.start = found.new_end()
       run.before = neighbor(found.old_end() - 1, found.new_shot, starts)
@@ -120,7 +120,7 @@ fn neighbor(old_at: Int, new_shot: Size, starts: [Int]) -> Neighbor {
   Neighbor { old_at, shot_start: starts[new_shot], shot_end: starts[new_shot + 1] }
 }
 
-fn list_contacts(runs: [Run]) -> List<Contact> {
+fn list_contacts(runs: [AddedRun]) -> List<Contact> {
   claim are_contacts(result, runs)
 
   var contacts = List<Contact>()
@@ -168,7 +168,7 @@ pub fn Additions.gaps(self, start: Int, end: Int, picture: ProofOnly<Picture>) -
 }
 
 // Returns as much of the run as a sound with the old cut's frames `start..end` has to fill.
-fn Run.gap(self, start: Int, end: Int) -> Gap? {
+fn AddedRun.gap(self, start: Int, end: Int) -> Gap? {
   gap = match (if_within(@before, start, end), if_within(@after, start, end)) {
     (some(_), some(_)) => Gap { start: @start, end: @end }
     (some(before), none) => Gap { start: @start, end: min(@end, before.shot_end) }

@@ -8,9 +8,6 @@ import ./carrying { carried, carrying_joins, is_lifted, is_taken_by }
 import ./changes { Change, added_length, after_changes, lists_join }
 import ./footage { Clip, Frame, are_shots, frames, frames_decide_shots, max_length, plays_at }
 import ./kinds { is_part, is_right_kind, puts_back_nothing }
-import ./marks {
-  Mark, each_frame_has_an_origin, marks, marks_follow_matches, origins, origins_count_up,
-}
 import ./moves { moves_bring, moves_carry, moves_lift, reorder }
 import ./order { is_full_order }
 import ./overlaps { Match, Side, is_complete, is_identity, is_matched, is_matching }
@@ -20,6 +17,9 @@ import ./pieces {
 }
 import ./splices {
   Splicing, agree_on_kept_footage, are_takers, is_made_of, is_taker, list_splices, splices_carry,
+}
+import ./tags {
+  Tag, each_frame_has_an_origin, tags, tags_follow_matches, origins, origins_count_up,
 }
 
 // The change at this index takes out the frames that the old cut has at `start..end`.
@@ -131,10 +131,10 @@ pub fn list_changes(
   }
 
   proof unkept_pieces_differ(old_pieces, new_pieces, old_shots, new_shots, matches)
-  proof marks_lead_to_matches(
+  proof tags_lead_to_matches(
     old_pieces,
     reordered.moves,
-    marks(reordered.pieces),
+    tags(reordered.pieces),
     splices,
     new_pieces,
     old_shots,

@@ -9,17 +9,17 @@ import ./blocks {
 import ./carrying { carried, is_lifted, lifts, moved }
 import ./changes { Change, Move, after_change, after_changes }
 import ./footage { max_length }
-import ./marks { Mark, each_frame_has_an_origin, marks, marks_are_of_kept_pieces, origins }
 import ./pieces { Piece, kept, played }
 import ./slots { Slots, joined }
+import ./tags { Tag, each_frame_has_an_origin, tags, tags_are_of_kept_pieces, origins }
 
 // The moves to make, and the old cut's pieces once they've been made.
 pub data Reordering { moves: List<Change>, pieces: List<Piece> }
 
-// The moves take each frame to one that has the same mark.
-pub spec fn moves_carry(before: [Mark?], moves: [Change], after: [Mark?]) -> Bool {
-  every at, mark in before {
-    carried(at, moves) is some(now) and 0 <= now < after.size and after[now] == mark
+// The moves take each frame to one that has the same tag.
+pub spec fn moves_carry(before: [Tag?], moves: [Change], after: [Tag?]) -> Bool {
+  every at, tag in before {
+    carried(at, moves) is some(now) and 0 <= now < after.size and after[now] == tag
   }
 }
 
@@ -29,9 +29,9 @@ pub spec fn moves_bring(moves: [Change], pieces: [Piece]) -> Bool {
 }
 
 // Of the kept frames, the moves lift just those that don't stay and are in one of these matches.
-pub spec fn moves_lift(before: [Mark?], moves: [Change], indexes: [Int], stays: [Bool]) -> Bool {
-  every at, mark in before {
-    if mark is some(Mark { index, .. }) {
+pub spec fn moves_lift(before: [Tag?], moves: [Change], indexes: [Int], stays: [Bool]) -> Bool {
+  every at, tag in before {
+    if tag is some(Tag { index, .. }) {
       is_lifted(at, moves) == (indexes.has(index) and stays.get(index) == false)
     }
   }
@@ -46,8 +46,8 @@ pub fn reorder(old_pieces: [Piece], new_pieces: [Piece], stays: [Bool]) -> Reord
   claim kept(result.pieces) == kept(new_pieces)
   claim every change in result.moves { change is :move(_) }
   claim result.moves.is_empty() or stays.has(false)
-  claim moves_carry(marks(old_pieces), result.moves, marks(result.pieces))
-  claim moves_lift(marks(old_pieces), result.moves, kept(new_pieces), stays)
+  claim moves_carry(tags(old_pieces), result.moves, tags(result.pieces))
+  claim moves_lift(tags(old_pieces), result.moves, kept(new_pieces), stays)
   claim moves_bring(result.moves, result.pieces)
 
   found = blocks(old_pieces, new_pieces, stays)
@@ -62,10 +62,10 @@ pub fn reorder(old_pieces: [Piece], new_pieces: [Piece], stays: [Bool]) -> Reord
 
     // Moving loses no piece, and copies none.
     invariant is_permutation(joined(slots.contents), old_pieces)
-    invariant moves_carry(marks(old_pieces), moves, marks(joined(slots.contents)))
-    invariant moves_lift(marks(old_pieces), moves, matches_of(found[..done]), stays)
+    invariant moves_carry(tags(old_pieces), moves, tags(joined(slots.contents)))
+    invariant moves_lift(tags(old_pieces), moves, matches_of(found[..done]), stays)
 
-    // Frames that will be lost have no marks, so they're followed by where they came from.
+    // Frames that will be lost have no tags, so they're followed by where they came from.
     invariant moves_bring(moves, joined(slots.contents))
 
     if stays[block.first_match] {
@@ -82,11 +82,11 @@ pub fn reorder(old_pieces: [Piece], new_pieces: [Piece], stays: [Bool]) -> Reord
     proof each_match_is_kept_once(joined(before), old_pieces, stays.size)
     move = move_block(edit slots, block, landing)
     proof one_more_move(
-      marks(old_pieces),
+      tags(old_pieces),
       moves,
-      marks(joined(before)),
+      tags(joined(before)),
       move,
-      marks(joined(slots.contents)),
+      tags(joined(slots.contents)),
       matches_of(found[..done]),
       block.matches(),
       stays,
@@ -150,9 +150,9 @@ fn move_block(edit slots: Slots, block: Block, landing: Size) -> Move {
   claim is_permutation(joined(slots.contents), joined(before))
   claim move_brings(origins(joined(before)), result, origins(joined(slots.contents)))
   claim move_carries(
-    marks(joined(before)),
+    tags(joined(before)),
     result,
-    marks(joined(slots.contents)),
+    tags(joined(slots.contents)),
     kept(joined(before[block.start + 1..block.end + 1])),
   )
 

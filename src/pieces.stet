@@ -122,8 +122,8 @@ fn Divider.add_shot(edit self, shots: [Clip], index: Size, matches: [Match], sid
     and frames(shots).size <= max_length
     and fit(matches, side, shots)
     and index < shots.size
-  proved require @at == start_of(shots, index) and @is_sound(shots, matches, side)
-  claim @at == start_of(shots, index + 1) and @is_sound(shots, matches, side)
+  proved require @at == start_of(shots, index) and @is_right_so_far(shots, matches, side)
+  claim @at == start_of(shots, index + 1) and @is_right_so_far(shots, matches, side)
 
   shot = shots[index]
   proof clip_plays_at_its_start(shots, index)
@@ -131,7 +131,7 @@ fn Divider.add_shot(edit self, shots: [Clip], index: Size, matches: [Match], sid
   var done = shot.start
   while @to_come.last() is some(next) and matches[next].at(side) < shot_end {
     invariant shot.start <= done <= shot.end and shot_end - @at == shot.end - done
-    invariant @is_sound(shots, matches, side)
+    invariant @is_right_so_far(shots, matches, side)
     invariant done == shot.start or @ends_in_kept(shot.source, done)
 
     found = matches[next]

@@ -7,8 +7,8 @@ import ./changes {
   Adjustment, Change, Replacement, Splice, added_length, after_changes, put_in, taken_out,
 }
 import ./footage { Clip, frames_of, max_length }
-import ./marks { Mark, marks, marks_of }
 import ./pieces { Piece, Role, kept, played }
+import ./tags { Tag, tags, tags_of }
 
 // The changes, and for each old piece that isn't kept, the index of the one that takes it out.
 pub data Splicing { changes: List<Change>, takers: List<Size?> }
@@ -43,12 +43,12 @@ pub spec fn has_loose_piece(pieces: [Piece], footage: Clip) -> Bool {
   has_piece(pieces, footage, :whole_shot) or has_piece(pieces, footage, :part(:middle))
 }
 
-// The changes take each marked frame to one that has the same mark, and take out the others.
-pub spec fn splices_carry(before: [Mark?], changes: [Change], after: [Mark?]) -> Bool {
+// The changes take each tagged frame to one that has the same tag, and take out the others.
+pub spec fn splices_carry(before: [Tag?], changes: [Change], after: [Tag?]) -> Bool {
   every at, found in before { is_spliced(found, carried(at, changes), after) }
 }
 
-pub spec fn is_spliced(found: Mark?, outcome: Int?, after: [Mark?]) -> Bool {
+pub spec fn is_spliced(found: Tag?, outcome: Int?, after: [Tag?]) -> Bool {
   if outcome is some(at) {
     found is not none and 0 <= at < after.size and after[at] == found
   } else {
@@ -77,7 +77,7 @@ pub fn list_splices(old_pieces: [Piece], new_pieces: [Piece]) -> Splicing {
   claim after_changes(played(old_pieces), result.changes) == played(new_pieces)
   claim added_length(result.changes) <= played(new_pieces).size
   claim every change in result.changes { is_made_of(change, old_pieces, new_pieces) }
-  claim splices_carry(marks(old_pieces), result.changes, marks(new_pieces))
+  claim splices_carry(tags(old_pieces), result.changes, tags(new_pieces))
   claim result.takers.size == old_pieces.size, are_takers(result.takers, old_pieces, result.changes)
 
   var changes = List<Change>(), next_old: Size = 0, next_new: Size = 0, at = 0

@@ -137,11 +137,11 @@ fn position(change: Change) -> Int {
 }
 
 // Frames in a row of one shot that the other cut doesn't keep. `part` is none for a whole shot.
-data Run { footage: Clip, part: ShotPart? }
+data UnkeptRun { footage: Clip, part: ShotPart? }
 
 // Returns the runs of a film by where they start, given which of its frames are kept.
-fn unkept_runs(film: [(Text, Int)], is_kept: [Bool]) -> Map<Int, Run> {
-  var runs = Map<Int, Run>(), start = 0
+fn unkept_runs(film: [(Text, Int)], is_kept: [Bool]) -> Map<Int, UnkeptRun> {
+  var runs = Map<Int, UnkeptRun>(), start = 0
   for at, (source, number) in film {
     ends_shot = film.get(at + 1) != (source, number + 1)
     if not is_kept[at] and not ends_shot and not is_kept[at + 1] { continue }
@@ -154,7 +154,7 @@ fn unkept_runs(film: [(Text, Int)], is_kept: [Bool]) -> Map<Int, Run> {
         (false, true) => :tail
       }
 
-      runs[start] = Run { footage: Clip { source, start: first, end: number + 1 }, part }
+      runs[start] = UnkeptRun { footage: Clip { source, start: first, end: number + 1 }, part }
     }
 
     start = at + 1
@@ -181,10 +181,10 @@ test "each change is of the kind that the shot it touches calls for" (recut: Rec
       added = if change.added() is none { none } else { gained.swap_remove(at) }
       match change {
         :move(_) => {}
-        :trim(step) => expect taken == Run { footage: step.footage, part: step.part }
-        :extend(step) => expect added == Run { footage: step.footage, part: step.part }
-        :remove(step) => expect taken == Run { footage: step.footage, part: none }
-        :insert(step) => expect added == Run { footage: step.footage, part: none }
+        :trim(step) => expect taken == UnkeptRun { footage: step.footage, part: step.part }
+        :extend(step) => expect added == UnkeptRun { footage: step.footage, part: step.part }
+        :remove(step) => expect taken == UnkeptRun { footage: step.footage, part: none }
+        :insert(step) => expect added == UnkeptRun { footage: step.footage, part: none }
         :replace(step) => {
           expect taken is some(run) and run.footage == step.removed and is_replaceable(run.part)
           expect added is some(run) and run.footage == step.added and is_replaceable(run.part)

@@ -183,9 +183,9 @@ test "cues end up where the editor really put their shots" (edits: [SceneEdit]) 
 
 // A scene in a long cut and in a short one. The stock shot's marks are drawn from so few that one
 // scene's often become what another's were.
-data Scene { order: Few, start: Nudge, end: Nudge, long_has_cutaway: Bool, short: Shortening }
-type Nudge = Int where 0 <= it <= 2
-type Shortening = drop_scene | drop_shot | trim(Nudge, Nudge) | cut_away
+data Scene { order: Few, start: UpToTwo, end: UpToTwo, long_has_cutaway: Bool, short: Shortening }
+type UpToTwo = Int where 0 <= it <= 2
+type Shortening = drop_scene | drop_shot | trim(UpToTwo, UpToTwo) | cut_away
 
 const earliest_end = 7
 

@@ -45,7 +45,7 @@ pub fn match_footage(old_shots: [Clip], new_shots: [Clip]) -> List<Match> {
   matcher.pair_by_places()
   matcher.pair_loops()
   matcher.pair_longest_first()
-  matcher.keep_most_joins(olds, news)
+  matcher.pair_by_joins(olds, news)
   proof exhausted_is_complete(matcher)
   in_old_order(matcher.matches)
 }
@@ -249,7 +249,7 @@ fn Matcher.pair_longest_first(edit self) {
 }
 
 // Lets the old shots that have the same marks exchange their matches, and then the new ones.
-fn Matcher.keep_most_joins(edit self, olds: [Use], news: [Use]) {
+fn Matcher.pair_by_joins(edit self, olds: [Use], news: [Use]) {
   proved require @has_uses(olds, news), @is_all_exhausted()
   claim @is_all_exhausted()
 
@@ -350,15 +350,15 @@ fn Matcher.add(edit self, old_shot: Size, new_shot: Size, footage: Clip) {
   proved require old_shot < @old_cut.shots.size and footage.is_part_of(@old_cut.shots[old_shot])
   proved require new_shot < @new_cut.shots.size and footage.is_part_of(@new_cut.shots[new_shot])
   proved require @old_cut.is_all_free(old_shot, footage) and @new_cut.is_all_free(new_shot, footage)
-  claim @old_cut.is_after_marking(old @old_cut, old_shot, footage)
-  claim @new_cut.is_after_marking(old @new_cut, new_shot, footage)
+  claim @old_cut.is_after_matching(old @old_cut, old_shot, footage)
+  claim @new_cut.is_after_matching(old @new_cut, new_shot, footage)
 
-  @old_cut.mark_matched(old_shot, footage)
-  @new_cut.mark_matched(new_shot, footage)
+  @old_cut.set_matched(old_shot, footage)
+  @new_cut.set_matched(new_shot, footage)
   old_at = @old_cut.position(old_shot, footage)
   new_at = @new_cut.position(new_shot, footage)
   found = Match { old_shot, new_shot, old_at, new_at, length: footage.length() }
-  proof marking_records(old @old_cut, @old_cut, @matches, found, :old_cut, footage)
-  proof marking_records(old @new_cut, @new_cut, @matches, found, :new_cut, footage)
+  proof one_more_match(old @old_cut, @old_cut, @matches, found, :old_cut, footage)
+  proof one_more_match(old @new_cut, @new_cut, @matches, found, :new_cut, footage)
   @matches.push(found)
 }

@@ -50,7 +50,7 @@ pub spec fn Timeline.has_no_more_free_than(self, before: Timeline) -> Bool {
 }
 
 // The only difference from `before` is that this part of a shot is no longer free.
-pub spec fn Timeline.is_after_marking(self, before: Timeline, shot: Int, part: Clip) -> Bool {
+pub spec fn Timeline.is_after_matching(self, before: Timeline, shot: Int, part: Clip) -> Bool {
   @shots == before.shots and every other in 0..@shots.size {
     every number: Int {
       @is_free(other, number)
@@ -164,10 +164,10 @@ pub fn Timeline.unmatched_in(self, shot: Size, wanted: Clip) -> List<Clip> {
   })
 }
 
-pub fn Timeline.mark_matched(edit self, shot: Size, matched: Clip) {
+pub fn Timeline.set_matched(edit self, shot: Size, matched: Clip) {
   proved require shot < @shots.size and matched.is_part_of(@shots[shot])
   proved require @is_all_free(shot, matched)
-  claim @is_after_marking(old self, shot, matched)
+  claim @is_after_matching(old self, shot, matched)
 
   cut_out(edit @unmatched[shot], matched, proof_only(@shots[shot]))
 }

@@ -20,7 +20,7 @@ spec fn match_start(matches: [Match], index: Int, picture: Picture) -> Int {
 }
 
 // They're the runs of the new cut as far as `end`, in order.
-spec fn are_runs(runs: [Run], end: Int, picture: Picture) -> Bool {
+spec fn are_runs(runs: [AddedRun], end: Int, picture: Picture) -> Bool {
   (every run in runs { run.is_true_of(picture) and run.end <= end })
     and (every j in 0..runs.size {
       every i in 0..j { runs[i].end < runs[j].start }
@@ -32,7 +32,7 @@ spec fn are_runs(runs: [Run], end: Int, picture: Picture) -> Bool {
     }
 }
 
-spec fn Run.is_true_of(self, picture: Picture) -> Bool {
+spec fn AddedRun.is_true_of(self, picture: Picture) -> Bool {
   picture.is_run(@start, @end)
     and is_frame_at(@before, @start - 1, picture)
     and is_frame_at(@after, @end, picture)
@@ -55,12 +55,12 @@ spec fn is_frame_at(frame: Neighbor?, at: Int, picture: Picture) -> Bool {
   }
 }
 
-spec fn Run.touches(self, start: Int, end: Int) -> Bool {
+spec fn AddedRun.touches(self, start: Int, end: Int) -> Bool {
   (@before is some(frame) and start <= frame.old_at < end)
     or (@after is some(frame) and start <= frame.old_at < end)
 }
 
-spec fn are_contacts(contacts: [Contact], runs: [Run]) -> Bool {
+spec fn are_contacts(contacts: [Contact], runs: [AddedRun]) -> Bool {
   (every contact in contacts { contact.run < runs.size }) and every index, run in runs {
     has_contact(contacts, run.before, index) and has_contact(contacts, run.after, index)
   }
@@ -79,7 +79,7 @@ spec fn Neighbor.is_in(self, found: Match, old_at: Int, shots: [Clip]) -> Bool {
 }
 
 // The run is all that's between match `next` and the one before it.
-spec fn Run.is_ahead_of(self, matches: [Match], next: Int, picture: Picture) -> Bool {
+spec fn AddedRun.is_ahead_of(self, matches: [Match], next: Int, picture: Picture) -> Bool {
   (if matches.get(next - 1) is some(found) {
     @start == found.new_at + found.length
       and @before is some(frame)
@@ -96,7 +96,13 @@ spec fn Run.is_ahead_of(self, matches: [Match], next: Int, picture: Picture) -> 
     })
 }
 
-proof fn one_more_run(runs: [Run], run: Run, matches: [Match], next: Int, picture: Picture) {
+proof fn one_more_run(
+  runs: [AddedRun],
+  run: AddedRun,
+  matches: [Match],
+  next: Int,
+  picture: Picture,
+) {
   require picture.follows(matches), are_in_new_order(matches), 0 <= next <= matches.size
   require are_runs(runs, match_start(matches, next - 1, picture), picture)
   require run.is_ahead_of(matches, next, picture)
@@ -118,7 +124,7 @@ proof fn added_is_unmatched(matches: [Match], picture: Picture) {
   }
 }
 
-proof fn run_is_true(run: Run, matches: [Match], next: Int, picture: Picture) {
+proof fn run_is_true(run: AddedRun, matches: [Match], next: Int, picture: Picture) {
   require picture.follows(matches), are_in_new_order(matches), 0 <= next <= matches.size
   require run.is_ahead_of(matches, next, picture), run.start < run.end
   claim run.is_true_of(picture)
@@ -149,7 +155,7 @@ proof fn shot_has_just_its_range(shot: Int, inside: Int, picture: Picture) {
   }
 }
 
-proof fn runs_give_gaps(gaps: [Gap], runs: [Run], start: Int, end: Int, picture: Picture) {
+proof fn runs_give_gaps(gaps: [Gap], runs: [AddedRun], start: Int, end: Int, picture: Picture) {
   require are_runs(runs, picture.new_length(), picture),
     0 <= start < end <= picture.old_length <= max_length
   require every gap in gaps {
@@ -175,7 +181,7 @@ proof fn runs_give_gaps(gaps: [Gap], runs: [Run], start: Int, end: Int, picture:
   }
 }
 
-proof fn gap_follows_the_rule(run: Run, at: Int, start: Int, end: Int, picture: Picture) {
+proof fn gap_follows_the_rule(run: AddedRun, at: Int, start: Int, end: Int, picture: Picture) {
   require run.is_true_of(picture),
     run.start <= at < run.end,
     0 <= start < end <= picture.old_length <= max_length

@@ -81,10 +81,10 @@ proof fn unkept_pieces_differ(
   }
 }
 
-proof fn marks_lead_to_matches(
+proof fn tags_lead_to_matches(
   old_pieces: [Piece],
   moves: [Change],
-  partway: [Mark?],
+  partway: [Tag?],
   splices: [Change],
   new_pieces: [Piece],
   old_shots: [Clip],
@@ -95,17 +95,17 @@ proof fn marks_lead_to_matches(
   require is_matching(matches, old_shots, new_shots), stays.size == matches.size
   require is_division(old_pieces, old_shots, matches, :old_cut),
     is_division(new_pieces, new_shots, matches, :new_cut)
-  require moves_carry(marks(old_pieces), moves, partway),
-    moves_lift(marks(old_pieces), moves, kept(new_pieces), stays)
-  require splices_carry(partway, splices, marks(new_pieces)),
+  require moves_carry(tags(old_pieces), moves, partway),
+    moves_lift(tags(old_pieces), moves, kept(new_pieces), stays)
+  require splices_carry(partway, splices, tags(new_pieces)),
     every change in splices { change is not :move(_) }
   claim follows_matches(moves + splices, matches, stays, frames(old_shots).size)
 
   pieces_keep_all(new_pieces, new_shots, matches, :new_cut)
-  marks_follow_matches(old_pieces, old_shots, matches, :old_cut, frames(old_shots).size)
-  marks_follow_matches(new_pieces, new_shots, matches, :new_cut, frames(new_shots).size)
-  prove every at, found in marks(old_pieces) {
-    if found is some(Mark { index, offset }) {
+  tags_follow_matches(old_pieces, old_shots, matches, :old_cut, frames(old_shots).size)
+  tags_follow_matches(new_pieces, new_shots, matches, :new_cut, frames(new_shots).size)
+  prove every at, found in tags(old_pieces) {
+    if found is some(Tag { index, offset }) {
       carried(at, moves + splices) == matches[index].new_at + offset
         and is_lifted(at, moves + splices) != stays[index]
     } else {

@@ -203,13 +203,13 @@ proof fn move_rearranges(
   claim is_permutation(new_head + lifted + new_tail, head + lifted + tail)
   claim move_brings(origins(head + lifted + tail), move, origins(new_head + lifted + new_tail))
   claim move_carries(
-    marks(head + lifted + tail),
+    tags(head + lifted + tail),
     move,
-    marks(new_head + lifted + new_tail),
+    tags(new_head + lifted + new_tail),
     kept(lifted),
   )
 
-  move_carries_marks(move, head, lifted, tail, new_head, new_tail)
+  move_carries_tags(move, head, lifted, tail, new_head, new_tail)
   move_brings_origins(move, head, lifted, tail, new_head, new_tail)
   prove played(head + tail) == played(head) + played(tail)
   prove is_permutation(new_head + lifted + new_tail, new_head + new_tail + lifted)
@@ -219,13 +219,13 @@ spec fn has_no_repeats(indexes: [Int]) -> Bool {
   every index in indexes { indexes.count_of(index) <= 1 }
 }
 
-// The move takes each frame to one with the same mark, and lifts the kept frames of just these
+// The move takes each frame to one with the same tag, and lifts the kept frames of just these
 // matches.
-spec fn move_carries(before: [Mark?], move: Move, after: [Mark?], indexes: [Int]) -> Bool {
-  every at, mark in before {
+spec fn move_carries(before: [Tag?], move: Move, after: [Tag?], indexes: [Int]) -> Bool {
+  every at, tag in before {
     0 <= moved(at, move) < after.size
-      and after[moved(at, move)] == mark
-      and (if mark is some(Mark { index, .. }) {
+      and after[moved(at, move)] == tag
+      and (if tag is some(Tag { index, .. }) {
         lifts(move, at) == indexes.has(index)
       } else {
         true
@@ -233,7 +233,7 @@ spec fn move_carries(before: [Mark?], move: Move, after: [Mark?], indexes: [Int]
   }
 }
 
-proof fn move_carries_marks(
+proof fn move_carries_tags(
   move: Move,
   head: [Piece],
   lifted: [Piece],
@@ -246,53 +246,46 @@ proof fn move_carries_marks(
     move.length == played(lifted).size,
     move.to == played(new_head).size
   claim move_carries(
-    marks(head + lifted + tail),
+    tags(head + lifted + tail),
     move,
-    marks(new_head + lifted + new_tail),
+    tags(new_head + lifted + new_tail),
     kept(lifted),
   )
 
   (before, rest, after) =
-    (marks(head + lifted + tail), marks(head + tail), marks(new_head + lifted + new_tail))
-  prove before == marks(head) + marks(lifted) + marks(tail)
-  prove after == marks(new_head) + marks(lifted) + marks(new_tail)
-  prove rest == marks(head) + marks(tail)
-  move_carries_items(
-    move,
-    marks(head),
-    marks(lifted),
-    marks(tail),
-    marks(new_head),
-    marks(new_tail),
-  )
+    (tags(head + lifted + tail), tags(head + tail), tags(new_head + lifted + new_tail))
+  prove before == tags(head) + tags(lifted) + tags(tail)
+  prove after == tags(new_head) + tags(lifted) + tags(new_tail)
+  prove rest == tags(head) + tags(tail)
+  move_carries_items(move, tags(head), tags(lifted), tags(tail), tags(new_head), tags(new_tail))
 
-  marks_are_of_kept_pieces(head)
+  tags_are_of_kept_pieces(head)
   prove kept(head + lifted + tail) == kept(head) + kept(lifted) + kept(tail)
 }
 
 proof fn move_carries_items(
   move: Move,
-  head: [Mark?],
-  lifted: [Mark?],
-  tail: [Mark?],
-  new_head: [Mark?],
-  new_tail: [Mark?],
+  head: [Tag?],
+  lifted: [Tag?],
+  tail: [Tag?],
+  new_head: [Tag?],
+  new_tail: [Tag?],
 ) {
   require head + tail == new_head + new_tail
   require move.from == head.size, move.length == lifted.size, move.to == new_head.size
 
   spec after = new_head + lifted + new_tail
-  claim every at, mark in head + lifted + tail {
-    0 <= moved(at, move) < after.size and after[moved(at, move)] == mark
+  claim every at, tag in head + lifted + tail {
+    0 <= moved(at, move) < after.size and after[moved(at, move)] == tag
   }
 }
 
 proof fn one_more_move(
-  first: [Mark?],
+  first: [Tag?],
   moves: [Change],
-  before: [Mark?],
+  before: [Tag?],
   move: Move,
-  after: [Mark?],
+  after: [Tag?],
   done: [Int],
   lifted: [Int],
   stays: [Bool],

@@ -11,7 +11,7 @@ spec fn are_last_to_first(indexes: [Size], matches: [Match], side: Side) -> Bool
 }
 
 // The pieces so far are right, and each match is either among them or still to come.
-spec fn Divider.is_sound(self, shots: [Clip], matches: [Match], side: Side) -> Bool {
+spec fn Divider.is_right_so_far(self, shots: [Clip], matches: [Match], side: Side) -> Bool {
   are_laid_up_to(@pieces, @at)
     and (every piece in @pieces { piece.is_right(shots, matches, side) })
     and are_beside_kept_footage(@pieces)

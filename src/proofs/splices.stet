@@ -11,8 +11,8 @@ spec fn are_spliced_up_to(
   next_new: Int,
 ) -> Bool {
   if not (0 <= next_old <= old_pieces.size and 0 <= next_new <= new_pieces.size) { return false }
-  (old_done, new_done) = (marks(old_pieces[..next_old]), marks(new_pieces[..next_new]))
-  splices_carry(old_done, changes, new_done) and every at in old_done.size..marks(old_pieces).size {
+  (old_done, new_done) = (tags(old_pieces[..next_old]), tags(new_pieces[..next_new]))
+  splices_carry(old_done, changes, new_done) and every at in old_done.size..tags(old_pieces).size {
     carried(at, changes) == at - old_done.size + new_done.size
   }
 }
@@ -65,7 +65,7 @@ proof fn splicing_carries(
 
   if takes { one_more_piece(old_pieces, next_old) }
   if adds { one_more_piece(new_pieces, next_new) }
-  prove every at in 0..marks(old_pieces).size {
+  prove every at in 0..tags(old_pieces).size {
     carried(at, changes + [change])
       == if carried(at, changes) is some(now) { carried_by(now, change) } else { none }
   }
@@ -121,8 +121,8 @@ spec fn is_splice(change: Change, at: Int, taken: Int, added: Int) -> Bool {
 
 proof fn one_more_piece(pieces: [Piece], next: Int) {
   require 0 <= next < pieces.size
-  claim marks(pieces[..next + 1]) == marks(pieces[..next]) + marks_of(pieces[next])
-  claim marks(pieces[..next + 1]).size <= marks(pieces).size
+  claim tags(pieces[..next + 1]) == tags(pieces[..next]) + tags_of(pieces[next])
+  claim tags(pieces[..next + 1]).size <= tags(pieces).size
 }
 
 proof fn first_piece_leads(pieces: [Piece], next: Int) {

@@ -66,7 +66,7 @@ proof fn unmatched_is_free(cut: Timeline, matches: [Match], side: Side, at: Int)
   clip_plays_at_its_start(cut.shots, shot)
 }
 
-proof fn marking_records(
+proof fn one_more_match(
   before: Timeline,
   after: Timeline,
   matches: [Match],
@@ -77,7 +77,7 @@ proof fn marking_records(
   spec shots = before.shots
   spec shot = found.shot(side)
 
-  require is_record_of(before, matches, side), after.is_after_marking(before, shot, footage)
+  require is_record_of(before, matches, side), after.is_after_matching(before, shot, footage)
   require shot < shots.size and footage.is_part_of(shots[shot]), before.is_all_free(shot, footage)
   require found.at(side) == start_of(shots, shot) + footage.start - shots[shot].start
   require found.length == footage.end - footage.start

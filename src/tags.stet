@@ -1,22 +1,22 @@
-// Marks on the frames of a cut's pieces, by which proofs tell the uses of repeated footage apart.
+// Tags on the frames of a cut's pieces, by which proofs tell the uses of repeated footage apart.
 
 import ./footage { Clip }
 import ./overlaps { Match, Side, is_matched }
 import ./pieces { Piece, are_laid_up_to, kept, played }
 
 // The index of a frame's match, and how far into that match it is.
-pub spec data Mark { index: Int, offset: Int }
+pub spec data Tag { index: Int, offset: Int }
 
-// A frame that isn't kept has no mark.
-pub spec fn mark(piece: Piece, offset: Int) -> Mark? {
-  if piece.role is :kept(index) { Mark { index, offset } } else { none }
+// A frame that isn't kept has no tag.
+pub spec fn tag(piece: Piece, offset: Int) -> Tag? {
+  if piece.role is :kept(index) { Tag { index, offset } } else { none }
 }
 
-pub spec fn marks_of(piece: Piece) -> [Mark?] {
-  range_list(0, piece.footage.end - piece.footage.start).map(offset => mark(piece, offset))
+pub spec fn tags_of(piece: Piece) -> [Tag?] {
+  range_list(0, piece.footage.end - piece.footage.start).map(offset => tag(piece, offset))
 }
 
-pub spec fn marks(pieces: [Piece]) -> [Mark?] { pieces.flat_map(piece => marks_of(piece)) }
+pub spec fn tags(pieces: [Piece]) -> [Tag?] { pieces.flat_map(piece => tags_of(piece)) }
 
 // Where each frame of the pieces was in its own cut, before any moves.
 pub spec fn origins(pieces: [Piece]) -> [Int] {
@@ -38,31 +38,31 @@ pub proof fn origins_count_up(pieces: [Piece], end: Int) {
   if pieces.last() is some(last) { origins_count_up(pieces[..pieces.size - 1], last.at) }
 }
 
-pub proof fn each_frame_has_a_mark(pieces: [Piece]) {
-  about marks(pieces)
-  claim marks(pieces).size == played(pieces).size
+pub proof fn each_frame_has_a_tag(pieces: [Piece]) {
+  about tags(pieces)
+  claim tags(pieces).size == played(pieces).size
 
   decreases pieces.size
 
-  if pieces.last() is some(last) { each_frame_has_a_mark(pieces[..pieces.size - 1]) }
+  if pieces.last() is some(last) { each_frame_has_a_tag(pieces[..pieces.size - 1]) }
 }
 
-pub proof fn marks_are_of_kept_pieces(pieces: [Piece]) {
-  claim every found in marks(pieces) {
-    if found is some(Mark { index, .. }) { kept(pieces).has(index) }
+pub proof fn tags_are_of_kept_pieces(pieces: [Piece]) {
+  claim every found in tags(pieces) {
+    if found is some(Tag { index, .. }) { kept(pieces).has(index) }
   }
 
   decreases pieces.size
 
   if pieces.last() is some(last) {
-    marks_are_of_kept_pieces(pieces[..pieces.size - 1])
-    prove marks(pieces) == marks(pieces[..pieces.size - 1]) + marks_of(last)
+    tags_are_of_kept_pieces(pieces[..pieces.size - 1])
+    prove tags(pieces) == tags(pieces[..pieces.size - 1]) + tags_of(last)
     prove kept(pieces) == kept(pieces[..pieces.size - 1]) + kept([last])
   }
 }
 
-// A mark says where its frame is in either cut.
-pub proof fn marks_follow_matches(
+// A tag says where its frame is in either cut.
+pub proof fn tags_follow_matches(
   pieces: [Piece],
   shots: [Clip],
   matches: [Match],
@@ -71,9 +71,9 @@ pub proof fn marks_follow_matches(
 ) {
   require are_laid_up_to(pieces, end),
     every piece in pieces { piece.is_right(shots, matches, side) }
-  claim marks(pieces).size == end
-  claim every at, found in marks(pieces) {
-    if found is some(Mark { index, offset }) {
+  claim tags(pieces).size == end
+  claim every at, found in tags(pieces) {
+    if found is some(Tag { index, offset }) {
       0 <= index < matches.size
         and 0 <= offset < matches[index].length
         and at == matches[index].at(side) + offset
@@ -85,7 +85,7 @@ pub proof fn marks_follow_matches(
   decreases pieces.size
 
   if pieces.last() is some(last) {
-    marks_follow_matches(pieces[..pieces.size - 1], shots, matches, side, last.at)
-    prove marks(pieces) == marks(pieces[..pieces.size - 1]) + marks_of(last)
+    tags_follow_matches(pieces[..pieces.size - 1], shots, matches, side, last.at)
+    prove tags(pieces) == tags(pieces[..pieces.size - 1]) + tags_of(last)
   }
 }
