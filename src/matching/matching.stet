@@ -4,8 +4,6 @@
 // choice there would put a cue on the wrong shot, so the strongest evidence is used first. Uses
 // that have the same marks are then told apart by the joins that survive.
 
-part proofs/matching
-
 import ../footage {
   Clip, are_shots, clip_at, clip_plays_at_its_start, frames, max_length, start_of,
 }
@@ -15,6 +13,7 @@ import ../overlaps {
 }
 import ./joins/rereading { reread }
 import ./landmarks { Landmarks, Sides }
+import ./ledger { Ledger, exhausted_is_complete }
 import ./loops { shared_loops, without_shared_loops }
 import ./one_edit { read_as_one_edit }
 import ./possible_matches { Coverage, has_pair, overlapping, possible_matches }
@@ -37,17 +36,17 @@ pub fn match_footage(old_shots: [Clip], new_shots: [Clip]) -> List<Match> {
   olds = label_shots(old_shots, edit labels)
   news = label_shots(new_shots, edit labels)
 
-  var matcher = Matcher { old_cut: Timeline(old_shots), new_cut: Timeline(new_shots) }
-  matcher.pair_after_one_edit(olds, news, Landmarks([]))
-  matcher.pair_unrepeated()
-  matcher.pair_after_one_edit(olds, news, Landmarks.unmoved(matcher.matches))
-  matcher.pair_twins()
-  matcher.pair_by_places()
-  matcher.pair_loops()
-  matcher.pair_longest_first()
-  matcher.pair_by_joins(olds, news)
-  proof exhausted_is_complete(matcher)
-  in_old_order(matcher.matches)
+  var ledger = Ledger(old_shots, new_shots)
+  pair_after_one_edit(edit ledger, olds, news, Landmarks([]))
+  pair_unrepeated(edit ledger)
+  pair_after_one_edit(edit ledger, olds, news, Landmarks.unmoved(ledger.matches))
+  pair_twins(edit ledger)
+  pair_by_places(edit ledger)
+  pair_loops(edit ledger)
+  pair_longest_first(edit ledger)
+  pair_by_joins(edit ledger, olds, news)
+  proof exhausted_is_complete(ledger)
+  in_old_order(ledger.matches)
 }
 
 // If nothing has changed, each use of repeated footage is still itself.
@@ -91,19 +90,11 @@ fn in_old_order(take matches: List<Match>) -> List<Match> {
   matches
 }
 
-type Matcher { old_cut: Timeline, new_cut: Timeline, matches: List<Match> = [] }
-  claim every found in @matches {
-    found.is_true_of(frames(@old_cut.shots), frames(@new_cut.shots))
-  }
-  claim is_record_of(@old_cut, @matches, :old_cut) and is_record_of(@new_cut, @matches, :new_cut)
-  claim every method {
-    @old_cut.shots == old @old_cut.shots and @new_cut.shots == old @new_cut.shots
-  }
-
 // If one deletion, insertion or move explains all that's between two landmarks, or a landmark and
 // an end of the cut, this pairs the shots that it keeps.
-fn Matcher.pair_after_one_edit(edit self, olds: [Use], news: [Use], landmarks: Landmarks) {
-  proved require @has_uses(olds, news)
+fn pair_after_one_edit(edit ledger: Ledger, olds: [Use], news: [Use], landmarks: Landmarks) {
+  proved require olds.size == ledger.old_cut.shots.size, news.size == ledger.new_cut.shots.size
+  claim ledger.has_cuts_of(old ledger)
 
   ends = landmarks.shots() + [(olds.size, news.size)]
 
@@ -113,7 +104,7 @@ fn Matcher.pair_after_one_edit(edit self, olds: [Use], news: [Use], landmarks: L
         and news.slice(new_start, new_end) is some(new_part) {
       for run in read_as_one_edit(old_part, new_part) else [] {
         for offset in 0..run.size {
-          @pair(old_start + run.old_start + offset, new_start + run.new_start + offset)
+          ledger.pair(old_start + run.old_start + offset, new_start + run.new_start + offset)
         }
       }
     }
@@ -123,10 +114,12 @@ fn Matcher.pair_after_one_edit(edit self, olds: [Use], news: [Use], landmarks: L
 }
 
 // Pairs the shots that share no footage with another shot of their own cut.
-fn Matcher.pair_unrepeated(edit self) {
-  olds = unrepeated(@old_cut.unmatched_stretches())
-  news = unrepeated(@new_cut.unmatched_stretches())
-  for found in possible_matches(olds, news) { @pair(found.old_shot, found.new_shot) }
+fn pair_unrepeated(edit ledger: Ledger) {
+  claim ledger.has_cuts_of(old ledger)
+
+  olds = unrepeated(ledger.old_cut.unmatched_stretches())
+  news = unrepeated(ledger.new_cut.unmatched_stretches())
+  for found in possible_matches(olds, news) { ledger.pair(found.old_shot, found.new_shot) }
 }
 
 fn unrepeated(stretches: [Stretch]) -> List<Stretch> {
@@ -137,228 +130,200 @@ fn unrepeated(stretches: [Stretch]) -> List<Stretch> {
 }
 
 // Pairs the shots that are known by their in and out points.
-fn Matcher.pair_twins(edit self) {
-  found = find_twins(@old_cut.shots, @new_cut.shots)
+fn pair_twins(edit ledger: Ledger) {
+  claim ledger.has_cuts_of(old ledger)
+
+  found = find_twins(ledger.old_cut.shots, ledger.new_cut.shots)
   if found.is_empty() { return }
 
   // Twins that have kept a neighbor need no trial. Freeze frames are spared one, since without
   // their landmarks it would cost the square of their length.
-  known = shot_pairs(@matches)
+  known = shot_pairs(ledger.matches)
   for twins in found {
     if twins.are_beside_any(known) or twins.are_freeze_frames {
-      @pair(twins.old_shot, twins.new_shot)
+      ledger.pair(twins.old_shot, twins.new_shot)
     }
   }
 
-  trial = @try_places()
+  trial = try_places(ledger)
   for twins in found {
-    if not trial.explains_away(twins) { @pair(twins.old_shot, twins.new_shot) }
+    if not trial.explains_away(twins) { ledger.pair(twins.old_shot, twins.new_shot) }
   }
 }
 
-fn Matcher.try_places(self) -> Trial {
-  var draft = copy self
-  draft.pair_by_places()
+fn try_places(ledger: Ledger) -> Trial {
+  var draft = copy ledger
+  pair_by_places(edit draft)
   Trial(draft.matches, draft.old_cut.unmatched_stretches(), draft.new_cut.unmatched_stretches())
 }
 
-fn Matcher.pair_by_places(edit self) {
-  @pair_by_place(Landmarks(@matches), :both)
-  @pair_by_place(Landmarks.unmoved(@matches), :both)
-  @pair_by_place(Landmarks(@matches), :before)
-  @pair_by_place(Landmarks(@matches), :after)
+fn pair_by_places(edit ledger: Ledger) {
+  claim ledger.has_cuts_of(old ledger)
+
+  pair_by_place(edit ledger, Landmarks(ledger.matches), :both)
+  pair_by_place(edit ledger, Landmarks.unmoved(ledger.matches), :both)
+  pair_by_place(edit ledger, Landmarks(ledger.matches), :before)
+  pair_by_place(edit ledger, Landmarks(ledger.matches), :after)
 }
 
 // Pairs shots that are beside the same landmarks in both cuts.
-fn Matcher.pair_by_place(edit self, landmarks: Landmarks, sides: Sides) {
+fn pair_by_place(edit ledger: Ledger, landmarks: Landmarks, sides: Sides) {
+  claim ledger.has_cuts_of(old ledger)
+
   old_places =
-    @old_cut.unmatched_stretches().group_by(stretch => landmarks.in_old(stretch.at, sides))
+    ledger.old_cut.unmatched_stretches().group_by(stretch => landmarks.in_old(stretch.at, sides))
   new_places =
-    @new_cut.unmatched_stretches().group_by(stretch => landmarks.in_new(stretch.at, sides))
+    ledger.new_cut.unmatched_stretches().group_by(stretch => landmarks.in_new(stretch.at, sides))
   for place, olds in old_places {
     news = new_places.get(place) else continue
-    @pair_in_order(overlapping(olds, news), overlapping(news, olds))
+    pair_in_order(edit ledger, overlapping(olds, news), overlapping(news, olds))
   }
 }
 
 // Pairs as much of two runs of footage as it can without changing their order.
-fn Matcher.pair_in_order(edit self, olds: [Stretch], news: [Stretch]) {
-  proved require @old_cut.has_all(olds), @new_cut.has_all(news)
+fn pair_in_order(edit ledger: Ledger, olds: [Stretch], news: [Stretch]) {
+  proved require ledger.old_cut.has_all(olds), ledger.new_cut.has_all(news)
+  claim ledger.has_cuts_of(old ledger)
 
   // Ends that haven't changed are paired directly.
   var start: Size = 0, old_end = olds.size, new_end = news.size
-  while start < min(old_end, new_end) and @is_undisturbed(olds[start], news[start]) {
-    @pair(olds[start].shot, news[start].shot)
+  while start < min(old_end, new_end) and is_undisturbed(ledger, olds[start], news[start]) {
+    ledger.pair(olds[start].shot, news[start].shot)
     start += 1
   }
 
-  while start < min(old_end, new_end) and @is_undisturbed(olds[old_end - 1], news[new_end - 1]) {
+  while start < min(old_end, new_end)
+      and is_undisturbed(ledger, olds[old_end - 1], news[new_end - 1]) {
     (old_end, new_end) = (old_end - 1, new_end - 1)
-    @pair(olds[old_end].shot, news[new_end].shot)
+    ledger.pair(olds[old_end].shot, news[new_end].shot)
   }
 
   (old_rest, new_rest) = (olds[start..old_end], news[start..new_end])
-  @pair_heaviest(without_shared_loops(old_rest, new_rest), without_shared_loops(new_rest, old_rest))
+  pair_heaviest(
+    edit ledger,
+    without_shared_loops(old_rest, new_rest),
+    without_shared_loops(new_rest, old_rest),
+  )
 }
 
-fn Matcher.pair_heaviest(edit self, olds: [Stretch], news: [Stretch]) {
-  proved require @old_cut.has_all(olds), @new_cut.has_all(news)
+fn pair_heaviest(edit ledger: Ledger, olds: [Stretch], news: [Stretch]) {
+  proved require ledger.old_cut.has_all(olds), ledger.new_cut.has_all(news)
+  claim ledger.has_cuts_of(old ledger)
 
   var candidates = possible_matches(olds, news)
-  prove every found in candidates { @has_shots(found.old_shot, found.new_shot) }
-  candidates.retain(found => not @is_slight(found))
-  prove every found in candidates { @has_shots(found.old_shot, found.new_shot) }
-  for index, is_chosen in heaviest_in_order(candidates, candidates.map(found => @weight(found))) {
+  prove every found in candidates { ledger.has_shots(found.old_shot, found.new_shot) }
+  candidates.retain(found => not is_slight(ledger, found))
+  prove every found in candidates { ledger.has_shots(found.old_shot, found.new_shot) }
+  for index, is_chosen in heaviest_in_order(
+    candidates,
+    candidates.map(found => weight(ledger, found)),
+  ) {
     if is_chosen {
-      @pair(candidates[index].old_shot, candidates[index].new_shot)
+      ledger.pair(candidates[index].old_shot, candidates[index].new_shot)
     }
   }
 }
 
 // Pairs in order the passes of loops that have no match yet.
-fn Matcher.pair_loops(edit self) {
-  for found in shared_loops(@old_cut.unmatched_stretches(), @new_cut.unmatched_stretches()) {
-    olds = found.old_shots.filter(shot => @old_cut.has_unmatched(shot, found.footage))
-    news = found.new_shots.filter(shot => @new_cut.has_unmatched(shot, found.footage))
-    for pass in 0..min(olds.size, news.size) { @pair(olds[pass], news[pass]) }
+fn pair_loops(edit ledger: Ledger) {
+  claim ledger.has_cuts_of(old ledger)
+
+  for found in shared_loops(
+    ledger.old_cut.unmatched_stretches(),
+    ledger.new_cut.unmatched_stretches(),
+  ) {
+    olds = found.old_shots.filter(shot => ledger.old_cut.has_unmatched(shot, found.footage))
+    news = found.new_shots.filter(shot => ledger.new_cut.has_unmatched(shot, found.footage))
+    for pass in 0..min(olds.size, news.size) { ledger.pair(olds[pass], news[pass]) }
   }
 }
 
 // Pairs all that's left, so that no footage is called removed while the new cut has room for it.
-fn Matcher.pair_longest_first(edit self) {
-  claim @is_all_exhausted()
+fn pair_longest_first(edit ledger: Ledger) {
+  claim ledger.is_all_exhausted()
+  claim ledger.has_cuts_of(old ledger)
 
-  (olds, news) = (@old_cut.unmatched_stretches(), @new_cut.unmatched_stretches())
+  (olds, news) = (ledger.old_cut.unmatched_stretches(), ledger.new_cut.unmatched_stretches())
   var candidates = possible_matches(olds, news)
-  prove every old_shot in 0..@old_cut.shots.size {
-    every new_shot in 0..@new_cut.shots.size {
-      @is_exhausted(old_shot, new_shot) or has_pair(candidates, old_shot, new_shot)
+  prove every old_shot in 0..ledger.old_cut.shots.size {
+    every new_shot in 0..ledger.new_cut.shots.size {
+      ledger.is_exhausted(old_shot, new_shot) or has_pair(candidates, old_shot, new_shot)
     }
   }
 
-  candidates.sort_by(found => (-@weight(found), found.old_at, found.new_at))
+  candidates.sort_by(found => (-weight(ledger, found), found.old_at, found.new_at))
   for index, found in candidates {
-    invariant every old_shot in 0..@old_cut.shots.size {
-      every new_shot in 0..@new_cut.shots.size {
-        @is_exhausted(old_shot, new_shot) or has_pair(candidates[index..], old_shot, new_shot)
+    invariant every old_shot in 0..ledger.old_cut.shots.size {
+      every new_shot in 0..ledger.new_cut.shots.size {
+        ledger.is_exhausted(old_shot, new_shot) or has_pair(candidates[index..], old_shot, new_shot)
       }
     }
 
-    @pair(found.old_shot, found.new_shot)
+    ledger.pair(found.old_shot, found.new_shot)
   }
 }
 
 // Lets the old shots that have the same marks exchange their matches, and then the new ones.
-fn Matcher.pair_by_joins(edit self, olds: [Use], news: [Use]) {
-  proved require @has_uses(olds, news), @is_all_exhausted()
-  claim @is_all_exhausted()
+fn pair_by_joins(edit ledger: Ledger, olds: [Use], news: [Use]) {
+  proved require olds.size == ledger.old_cut.shots.size,
+    news.size == ledger.new_cut.shots.size,
+    ledger.is_all_exhausted()
+  claim ledger.is_all_exhausted()
+  claim ledger.has_cuts_of(old ledger)
 
-  if reread(olds, news, @matches) is some(pairs) { @start_again(pairs) }
-  if reread(news, olds, @matches.map(found => found.mirrored())) is some(pairs) {
-    @start_again(pairs.map(((new_shot, old_shot)) => (old_shot, new_shot)))
+  if reread(olds, news, ledger.matches) is some(pairs) { start_again(edit ledger, pairs) }
+  if reread(news, olds, ledger.matches.map(found => found.mirrored())) is some(pairs) {
+    start_again(edit ledger, pairs.map(((new_shot, old_shot)) => (old_shot, new_shot)))
   }
 }
 
-fn Matcher.start_again(edit self, pairs: [(Size, Size)]) {
-  proved require every pair in pairs { @has_shots(pair.0, pair.1) }
-  claim @is_all_exhausted()
+fn start_again(edit ledger: Ledger, pairs: [(Size, Size)]) {
+  proved require every pair in pairs { ledger.has_shots(pair.0, pair.1) }
+  claim ledger.is_all_exhausted()
+  claim ledger.has_cuts_of(old ledger)
 
-  self = Matcher { old_cut: Timeline(@old_cut.shots), new_cut: Timeline(@new_cut.shots) }
-  for (old_shot, new_shot) in pairs { @pair(old_shot, new_shot) }
-  @pair_longest_first()
+  ledger.clear()
+  for (old_shot, new_shot) in pairs { ledger.pair(old_shot, new_shot) }
+  pair_longest_first(edit ledger)
 }
 
 // A longer match is better. A tie goes to a shot that hasn't changed, and then to one that has kept
 // a neighbor.
-fn Matcher.weight(self, found: Match) -> Int {
-  proved require @has_shots(found.old_shot, found.new_shot)
+fn weight(ledger: Ledger, found: Match) -> Int {
+  proved require ledger.has_shots(found.old_shot, found.new_shot)
   claim 0 < result <= 8 * found.length
 
   var weight = 4 * found.length
-  if @old_cut.shots[found.old_shot] == @new_cut.shots[found.new_shot] { weight += 2 }
-  if @share_a_neighbor(found.old_shot, found.new_shot) { weight += 1 }
+  if ledger.old_cut.shots[found.old_shot] == ledger.new_cut.shots[found.new_shot] { weight += 2 }
+  if share_a_neighbor(ledger, found.old_shot, found.new_shot) { weight += 1 }
   weight
 }
 
 // Being in the same place isn't enough to pair shots that share just a few frames. They can still
 // be paired at the end, if nothing better has taken those frames.
-fn Matcher.is_slight(self, found: Match) -> Bool {
-  proved require @has_shots(found.old_shot, found.new_shot)
+fn is_slight(ledger: Ledger, found: Match) -> Bool {
+  proved require ledger.has_shots(found.old_shot, found.new_shot)
 
-  found.is_slight(@old_cut.shots[found.old_shot].length(), @new_cut.shots[found.new_shot].length())
+  found.is_slight(
+    ledger.old_cut.shots[found.old_shot].length(),
+    ledger.new_cut.shots[found.new_shot].length(),
+  )
 }
 
-fn Matcher.is_undisturbed(self, in_old: Stretch, in_new: Stretch) -> Bool {
-  in_old.footage == in_new.footage and @share_a_neighbor(in_old.shot, in_new.shot)
+fn is_undisturbed(ledger: Ledger, in_old: Stretch, in_new: Stretch) -> Bool {
+  in_old.footage == in_new.footage and share_a_neighbor(ledger, in_old.shot, in_new.shot)
 }
 
 // The start and the end of a cut count as neighbors too.
-fn Matcher.share_a_neighbor(self, old_shot: Size, new_shot: Size) -> Bool {
+fn share_a_neighbor(ledger: Ledger, old_shot: Size, new_shot: Size) -> Bool {
   [-1, 1].any(
-    side => match (@old_cut.shots.get(old_shot + side), @new_cut.shots.get(new_shot + side)) {
+    side => match (
+      ledger.old_cut.shots.get(old_shot + side),
+      ledger.new_cut.shots.get(new_shot + side),
+    ) {
       (some(in_old), some(in_new)) => in_old.overlaps(in_new)
       (none, none) => true
       else => false
     }
   )
-}
-
-// Matches all the footage that two shots share, apart from what has a match already.
-fn Matcher.pair(edit self, old_shot: Size, new_shot: Size) {
-  proved require @has_shots(old_shot, new_shot)
-  claim @is_exhausted(old_shot, new_shot)
-  claim @old_cut.has_no_more_free_than(old @old_cut)
-    and @new_cut.has_no_more_free_than(old @new_cut)
-
-  common = @old_cut.shots[old_shot].common(@new_cut.shots[new_shot]) else return
-  parts = @old_cut.unmatched_in(old_shot, common)
-  for index, free_in_old in parts {
-    invariant @old_cut.has_no_more_free_than(old @old_cut)
-      and @new_cut.has_no_more_free_than(old @new_cut)
-    invariant every i in 0..index { @new_cut.is_all_matched(new_shot, parts[i]) }
-
-    @pair_part(old_shot, new_shot, free_in_old)
-  }
-}
-
-// Matches a free part of an old shot with all of it that's free in a new shot.
-fn Matcher.pair_part(edit self, old_shot: Size, new_shot: Size, part: Clip) {
-  proved require old_shot < @old_cut.shots.size and part.is_part_of(@old_cut.shots[old_shot])
-  proved require new_shot < @new_cut.shots.size and part.is_part_of(@new_cut.shots[new_shot])
-  proved require @old_cut.is_all_free(old_shot, part)
-  claim @new_cut.is_all_matched(new_shot, part)
-  claim @old_cut.has_no_more_free_than(old @old_cut)
-    and @new_cut.has_no_more_free_than(old @new_cut)
-  claim every number: Int {
-    part.start <= number < part.end
-      or @old_cut.is_free(old_shot, number) == (old @old_cut).is_free(old_shot, number)
-  }
-
-  parts = @new_cut.unmatched_in(new_shot, part)
-  for index, footage in parts {
-    invariant every i in index..parts.size {
-      @old_cut.is_all_free(old_shot, parts[i]) and @new_cut.is_all_free(new_shot, parts[i])
-    }
-
-    invariant every i in 0..index { @new_cut.is_all_matched(new_shot, parts[i]) }
-
-    @add(old_shot, new_shot, footage)
-  }
-}
-
-fn Matcher.add(edit self, old_shot: Size, new_shot: Size, footage: Clip) {
-  proved require old_shot < @old_cut.shots.size and footage.is_part_of(@old_cut.shots[old_shot])
-  proved require new_shot < @new_cut.shots.size and footage.is_part_of(@new_cut.shots[new_shot])
-  proved require @old_cut.is_all_free(old_shot, footage) and @new_cut.is_all_free(new_shot, footage)
-  claim @old_cut.is_after_matching(old @old_cut, old_shot, footage)
-  claim @new_cut.is_after_matching(old @new_cut, new_shot, footage)
-
-  @old_cut.set_matched(old_shot, footage)
-  @new_cut.set_matched(new_shot, footage)
-  old_at = @old_cut.position(old_shot, footage)
-  new_at = @new_cut.position(new_shot, footage)
-  found = Match { old_shot, new_shot, old_at, new_at, length: footage.length() }
-  proof one_more_match(old @old_cut, @old_cut, @matches, found, :old_cut, footage)
-  proof one_more_match(old @new_cut, @new_cut, @matches, found, :new_cut, footage)
-  @matches.push(found)
 }

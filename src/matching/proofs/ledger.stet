@@ -1,14 +1,6 @@
 // Why no frame is matched twice, and none that could be matched is left out.
 
-part of matching
-
-spec fn Matcher.has_shots(self, old_shot: Int, new_shot: Int) -> Bool {
-  old_shot < @old_cut.shots.size and new_shot < @new_cut.shots.size
-}
-
-spec fn Matcher.has_uses(self, olds: [Use], news: [Use]) -> Bool {
-  olds.size == @old_cut.shots.size and news.size == @new_cut.shots.size
-}
+part of ledger
 
 // The timeline's free frames are just those that are in no match.
 spec fn is_record_of(cut: Timeline, matches: [Match], side: Side) -> Bool {
@@ -20,37 +12,23 @@ spec fn is_record_of(cut: Timeline, matches: [Match], side: Side) -> Bool {
   }
 }
 
-// The two shots have no frame in common that's free in both.
-spec fn Matcher.is_exhausted(self, old_shot: Int, new_shot: Int) -> Bool {
-  @old_cut.shots.get(old_shot)?.source != @new_cut.shots.get(new_shot)?.source
-    or every number: Int {
-      not (@old_cut.is_free(old_shot, number) and @new_cut.is_free(new_shot, number))
-    }
-}
+pub proof fn exhausted_is_complete(ledger: Ledger) {
+  spec old_shots = ledger.old_cut.shots
+  spec new_shots = ledger.new_cut.shots
 
-spec fn Matcher.is_all_exhausted(self) -> Bool {
-  every old_shot in 0..@old_cut.shots.size {
-    every new_shot in 0..@new_cut.shots.size { @is_exhausted(old_shot, new_shot) }
-  }
-}
+  require ledger.is_all_exhausted()
 
-proof fn exhausted_is_complete(matcher: Matcher) {
-  spec old_shots = matcher.old_cut.shots
-  spec new_shots = matcher.new_cut.shots
-
-  require matcher.is_all_exhausted()
-
-  claim is_complete(matcher.matches, frames(old_shots), frames(new_shots))
+  claim is_complete(ledger.matches, frames(old_shots), frames(new_shots))
 
   prove every old_at, in_old in frames(old_shots) {
     every new_at, in_new in frames(new_shots) {
       in_old != in_new
-        or is_matched(matcher.matches, :old_cut, old_at)
-        or is_matched(matcher.matches, :new_cut, new_at)
+        or is_matched(ledger.matches, :old_cut, old_at)
+        or is_matched(ledger.matches, :new_cut, new_at)
     }
   } by {
-    unmatched_is_free(matcher.old_cut, matcher.matches, :old_cut, old_at)
-    unmatched_is_free(matcher.new_cut, matcher.matches, :new_cut, new_at)
+    unmatched_is_free(ledger.old_cut, ledger.matches, :old_cut, old_at)
+    unmatched_is_free(ledger.new_cut, ledger.matches, :new_cut, new_at)
   }
 }
 
