@@ -2,6 +2,25 @@
 
 import ../order { heaviest_in_order }
 import ../overlaps { Match }
+import ./ledger { Ledger }
+import ./possible_matches { Coverage, possible_matches }
+import ./timeline { Stretch }
+
+// Pairs the shots that share no footage with another shot of their own cut.
+pub fn pair_unrepeated(edit ledger: Ledger) {
+  claim ledger.has_cuts_of(old ledger)
+
+  olds = unrepeated(ledger.old_cut.unmatched_stretches())
+  news = unrepeated(ledger.new_cut.unmatched_stretches())
+  for found in possible_matches(olds, news) { ledger.pair(found.old_shot, found.new_shot) }
+}
+
+fn unrepeated(stretches: [Stretch]) -> List<Stretch> {
+  claim every stretch in result { stretches.has(stretch) }
+
+  coverage = Coverage(stretches)
+  stretches.filter(stretch => coverage.count(stretch.footage) == 1)
+}
 
 pub type Landmarks { in_old_order: List<Match>, in_new_order: List<Match> }
 

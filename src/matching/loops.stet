@@ -4,6 +4,7 @@
 // of the loop's length. They're paired in order instead.
 
 import ../footage { Clip }
+import ./ledger { Ledger }
 import ./possible_matches { Coverage, possible_matches }
 import ./timeline { Stretch }
 
@@ -32,11 +33,25 @@ pub fn without_shared_loops(stretches: [Stretch], others: [Stretch]) -> List<Str
   stretches.filter(stretch => not shared.has(stretch.footage))
 }
 
+// Pairs in order the passes of loops that have no match yet.
+pub fn pair_loops(edit ledger: Ledger) {
+  claim ledger.has_cuts_of(old ledger)
+
+  for found in shared_loops(
+    ledger.old_cut.unmatched_stretches(),
+    ledger.new_cut.unmatched_stretches(),
+  ) {
+    olds = found.old_shots.filter(shot => ledger.old_cut.has_unmatched(shot, found.footage))
+    news = found.new_shots.filter(shot => ledger.new_cut.has_unmatched(shot, found.footage))
+    for pass in 0..min(olds.size, news.size) { ledger.pair(olds[pass], news[pass]) }
+  }
+}
+
 // Frames that are in each pass of an old loop and of a new one, and the shots of those passes.
-pub data SharedLoop { footage: Clip, old_shots: List<Size>, new_shots: List<Size> }
+data SharedLoop { footage: Clip, old_shots: List<Size>, new_shots: List<Size> }
 
 // Returns the longest first. A tie goes to a loop that hasn't changed.
-pub fn shared_loops(olds: [Stretch], news: [Stretch]) -> List<SharedLoop> {
+fn shared_loops(olds: [Stretch], news: [Stretch]) -> List<SharedLoop> {
   (old_loops, new_loops) = (find_loops(olds), find_loops(news))
   var candidates = possible_matches(numbered(old_loops), numbered(new_loops))
   candidates.sort_by(

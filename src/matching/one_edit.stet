@@ -4,7 +4,32 @@
 // shorter, as a deletion or an insertion does, and a new order breaks at least three, as a move
 // does. Finding the edit takes linear time, however the uses repeat.
 
+import ./landmarks { Landmarks }
+import ./ledger { Ledger }
 import ./uses { Run, Use }
+
+// If one deletion, insertion or move explains all that's between two landmarks, or a landmark and
+// an end of the cut, this pairs the shots that it keeps.
+pub fn pair_after_one_edit(edit ledger: Ledger, olds: [Use], news: [Use], landmarks: Landmarks) {
+  proved require olds.size == ledger.old_cut.shots.size, news.size == ledger.new_cut.shots.size
+  claim ledger.has_cuts_of(old ledger)
+
+  ends = landmarks.shots() + [(olds.size, news.size)]
+
+  var old_start = 0, new_start = 0
+  for (old_end, new_end) in ends {
+    if olds.slice(old_start, old_end) is some(old_part)
+        and news.slice(new_start, new_end) is some(new_part) {
+      for run in read_as_one_edit(old_part, new_part) else [] {
+        for offset in 0..run.size {
+          ledger.pair(old_start + run.old_start + offset, new_start + run.new_start + offset)
+        }
+      }
+    }
+
+    (old_start, new_start) = (old_end + 1, new_end + 1)
+  }
+}
 
 // Returns the runs that one edit leaves, or none if no one edit turns the old row into the new one.
 pub fn read_as_one_edit(olds: [Use], news: [Use]) -> List<Run>? {

@@ -5,12 +5,42 @@
 
 import ../footage { Clip, max_length }
 import ../overlaps { Match }
+import ./ledger { Ledger }
+import ./places { pair_by_places }
 import ./possible_matches { overlapping }
 import ./timeline { Stretch }
 
-pub data Twins { old_shot: Size, new_shot: Size, are_freeze_frames: Bool }
+data Twins { old_shot: Size, new_shot: Size, are_freeze_frames: Bool }
 
-pub fn find_twins(old_shots: [Clip], new_shots: [Clip]) -> List<Twins> {
+// Pairs the shots that are known by their in and out points.
+pub fn pair_twins(edit ledger: Ledger) {
+  claim ledger.has_cuts_of(old ledger)
+
+  found = find_twins(ledger.old_cut.shots, ledger.new_cut.shots)
+  if found.is_empty() { return }
+
+  // Twins that have kept a neighbor need no trial. Freeze frames are spared one, since without
+  // their landmarks it would cost the square of their length.
+  known = shot_pairs(ledger.matches)
+  for twins in found {
+    if twins.are_beside_any(known) or twins.are_freeze_frames {
+      ledger.pair(twins.old_shot, twins.new_shot)
+    }
+  }
+
+  trial = try_places(ledger)
+  for twins in found {
+    if not trial.explains_away(twins) { ledger.pair(twins.old_shot, twins.new_shot) }
+  }
+}
+
+fn try_places(ledger: Ledger) -> Trial {
+  var draft = copy ledger
+  pair_by_places(edit draft)
+  Trial(draft.matches, draft.old_cut.unmatched_stretches(), draft.new_cut.unmatched_stretches())
+}
+
+fn find_twins(old_shots: [Clip], new_shots: [Clip]) -> List<Twins> {
   proved require every shot in old_shots { 0 < shot.end - shot.start <= max_length }
   proved require every shot in new_shots { 0 < shot.end - shot.start <= max_length }
   claim every twins in result {
@@ -45,21 +75,21 @@ fn one_of_a_kind(shots: [Clip]) -> Map<Clip, Size> {
 }
 
 // Returns the old shot and the new shot of each match.
-pub fn shot_pairs(matches: [Match]) -> Set<(Int, Int)> {
+fn shot_pairs(matches: [Match]) -> Set<(Int, Int)> {
   Set.of(matches.map(found => (Int(found.old_shot), Int(found.new_shot))))
 }
 
 // Returns whether the shots just before the twins, or just after them, are one of these pairs.
-pub fn Twins.are_beside_any(self, pairs: Set<(Int, Int)>) -> Bool {
+fn Twins.are_beside_any(self, pairs: Set<(Int, Int)>) -> Bool {
   [-1, 1].any(side => pairs.has((@old_shot + side, @new_shot + side)))
 }
 
 // How the shots pair up if they go by their places, and not by their marks. A shot is unsettled if
 // that leaves it, or a shot that it's paired with, with footage that would have to move.
-pub type Trial { pairs: Set<(Int, Int)>, unsettled_olds: Set<Size>, unsettled_news: Set<Size> }
+type Trial { pairs: Set<(Int, Int)>, unsettled_olds: Set<Size>, unsettled_news: Set<Size> }
 
 // `olds` and `news` are what the matches leave of each cut.
-pub fn Trial.new(matches: [Match], olds: [Stretch], news: [Stretch]) -> Trial {
+fn Trial.new(matches: [Match], olds: [Stretch], news: [Stretch]) -> Trial {
   giving = Set.of(overlapping(olds, news).map(stretch => stretch.shot))
   taking = Set.of(overlapping(news, olds).map(stretch => stretch.shot))
   unsettled = matches.filter(found => giving.has(found.old_shot) or taking.has(found.new_shot))
@@ -72,7 +102,7 @@ pub fn Trial.new(matches: [Match], olds: [Stretch], news: [Stretch]) -> Trial {
 
 // Returns whether the places account for both shots in another way, which moves none of their
 // footage. Then their marks only agree by chance.
-pub fn Trial.explains_away(self, twins: Twins) -> Bool {
+fn Trial.explains_away(self, twins: Twins) -> Bool {
   not @pairs.has((twins.old_shot, twins.new_shot))
     and not @unsettled_olds.has(twins.old_shot)
     and not @unsettled_news.has(twins.new_shot)

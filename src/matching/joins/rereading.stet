@@ -5,6 +5,8 @@
 // the new cut is a row of roles, and both are labeled by the old shots' marks.
 
 import ../../overlaps { Match }
+import ../ledger { Ledger }
+import ../leftovers { pair_longest_first }
 import ../uses { Use }
 import ./pairing { Pairing }
 import ./tangles { keep_most_joins }
@@ -25,9 +27,33 @@ type Role =
 
 data Part { role: Role, use: Use }
 
+// Lets the old shots that have the same marks exchange their matches, and then the new ones.
+pub fn pair_by_joins(edit ledger: Ledger, olds: [Use], news: [Use]) {
+  proved require olds.size == ledger.old_cut.shots.size,
+    news.size == ledger.new_cut.shots.size,
+    ledger.is_all_exhausted()
+  claim ledger.is_all_exhausted()
+  claim ledger.has_cuts_of(old ledger)
+
+  if reread(olds, news, ledger.matches) is some(pairs) { start_again(edit ledger, pairs) }
+  if reread(news, olds, ledger.matches.map(found => found.mirrored())) is some(pairs) {
+    start_again(edit ledger, pairs.map(((new_shot, old_shot)) => (old_shot, new_shot)))
+  }
+}
+
+fn start_again(edit ledger: Ledger, pairs: [(Size, Size)]) {
+  proved require every pair in pairs { ledger.has_shots(pair.0, pair.1) }
+  claim ledger.is_all_exhausted()
+  claim ledger.has_cuts_of(old ledger)
+
+  ledger.clear()
+  for (old_shot, new_shot) in pairs { ledger.pair(old_shot, new_shot) }
+  pair_longest_first(edit ledger)
+}
+
 // Returns the old and new shots to pair, in order, or none if the matches can't be bettered.
 // There's a use for each shot.
-pub fn reread(olds: [Use], news: [Use], matches: [Match]) -> List<(Size, Size)>? {
+fn reread(olds: [Use], news: [Use], matches: [Match]) -> List<(Size, Size)>? {
   proved require are_of_shots(matches, olds.size, news.size)
   claim if result is some(pairs) {
     every pair in pairs { pair.0 < olds.size and pair.1 < news.size }
