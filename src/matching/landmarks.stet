@@ -1,4 +1,4 @@
-// Describes a place in a cut by the footage around it that's already matched.
+// A landmark is footage that's already matched. A place in a cut is known by those around it.
 
 import ../order { heaviest_in_order }
 import ../overlaps { Match }
@@ -48,9 +48,21 @@ pub fn Landmarks.unmoved(matches: [Match]) -> Landmarks {
   Landmarks(unmoved)
 }
 
-// Returns the old shot and the new shot of each landmark, in the old cut's order.
-pub fn Landmarks.shots(self) -> List<(Size, Size)> {
-  @in_old_order.map(found => (found.old_shot, found.new_shot))
+// A range of each cut's shots. It's backwards in a cut that has both its landmarks in one shot.
+pub data Section { old_start: Int, old_end: Int, new_start: Int, new_end: Int }
+
+// Returns the shots before the first landmark, between each and the next, and after the last. The
+// counts are of each cut's shots.
+pub fn Landmarks.sections(self, old_count: Size, new_count: Size) -> List<Section> {
+  var sections = List<Section>(), old_start = 0, new_start = 0
+  for found in @in_old_order {
+    (old_end, new_end) = (found.old_shot, found.new_shot)
+    sections.push(Section { old_start, old_end, new_start, new_end })
+    (old_start, new_start) = (old_end + 1, new_end + 1)
+  }
+
+  sections.push(Section { old_start, old_end: old_count, new_start, new_end: new_count })
+  sections
 }
 
 pub fn Landmarks.in_old(self, at: Int, sides: Sides) -> Place {

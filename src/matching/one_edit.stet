@@ -4,30 +4,40 @@
 // shorter, as a deletion or an insertion does, and a new order breaks at least three, as a move
 // does. Finding the edit takes linear time, however the uses repeat.
 
-import ./landmarks { Landmarks }
+import ./landmarks { Landmarks, Section }
 import ./ledger { Ledger }
 import ./uses { Run, Use }
 
-// If one deletion, insertion or move explains all that's between two landmarks, or a landmark and
-// an end of the cut, this pairs the shots that it keeps.
-pub fn pair_after_one_edit(edit ledger: Ledger, olds: [Use], news: [Use], landmarks: Landmarks) {
+// If one edit explains the whole recut, this pairs the shots that it keeps.
+pub fn pair_film_after_one_edit(edit ledger: Ledger, olds: [Use], news: [Use]) {
   proved require olds.size == ledger.old_cut.shots.size, news.size == ledger.new_cut.shots.size
   claim ledger.has_cuts_of(old ledger)
 
-  ends = landmarks.shots() + [(olds.size, news.size)]
+  film = Section { old_start: 0, old_end: olds.size, new_start: 0, new_end: news.size }
+  pair_after_one_edit(edit ledger, olds, news, film)
+}
 
-  var old_start = 0, new_start = 0
-  for (old_end, new_end) in ends {
-    if olds.slice(old_start, old_end) is some(old_part)
-        and news.slice(new_start, new_end) is some(new_part) {
-      for run in read_as_one_edit(old_part, new_part) else [] {
-        for offset in 0..run.size {
-          ledger.pair(old_start + run.old_start + offset, new_start + run.new_start + offset)
-        }
-      }
+// Does the same for each section between the landmarks that haven't moved.
+pub fn pair_sections_after_one_edit(edit ledger: Ledger, olds: [Use], news: [Use]) {
+  proved require olds.size == ledger.old_cut.shots.size, news.size == ledger.new_cut.shots.size
+  claim ledger.has_cuts_of(old ledger)
+
+  for section in Landmarks.unmoved(ledger.matches).sections(olds.size, news.size) {
+    pair_after_one_edit(edit ledger, olds, news, section)
+  }
+}
+
+fn pair_after_one_edit(edit ledger: Ledger, olds: [Use], news: [Use], section: Section) {
+  proved require olds.size == ledger.old_cut.shots.size, news.size == ledger.new_cut.shots.size
+  claim ledger.has_cuts_of(old ledger)
+
+  Section { old_start, old_end, new_start, new_end } = section
+  old_uses = olds.slice(old_start, old_end) else return
+  new_uses = news.slice(new_start, new_end) else return
+  for run in read_as_one_edit(old_uses, new_uses) else [] {
+    for offset in 0..run.size {
+      ledger.pair(old_start + run.old_start + offset, new_start + run.new_start + offset)
     }
-
-    (old_start, new_start) = (old_end + 1, new_end + 1)
   }
 }
 

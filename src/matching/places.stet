@@ -9,6 +9,8 @@ import ./loops { without_shared_loops }
 import ./possible_matches { overlapping, possible_matches }
 import ./timeline { Stretch }
 
+// Having both neighbors is the best evidence, even if others have moved in or out between them. One
+// will do after that. What each round pairs is a landmark for the next.
 pub fn pair_by_places(edit ledger: Ledger) {
   claim ledger.has_cuts_of(old ledger)
 
@@ -32,7 +34,7 @@ fn pair_by_place(edit ledger: Ledger, landmarks: Landmarks, sides: Sides) {
   }
 }
 
-// Pairs as much of two runs of footage as it can without changing their order.
+// Pairs as much of two lists of stretches as it can without changing their order.
 fn pair_in_order(edit ledger: Ledger, olds: [Stretch], news: [Stretch]) {
   proved require ledger.old_cut.has_all(olds), ledger.new_cut.has_all(news)
   claim ledger.has_cuts_of(old ledger)
