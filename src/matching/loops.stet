@@ -1,9 +1,16 @@
-// Finds the footage that a cut plays over and over, as in a loop or a still.
+// Deals with the footage that a cut plays over and over, as in a loop, a still or a freeze.
 //
 // Every old pass of a loop could be any new one, so weighing each such pair would cost the square
-// of the loop's length. They're paired in order instead.
+// of the loop's length. Two steps of the matcher weigh pairs, and each needs its own way round:
+// - Pairing by places leaves loops out, by `without_shared_loops`.
+// - `pair_loops` then pairs them in order, before the leftovers are weighed.
+// hosts/cpp/long_loops.cpp goes over its limits without either one.
+//
+// `continues_freeze` is about which frame is which, and not about cost. It lets a freeze of any
+// length count as one shot, so that its first frame can be a twin, and then a landmark for the
+// rest.
 
-import ../footage { Clip }
+import ../footage { Clip, max_length }
 import ./ledger { Ledger }
 import ./possible_matches { Coverage, possible_matches }
 import ./timeline { Stretch }
@@ -14,6 +21,7 @@ const max_plain_uses = 32
 // The shots that have a pass of a loop, in order, and the first of those passes.
 data Loop { shots: List<Size>, first: Stretch }
 
+// Returns the loops in the order that they start.
 fn find_loops(stretches: [Stretch]) -> List<Loop> {
   if stretches.size <= max_plain_uses { return [] }
   stretches.group_by(stretch => stretch.footage).filter_map((_, passes) => {
@@ -37,10 +45,9 @@ pub fn without_shared_loops(stretches: [Stretch], others: [Stretch]) -> List<Str
 pub fn pair_loops(edit ledger: Ledger) {
   claim ledger.has_cuts_of(old ledger)
 
-  for found in shared_loops(
-    ledger.old_cut.unmatched_stretches(),
-    ledger.new_cut.unmatched_stretches(),
-  ) {
+  old_loops = find_loops(ledger.old_cut.unmatched_stretches())
+  new_loops = find_loops(ledger.new_cut.unmatched_stretches())
+  for found in shared_loops(old_loops, new_loops) {
     olds = found.old_shots.filter(shot => ledger.old_cut.has_unmatched(shot, found.footage))
     news = found.new_shots.filter(shot => ledger.new_cut.has_unmatched(shot, found.footage))
     for pass in 0..min(olds.size, news.size) { ledger.pair(olds[pass], news[pass]) }
@@ -48,28 +55,33 @@ pub fn pair_loops(edit ledger: Ledger) {
 }
 
 // Frames that are in each pass of an old loop and of a new one, and the shots of those passes.
-data SharedLoop { footage: Clip, old_shots: List<Size>, new_shots: List<Size> }
+data SharedLoop { footage: Clip, is_changed: Bool, old_shots: List<Size>, new_shots: List<Size> }
 
 // Returns the longest first. A tie goes to a loop that hasn't changed.
-fn shared_loops(olds: [Stretch], news: [Stretch]) -> List<SharedLoop> {
-  (old_loops, new_loops) = (find_loops(olds), find_loops(news))
-  var candidates = possible_matches(numbered(old_loops), numbered(new_loops))
-  candidates.sort_by(
-    found => (
-      -found.length,
-      old_loops[found.old_shot].first.footage != new_loops[found.new_shot].first.footage,
-    )
-  )
-  candidates.filter_map(found => {
-    (in_old, in_new) = (old_loops[found.old_shot], new_loops[found.new_shot])
-    footage = try in_old.first.footage.common(in_new.first.footage)
-    SharedLoop { footage, old_shots: in_old.shots, new_shots: in_new.shots }
+fn shared_loops(olds: [Loop], news: [Loop]) -> List<SharedLoop> {
+  candidates = possible_matches(olds.map(found => found.first), news.map(found => found.first))
+  var shared = candidates.filter_map(found => {
+    (in_old, in_new) = (try loop_at(olds, found.old_at), try loop_at(news, found.new_at))
+    SharedLoop {
+      footage: try in_old.first.footage.common(in_new.first.footage),
+      is_changed: in_old.first.footage != in_new.first.footage,
+      old_shots: in_old.shots,
+      new_shots: in_new.shots,
+    }
   })
+
+  shared.sort_by(found => (-found.footage.length(), found.is_changed))
+  shared
 }
 
-// Returns the first pass of each loop, with the loop's index in place of its shot's.
-fn numbered(loops: [Loop]) -> List<Stretch> {
-  claim every stretch in result { stretch.shot < loops.size }
+// `at` is a position in the first pass of one of the loops. Returns that loop.
+fn loop_at(loops: [Loop], at: Int) -> read Loop? {
+  loops.get(loops.partition_point(found => found.first.at <= at) - 1)
+}
 
-  List.filled_by(loops.size, index => Stretch { ..loops[index].first, shot: index })
+// A freeze is one frame over and over. Returns whether this shot is in one, and isn't its first.
+pub fn continues_freeze(shots: [Clip], index: Int) -> Bool {
+  proved require every shot in shots { 0 < shot.end - shot.start <= max_length }
+
+  shots.get(index) is some(shot) and shot.length() == 1 and shots.get(index - 1) == shot
 }

@@ -6,11 +6,12 @@
 import ../footage { Clip, max_length }
 import ../overlaps { Match }
 import ./ledger { Ledger }
+import ./loops { continues_freeze }
 import ./places { pair_by_places }
 import ./possible_matches { overlapping }
 import ./timeline { Stretch }
 
-data Twins { old_shot: Size, new_shot: Size, are_freeze_frames: Bool }
+data Twins { old_shot: Size, new_shot: Size, start_freezes: Bool }
 
 // Pairs the shots that are known by their in and out points.
 pub fn pair_twins(edit ledger: Ledger) {
@@ -19,11 +20,11 @@ pub fn pair_twins(edit ledger: Ledger) {
   found = find_twins(ledger.old_cut.shots, ledger.new_cut.shots)
   if found.is_empty() { return }
 
-  // Twins that have kept a neighbor need no trial. Freeze frames are spared one, since without
-  // their landmarks it would cost the square of their length.
+  // Twins that have kept a neighbor need no trial. Nor do those that start freezes, since places
+  // can't tell one frame of a freeze from another until these are a landmark.
   known = shot_pairs(ledger.matches)
   for twins in found {
-    if twins.are_beside_any(known) or twins.are_freeze_frames {
+    if twins.are_beside_any(known) or twins.start_freezes {
       ledger.pair(twins.old_shot, twins.new_shot)
     }
   }
@@ -51,22 +52,22 @@ fn find_twins(old_shots: [Clip], new_shots: [Clip]) -> List<Twins> {
   var found = List<Twins>()
   for clip, old_shot in one_of_a_kind(old_shots) {
     new_shot = in_new.get(clip) else continue
-    are_freeze_frames = old_shots.get(old_shot + 1) == clip and new_shots.get(new_shot + 1) == clip
-    found.push(Twins { old_shot, new_shot, are_freeze_frames })
+    start_freezes =
+      continues_freeze(old_shots, old_shot + 1) and continues_freeze(new_shots, new_shot + 1)
+    found.push(Twins { old_shot, new_shot, start_freezes })
   }
 
   found
 }
 
-// Returns the index of each shot that has no exact copy. A freeze frame is one frame over and over,
-// and counts as a single shot, so that its first frame can be a landmark for the rest.
+// Returns the index of each shot that has no exact copy. A freeze counts as its first frame.
 fn one_of_a_kind(shots: [Clip]) -> Map<Clip, Size> {
   proved require every shot in shots { 0 < shot.end - shot.start <= max_length }
   claim every _, index in result { index < shots.size }
 
   var indexes = Map<Clip, Size>(), copied = Set<Clip>()
   for index, shot in shots {
-    if shot.length() == 1 and shots.get(index - 1) == shot { continue }
+    if continues_freeze(shots, index) { continue }
     if indexes.has(shot) { copied.add(shot) } else { indexes[shot] = index }
   }
 
