@@ -16,7 +16,7 @@ import ./src/kinds { is_right_kind, puts_back_nothing }
 import ./src/listing { Listing, Loss, list_changes, reproduces }
 import ./src/matching/matching { match_footage }
 import ./src/nudges { Nudge, is_nudge_of, is_target, nudge, nudge_targets }
-import ./src/order { heaviest_in_order }
+import ./src/order { stays_put }
 import ./src/overlaps { Match }
 import ./src/parts { parts_follow_the_changes, parts_of_cut, sends_frame_to }
 import ./src/picture { Picture }
@@ -715,7 +715,7 @@ fn find_changes(old_shots: [Clip], new_shots: [Clip]) -> Findings {
   proved require frames(old_shots).size <= max_length, frames(new_shots).size <= max_length
 
   matches = match_footage(old_shots, new_shots)
-  stays = heaviest_in_order(matches, matches.map(found => found.length))
+  stays = stays_put(matches)
   shared_footage = list_shared_footage(old_shots, matches, stays)
   proof matches_are_shared(shared_footage, matches, old_shots, new_shots)
   proof the_heaviest_order_is_unmoved(shared_footage, matches, stays, frames(old_shots))

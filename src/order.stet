@@ -39,6 +39,21 @@ pub spec fn chosen_weight(is_chosen: [Bool], weights: [Int]) -> Int {
     .sum(index => if is_chosen.get(index) == true { weights.get(index) else 0 } else { 0 })
 }
 
+// When shots change places, the most frames possible stay put. Returns whether each match does.
+pub fn stays_put(matches: [Match]) -> List<Bool> {
+  heaviest_in_order(matches, matches.map(found => found.length))
+}
+
+// Returns the matches that stay put.
+pub fn unmoved(matches: [Match]) -> List<Match> {
+  var kept = List<Match>()
+  for index, stays in stays_put(matches) {
+    if stays { kept.push(matches[index]) }
+  }
+
+  kept
+}
+
 // Chooses the heaviest set of matches that follow one another in both cuts without overlapping.
 // Returns whether each match is in that set.
 pub fn heaviest_in_order(matches: [Match], weights: [Int]) -> List<Bool> {

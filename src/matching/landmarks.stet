@@ -1,6 +1,6 @@
 // A landmark is footage that's already matched. A place in a cut is known by those around it.
 
-import ../order { heaviest_in_order }
+import ../order { unmoved }
 import ../overlaps { Match }
 import ./ledger { Ledger }
 import ./possible_matches { Coverage, possible_matches }
@@ -39,14 +39,7 @@ pub fn Landmarks.new(matches: [Match]) -> Landmarks {
 }
 
 // Leaves out the matches that moved, so that a place is still known after one leaves or arrives.
-pub fn Landmarks.unmoved(matches: [Match]) -> Landmarks {
-  var unmoved = List<Match>()
-  for index, stays in heaviest_in_order(matches, matches.map(found => found.length)) {
-    if stays { unmoved.push(matches[index]) }
-  }
-
-  Landmarks(unmoved)
-}
+pub fn Landmarks.unmoved(matches: [Match]) -> Landmarks { Landmarks(unmoved(matches)) }
 
 // A range of each cut's shots. It's backwards in a cut that has both its landmarks in one shot.
 pub data Section { old_start: Int, old_end: Int, new_start: Int, new_end: Int }

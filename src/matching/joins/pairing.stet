@@ -3,6 +3,7 @@
 // A join is where two uses meet, and has the index of the first. It survives if their partners meet
 // in the same order.
 
+import ../../overlaps { Match }
 import ../uses { Run, Use }
 
 // The labels on the two sides of a join.
@@ -112,4 +113,15 @@ pub fn Pairing.survivor(self, join: Size) -> Run? {
   new_start = try @olds.partner(join)
   if @olds.partner(join + 1) != new_start + 1 { return none }
   Run { old_start: join, new_start, size: 2 }
+}
+
+// A row is a cut with its uses for shots. So this returns the match that two uses have if they're
+// paired, or none if they have no frames, as at the ends of a cut.
+pub fn Pairing.match_of(self, old_shot: Size, new_shot: Size) -> Match? {
+  proved require old_shot < @olds.uses.size, new_shot < @news.uses.size
+
+  (in_old, in_new) = (@olds.uses[old_shot], @news.uses[new_shot])
+  length = min(in_old.length, in_new.length)
+  if length == 0 { return none }
+  Match { old_shot, new_shot, old_at: in_old.at, new_at: in_new.at, length }
 }

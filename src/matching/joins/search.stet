@@ -178,10 +178,15 @@ fn FreeJoins.rivals(
   (in_old, in_new)
 }
 
+// Every run's rivals are counted at every step, and in a loop each has as many as there are passes.
+// So the count stops here, which still tells none, one, two and many apart. It decides which run is
+// tried first, so another number would break some ties differently.
+const max_rivals_counted = 3
+
 // Says roughly how many rivals a run has, at the join that has fewer and at the other. If one has
 // none, pairing the run can't cost a join. So such runs go first, in case the search is cut short.
 fn FreeJoins.contest(self, pairing: Pairing, opening: Opening) -> (Int, Int) {
-  (in_old, in_new) = @rivals(pairing, opening, 3)
+  (in_old, in_new) = @rivals(pairing, opening, max_rivals_counted)
   (min(in_old.size, in_new.size), max(in_old.size, in_new.size))
 }
 

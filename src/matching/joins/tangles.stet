@@ -1,7 +1,6 @@
 // Divides the repeats into tangles, and gives each the reading in which the most joins survive.
 
-import ../../order { heaviest_in_order }
-import ../../overlaps { Match }
+import ../../order { unmoved }
 import ../one_edit { read_as_one_edit }
 import ../uses { Run, Use }
 import ./long_runs { long_runs_first }
@@ -172,23 +171,8 @@ fn pairs_of(pairing: Pairing, olds: [Size]) -> List<Run> {
 fn frames_in_order(pairing: Pairing, pairs: [Run]) -> i128 {
   proved require pairing.has_all(pairs)
 
-  matches = pairs.filter_map(pair => {
-    (in_old, in_new) = (pairing.olds.uses[pair.old_start], pairing.news.uses[pair.new_start])
-    length = min(in_old.length, in_new.length)
-    if length == 0 { return none }
-    Match {
-      old_shot: pair.old_start,
-      new_shot: pair.new_start,
-      old_at: in_old.at,
-      new_at: in_new.at,
-      length,
-    }
-  })
-
-  stays = heaviest_in_order(matches, matches.map(found => found.length))
-  List
-    .filled_by(matches.size, index => if stays[index] { matches[index].length } else { 0 })
-    .sum(length => i128(length))
+  matches = pairs.filter_map(pair => pairing.match_of(pair.old_start, pair.new_start))
+  unmoved(matches).sum(found => i128(found.length))
 }
 
 // Counts the uses that now come before the one with the same label that they followed.
