@@ -9,13 +9,13 @@ import ./src/changes { Change, added_clips_add_up, added_length, after_changes, 
 import ./src/cues { Placement, is_placement_of, place, unmatched_is_surplus }
 import ./src/footage {
   Clip, Frame, are_shots, clip_at, frames, frames_decide_shots, max_length, plays_on,
-  running_length, shot_is_what_plays_on, shot_starts, shots,
+  running_length, shot_is_what_plays_on, shots,
 }
 import ./src/gaps { Additions, has_frame }
 import ./src/kinds { is_right_kind, puts_back_nothing }
 import ./src/listing { Listing, Loss, list_changes, reproduces }
 import ./src/matching/matching { match_footage }
-import ./src/nudges { Nudge, is_nudge_of, is_target, nudge, nudge_targets }
+import ./src/nudges { Nudge, is_nudge_of, find_nudges, is_target }
 import ./src/order { stays_put }
 import ./src/overlaps { Match }
 import ./src/parts { parts_follow_the_changes, parts_of_cut, sends_frame_to }
@@ -253,16 +253,10 @@ export fn nudge_cues(
 
   (old_shots, new_shots) = (shots(old_cut), shots(new_cut))
   comparison = compare_shots(old_shots, new_shots, cues)
-  starts = shot_starts(old_shots)
-  proof_shots: ProofOnly<List<Clip>> = proof_only(old_shots)
   picture: ProofOnly<Picture> =
     proof_only(Picture { changes: comparison.changes, old_length, new_shots })
-  targets = nudge_targets(comparison.shared_footage, old_shots, new_shots, picture)
-  nudges = List.filled_by(cues.size, index => match comparison.cues[index] {
-    :placed(_) => none
-    :removed => nudge(cues[index], reach, targets, starts, proof_shots, picture)
-  })
-
+  Comparison { shared_footage, cues: placements, .. } = comparison
+  nudges = find_nudges(cues, placements, reach, shared_footage, old_shots, new_shots, picture)
   NudgedComparison { comparison, nudges }
 }
 

@@ -3,6 +3,7 @@
 part proofs/nudges
 
 import ./carrying { carried }
+import ./cues { Placement }
 import ./footage {
   Clip, Frame, are_shots, are_starts, frames, max_length, plays_at, plays_on, shot_is_what_plays_on,
   shot_starts, start_of,
@@ -71,23 +72,57 @@ pub spec fn are_targets(items: [SharedFootage], old_film: [Frame], picture: Pict
     }
 }
 
-// Returns the shared footage that a nudge may land on. A new shot that has frames from several old
-// ones is left out, since it's a different shot from at least one of them.
-pub fn nudge_targets(
+// Returns each cue's nudge, if it has one. `placements` says what became of each.
+pub fn find_nudges(
+  cues: [Int],
+  placements: [Placement],
+  reach: Int,
   shared: [SharedFootage],
   old_shots: [Clip],
   new_shots: [Clip],
   picture: ProofOnly<Picture>,
-) -> List<SharedFootage> {
+) -> List<Nudge?> {
   spec old_film = frames(old_shots)
 
   proved require are_shots(old_shots), are_shots(new_shots), picture.new_shots == new_shots
   proved require old_film.size <= max_length, picture.is_bounded()
   proved require is_in_both(shared, old_film, frames(new_shots))
   proved require is_kept_by(shared, picture.changes, old_film.size)
-  claim are_targets(result, old_film, picture)
+  proved require placements.size == cues.size and every index, cue in cues {
+    0 <= cue < old_film.size and carried(cue, picture.changes) == placements[index].position()
+  }
+
+  claim result.size == cues.size
+  claim every index, cue in cues { is_nudge_of(result[index], cue, reach, old_film, picture) }
 
   (old_starts, new_starts) = (shot_starts(old_shots), shot_starts(new_shots))
+  proof_shots: ProofOnly<List<Clip>> = proof_only(old_shots)
+  targets = nudge_targets(shared, old_starts, new_starts, proof_shots, picture)
+  List.filled_by(cues.size, index => match placements[index] {
+    :placed(_) => none
+    :removed => nudge(cues[index], reach, targets, old_starts, proof_shots, picture)
+  })
+}
+
+// Returns the shared footage that a nudge may land on. A new shot that has frames from several old
+// ones is left out, since it's a different shot from at least one of them.
+fn nudge_targets(
+  shared: [SharedFootage],
+  old_starts: [Int],
+  new_starts: [Int],
+  old_shots: ProofOnly<List<Clip>>,
+  picture: ProofOnly<Picture>,
+) -> List<SharedFootage> {
+  spec old_film = frames(old_shots)
+  spec new_shots = picture.new_shots
+
+  proved require are_shots(old_shots), are_starts(old_starts, old_shots)
+  proved require are_shots(new_shots), are_starts(new_starts, new_shots)
+  proved require old_film.size <= max_length, picture.is_bounded()
+  proved require is_in_both(shared, old_film, frames(new_shots))
+  proved require is_kept_by(shared, picture.changes, old_film.size)
+  claim are_targets(result, old_film, picture)
+
   routes = shared.map(item => Route {
     old_shot: shot_at(old_starts, item.old_at),
     new_shot: shot_at(new_starts, item.new_at),
@@ -149,7 +184,7 @@ fn shot_at(starts: [Int], at: Int) -> Int { starts.partition_point(start => star
 // Returns the nearest target in a flagged cue's shot, if that's within reach. A frame of another
 // shot doesn't count, however near, since the tool attaches the cue to it. `starts` are those of
 // the old cut's shots.
-pub fn nudge(
+fn nudge(
   cue: Int,
   reach: Int,
   targets: [SharedFootage],

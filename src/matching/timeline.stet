@@ -1,8 +1,8 @@
 // One cut while it's being matched with another.
 
 import ../footage {
-  Clip, are_shots, clip_plays_at_its_start, frames, max_length, no_clip_is_longer_than_its_cut,
-  plays_at, start_of,
+  Clip, are_shots, are_starts, clip_plays_at_its_start, frames, max_length,
+  no_clip_is_longer_than_its_cut, plays_at, shot_starts, start_of,
 }
 
 pub type Timeline {
@@ -11,10 +11,9 @@ pub type Timeline {
   // For each shot, the parts of it that have no match yet, in order.
   unmatched: List<List<Clip>>,
 }
-  claim are_shots(@shots) and @starts.size == @shots.size and @unmatched.size == @shots.size
+  claim are_shots(@shots) and are_starts(@starts, @shots) and @unmatched.size == @shots.size
   claim frames(@shots).size <= max_length
     and every shot in @shots { shot.end - shot.start <= max_length }
-  claim every shot in 0..@shots.size { @starts[shot] == start_of(@shots, shot) }
   claim every shot in 0..@shots.size { are_parts_of(@unmatched[shot], @shots[shot]) }
 
 // Parts of one clip, in order, with a gap between each and the next.
@@ -72,15 +71,7 @@ pub fn Timeline.new(shots: [Clip]) -> Timeline {
   }
 
   proof no_clip_is_longer_than_its_cut(shots)
-  var starts = List<Int>(), position = 0
-  for index, shot in shots {
-    invariant position == start_of(shots, index)
-
-    starts.push(position)
-    position += shot.length()
-  }
-
-  Timeline { shots, starts, unmatched: shots.map(shot => List.filled(1, shot)) }
+  Timeline { shots, starts: shot_starts(shots), unmatched: shots.map(shot => List.filled(1, shot)) }
 }
 
 // Returns where a part of a shot plays in the cut.
