@@ -239,11 +239,13 @@ export fn nudge_cues(
   claim if succeeds { result.nudges.size == cues.size }
   claim if succeeds {
     every index, cue in cues {
-      is_nudge_of(result.nudges[index], cue, reach, old_film, Picture {
-        changes: result.comparison.changes,
-        old_length: old_film.size,
-        new_shots: shots(new_cut),
-      })
+      is_nudge_of(
+        result.nudges[index],
+        cue,
+        reach,
+        old_film,
+        Picture(old_cut, shots(new_cut), result.comparison.changes),
+      )
     }
   }
 
@@ -253,8 +255,7 @@ export fn nudge_cues(
 
   (old_shots, new_shots) = (shots(old_cut), shots(new_cut))
   comparison = compare_shots(old_shots, new_shots, cues)
-  picture: ProofOnly<Picture> =
-    proof_only(Picture { changes: comparison.changes, old_length, new_shots })
+  picture: ProofOnly<Picture> = proof_only(Picture(old_shots, new_shots, comparison.changes))
   Comparison { shared_footage, cues: placements, .. } = comparison
   nudges = find_nudges(cues, placements, reach, shared_footage, old_shots, new_shots, picture)
   NudgedComparison { comparison, nudges }
@@ -322,11 +323,7 @@ pub proof fn nudges_land_in_no_other_shot(
     shot_is_what_plays_on(new_shots, clip_at(new_shots, found.new_at), found.new_at)
     shot_is_what_plays_on(old_shots, clip_at(old_shots, cue), cue)
     shot_is_what_plays_on(old_shots, clip_at(old_shots, cue), cue + found.offset)
-    picture = Picture {
-      changes: answer.comparison.changes,
-      old_length: frames(old_cut).size,
-      new_shots,
-    }
+    picture = Picture(old_cut, new_shots, answer.comparison.changes)
 
     prove is_target(cue + found.offset, frames(old_cut), picture)
     if carried(other, picture.changes) is some(now) {
@@ -430,11 +427,7 @@ export fn carry_sounds(old_cut: [Clip], new_cut: [Clip], sounds: [Sound]) -> Sou
   claim if succeeds { result.sounds.size == sounds.size }
   claim if succeeds {
     every index, sound in sounds {
-      result.sounds[index].is_answer(sound, Picture {
-        changes: result.changes,
-        old_length: old_film.size,
-        new_shots: shots(new_cut),
-      })
+      result.sounds[index].is_answer(sound, Picture(old_cut, shots(new_cut), result.changes))
     }
   }
 
@@ -472,11 +465,7 @@ pub proof fn sounds_go_where_cues_do(
 
   if carry_sounds(old_cut, new_cut, sounds) returns sheet
       and compare(old_cut, new_cut, cues) returns answer {
-    picture = Picture {
-      changes: sheet.changes,
-      old_length: frames(old_cut).size,
-      new_shots: shots(new_cut),
-    }
+    picture = Picture(old_cut, shots(new_cut), sheet.changes)
 
     prove sheet.changes == answer.changes
     prove every index, sound in sounds {
@@ -505,11 +494,7 @@ pub proof fn gaps_cover_no_old_footage(
 
   if carry_sounds(old_cut, new_cut, sounds) returns sheet
       and compare(old_cut, new_cut, [cue]) returns answer {
-    picture = Picture {
-      changes: sheet.changes,
-      old_length: frames(old_cut).size,
-      new_shots: shots(new_cut),
-    }
+    picture = Picture(old_cut, shots(new_cut), sheet.changes)
 
     prove sheet.changes == answer.changes
     if answer.cues[0] is :placed(at) {
@@ -678,15 +663,11 @@ fn carry_across_shots(old_shots: [Clip], new_shots: [Clip], sounds: [Sound]) -> 
 
   claim result.sounds.size == sounds.size
   claim every index, sound in sounds {
-    result.sounds[index].is_answer(sound, Picture {
-      changes: result.changes,
-      old_length,
-      new_shots,
-    })
+    result.sounds[index].is_answer(sound, Picture(old_shots, new_shots, result.changes))
   }
 
   Findings { matches, changes, losses, .. } = find_changes(old_shots, new_shots)
-  picture: ProofOnly<Picture> = proof_only(Picture { changes, old_length, new_shots })
+  picture: ProofOnly<Picture> = proof_only(Picture(old_shots, new_shots, changes))
   parts = parts_of_cut(matches, losses, picture)
   additions = Additions(new_shots, matches, picture)
   new_length = Int(running_length(new_shots))

@@ -1,4 +1,5 @@
-// What a recut did to the picture, a frame at a time. The claims about sounds are in these terms.
+// What a recut did to the picture, a frame at a time. The claims about nudges and sounds are in
+// these terms.
 
 import ./carrying { carried }
 import ./changes { Change }
@@ -6,6 +7,10 @@ import ./footage { Clip, frames, max_length, start_of }
 import ./overlaps { Match, fit, is_matched }
 
 pub spec data Picture { changes: List<Change>, old_length: Int, new_shots: List<Clip> }
+
+pub spec fn Picture.new(old_cut: [Clip], new_shots: [Clip], changes: [Change]) -> Picture {
+  Picture { changes, old_length: frames(old_cut).size, new_shots }
+}
 
 pub spec fn Picture.new_length(self) -> Int { frames(@new_shots).size }
 
