@@ -6,48 +6,28 @@ must not panic
 import ./src/bench { make_changes }
 import ./src/carrying { carried }
 import ./src/changes { Change, added_clips_add_up, added_length, after_changes, is_first_misfit }
-import ./src/cues { Placement, is_placement_of, place, unmatched_is_surplus }
+import ./src/comparison { Comparison, compare_shots, flags_only_lost_footage, keeps_cues_apart }
+import ./src/cues { Placement }
 import ./src/footage {
-  Clip, Frame, are_shots, clip_at, frames, frames_decide_shots, max_length, plays_on,
-  running_length, shot_is_what_plays_on, shots,
+  Clip, clip_at, frames, frames_decide_shots, max_length, plays_on, running_length,
+  shot_is_what_plays_on, shots,
 }
-import ./src/gaps { Additions, has_frame }
+import ./src/gaps { has_frame }
 import ./src/kinds { is_right_kind, puts_back_nothing }
-import ./src/listing { Listing, Loss, list_changes, reproduces }
-import ./src/matching/matching { match_footage }
-import ./src/nudges { Nudge, is_nudge_of, find_nudges, is_target }
-import ./src/order { stays_put }
-import ./src/overlaps { Match }
-import ./src/parts { parts_follow_the_changes, parts_of_cut, sends_frame_to }
+import ./src/nudges { Nudge, find_nudges, is_nudge_of, is_target }
+import ./src/parts { parts_follow_the_changes, sends_frame_to }
 import ./src/picture { Picture }
 import ./src/sharing {
-  SharedFootage, carries_cues, clips_of, is_in_both, is_kept_by, is_moved_only_if_reordered,
-  keeps_the_most_in_place, leaves_nothing_out, list_shared_footage, matches_are_shared,
-  the_heaviest_order_is_unmoved,
+  carries_cues, clips_of, is_in_both, is_kept_by, is_moved_only_if_reordered,
+  keeps_the_most_in_place, leaves_nothing_out,
 }
-import ./src/sounds { CarriedSound, Sound, carry }
-
-pub data Comparison {
-  // What to do to the old cut, in order: first the moves, and then the rest from head to tail.
-  changes: List<Change>,
-  // The footage that both cuts have, in the old cut's order.
-  shared_footage: List<SharedFootage>,
-  // What became of each cue, in the order that they were given.
-  cues: List<Placement>,
-}
+import ./src/sounds { Sound, SoundSheet, carry_across_shots, is_acceptable_sound }
 
 pub data NudgedComparison {
   // What `compare` gives for the same cuts and cues, so a cue that's nudged is flagged there.
   comparison: Comparison,
   // Each cue's nudge, if it has one, in the order that they were given.
   nudges: List<Nudge?>,
-}
-
-pub data SoundSheet {
-  // The list that `compare` gives for the same cuts. The sounds' answers have indexes into it.
-  changes: List<Change>,
-  // What became of each sound, in the order that they were given.
-  sounds: List<CarriedSound>,
 }
 
 pub type Problem =
@@ -558,11 +538,6 @@ spec fn is_acceptable(cut: [Clip]) -> Bool {
     and cut.sum(clip => clip.end - clip.start) <= 1 << 56
 }
 
-spec fn is_acceptable_sound(sound: Sound, old_length: Int) -> Bool {
-  0 <= sound.start < sound.end <= old_length
-    and (if sound.sync_point is some(at) { sound.start <= at < sound.end } else { true })
-}
-
 spec fn has_bad_clip_at(cut: [Clip], index: Int) -> Bool {
   cut.get(index) is some(clip) and not 0 <= clip.start <= clip.end
 }
@@ -572,135 +547,4 @@ spec fn are_acceptable(changes: [Change]) -> Bool {
     (if change.removed() is some(clip) { 0 <= clip.start <= clip.end } else { true })
       and (if change.added() is some(clip) { 0 <= clip.start <= clip.end } else { true })
   }) and added_length(changes) <= 1 << 56
-}
-
-spec fn flags_only_lost_footage(
-  old_film: [Frame],
-  new_film: [Frame],
-  cues: [Int],
-  answers: [Placement],
-) -> Bool {
-  every index, cue in cues {
-    if answers.get(index) is some(:removed) and old_film.get(cue) is some(frame) {
-      new_film.count_of(frame) < old_film.count_of(frame)
-    }
-  }
-}
-
-spec fn keeps_cues_apart(cues: [Int], answers: [Placement]) -> Bool {
-  every i, first in answers {
-    every j, second in answers {
-      if first is :placed(_) and first == second { cues.get(i) == cues.get(j) }
-    }
-  }
-}
-
-fn compare_shots(old_shots: [Clip], new_shots: [Clip], cues: [Int]) -> Comparison {
-  spec old_film = frames(old_shots)
-  spec new_film = frames(new_shots)
-
-  proved require are_shots(old_shots), are_shots(new_shots)
-  proved require old_film.size <= max_length, new_film.size <= max_length
-  proved require every cue in cues { 0 <= cue < old_film.size }
-  claim after_changes(old_film, result.changes) == new_film
-  claim every reproduces(_, _, _) returned passed { passed }
-  claim if old_shots == new_shots { result.changes.is_empty() }
-  claim added_length(result.changes) <= new_film.size
-  claim puts_back_nothing(result.changes)
-  claim every change in result.changes {
-    is_right_kind(change, old_shots, new_shots, clips_of(result.shared_footage))
-  }
-
-  claim result.changes == find_changes(old_shots, new_shots).changes
-  claim result.cues.size == cues.size
-  claim every index, cue in cues {
-    if result.cues[index] is :placed(at) { new_film.get(at) == old_film[cue] }
-  }
-
-  claim flags_only_lost_footage(old_film, new_film, cues, result.cues)
-  claim keeps_cues_apart(cues, result.cues)
-  claim if old_shots == new_shots { result.cues == cues.map(cue => Placement.placed(cue)) }
-  claim is_in_both(result.shared_footage, old_film, new_film)
-  claim leaves_nothing_out(result.shared_footage, old_film, new_film)
-  claim carries_cues(result.shared_footage, cues, result.cues)
-  claim is_moved_only_if_reordered(result.shared_footage)
-  claim keeps_the_most_in_place(result.shared_footage)
-  claim every index, cue in cues {
-    carried(cue, result.changes) == result.cues[index].position()
-  }
-
-  claim is_kept_by(result.shared_footage, result.changes, old_film.size)
-  claim if result.changes.any(change => change is :move(_)) {
-    result.shared_footage.any(item => item.is_moved)
-  }
-
-  Findings { matches, shared_footage, changes, .. } = find_changes(old_shots, new_shots)
-  placements = cues.map(cue => place(cue, matches))
-  prove every index, cue in cues { is_placement_of(placements[index], cue, matches) }
-  prove every index, cue in cues {
-    if placements[index] is :removed {
-      new_film.count_of(old_film[cue]) < old_film.count_of(old_film[cue])
-    }
-  } by {
-    unmatched_is_surplus(matches, old_film, new_film, cue)
-  }
-
-  Comparison { changes, shared_footage, cues: placements }
-}
-
-fn carry_across_shots(old_shots: [Clip], new_shots: [Clip], sounds: [Sound]) -> SoundSheet {
-  spec old_length = frames(old_shots).size
-
-  proved require are_shots(old_shots), are_shots(new_shots)
-  proved require old_length <= max_length, frames(new_shots).size <= max_length
-  proved require every sound in sounds { is_acceptable_sound(sound, old_length) }
-  claim result.changes == find_changes(old_shots, new_shots).changes
-  claim every at in 0..old_length {
-    if carried(at, result.changes) is some(now) {
-      frames(new_shots).get(now) == frames(old_shots)[at]
-    }
-  }
-
-  claim result.sounds.size == sounds.size
-  claim every index, sound in sounds {
-    result.sounds[index].is_answer(sound, Picture(old_shots, new_shots, result.changes))
-  }
-
-  Findings { matches, changes, losses, .. } = find_changes(old_shots, new_shots)
-  picture: ProofOnly<Picture> = proof_only(Picture(old_shots, new_shots, changes))
-  parts = parts_of_cut(matches, losses, picture)
-  additions = Additions(new_shots, matches, picture)
-  new_length = Int(running_length(new_shots))
-  SoundSheet {
-    changes,
-    sounds: sounds.map(sound => carry(sound, parts, additions, new_length, picture)),
-  }
-}
-
-// What the recut did to the picture, whatever cues or sounds are on it.
-data Findings {
-  matches: List<Match>,
-  shared_footage: List<SharedFootage>,
-  changes: List<Change>,
-  losses: List<Loss>,
-}
-
-fn find_changes(old_shots: [Clip], new_shots: [Clip]) -> Findings {
-  proved require are_shots(old_shots), are_shots(new_shots)
-  proved require frames(old_shots).size <= max_length, frames(new_shots).size <= max_length
-
-  matches = match_footage(old_shots, new_shots)
-  stays = stays_put(matches)
-  shared_footage = list_shared_footage(old_shots, matches, stays)
-  proof matches_are_shared(shared_footage, matches, old_shots, new_shots)
-  proof the_heaviest_order_is_unmoved(shared_footage, matches, stays, frames(old_shots))
-  Listing { changes, losses } =
-    list_changes(old_shots, new_shots, matches, stays, proof_only(clips_of(shared_footage)))
-
-  // A wrong list would put a whole mix out of sync, so each one is tried, though it's proved right.
-  if not reproduces(old_shots, changes, new_shots) {
-    panic("the changes don't reproduce the new cut")
-  }
-
-  Findings { matches, shared_footage, changes, losses }
 }

@@ -1,8 +1,10 @@
+import ./src/findings { find_changes }
 import ./src/helpers {
   Few, SmallClip, changes_between, clip, cues_after, cut, every_frame, extend, insert, move, play,
   remove, replace_with, small_cut, split_after, trim,
 }
 import ./src/session { Session }
+import ./src/sharing { SharedFootage }
 
 test "splitting or joining a shot isn't a change" {
   expect changes_between("A B", "A:0-30 A:30-100 B").is_empty()

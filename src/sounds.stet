@@ -1,14 +1,23 @@
 // Carries the mixer's sounds, which may run across cuts, into the new cut.
 
 import ./carrying { carried, is_taken_by }
-import ./footage { max_length }
+import ./changes { Change }
+import ./findings { Findings, find_changes }
+import ./footage { Clip, are_shots, frames, max_length, running_length }
 import ./gaps { Additions, Gap, are_gaps }
-import ./parts { SoundPart, are_parts, fate_of_frame, have_no_drift, parts_within }
+import ./parts { SoundPart, are_parts, fate_of_frame, have_no_drift, parts_of_cut, parts_within }
 import ./picture { Picture }
 
 // A range of the old cut, from `start` up to, but not including, `end`. With a sync point, which is
 // a position in that range, the sound is kept whole. Without one, it's cut to picture.
 pub data Sound { start: Int, end: Int, sync_point: Int? = none }
+
+pub data SoundSheet {
+  // The list that `compare` gives for the same cuts. The sounds' answers have indexes into it.
+  changes: List<Change>,
+  // What became of each sound, in the order that they were given.
+  sounds: List<CarriedSound>,
+}
 
 pub data CarriedSound {
   verdict: Verdict,
@@ -41,6 +50,11 @@ pub data PlacedWhole { start: Int, head_overhang: Int, tail_overhang: Int }
 
 pub fn Sound.is_valid(self, old_length: Int) -> Bool {
   0 <= @start < @end <= old_length and @start <= (@sync_point else @start) < @end
+}
+
+pub spec fn is_acceptable_sound(sound: Sound, old_length: Int) -> Bool {
+  0 <= sound.start < sound.end <= old_length
+    and (if sound.sync_point is some(at) { sound.start <= at < sound.end } else { true })
 }
 
 // The answer is what the rules give for this sound.
@@ -96,8 +110,39 @@ pub spec fn CarriedSound.has_right_verdict(self, sound: Sound) -> Bool {
   }
 }
 
+// The cuts have been checked and joined into shots. The old one is divided into parts, and the
+// added frames are found, just once for all the sounds.
+pub fn carry_across_shots(old_shots: [Clip], new_shots: [Clip], sounds: [Sound]) -> SoundSheet {
+  spec old_length = frames(old_shots).size
+
+  proved require are_shots(old_shots), are_shots(new_shots)
+  proved require old_length <= max_length, frames(new_shots).size <= max_length
+  proved require every sound in sounds { is_acceptable_sound(sound, old_length) }
+  claim result.changes == find_changes(old_shots, new_shots).changes
+  claim every at in 0..old_length {
+    if carried(at, result.changes) is some(now) {
+      frames(new_shots).get(now) == frames(old_shots)[at]
+    }
+  }
+
+  claim result.sounds.size == sounds.size
+  claim every index, sound in sounds {
+    result.sounds[index].is_answer(sound, Picture(old_shots, new_shots, result.changes))
+  }
+
+  Findings { matches, changes, losses, .. } = find_changes(old_shots, new_shots)
+  picture: ProofOnly<Picture> = proof_only(Picture(old_shots, new_shots, changes))
+  parts = parts_of_cut(matches, losses, picture)
+  additions = Additions(new_shots, matches, picture)
+  new_length = Int(running_length(new_shots))
+  SoundSheet {
+    changes,
+    sounds: sounds.map(sound => carry(sound, parts, additions, new_length, picture)),
+  }
+}
+
 // `cut_parts` are the parts of the whole old cut.
-pub fn carry(
+fn carry(
   sound: Sound,
   cut_parts: [SoundPart],
   additions: Additions,

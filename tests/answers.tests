@@ -1,7 +1,8 @@
 // A mixer follows the change list a frame at a time, and finds what the rest of the answer says.
 
-import /recut { Comparison, compare }
+import /recut { compare }
 import /src/changes { Change, Replacement, ShotPart }
+import /src/comparison { Comparison }
 import /src/cues { Placement }
 import /src/footage { Clip }
 import /src/helpers { Recut, every_frame, play }
