@@ -1,5 +1,7 @@
 // The C++17 interface of recut. Results are ordinary values, so there's nothing to free, and any
 // number of threads may call at once.
+//
+// The types come first, and then the four calls: compare, nudge_cues, carry_sounds and apply.
 #pragma once
 
 #include <cstddef>
@@ -119,15 +121,30 @@ struct BadInput : std::invalid_argument {
   std::optional<std::size_t> index;
 };
 
+// Finds the footage that two cuts share, and the changes that turn the old one into the new one.
+// Each cue is a position in the old cut.
+//
+// This and the calls below throw BadInput, std::bad_alloc, or else std::runtime_error for a name
+// that isn't UTF-8 or a fault in the library.
+inline Comparison compare(const Cut &old_cut, const Cut &new_cut,
+                          const std::vector<Frame> &cues = {});
+
+// Compares the cuts as `compare` does, and nudges each flagged cue to the nearest kept frame of its
+// own shot, if that's at most `reach` frames away in the old cut. It passes over any frame that's
+// now in one shot with another old shot's frames.
+inline NudgedComparison nudge_cues(const Cut &old_cut, const Cut &new_cut,
+                                   const std::vector<Frame> &cues, Frame reach = 0);
+
+// Says what becomes of each sound when the old cut is changed into the new one.
+inline SoundSheet carry_sounds(const Cut &old_cut, const Cut &new_cut,
+                               const std::vector<Sound> &sounds);
+
+// Makes the changes in order. In the result, clips that run into each other are joined.
+inline Cut apply(const Cut &old_cut, const std::vector<Change> &changes);
+
+// That's the whole interface. The rest of this file converts to and from the C one, in recut.h.
+
 namespace detail {
-
-// Frees all the memory of one call, including its result.
-using HeapGuard = std::unique_ptr<recut_Heap, void (*)(recut_Heap *)>;
-
-inline void throw_if_stopped(recut_TryStatus status) {
-  if (status == recut_OUT_OF_MEMORY) throw std::bad_alloc();
-  if (status != recut_RETURNED) throw std::runtime_error(std::string("recut: ") + recut_stopped());
-}
 
 inline BadInput bad_item(Problem problem, const char *item, std::int64_t index, const char *why) {
   std::string message = std::string(item) + " at index " + std::to_string(index) + " " + why;
@@ -211,6 +228,16 @@ inline Comparison from_c(const recut_Comparison &c) {
   return {list_from_c(c.changes), list_from_c(c.shared_footage), list_from_c(c.cues)};
 }
 
+inline NudgedComparison from_c(const recut_NudgedComparison &c) {
+  return {from_c(c.comparison), list_from_c(c.nudges)};
+}
+
+inline SoundSheet from_c(const recut_SoundSheet &c) {
+  return {list_from_c(c.changes), list_from_c(c.sounds)};
+}
+
+inline Cut from_c(const recut_ClipList &clips) { return list_from_c(clips); }
+
 inline CarriedSound from_c(const recut_CarriedSound &c) {
   CarriedSound sound;
   sound.verdict = Verdict{c.verdict};
@@ -267,68 +294,56 @@ template <class Item> auto list_to_c(const std::vector<Item> &items) {
   return list;
 }
 
+// A slice borrows its vector's items.
+inline recut_ClipSlice slice(const std::vector<recut_Clip> &v) { return {v.data(), v.size()}; }
+inline recut_IntSlice slice(const std::vector<Frame> &v) { return {v.data(), v.size()}; }
+inline recut_SoundSlice slice(const std::vector<recut_Sound> &v) { return {v.data(), v.size()}; }
+inline recut_ChangeSlice slice(const std::vector<recut_Change> &v) { return {v.data(), v.size()}; }
+
+// Calls one of the library's C functions, and returns its answer as a C++ value, or throws. The
+// function gives a Result, whose kind is `failed` if the input was refused.
+template <class Result, int failed, class Function, class... Arguments>
+auto call(Function function, Arguments... arguments) {
+  // The heap has all the memory of one call, including its result.
+  recut_Heap heap{};
+  const std::unique_ptr<recut_Heap, void (*)(recut_Heap *)> guard(&heap, recut_free_heap);
+
+  Result result;
+  const recut_TryStatus status = function(&heap, arguments..., &result);
+  if (status == recut_OUT_OF_MEMORY) throw std::bad_alloc();
+  if (status != recut_RETURNED) throw std::runtime_error(std::string("recut: ") + recut_stopped());
+  if (result.kind == failed) throw from_c(result.failed);
+  return from_c(result.ok);
+}
+
 }  // namespace detail
 
-// Finds the footage that two cuts share, and the changes that turn the old one into the new one.
-// Each cue is a position in the old cut.
-//
-// This and the calls below throw BadInput, std::bad_alloc, or else std::runtime_error for a name
-// that isn't UTF-8 or a fault in the library.
-inline Comparison compare(const Cut &old_cut, const Cut &new_cut,
-                          const std::vector<Frame> &cues = {}) {
+inline Comparison compare(const Cut &old_cut, const Cut &new_cut, const std::vector<Frame> &cues) {
   const auto olds = detail::list_to_c(old_cut), news = detail::list_to_c(new_cut);
-  recut_Heap heap{};
-  const detail::HeapGuard guard(&heap, recut_free_heap);
-  recut_ComparisonOrProblem result;
-  detail::throw_if_stopped(recut_try_compare(&heap, {olds.data(), olds.size()},
-                                             {news.data(), news.size()},
-                                             {cues.data(), cues.size()}, &result));
-  if (result.kind == recut_ComparisonOrProblem_failed) throw detail::from_c(result.failed);
-  return detail::from_c(result.ok);
+  return detail::call<recut_ComparisonOrProblem, recut_ComparisonOrProblem_failed>(
+      recut_try_compare, detail::slice(olds), detail::slice(news), detail::slice(cues));
 }
 
-// Compares the cuts as `compare` does, and nudges each flagged cue to the nearest kept frame of its
-// own shot, if that's at most `reach` frames away in the old cut. It passes over any frame that's
-// now in one shot with another old shot's frames.
 inline NudgedComparison nudge_cues(const Cut &old_cut, const Cut &new_cut,
-                                   const std::vector<Frame> &cues, Frame reach = 0) {
+                                   const std::vector<Frame> &cues, Frame reach) {
   const auto olds = detail::list_to_c(old_cut), news = detail::list_to_c(new_cut);
-  recut_Heap heap{};
-  const detail::HeapGuard guard(&heap, recut_free_heap);
-  recut_NudgedComparisonOrProblem result;
-  detail::throw_if_stopped(recut_try_nudge_cues(&heap, {olds.data(), olds.size()},
-                                                {news.data(), news.size()},
-                                                {cues.data(), cues.size()}, reach, &result));
-  if (result.kind == recut_NudgedComparisonOrProblem_failed) throw detail::from_c(result.failed);
-  return {detail::from_c(result.ok.comparison), detail::list_from_c(result.ok.nudges)};
+  return detail::call<recut_NudgedComparisonOrProblem, recut_NudgedComparisonOrProblem_failed>(
+      recut_try_nudge_cues, detail::slice(olds), detail::slice(news), detail::slice(cues), reach);
 }
 
-// Says what becomes of each sound when the old cut is changed into the new one.
 inline SoundSheet carry_sounds(const Cut &old_cut, const Cut &new_cut,
                                const std::vector<Sound> &sounds) {
   const auto olds = detail::list_to_c(old_cut), news = detail::list_to_c(new_cut);
   const auto given = detail::list_to_c(sounds);
-  recut_Heap heap{};
-  const detail::HeapGuard guard(&heap, recut_free_heap);
-  recut_SoundSheetOrProblem result;
-  detail::throw_if_stopped(recut_try_carry_sounds(&heap, {olds.data(), olds.size()},
-                                                  {news.data(), news.size()},
-                                                  {given.data(), given.size()}, &result));
-  if (result.kind == recut_SoundSheetOrProblem_failed) throw detail::from_c(result.failed);
-  return {detail::list_from_c(result.ok.changes), detail::list_from_c(result.ok.sounds)};
+  return detail::call<recut_SoundSheetOrProblem, recut_SoundSheetOrProblem_failed>(
+      recut_try_carry_sounds, detail::slice(olds), detail::slice(news), detail::slice(given));
 }
 
-// Makes the changes in order. In the result, clips that run into each other are joined.
 inline Cut apply(const Cut &old_cut, const std::vector<Change> &changes) {
   const auto clips = detail::list_to_c(old_cut);
   const auto steps = detail::list_to_c(changes);
-  recut_Heap heap{};
-  const detail::HeapGuard guard(&heap, recut_free_heap);
-  recut_ClipListOrProblem result;
-  detail::throw_if_stopped(recut_try_apply(&heap, {clips.data(), clips.size()},
-                                           {steps.data(), steps.size()}, &result));
-  if (result.kind == recut_ClipListOrProblem_failed) throw detail::from_c(result.failed);
-  return detail::list_from_c(result.ok);
+  return detail::call<recut_ClipListOrProblem, recut_ClipListOrProblem_failed>(
+      recut_try_apply, detail::slice(clips), detail::slice(steps));
 }
 
 }  // namespace recut
