@@ -44,14 +44,14 @@ pub fn old_row(olds: [Use]) -> List<Entry> {
 pub fn new_row(olds: [Use], news: [Use], matches: [Match]) -> List<Entry> {
   proved require are_of_shots(matches, olds.size, news.size)
 
-  sightings = sightings_by_shot(olds, matches.filter(found => not is_slight(found, olds, news)))
+  sightings = list_sightings(olds, news, matches)
   spares = spare_labels(olds, news, matches)
 
   var sequences = Sequences {}
   sequences.add(head)
   for shot, use in news {
-    if sightings.get(shot) is some(in_shot) {
-      for sighting in in_shot {
+    if not sightings[shot].is_empty() {
+      for sighting in sightings[shot] {
         sequences.add(sighting.appearance)
         if not sighting.is_last { sequences.break_off() }
       }
@@ -89,23 +89,26 @@ fn appearance_of(found: Match, olds: [Use]) -> Entry {
 }
 
 // One match of an appearance, and whether it's the last of them to play.
-data Sighting { new_shot: Size, appearance: Entry, is_last: Bool }
+data Sighting { appearance: Entry, is_last: Bool }
 
 // Returns the sightings that each new shot has, in the order that they play.
-fn sightings_by_shot(olds: [Use], take matches: List<Match>) -> Map<Size, List<Sighting>> {
-  proved require every found in matches { found.old_shot < olds.size }
+fn list_sightings(olds: [Use], news: [Use], matches: [Match]) -> List<List<Sighting>> {
+  proved require are_of_shots(matches, olds.size, news.size)
+  claim result.size == news.size
 
-  matches.sort_by(found => found.new_at)
+  var in_new_order = matches.filter(found => not is_slight(found, olds, news))
+  in_new_order.sort_by(found => found.new_at)
+
   var last_at = List.filled(olds.size, 0)
-  for found in matches { last_at[found.old_shot] = found.new_at }
+  for found in in_new_order { last_at[found.old_shot] = found.new_at }
 
-  sightings = matches.map(found => Sighting {
-    new_shot: found.new_shot,
-    appearance: appearance_of(found, olds),
-    is_last: last_at[found.old_shot] == found.new_at,
-  })
+  var sightings = List.filled(news.size, List<Sighting>())
+  for found in in_new_order {
+    is_last = last_at[found.old_shot] == found.new_at
+    sightings[found.new_shot].push(Sighting { appearance: appearance_of(found, olds), is_last })
+  }
 
-  sightings.group_by(sighting => sighting.new_shot)
+  sightings
 }
 
 // Returns the old label that each spare shot could take. That's only known if its marks and that
@@ -116,10 +119,12 @@ fn spare_labels(olds: [Use], news: [Use], matches: [Match]) -> Map<Size, Int> {
   links =
     Set.of(matches.map(found => (olds[found.old_shot].label, news[found.new_shot].label))).keys()
   (by_old, by_new) = (links.group_by(link => link.0), links.group_by(link => link.1))
-  matched = Set.of(matches.map(found => found.new_shot))
+  var is_matched = List.filled(news.size, false)
+  for found in matches { is_matched[found.new_shot] = true }
+
   var spares = Map<Size, Int>()
   for shot, use in news {
-    if matched.has(shot) { continue }
+    if is_matched[shot] { continue }
     if by_new.get(use.label) is some([(label, _)]) and by_old.get(label) is some([_]) {
       spares[shot] = label
     }
@@ -137,19 +142,30 @@ type Sequences {
 
 // An appearance that's been added already isn't added again, but its own list is reopened.
 fn Sequences.add(edit self, entry: Entry) {
-  if entry.subject is :old_shot(shot) and @list_of_shot.get(shot) is some(list) {
-    @open = list
-    return
+  list = @open else @lists.size
+  if entry.subject is :old_shot(shot) {
+    if @list_of_shot.get(shot) is some(own_list) {
+      @open = own_list
+      return
+    }
+
+    @list_of_shot[shot] = list
   }
 
-  list = @open else @lists.size
   @lists.grow_to(list + 1, [])
   @lists[list].push(entry)
-  if entry.subject is :old_shot(shot) { @list_of_shot[shot] = list }
   @open = list
 }
 
 // The next entry won't meet the last one.
 fn Sequences.break_off(edit self) { @open = none }
 
-fn Sequences.row(self) -> List<Entry> { @lists.flat_map(list => list + [separator]) }
+fn Sequences.row(self) -> List<Entry> {
+  var row = List<Entry>()
+  for list in @lists {
+    row.extend(list)
+    row.push(separator)
+  }
+
+  row
+}
