@@ -7,22 +7,36 @@ cc -O2 -c dist/c/recut_rt.c -o dist/recut_rt.o
 cc -O2 -c dist/c/recut_try.c -o dist/recut_try.o
 
 build() {
-  name=$1
+  source=$1
   shift
-  c++ -std=c++17 -Wall -Wextra -Werror "$@" -Idist/c "hosts/cpp/$name.cpp" \
-    dist/recut_rt.o dist/recut_try.o dist/c/librecut.a -pthread -o "dist/$name"
+  c++ -std=c++17 -Wall -Wextra -Werror "$@" -Idist/c -Ihosts/cpp "$source" \
+    dist/recut_rt.o dist/recut_try.o dist/c/librecut.a -pthread -o "dist/$(basename "$source" .cpp)"
 }
 
-build tests
+# Prints one of README.md's blocks, given its language and its number among those.
+readme_block() {
+  awk -v fence="\`\`\`$1" -v wanted="$2" '
+    /^```/ { is_inside = $0 == fence && ++count == wanted; next }
+    is_inside' README.md
+}
+
+build hosts/cpp/tests.cpp
 dist/tests
 
-build feature_length -O2
+build hosts/cpp/feature_length.cpp -O2
 dist/feature_length
 
-build long_loops -O2
+build hosts/cpp/long_loops.cpp -O2
 dist/long_loops
 
-build demo
+for number in 1 2 3; do
+  readme_block cpp $number > dist/example.cpp
+  build dist/example.cpp
+  dist/example > "dist/example$number.txt"
+done
+readme_block text 1 | diff - dist/example1.txt
+
+build hosts/cpp/demo.cpp
 dist/demo > dist/demo.txt
 diff - dist/demo.txt <<'END'
 1. at 360 move 72 frames to 0
