@@ -1,54 +1,6 @@
-// `carry_sounds`, and what's promised about sounds.
+// What else is promised of `carry_sounds`, beside its own claims in recut.stet.
 
 part of recut
-
-// Says what becomes of each sound when the old cut is changed into the new one.
-export fn carry_sounds(old_cut: [Clip], new_cut: [Clip], sounds: [Sound]) -> SoundSheet
-    fails Problem {
-  spec old_film = frames(old_cut)
-  spec new_film = frames(new_cut)
-
-  claim terminates
-  claim succeeds
-    == (is_acceptable(old_cut)
-      and is_acceptable(new_cut)
-      and every sound in sounds { is_acceptable_sound(sound, old_film.size) })
-
-  // A refusal names something that really is wrong. It's a sound only if nothing before it is.
-  claim if fails problem {
-    match problem {
-      :bad_old_clip(index) => has_bad_clip_at(old_cut, index)
-      :bad_new_clip(index) => has_bad_clip_at(new_cut, index)
-      :too_long => max(old_film.size, new_film.size) > 1 << 56
-      :bad_sound(index) => is_acceptable(old_cut)
-        and is_acceptable(new_cut)
-        and index < sounds.size
-        and not is_acceptable_sound(sounds[index], old_film.size)
-        and every sound in sounds[..index] { is_acceptable_sound(sound, old_film.size) }
-      :bad_cue(_) | :bad_change(_) | :bad_reach => false
-    }
-  }
-
-  // Every sound is answered, with the parts, gaps, place and verdict that the list gives it.
-  claim if succeeds { result.sounds.size == sounds.size }
-  claim if succeeds {
-    every index, sound in sounds {
-      result.sounds[index].is_answer(sound, Picture(old_cut, shots(new_cut), result.changes))
-    }
-  }
-
-  // The whole answer depends on the shots alone, and not on the clips that they're given as.
-  claim if succeeds {
-    result == carry_across_shots(shots(old_cut), shots(new_cut), sounds)
-  }
-
-  old_length = check_cuts(old_cut, new_cut)
-  if sounds.find_where(sound => not sound.is_valid(old_length)) is some(index) {
-    fail :bad_sound(index)
-  }
-
-  carry_across_shots(shots(old_cut), shots(new_cut), sounds)
-}
 
 // The sounds' answers refer to the list that `compare` gives. Each frame of a sound is in a part
 // that places or loses it just as a cue on that frame would be.

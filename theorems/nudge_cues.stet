@@ -1,74 +1,6 @@
-// `nudge_cues`, and what's promised about nudges.
+// What else is promised of `nudge_cues`, beside its own claims in recut.stet.
 
 part of recut
-
-pub data NudgedComparison {
-  // What `compare` gives for the same cuts and cues, so a cue that's nudged is flagged there.
-  comparison: Comparison,
-  // Each cue's nudge, if it has one, in the order that they were given.
-  nudges: List<Nudge?>,
-}
-
-// Compares the cuts as `compare` does, and nudges each flagged cue to the nearest kept frame of its
-// own shot, if that's at most `reach` frames away in the old cut. It passes over any frame that's
-// now in one shot with another old shot's frames.
-export fn nudge_cues(
-  old_cut: [Clip],
-  new_cut: [Clip],
-  cues: [Int],
-  reach: Int = 0,
-) -> NudgedComparison fails Problem {
-  spec old_film = frames(old_cut)
-  spec new_film = frames(new_cut)
-  spec are_cuts_good = is_acceptable(old_cut) and is_acceptable(new_cut)
-  spec are_cues_good = every cue in cues { 0 <= cue < old_film.size }
-
-  claim terminates
-  claim succeeds == (are_cuts_good and are_cues_good and reach >= 0)
-
-  // A refusal names something that really is wrong. Cuts come first, then cues, and then the reach.
-  claim if fails problem {
-    match problem {
-      :bad_old_clip(index) => has_bad_clip_at(old_cut, index)
-      :bad_new_clip(index) => has_bad_clip_at(new_cut, index)
-      :too_long => max(old_film.size, new_film.size) > 1 << 56
-      :bad_cue(index) =>
-        are_cuts_good and cues.get(index) is some(cue) and not 0 <= cue < old_film.size
-      :bad_reach => are_cuts_good and are_cues_good and reach < 0
-      :bad_change(_) | :bad_sound(_) => false
-    }
-  }
-
-  // The comparison doesn't depend on the reach.
-  claim if succeeds {
-    result.comparison == compare_shots(shots(old_cut), shots(new_cut), cues)
-  }
-
-  // Every cue has just the nudge that the rule gives it, or none.
-  claim if succeeds { result.nudges.size == cues.size }
-  claim if succeeds {
-    every index, cue in cues {
-      is_nudge_of(
-        result.nudges[index],
-        cue,
-        reach,
-        old_film,
-        Picture(old_cut, shots(new_cut), result.comparison.changes),
-      )
-    }
-  }
-
-  old_length = check_cuts(old_cut, new_cut)
-  check_cues(cues, old_length)
-  if reach < 0 { fail :bad_reach }
-
-  (old_shots, new_shots) = (shots(old_cut), shots(new_cut))
-  comparison = compare_shots(old_shots, new_shots, cues)
-  picture: ProofOnly<Picture> = proof_only(Picture(old_shots, new_shots, comparison.changes))
-  Comparison { shared_footage, cues: placements, .. } = comparison
-  nudges = find_nudges(cues, placements, reach, shared_footage, old_shots, new_shots, picture)
-  NudgedComparison { comparison, nudges }
-}
 
 // Whatever the reach, the change list and the flagged cues are those that `compare` gives.
 pub proof fn reach_changes_only_nudges(old_cut: [Clip], new_cut: [Clip], cues: [Int], reach: Int) {
